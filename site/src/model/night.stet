@@ -1,0 +1,84 @@
+// One night on the wall: the covers are handed out, and then the frost finds what it can.
+import ./curing { Stage }
+import ./job { Job }
+
+// The covers in stock are numbered from 1. These lie end to end along one course.
+pub data Covers { first: Int, last: Int }
+
+pub fn Covers.count(self) -> Int { @last - @first + 1 }
+
+// `stage` is how the course stood at dusk, and `is_damaged` is what that night did to it.
+pub data Course { stage: Stage = :unlaid, covers: Covers? = none, is_damaged: Bool = false }
+
+pub fn Course.cover_count(self) -> Int { @covers?.count() else 0 }
+
+// A course is damaged exactly when frost finds it tender and uncovered.
+pub spec fn follows_frost_rule(courses: [Course], low: Int, job: Job) -> Bool {
+  every course in courses {
+    is_frost = low <= job.estimates.frost * 10
+    course.is_damaged == (is_frost and course.stage is :tender(_) and course.covers is none)
+  }
+}
+
+// One cover never protects two places at once. No two courses share one, each of them is in stock,
+// and none is stretched beyond its length.
+pub spec fn follows_cover_rule(courses: [Course], job: Job) -> Bool {
+  are_apart = every upper in 0..courses.size {
+    every lower in 0..upper {
+      if courses[upper].covers is some(a) and courses[lower].covers is some(b) {
+        a.last < b.first or b.last < a.first
+      }
+    }
+  }
+
+  are_real = every course in courses {
+    if course.covers is some(covers) {
+      reach = (covers.last - covers.first + 1) * job.estimates.cover_length
+      1 <= covers.first <= covers.last <= job.plan.stock and reach >= job.plan.length
+    }
+  }
+
+  are_apart and are_real
+}
+
+// The top courses are the newest work, so they're covered first. Half a covered course would still
+// have to be raked out, so a course gets all that it needs or none.
+pub fn pass_night(stages: [Stage], low: Int, job: Job) -> List<Course> {
+  claim result.size == stages.size and every i, course in result { course.stage == stages[i] }
+  claim follows_frost_rule(result, low, job)
+  claim follows_cover_rule(result, job)
+
+  // She never uses more covers than she has, or loses a course that her spare ones could have
+  // saved.
+  spec spare = job.plan.stock - result.sum(Course.cover_count)
+  claim spare >= 0
+  claim every course in result {
+    if course.is_damaged { spare < job.covers_a_course() }
+  }
+
+  is_frost = low <= job.estimates.frost * 10
+  is_cold = low <= (job.estimates.frost + job.estimates.cover_margin) * 10
+  needed = job.covers_a_course()
+
+  var courses = stages.map(stage => Course { stage }), used = 0
+  for i in reverse 0..stages.size {
+    invariant used == courses.sum(Course.cover_count) and 0 <= used <= job.plan.stock
+    invariant follows_cover_rule(courses, job)
+    invariant every j in 0..i { courses[j] == Course { stage: stages[j] } }
+    invariant follows_frost_rule(courses[i..], low, job)
+    invariant every course in courses {
+      (course.covers?.last else 0) <= used
+        and (if course.is_damaged { used + needed > job.plan.stock })
+    }
+
+    if stages[i] is not :tender(_) { continue }
+    if is_cold and used + needed <= job.plan.stock {
+      courses[i].covers = Covers { first: used + 1, last: used + needed }
+      used += needed
+    } else {
+      courses[i].is_damaged = is_frost
+    }
+  }
+
+  courses
+}
