@@ -12,6 +12,8 @@ pub data Course { stage: Stage = :unlaid, covers: Covers? = none, is_damaged: Bo
 
 pub fn Course.cover_count(self) -> Int { @covers?.count() else 0 }
 
+pub fn Course.needs_raking(self) -> Bool { @is_damaged or @stage is :frosted(_) }
+
 // A course is damaged exactly when frost finds it tender and uncovered.
 pub spec fn follows_frost_rule(courses: [Course], low: Int, job: Job) -> Bool {
   every course in courses {

@@ -1,0 +1,150 @@
+// A job played through a year of weather, with an entry for each day.
+import ./calendar { Day, last_day, year_days }
+import ./crew { Work }
+import ./curing { Stage }
+import ./job { Job }
+import ./night { Course, follows_cover_rule, follows_frost_rule }
+import ./weather { Weather, Year }
+
+// Running totals, up to and including an entry's night. A course that's damaged twice is counted
+// twice in `frostings`.
+pub data Tally {
+  laying_days: Int = 0,
+  repair_days: Int = 0,
+  frostings: Int = 0,
+  cover_nights: Int = 0,
+}
+
+pub data Entry { work: Work = :idle, courses: List<Course>, tally: Tally = Tally {} }
+
+pub fn bare_site(job: Job) -> Entry { Entry { courses: List.filled(job.plan.courses, Course {}) } }
+
+pub fn Entry.covers_in_use(self) -> Int { @courses.sum(Course.cover_count) }
+
+pub fn Entry.damaged_count(self) -> Int { @courses.count(course => course.is_damaged) }
+
+// No rework is forgotten: each day of it has been worked, or is still waiting on the wall.
+pub spec fn Entry.accounts_for_rework(self, job: Job) -> Bool {
+  @tally.repair_days + rework_waiting(@courses, job) == @tally.frostings * job.days_a_repair()
+}
+
+spec fn rework_waiting(courses: [Course], job: Job) -> Int {
+  courses.sum(course => {
+    if course.is_damaged { job.days_a_repair() } else { course.stage.repair_days_left() }
+  })
+}
+
+// Each course that a night damages adds one whole repair to the work that's waiting.
+proof fn damage_adds_rework(stages: [Stage], courses: [Course], job: Job) {
+  require courses.size == stages.size and every i, course in courses { course.stage == stages[i] }
+  require every course in courses {
+    if course.is_damaged { course.stage is :tender(_) }
+  }
+
+  spec added = courses.count(course => course.is_damaged) * job.days_a_repair()
+  claim rework_waiting(courses, job) == stages.sum(Stage.repair_days_left) + added
+
+  if courses.size > 0 { damage_adds_rework(stages[1..], courses[1..], job) }
+}
+
+// The mortar cures, the crew works, and then night falls.
+pub fn Entry.next(self, day: Day, weather: Weather, job: Job) -> Entry {
+  claim follows_frost_rule(result.courses, weather.low, job)
+  claim follows_cover_rule(result.courses, job) and result.covers_in_use() <= job.plan.stock
+  claim result.tally.frostings == @tally.frostings + result.damaged_count()
+  claim if @accounts_for_rework(job) { result.accounts_for_rework(job) }
+
+  // Nothing but a night's damage leaves a course frosted, and nothing but a repair mends it.
+  claim result.courses.size == @courses.size and every i, before in @courses {
+    is_frosted = result.courses[i].stage is :frosted(_)
+    is_frosted == before.needs_raking() or (before.needs_raking() and result.work == :repairing)
+  }
+
+  var stages = @stages_next_day(weather, job), tally = @tally
+  prove stages.sum(Stage.repair_days_left) == rework_waiting(@courses, job)
+
+  work = crew.choose_work(stages, tally.laying_days, day, weather, job)
+  if work == :laying {
+    crew.lay(edit stages, tally.laying_days, job)
+    tally.laying_days += 1
+  } else if work == :repairing {
+    crew.repair(edit stages)
+    tally.repair_days += 1
+  }
+
+  courses = night.pass_night(stages, weather.low, job)
+  proof damage_adds_rework(stages, courses, job)
+  tally.frostings += courses.count(course => course.is_damaged)
+  tally.cover_nights += courses.sum(Course.cover_count)
+  Entry { work, courses, tally }
+}
+
+fn Entry.stages_next_day(self, weather: Weather, job: Job) -> List<Stage> {
+  claim every i, course in @courses { (result[i] is :frosted(_)) == course.needs_raking() }
+
+  gained = curing.gain(weather, job.estimates)
+  needed = job.curing_days()
+  @courses.map(course => {
+    if course.is_damaged {
+      Stage.frosted(job.days_a_repair())
+    } else {
+      course.stage.cured(gained, needed)
+    }
+  })
+}
+
+// Everything that the page says about a plan is read from a Diary, so the rules are stated here.
+pub type Diary { pub readonly job: Job, pub readonly year: Year, pub readonly entries: List<Entry> }
+  claim @entries.size == year_days
+  claim every day, entry in @entries { follows_frost_rule(entry.courses, @year[day].low, @job) }
+  claim every entry in @entries { follows_cover_rule(entry.courses, @job) }
+  claim every entry in @entries { entry.covers_in_use() <= @job.plan.stock }
+  claim every entry in @entries { entry.accounts_for_rework(@job) }
+  claim @entries[last_day].tally.frostings == @entries.sum(Entry.damaged_count)
+
+pub fn Diary.new(job: Job, year: Year) -> Diary {
+  claim result.job == job and result.year == year
+
+  var entries = List<Entry>(), entry = bare_site(job)
+  for day in 0..year_days {
+    invariant entry.tally.frostings == entries.sum(Entry.damaged_count)
+    invariant entry.accounts_for_rework(job)
+    invariant entry == (entries.last() else bare_site(job))
+
+    entry = entry.next(day, year[day], job)
+    entries.push(entry)
+  }
+
+  Diary { job, year, entries }
+}
+
+pub fn Diary.totals(self) -> Tally { @entries[last_day].tally }
+
+// The day that the last stone goes on, or none if that isn't within the year.
+pub fn Diary.topped_out(self) -> Day? {
+  Day.of(try @entries.find_where(entry => entry.tally.laying_days >= @job.days_to_lay()))
+}
+
+// The crew's last day on site, rework included, or none if work is left at the year's end.
+pub fn Diary.finished(self) -> Day? {
+  days = @job.days_to_lay() + @totals().frostings * @job.days_a_repair()
+  Day.of(
+    try @entries.find_where(entry => entry.tally.laying_days + entry.tally.repair_days == days)
+  )
+}
+
+// One course, counted from 0 at the ground, that was damaged on one night.
+pub data Frosting { day: Day, course: Int, cure: Int }
+
+pub fn Diary.frostings(self) -> List<Frosting> {
+  var found = List<Frosting>()
+  for day in 0..year_days {
+    for i, course in @entries[day].courses {
+      if course.is_damaged and course.stage is :tender(cure) {
+        found.push(Frosting { day, course: i, cure })
+      }
+    }
+  }
+
+  found
+}

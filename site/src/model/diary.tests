@@ -1,0 +1,56 @@
+import ./calendar { may_day }
+import ./samples { small_job, year_with_frosts }
+
+fn Diary.stages(self, day: Day) -> List<Stage> { @entries[day].courses.map(course => course.stage) }
+
+test "courses are laid from the ground up, and cure from their last day of laying" {
+  diary = Diary(small_job(start: 10), year_with_frosts([]))
+  expect diary.stages(9) == [:unlaid, :unlaid, :unlaid]
+  expect diary.stages(11) == [:tender(0), :unlaid, :unlaid]
+  expect diary.stages(13) == [:tender(200), :tender(0), :unlaid]
+  expect diary.stages(14) == [:hard, :tender(100), :tender(0)]
+  expect diary.topped_out() == 15 and diary.finished() == 15
+}
+
+test "the crew stays home on days off and in the cold" {
+  var job = small_job(start: 3), year = year_with_frosts([])
+  job.estimates.work_week = 5
+  year[4].mean = 49
+  year[5].mean = 50
+  work = Diary(job, year).entries[2..13].map(entry => entry.work.name).join(" ")
+  expect work == "idle laying too_cold laying laying laying day_off day_off laying laying idle"
+}
+
+test "frost damages a half-laid course, and finishing it doesn't mend it" {
+  diary = Diary(small_job(), year_with_frosts([4]))
+  expect diary.frostings()
+    == [Frosting { day: 4, course: 1, cure: 100 }, Frosting { day: 4, course: 2, cure: 0 }]
+  expect diary.stages(may_day - 1) == [:hard, :frosted(3), :frosted(3)]
+}
+
+test "repairs wait for May, and leave fresh mortar" {
+  diary = Diary(small_job(), year_with_frosts([4, 5, 6]))
+  expect diary.stages(may_day + 2) == [:hard, :tender(0), :frosted(3)]
+  expect diary.topped_out() == 5 and diary.finished() == may_day + 5
+  expect diary.totals() == Tally { laying_days: 6, repair_days: 6, frostings: 2 }
+}
+
+test "a course that's repaired at once can be frosted again" {
+  diary = Diary(small_job(repairs_at_once: true), year_with_frosts([7, 11]))
+  expect diary.frostings().map(frosting => (frosting.day, frosting.course)) == [(7, 2), (11, 2)]
+  expect diary.totals().repair_days == 6 and diary.finished() == 14
+}
+
+test "covers save what they cover, and are counted for each night" {
+  diary = Diary(small_job(stock: 3), year_with_frosts([4, 5]))
+  expect diary.frostings().map(frosting => frosting.course) == [1]
+  expect diary.totals().cover_nights == 4
+}
+
+test "a job has no last day if the year ends with rework still to do" {
+  var job = small_job(), year = year_with_frosts([last_day])
+  job.estimates.dry_share = 0
+  for day in 0..year_days { year[day].is_damp = false }
+  diary = Diary(job, year)
+  expect diary.totals().frostings == 3 and diary.finished() is none
+}
