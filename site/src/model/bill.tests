@@ -1,0 +1,25 @@
+import ./calendar { last_day, year_days }
+import ./samples { small_job, year_with_frosts }
+
+test "a sound wall costs six days' wages and 24 m of mortar" {
+  bill = total(Diary(small_job(), year_with_frosts([])))
+  expect bill == Bill { laying_days: 6, rework_days: 0, building: 696, covers: 0, rework: 0 }
+}
+
+test "one frosted course adds three days, and their wages and mortar" {
+  bill = total(Diary(small_job(stock: 3), year_with_frosts([4, 5])))
+  expect bill == Bill { laying_days: 6, rework_days: 3, building: 696, covers: 20, rework: 332 }
+  expect bill.days() == 9 and bill.cost() == 1048
+}
+
+test "the running cost jumps on the night of the frost, and ends at the total" {
+  diary = Diary(small_job(), year_with_frosts([7]))
+  expect [0, 5, 6, 7].map(day => up_to(diary, day).cost()) == [116, 696, 696, 1028]
+  expect up_to(diary, last_day) == total(diary)
+}
+
+test "a wall that's never laid is still priced in full" {
+  var year = year_with_frosts([])
+  for day in 0..year_days { year[day].mean = 0 }
+  expect total(Diary(small_job(), year)).cost() == 696
+}
