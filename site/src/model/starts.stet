@@ -1,0 +1,42 @@
+// The same job tried on every starting day from 1 August to 31 December.
+import ./calendar { new_year, year_days }
+import ./diary { Diary, Entry, bare_site }
+import ./job { Job }
+import ./plan { Plan, StartDay }
+import ./weather { Year }
+
+// A start so late that the crew hardly lays a stone takes no damage, but it builds no wall either.
+// So a start is only safe if the wall is also up by the new year.
+pub type Outcome = safe | frosted | unfinished
+
+pub fn starting_on(job: Job, start: StartDay) -> Job {
+  Job { ..job, plan: Plan { ..job.plan, start } }
+}
+
+// The outcome for each starting day.
+pub fn outcomes(job: Job, year: Year) -> List<Outcome> {
+  List.filled_by(new_year, start => outcome(starting_on(job, start), year))
+}
+
+pub fn last_safe(outcomes: [Outcome]) -> Int? {
+  claim (result is none) == not outcomes.has(:safe)
+  claim if result is some(day) {
+    outcomes[day] == :safe and not outcomes[day + 1..].has(:safe)
+  }
+
+  outcomes.find_last_where(outcome => outcome == :safe)
+}
+
+// This runs hundreds of times for each change, so it keeps no diary, and stops as soon as it knows.
+fn outcome(job: Job, year: Year) -> Outcome {
+  var entry = bare_site(job), is_up_in_time = false
+  for day in job.plan.start..year_days {
+    entry = entry.next(day, year[day], job)
+    if entry.tally.frostings > 0 { return :frosted }
+    if entry.tally.laying_days < job.days_to_lay() { continue }
+    if day < new_year { is_up_in_time = true }
+    if entry.courses.all(course => course.stage is :hard) { break }
+  }
+
+  if is_up_in_time { :safe } else { :unfinished }
+}
