@@ -23,6 +23,12 @@ pub fn Entry.covers_in_use(self) -> Int { @courses.sum(Course.cover_count) }
 
 pub fn Entry.damaged_count(self) -> Int { @courses.count(course => course.is_damaged) }
 
+// Whether the whole wall is up and hard, after which nothing more can happen to it.
+pub fn Entry.is_settled(self, job: Job) -> Bool {
+  @tally.laying_days >= job.days_to_lay()
+    and @courses.all(course => course.stage is :hard and not course.is_damaged)
+}
+
 // No rework is forgotten: each day of it has been worked, or is still waiting on the wall.
 pub spec fn Entry.accounts_for_rework(self, job: Job) -> Bool {
   @tally.repair_days + rework_waiting(@courses, job) == @tally.frostings * job.days_a_repair()
@@ -53,6 +59,7 @@ pub fn Entry.next(self, day: Day, weather: Weather, job: Job) -> Entry {
   claim follows_cover_rule(result.courses, job) and result.covers_in_use() <= job.plan.stock
   claim result.tally.frostings == @tally.frostings + result.damaged_count()
   claim if @accounts_for_rework(job) { result.accounts_for_rework(job) }
+  claim if @is_settled(job) { result.is_settled(job) and result.damaged_count() == 0 }
 
   // Nothing but a night's damage leaves a course frosted, and nothing but a repair mends it.
   claim result.courses.size == @courses.size and every i, before in @courses {
@@ -101,6 +108,27 @@ pub type Diary { pub readonly job: Job, pub readonly year: Year, pub readonly en
   claim every entry in @entries { entry.covers_in_use() <= @job.plan.stock }
   claim every entry in @entries { entry.accounts_for_rework(@job) }
   claim @entries[last_day].tally.frostings == @entries.sum(Entry.damaged_count)
+  claim are_consecutive(@entries, @job, @year)
+  claim every entry in @entries { entry.leads_to(@entries[last_day], @job) }
+
+pub spec fn entry_before(entries: [Entry], day: Int, job: Job) -> Entry {
+  if day <= job.plan.start { bare_site(job) } else { entries[day - 1] }
+}
+
+spec fn are_consecutive(entries: [Entry], job: Job, year: Year) -> Bool {
+  every day in job.plan.start..entries.size {
+    entries[day] == entry_before(entries, day, job).next(day, year[day], job)
+  }
+}
+
+// Damage is never taken off the tally, and a settled wall takes no more.
+spec fn Entry.leads_to(self, later: Entry, job: Job) -> Bool {
+  if @is_settled(job) {
+    later.is_settled(job) and later.tally.frostings == @tally.frostings
+  } else {
+    later.tally.frostings >= @tally.frostings
+  }
+}
 
 pub fn Diary.new(job: Job, year: Year) -> Diary {
   claim result.job == job and result.year == year
@@ -110,8 +138,10 @@ pub fn Diary.new(job: Job, year: Year) -> Diary {
     invariant entry.tally.frostings == entries.sum(Entry.damaged_count)
     invariant entry.accounts_for_rework(job)
     invariant entry == (entries.last() else bare_site(job))
+    invariant entry == entry_before(entries, day, job) and are_consecutive(entries, job, year)
+    invariant every earlier in entries { earlier.leads_to(entry, job) }
 
-    entry = entry.next(day, year[day], job)
+    if day >= job.plan.start { entry = entry.next(day, year[day], job) }
     entries.push(entry)
   }
 

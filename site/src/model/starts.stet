@@ -1,6 +1,6 @@
 // The same job tried on every starting day from 1 August to 31 December.
 import ./calendar { new_year, year_days }
-import ./diary { Diary, Entry, bare_site }
+import ./diary { Diary, Entry, bare_site, entry_before }
 import ./job { Job }
 import ./plan { Plan, StartDay }
 import ./weather { Year }
@@ -29,13 +29,17 @@ pub fn last_safe(outcomes: [Outcome]) -> Int? {
 
 // This runs hundreds of times for each change, so it keeps no diary, and stops as soon as it knows.
 fn outcome(job: Job, year: Year) -> Outcome {
+  claim if Diary(job, year) returns whole { (result == :frosted) == (whole.totals().frostings > 0) }
+
   var entry = bare_site(job), is_up_in_time = false
   for day in job.plan.start..year_days {
+    invariant entry.tally.frostings == 0
+    invariant if Diary(job, year) returns whole { entry == entry_before(whole.entries, day, job) }
+
     entry = entry.next(day, year[day], job)
     if entry.tally.frostings > 0 { return :frosted }
-    if entry.tally.laying_days < job.days_to_lay() { continue }
-    if day < new_year { is_up_in_time = true }
-    if entry.courses.all(course => course.stage is :hard) { break }
+    if day < new_year and entry.tally.laying_days >= job.days_to_lay() { is_up_in_time = true }
+    if entry.is_settled(job) { break }
   }
 
   if is_up_in_time { :safe } else { :unfinished }
