@@ -53,3 +53,6 @@ pub fn Estimates.curing_days(self, mortar: Mortar) -> CuringDays {
     :putty => @putty_days
   }
 }
+
+// `low` is in tenths of a degree, as the weather gives it.
+pub fn Estimates.is_frost(self, low: Int) -> Bool { low <= @frost * 10 }

@@ -21,3 +21,6 @@ pub fn Job.meters_laid(self, laying_days: Int) -> Int {
 pub fn Job.days_a_repair(self) -> RepairDays {
   @plan.length.ceil_div(@plan.crew * @estimates.repair_pace)
 }
+
+// Cure is in hundredths of a day, so this is a percentage of what the mortar needs.
+pub fn Job.percent_cured(self, cure: Int) -> Int { cure / @curing_days() }

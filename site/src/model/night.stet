@@ -58,7 +58,7 @@ pub fn pass_night(stages: [Stage], low: Int, job: Job) -> List<Course> {
     if course.is_damaged { spare < job.covers_a_course() }
   }
 
-  is_frost = low <= job.estimates.frost * 10
+  is_frost = job.estimates.is_frost(low)
   is_cold = low <= (job.estimates.frost + job.estimates.cover_margin) * 10
   needed = job.covers_a_course()
 

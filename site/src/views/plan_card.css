@@ -1,0 +1,43 @@
+.plan-card { display: flex; flex-direction: column; gap: 0.6rem; overflow: hidden }
+
+header { display: flex; align-items: baseline; gap: 0.7rem }
+.verdict { margin: 0; font-size: 1.1rem; font-weight: 600 }
+
+.figures {
+  display: grid;
+  grid-template-columns: repeat(4, auto);
+  gap: 0.5rem;
+  margin: 0 0 auto;
+  font-size: 0.75rem;
+  color: var(--muted-foreground);
+}
+
+.figures :is(dt, dd) { margin: 0; font-weight: 400; line-height: 1.35 }
+.figures dt + dd { font-size: 1.3rem; font-weight: 600; color: var(--foreground) }
+.figures div:first-child dt + dd { color: var(--plan) }
+
+.site {
+  margin: 0 -1rem -0.85rem;
+  padding: 0.5rem 0.75rem 0;
+  border-top: 1px solid var(--line);
+  border-bottom: 0.6rem solid #232a22;
+  background-color: #090d13;
+  background-image: linear-gradient(#070a0f, transparent);
+  transition: background-color 0.25s, border-color 0.25s;
+}
+
+.site.freezing { background-color: #12263f; border-bottom-color: #5d7c99 }
+
+.tonight {
+  display: flex;
+  justify-content: space-between;
+  margin: 0 0.25rem 0.6rem;
+  font-size: 0.78rem;
+  color: var(--muted-foreground);
+}
+
+.freezing .low { color: var(--cold); font-weight: 600 }
+
+@media (max-width: 480px) {
+  .figures { grid-template-columns: 1fr 1fr }
+}

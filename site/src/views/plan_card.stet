@@ -1,0 +1,78 @@
+// One plan's verdict for the year, above its wall as that stands on the chosen day.
+import ../cursor
+import ../desk
+import ../model/calendar
+import ../model/comparison { Outlook, Side }
+import ../model/crew { Work }
+import ../model/diary { Diary }
+import ../words
+import ./wall { Wall }
+
+pub view PlanCard(side: Side) {
+  live outlook = desk.compared.of(side)
+
+  <section class="panel plan-card plan-{side.name}" aria-label="How {side.label} fares">
+    <header>
+      <h2 class="plan-tag">{side.label}</h2>
+      <p class="verdict" class.bad={@outlook.diary.totals().frostings > 0}>
+        {words.verdict(@outlook.diary)}
+      </p>
+    </header>
+    <Figures outlook={@outlook}/>
+    <Site diary={@outlook.diary}/>
+  </section>
+}
+
+view Figures(outlook: Outlook) {
+  bill = outlook.bill
+
+  <dl class="figures">
+    <div>
+      <dt>"Last safe start"</dt>
+      <dd>{words.last_safe(outlook.starts)}</dd>
+      <dd>{words.margin(outlook.diary.job.plan.start, outlook.starts)}</dd>
+    </div>
+    <div>
+      <dt>"Working days"</dt>
+      <dd>"{bill.days()}"</dd>
+      <dd class.bad={bill.rework_days > 0}>"{bill.rework_days} of rework"</dd>
+    </div>
+    <div>
+      <dt>"Cost"</dt>
+      <dd>{words.pounds(bill.cost())}</dd>
+      <dd class.bad={bill.rework > 0}>"{words.pounds(bill.rework)} of rework"</dd>
+    </div>
+    <div>
+      <dt>"Off site"</dt>
+      <dd>{outlook.diary.finished().map(calendar.label) else "After July"}</dd>
+      <dd>"begun {calendar.label(outlook.diary.job.plan.start)}"</dd>
+    </div>
+  </dl>
+}
+
+view Site(diary: Diary) {
+  low = diary.year[cursor.day].low
+  is_frost = diary.job.estimates.is_frost(low)
+  (a, b) = (desk.scenario.a, desk.scenario.b)
+
+  <div class="site" class.freezing={is_frost}>
+    <p class="tonight">
+      <span>"{calendar.label(cursor.day)}: {activity(diary.entries[cursor.day].work)}"</span>
+      <span class="low">"{if is_frost { "Frost" } else { "No frost" }}, {words.degrees(low)}"</span>
+    </p>
+    <Wall
+      diary={diary}
+      day={cursor.day}
+      frame_meters={max(a.length, b.length)}
+      frame_courses={max(a.courses, b.courses)}
+    />
+  </div>
+}
+
+table activity(work: Work) -> Str {
+  :idle      => "no work today"
+  :day_off   => "a day off"
+  :too_cold  => "too cold to work"
+  :laying    => "laying stone"
+  :repairing => "raking out and repointing"
+}

@@ -1,0 +1,59 @@
+// The model's numbers and verdicts, as the page says them.
+import ./model/calendar { new_year }
+import ./model/diary { Diary }
+import ./model/starts { Outcome }
+
+pub fn pounds(amount: Int) -> Text { "£{amount.with_commas()}" }
+
+pub fn degrees(tenths: Int) -> Text {
+  "{if tenths < 0 { "−" } else { "" }}{tenths.abs() / 10}.{tenths.abs() % 10} °C"
+}
+
+expect [-35, -4, 0, 120].map(degrees) == ["−3.5 °C", "−0.4 °C", "0.0 °C", "12.0 °C"]
+
+pub fn verdict(diary: Diary) -> Text {
+  numbers = diary.frostings().map(frosting => frosting.course + 1).sorted()
+  if numbers.is_empty() { return "No frost damage" }
+  noun = if numbers.first() == numbers.last() { "course" } else { "courses" }
+  "Rake out {noun} {ranges(numbers)}"
+}
+
+// Joins sorted numbers that are next to each other, and says a repeated one only once.
+fn ranges(numbers: [Int]) -> Text {
+  var runs = List<(Int, Int)>()
+  for number in numbers {
+    if runs.last() is some((_, last)) and number <= last + 1 {
+      runs[runs.size - 1].1 = number
+    } else {
+      runs.push((number, number))
+    }
+  }
+
+  runs.map(((first, last)) => if first == last { "{first}" } else { "{first}–{last}" }).join(", ")
+}
+
+expect ranges([1, 2, 2, 3, 5, 5, 7, 8]) == "1–3, 5, 7–8"
+
+pub fn last_safe(outcomes: [Outcome]) -> Text {
+  calendar.label(starts.last_safe(outcomes) else return "None")
+}
+
+// Where a starting day stands against the last safe one.
+pub fn margin(start: Int, outcomes: [Outcome]) -> Text {
+  if start >= new_year { return "if begun in autumn" }
+  last = starts.last_safe(outcomes) else return "this autumn"
+  if start > last { return "{(start - last).with_noun("day", "days")} too late" }
+  if outcomes[start] != :safe { return "but not {calendar.label(start)}" }
+
+  // A cold snap can spoil some of the days in between, so only those before it are spare.
+  spare = outcomes[start + 1..].find_where(outcome => outcome != :safe) else (last - start)
+  "{spare.with_noun("day", "days")} to spare"
+}
+
+test "the margin counts only the safe days that follow without a break" {
+  outcomes: List<Outcome> = [:safe, :safe, :frosted, :safe, :frosted, :unfinished]
+  expect [0, 2, 3, 5, new_year].map(start => margin(start, outcomes)) == [
+    "1 day to spare", "but not 3 Aug", "0 days to spare", "2 days too late", "if begun in autumn",
+  ]
+  expect margin(0, [:frosted]) == "this autumn" and last_safe([:frosted]) == "None"
+}
