@@ -23,6 +23,7 @@ body { font-variant-numeric: tabular-nums }
 
 .desk {
   display: grid;
+  grid-template-columns: minmax(0, 1fr);
   gap: 0.75rem;
   max-width: 100rem;
   margin: 0 auto;
@@ -69,3 +70,33 @@ main { display: grid; grid-template-columns: minmax(0, 1fr); gap: 0.75rem; align
 }
 
 .bad { color: var(--frosted) }
+
+.hint, .panel h2 small { margin: 0; font-size: 0.75rem; font-weight: 400; color: var(--muted-foreground) }
+
+aside {
+  display: grid;
+  grid-template-columns: repeat(auto-fit, minmax(16rem, 1fr));
+  gap: 0.75rem;
+  align-items: start;
+}
+
+.controls { display: grid; grid-template-columns: minmax(0, 1fr); gap: 0.6rem }
+.controls [role="tabpanel"] { margin: 0; padding: 0 }
+.controls [role="tablist"] { --primary: var(--plan) }
+.controls [role="tab"], .controls .segmented button { flex: 1; justify-content: center }
+.controls [role="tab"][aria-selected="true"] { color: var(--plan) }
+.controls .segmented { display: flex; width: 100% }
+.controls label { --primary: var(--plan); font-size: 0.82rem; font-weight: 400; color: var(--muted-foreground) }
+.weather { --plan: var(--cold) }
+
+@media (min-width: 1000px) {
+  .desk { grid-template-columns: 18.5rem minmax(0, 1fr) }
+
+  aside {
+    position: sticky;
+    top: 0.75rem;
+    align-self: start;
+    max-height: calc(100dvh - 1.5rem);
+    overflow-y: auto;
+  }
+}

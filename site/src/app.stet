@@ -1,8 +1,11 @@
+import widgets/toasts
 import ./cursor
 import ./model/calendar { last_day }
 import ./model/comparison { Side }
 import ./views/plan_card { PlanCard }
+import ./views/plan_controls { PlanControls }
 import ./views/wall
+import ./views/weather_controls { WeatherControls }
 
 view Page() {
   <div class="desk dark">
@@ -10,6 +13,10 @@ view Page() {
       <h1>"Lime Work Before Frost"</h1>
       <p>"One more wall this autumn, or leave it until spring?"</p>
     </header>
+    <aside aria-label="Settings">
+      <WeatherControls/>
+      <PlanControls/>
+    </aside>
     <main>
       <div class="pair">
         for side in Side.all { <PlanCard side={side}/> }
@@ -24,5 +31,6 @@ view Page() {
         on.input={cursor.go_to(value)}
       />
     </main>
+    <toasts.ToastList/>
   </div>
 }

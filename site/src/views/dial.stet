@@ -1,0 +1,46 @@
+// A slider for a whole number, with a button at each end for a single step.
+import icons { Icon }
+
+// `reading` is the number as a person would say it, with its unit.
+pub view Dial(
+  label: Str,
+  number: Int,
+  least: Int,
+  most: Int,
+  reading: Str,
+  on.turn: Int,
+  step: Int = 1,
+) {
+  <div class="dial">
+    <span class="name" aria-hidden="true">{label}</span>
+    <b class="reading" aria-hidden="true">{reading}</b>
+    <button
+      class="ghost icon"
+      tabindex="-1"
+      aria-label="{label}: step down"
+      disabled={number <= least}
+      on.click={on.turn(max(number - step, least))}
+    >
+      <Icon name={icons.minus}/>
+    </button>
+    <input
+      type="range"
+      aria-label={label}
+      aria-valuetext={reading}
+      min={least}
+      max={most}
+      step={step}
+      value={number}
+      on.input={on.turn(value)}
+    />
+    <button
+      class="ghost icon"
+      tabindex="-1"
+      aria-label="{label}: step up"
+      disabled={number >= most}
+      on.click={on.turn(min(number + step, most))}
+    >
+      <Icon name={icons.plus}/>
+    </button>
+  </div>
+}
