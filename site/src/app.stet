@@ -1,9 +1,8 @@
 import widgets/toasts
-import ./cursor
-import ./model/calendar { last_day }
 import ./model/comparison { Side }
 import ./views/plan_card { PlanCard }
 import ./views/plan_controls { PlanControls }
+import ./views/timeline { Timeline }
 import ./views/wall
 import ./views/weather_controls { WeatherControls }
 
@@ -22,14 +21,7 @@ view Page() {
         for side in Side.all { <PlanCard side={side}/> }
       </div>
       <wall.Key/>
-      <input
-        type="range"
-        aria-label="Calendar"
-        min="0"
-        max={last_day}
-        value={cursor.day}
-        on.input={cursor.go_to(value)}
-      />
+      <Timeline/>
     </main>
     <toasts.ToastList/>
   </div>

@@ -10,3 +10,5 @@ pub fn figures(tab: BrowserTab, side: Str) -> List<Text> {
 pub fn states(tab: BrowserTab, side: Str) -> List<Text> {
   tab.texts(css(".plan-{side} .course .state")).reversed()
 }
+
+pub fn date(tab: BrowserTab) -> Text { tab.texts(css(".timeline h2")).join("") }

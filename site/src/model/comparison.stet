@@ -8,9 +8,9 @@ import ./plan { Plan }
 import ./starts { Outcome }
 import ./weather { Climate, Season, Year }
 
-pub table Side | label: Str {
-  a            | "Plan A"
-  b            | "Plan B"
+pub table Side | label: Str | letter: Str {
+  a            | "Plan A"   | "A"
+  b            | "Plan B"   | "B"
 }
 
 pub fn Side.other(self) -> Side {

@@ -1,0 +1,72 @@
+// The calendar and the charts under it, which share one axis and one cursor.
+import ../cursor { Span }
+import ../model/calendar
+import ./charts { CostChart, CoverChart, NightChart }
+
+pub view Timeline() {
+  <section class="panel timeline" aria-label="Timeline">
+    <header>
+      <h2>{calendar.label(cursor.day)}</h2>
+      <p class="hint">"Drag across the calendar or the charts to move through the year."</p>
+      <div class="segmented" role="group" aria-label="Months shown">
+        for span in Span.all {
+          <button class="small" aria-pressed={span == cursor.span} on.click={cursor.show(span)}>
+            {span.label}
+          </button>
+        }
+      </div>
+    </header>
+    <Ruler/>
+    <div class="tracks">
+      <NightChart/>
+      <CoverChart/>
+      <CostChart/>
+      <Scrubber/>
+    </div>
+  </section>
+}
+
+view Ruler() {
+  <div class="ruler" class.crowded={cursor.span == :whole}>
+    for day in calendar.month_starts {
+      if day < cursor.days_shown {
+        <span class="month" style.left="{cursor.across(F64(day))}%" aria-hidden="true">
+          {calendar.month_name(day)}
+        </span>
+      }
+    }
+    <input
+      type="range"
+      aria-label="Calendar"
+      aria-valuetext={calendar.label(cursor.day)}
+      min="0"
+      max={cursor.days_shown - 1}
+      style.--half-day="{cursor.across(0.5)}%"
+      value={cursor.day}
+      on.input={cursor.go_to(value)}
+    />
+  </div>
+}
+
+// This lies over all the charts. The ruler's slider does the same job for the keyboard.
+view Scrubber() {
+  var is_held = false
+
+  fn follow(event: PointerEvent) {
+    days = event.x / event.width * F64(cursor.days_shown)
+    cursor.go_to(days.floor().to_int_clamped(0, cursor.days_shown - 1))
+  }
+
+  <div
+    class="scrubber"
+    on.pointerdown={
+      @is_held = event.button == 0
+      if @is_held { follow(event) }
+    }
+    on.pointermove={if @is_held { follow(event) }}
+    on.pointerup={@is_held = false}
+    on.pointercancel={@is_held = false}
+  >
+    <div class="needle" style.left="{cursor.across(F64(cursor.day) + 0.5)}%"></div>
+  </div>
+}

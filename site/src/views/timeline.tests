@@ -1,0 +1,82 @@
+import test_tabs { BrowserTab, css, open_blank_tab, open_tab }
+import ../model/weather { Climate }
+import ../reading { date, states }
+
+with test_tabs
+
+fn path(tab: BrowserTab, selector: Str) -> Text { tab.attribute(css(selector), "d") else "" }
+
+fn readings(tab: BrowserTab) -> List<Text> { tab.texts(css(".nights b, .covers-used b, .costs b")) }
+
+test "the calendar moves the walls and every chart's reading together" {
+  tab = open_tab("/")
+
+  // The first day's work is £480 of wages, and 8 m of mortar at £4 or £5.
+  tab.type("Calendar", "56")
+  expect date(tab) == "26 Sep" and states(tab, "a")[..2] == ["0% cured", "not laid"]
+  expect readings(tab)[1..] == ["A: 0 of 6", "B: 0 of 12", "A: £512", "B: £520"]
+
+  tab.type("Calendar", "95")
+  expect readings(tab)[..3] == ["−0.7 °C", "A: 6 of 6", "B: 12 of 12"]
+  expect tab.texts(css(".tonight .low")) == ["Frost, −0.7 °C", "Frost, −0.7 °C"]
+  expect tab.texts(css(".plan-a .covers .cover")) == ["1", "2", "3", "4", "5", "6"]
+}
+
+test "the night chart draws the chosen season, with a bar on each frost" {
+  tab = open_tab("/")
+  tab.click("Harsh")
+  year = Climate { season: :harsh }.year()[..182]
+  points = List.filled_by(182, day => "{day}.5 {-year[day].low}")
+  expect path(tab, ".nights .series") == "M{points.join("L")}"
+  expect tab.count(css(".nights .frost")) == year.count(weather => weather.low <= 0)
+}
+
+test "each plan's lines are drawn from its own covers and costs" {
+  tab = open_tab("/")
+  expect path(tab, ".costs .plan-a .series").starts_with("M0 0H56V-512H57V-1024")
+  expect path(tab, ".costs .plan-b .series").starts_with("M0 0H56V-520H57V-1040")
+  expect path(tab, ".covers-used .plan-a .limit") == "M0 -6H182"
+
+  cold = Climate {}.year().find_where(weather => weather.low <= 20) else 0
+  expect path(tab, ".covers-used .plan-a .series").starts_with("M0 0H{cold}V-6H")
+  expect path(tab, ".covers-used .plan-b .series").starts_with("M0 0H{cold}V-12H")
+}
+
+test "going back to the shorter span brings the cursor into it" {
+  tab = open_tab("/")
+  tab.click("Whole year")
+  tab.type("Calendar", "363")
+  expect date(tab) == "30 Jul" and states(tab, "a") == List.filled(12, "hard")
+  expect tab.texts(css(".costs b"))
+    == ["A: {reading.figures(tab, "a")[4]}", "B: {reading.figures(tab, "b")[4]}"]
+  tab.click("To January")
+  expect date(tab) == "29 Jan" and tab.value("Calendar") == "181"
+}
+
+test "dragging on the charts follows the pointer, stops at the edge, and ends when it's let go" {
+  tab = open_tab("/")
+  tab.resize(1440, 1100)
+  charts = css(".scrubber")
+  day = tab.bounding_box(charts).width / 182.0
+  tab.point_at(charts, day * 31.5, 20.0)
+  expect date(tab) == "19 Oct"
+  tab.pointer_down()
+  expect date(tab) == "1 Sep"
+  expect (tab.bounding_box(css(".needle")).x - tab.bounding_box(charts).x - day * 31.5).abs() < 1.0
+  tab.point_at(charts, -40.0, 20.0)
+  expect date(tab) == "1 Aug"
+  tab.pointer_up()
+  tab.point_at(charts, day * 61.5, 20.0)
+  expect date(tab) == "1 Aug"
+}
+
+test "a touch that the browser takes over doesn't leave the cursor held" {
+  tab = open_blank_tab()
+  tab.add_touch_screen()
+  tab.resize(1440, 1100)
+  tab.visit("/")
+  tab.finger_down(css(".scrubber"), 2.0, 20.0)
+  tab.cancel_touch()
+  tab.point_at(css(".scrubber"), 300.0, 20.0)
+  expect date(tab) == "1 Aug"
+}
