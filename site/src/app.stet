@@ -1,4 +1,5 @@
 import widgets/toasts
+import widgets/tooltips
 import ./model/comparison { Side }
 import ./views/plan_card { PlanCard }
 import ./views/plan_controls { PlanControls }
@@ -24,5 +25,6 @@ view Page() {
       <Timeline/>
     </main>
     <toasts.ToastList/>
+    <tooltips.Tooltips/>
   </div>
 }

@@ -1,10 +1,10 @@
 .timeline { --legend: 8.5rem; --axis: 3.2rem; --gutter: calc(var(--legend) + var(--axis)) }
 
-header { display: flex; flex-wrap: wrap; align-items: center; gap: 0.5rem }
+header { display: flex; flex-wrap: wrap; align-items: center; gap: 0.5rem; margin-bottom: 0.5rem }
 .timeline header h2 { min-width: 5.2rem; font-size: 1.4rem; color: var(--tender) }
 header .hint { flex: 1 1 14rem; margin-left: 0.3rem }
 
-.ruler { position: relative; height: 2.3rem; margin: 0.5rem 0 0 var(--gutter) }
+.ruler { position: relative; height: 2.3rem; margin: 0.25rem 0 0 var(--gutter) }
 
 .month {
   position: absolute;

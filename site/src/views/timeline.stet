@@ -2,6 +2,7 @@
 import ../cursor { Span }
 import ../model/calendar
 import ./charts { CostChart, CoverChart, NightChart }
+import ./snaps { SnapTrack }
 
 pub view Timeline() {
   <section class="panel timeline" aria-label="Timeline">
@@ -16,6 +17,7 @@ pub view Timeline() {
         }
       </div>
     </header>
+    <SnapTrack/>
     <Ruler/>
     <div class="tracks">
       <NightChart/>

@@ -1,6 +1,7 @@
 import ../desk
 import ../model/weather { Season }
 import ./dial { Dial }
+import ./snaps { SnapButtons }
 
 pub view WeatherControls() {
   climate = desk.scenario.climate
@@ -25,5 +26,14 @@ pub view WeatherControls() {
       reading="{climate.pattern} of 20"
       on.turn={desk.change(it => it.climate.pattern = value)}
     />
+    <Dial
+      label="Cold snap"
+      number={climate.snap_depth}
+      least={2}
+      most={20}
+      reading="{climate.snap_depth} °C colder"
+      on.turn={desk.change(it => it.climate.snap_depth = value)}
+    />
+    <SnapButtons/>
   </section>
 }
