@@ -48,3 +48,21 @@ pub fn line(values: [Int]) -> Text {
 }
 
 expect line([40, -7]) == "M0.5 -40L1.5 7"
+
+// Days in a row that have the same value.
+pub data Stretch<T> { first: Int, days: Int, value: T }
+
+pub fn stretches<T: Equal + Copy + Owned>(values: [T]) -> List<Stretch<T>> {
+  var found = List<Stretch<T>>()
+  for day, value in values {
+    if day > 0 and value == values[day - 1] {
+      found[found.size - 1].days += 1
+    } else {
+      found.push(Stretch { first: day, days: 1, value })
+    }
+  }
+
+  found
+}
+
+expect stretches([7, 7, 2, 7]).map(it => (it.first, it.days)) == [(0, 2), (2, 1), (3, 1)]

@@ -1,7 +1,9 @@
 // The calendar and the charts under it, which share one axis and one cursor.
 import ../cursor { Span }
 import ../model/calendar
+import ../model/comparison { Side }
 import ./charts { CostChart, CoverChart, NightChart }
+import ./lanes { Lane }
 import ./snaps { SnapTrack }
 
 pub view Timeline() {
@@ -21,6 +23,7 @@ pub view Timeline() {
     <Ruler/>
     <div class="tracks">
       <NightChart/>
+      for side in Side.all { <Lane side={side}/> }
       <CoverChart/>
       <CostChart/>
       <Scrubber/>

@@ -16,7 +16,7 @@ pub view Wall(diary: Diary, day: Day, frame_meters: Int, frame_courses: Int) {
 
   <ol class="wall" aria-label="Courses, from the top" style.--courses={frame_courses}>
     for i, course in reverse entry.courses key i {
-      <li class="course {look(course)}" style.--glow="{glow(course, diary.job)}%">
+      <li class="course {look(course).name}" style.--glow="{glow(course, diary.job)}%">
         <span class="course-number" class.doomed={@doomed.has(i)}>"{i + 1}"</span>
         <div class="bed" style.width="{length * 100 / frame_meters}%">
           <Stones course={i} length={length} laid={(laid - i * length).clamp(0, length)}/>
@@ -59,12 +59,14 @@ pub view Key() {
   </ul>
 }
 
-fn look(course: Course) -> Literal {
+pub type Look = unlaid | tender | hard | frosted
+
+pub fn look(course: Course) -> Look {
   match course.stage {
-    :unlaid => "unlaid"
-    :tender(_) => if course.is_damaged { "frosted" } else { "tender" }
-    :hard => "hard"
-    :frosted(_) => "frosted"
+    :unlaid => :unlaid
+    :tender(_) => if course.is_damaged { :frosted } else { :tender }
+    :hard => :hard
+    :frosted(_) => :frosted
   }
 }
 
