@@ -12,10 +12,12 @@ pub table Span | label: Str   | weeks: Int {
 
 pub var day: Day = opening_day
 pub var span = Span.half
+pub var is_playing = false
 
 pub live days_shown = @span.weeks * 7
 
 pub fn go_to(chosen: Day) {
+  @is_playing = false
   @day = chosen
   if chosen >= @days_shown { @span = :whole }
 }
@@ -23,6 +25,23 @@ pub fn go_to(chosen: Day) {
 pub fn show(chosen: Span) {
   @span = chosen
   @day = min(@day, @days_shown - 1)
+}
+
+// If the cursor has nowhere left to go, it plays again from the beginning.
+pub fn play_or_pause() {
+  @is_playing = not @is_playing
+  if @is_playing and @day == @days_shown - 1 { @day = 0 }
+}
+
+task play {
+  run while @is_playing
+
+  while @day < @days_shown - 1 {
+    await sleep(120ms)
+    @day = min(@day + 1, @days_shown - 1)
+  }
+
+  @is_playing = false
 }
 
 // How far across the charts a point in the year is, as a percentage. Day 3 runs from 3.0 to 4.0.

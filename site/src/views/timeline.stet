@@ -1,4 +1,5 @@
 // The calendar and the charts under it, which share one axis and one cursor.
+import icons { Icon }
 import ../cursor { Span }
 import ../model/calendar
 import ../model/comparison { Side }
@@ -9,6 +10,13 @@ import ./snaps { SnapTrack }
 pub view Timeline() {
   <section class="panel timeline" aria-label="Timeline">
     <header>
+      <button
+        class="primary icon small"
+        aria-label={if cursor.is_playing { "Pause" } else { "Play" }}
+        on.click={cursor.play_or_pause()}
+      >
+        <Icon name={if cursor.is_playing { icons.pause } else { icons.play }}/>
+      </button>
       <h2>{calendar.label(cursor.day)}</h2>
       <p class="hint">"Drag across the calendar or the charts to move through the year."</p>
       <div class="segmented" role="group" aria-label="Months shown">

@@ -1,4 +1,4 @@
-import test_tabs { BrowserTab, css, open_blank_tab, open_tab }
+import test_tabs { BrowserTab, css, open_blank_tab, open_tab, wait }
 import ../model/weather { Climate }
 import ../reading { date, states }
 
@@ -51,6 +51,30 @@ test "going back to the shorter span brings the cursor into it" {
     == ["A: {reading.figures(tab, "a")[4]}", "B: {reading.figures(tab, "b")[4]}"]
   tab.click("To January")
   expect date(tab) == "29 Jan" and tab.value("Calendar") == "181"
+}
+
+test "playing moves a day at a time, until it's paused or the calendar is moved" {
+  tab = open_tab("/")
+  tab.click("Play")
+  wait(400ms)
+  tab.click("Pause")
+  wait(1s)
+  expect date(tab) == "22 Oct"
+
+  tab.click("Play")
+  tab.type("Calendar", "10")
+  wait(1s)
+  expect date(tab) == "11 Aug" and tab.is_visible("Play")
+}
+
+test "playing stops at the end, and then starts over" {
+  tab = open_tab("/")
+  tab.type("Calendar", "179")
+  tab.click("Play")
+  wait(2s)
+  expect date(tab) == "29 Jan"
+  tab.click("Play")
+  expect date(tab) == "1 Aug"
 }
 
 test "dragging on the charts follows the pointer, stops at the edge, and ends when it's let go" {
