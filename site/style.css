@@ -69,6 +69,9 @@ main { display: grid; grid-template-columns: minmax(0, 1fr); gap: 0.75rem; align
   white-space: nowrap;
 }
 
+.report { --background: var(--panel); --card: var(--panel); --border: var(--line); display: grid; grid-template-columns: minmax(0, 1fr); gap: 0.7rem; align-content: start }
+.report h2 small { margin-left: 0.4rem }
+
 .bad { color: var(--frosted) }
 
 .hint, .panel h2 small { margin: 0; font-size: 0.75rem; font-weight: 400; color: var(--muted-foreground) }

@@ -3,6 +3,7 @@ import widgets/tooltips
 import ./model/comparison { Side }
 import ./views/plan_card { PlanCard }
 import ./views/plan_controls { PlanControls }
+import ./views/rake_out { RakeOutList }
 import ./views/timeline { Timeline }
 import ./views/wall
 import ./views/weather_controls { WeatherControls }
@@ -18,11 +19,12 @@ view Page() {
       <PlanControls/>
     </aside>
     <main>
-      <div class="pair">
+      <div id="walls" class="pair">
         for side in Side.all { <PlanCard side={side}/> }
       </div>
       <wall.Key/>
       <Timeline/>
+      <RakeOutList/>
     </main>
     <toasts.ToastList/>
     <tooltips.Tooltips/>
