@@ -72,6 +72,19 @@ main { display: grid; grid-template-columns: minmax(0, 1fr); gap: 0.75rem; align
 .report { --background: var(--panel); --card: var(--panel); --border: var(--line); display: grid; grid-template-columns: minmax(0, 1fr); gap: 0.7rem; align-content: start }
 .report h2 small { margin-left: 0.4rem }
 
+.key {
+  display: flex;
+  flex-wrap: wrap;
+  gap: 0.2rem 1.1rem;
+  margin: 0;
+  padding: 0;
+  font-size: 0.75rem;
+  color: var(--muted-foreground);
+}
+
+.key li { display: flex; align-items: center; gap: 0.4rem; margin: 0 }
+.key i { width: 1.4rem; height: 0.65rem; border-radius: 2px }
+
 .bad { color: var(--frosted) }
 
 .hint, .panel h2 small { margin: 0; font-size: 0.75rem; font-weight: 400; color: var(--muted-foreground) }

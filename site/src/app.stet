@@ -4,6 +4,7 @@ import ./model/comparison { Side }
 import ./views/plan_card { PlanCard }
 import ./views/plan_controls { PlanControls }
 import ./views/rake_out { RakeOutList }
+import ./views/seasons { SeasonTable }
 import ./views/timeline { Timeline }
 import ./views/wall
 import ./views/weather_controls { WeatherControls }
@@ -24,6 +25,7 @@ view Page() {
       </div>
       <wall.Key/>
       <Timeline/>
+      <SeasonTable/>
       <RakeOutList/>
     </main>
     <toasts.ToastList/>

@@ -1,10 +1,12 @@
 // What the mason has set, and what follows from it.
 import ./model/comparison { Comparison, Scenario, Side }
 import ./model/plan { Plan }
+import ./model/weather { Season }
 
 pub var scenario = Scenario {}
 
-pub live compared = Comparison(@scenario)
+pub live seasons = Season.all.map(season => Comparison(@scenario.in_season(season)))
+pub live compared = @seasons[Int(@scenario.climate.season)]
 
 pub fn change(make_change: pure fn(edit Scenario)) { make_change(edit @scenario) }
 

@@ -71,18 +71,6 @@
   text-shadow: 0 0 3px #000, 0 0 3px #000;
 }
 
-.key {
-  display: flex;
-  flex-wrap: wrap;
-  gap: 0.2rem 1.1rem;
-  margin: 0;
-  padding: 0;
-  font-size: 0.75rem;
-  color: var(--muted-foreground);
-}
-
-.key li { display: flex; align-items: center; gap: 0.4rem; margin: 0 }
-.key i { width: 1.4rem; height: 0.65rem; border-radius: 2px }
 .fresh { background: linear-gradient(90deg, #ffeaa0, #d9690f) }
 .set { background: var(--hard) }
 .lost { background: var(--frosted) }

@@ -1,0 +1,18 @@
+.strip { position: relative; width: clamp(11rem, 29vw, 32rem); height: 1.5rem }
+.strip svg { display: block; width: 100%; height: 100% }
+
+.strip span {
+  position: absolute;
+  top: 10%;
+  padding-left: 0.25rem;
+  border-left: 1px solid #0008;
+  font-size: 0.66rem;
+  line-height: 1.2rem;
+  color: #fff;
+}
+
+.safe { fill: #23775a; background: #23775a }
+.frosted { fill: #a8364f; background: #a8364f }
+.unfinished { fill: #3a4554; background: #3a4554 }
+.start { fill: #fff; background: #fff }
+.key i.start { width: 3px; height: 0.9rem }
