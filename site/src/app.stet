@@ -1,6 +1,7 @@
 import widgets/toasts
 import widgets/tooltips
 import ./model/comparison { Side }
+import ./views/decision { Decision }
 import ./views/plan_card { PlanCard }
 import ./views/plan_controls { PlanControls }
 import ./views/rake_out { RakeOutList }
@@ -25,6 +26,9 @@ view Page() {
       </div>
       <wall.Key/>
       <Timeline/>
+      <div class="pair">
+        for side in Side.all { <Decision side={side}/> }
+      </div>
       <SeasonTable/>
       <RakeOutList/>
     </main>

@@ -1,4 +1,5 @@
 // What the mason has set, and what follows from it.
+import widgets/toasts
 import ./model/comparison { Comparison, Scenario, Side }
 import ./model/plan { Plan }
 import ./model/weather { Season }
@@ -12,4 +13,12 @@ pub fn change(make_change: pure fn(edit Scenario)) { make_change(edit @scenario)
 
 pub fn change_plan(side: Side, make_change: pure fn(edit Plan)) {
   change(it => make_change(edit it.plan(side)))
+}
+
+pub action replace_plan(side: Side, plan: Plan, notice: Text) {
+  overlap if running
+
+  before = copy @scenario.plan(side)
+  change(it => it.plan(side) = plan)
+  if await toasts.show_with_button(notice, "Undo") { change(it => it.plan(side) = before) }
 }

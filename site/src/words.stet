@@ -34,6 +34,8 @@ fn ranges(numbers: [Int]) -> Text {
 
 expect ranges([1, 2, 2, 3, 5, 5, 7, 8]) == "1–3, 5, 7–8"
 
+pub fn last_day(diary: Diary) -> Text { calendar.label(diary.finished() else return "After July") }
+
 pub fn last_safe(outcomes: [Outcome]) -> Text {
   calendar.label(starts.last_safe(outcomes) else return "None")
 }

@@ -44,7 +44,7 @@ view Figures(outlook: Outlook) {
     </div>
     <div>
       <dt>"Off site"</dt>
-      <dd>{outlook.diary.finished().map(calendar.label) else "After July"}</dd>
+      <dd>{words.last_day(outlook.diary)}</dd>
       <dd>"begun {calendar.label(outlook.diary.job.plan.start)}"</dd>
     </div>
   </dl>

@@ -1,6 +1,5 @@
 // The settings of whichever plan is being edited.
 import widgets/tabs
-import widgets/toasts
 import ../desk
 import ../model/calendar { may_day }
 import ../model/comparison { Side }
@@ -100,13 +99,7 @@ view Settings(side: Side) {
   </button>
 }
 
-action copy_other(side: Side) {
-  overlap if running
-
-  before = desk.scenario.plan(side)
-  other = desk.scenario.plan(side.other())
-  desk.change(it => it.plan(side) = other)
-  if await toasts.show_with_button("{side.label} now matches {side.other().label}.", "Undo") {
-    desk.change(it => it.plan(side) = before)
-  }
+fn copy_other(side: Side) {
+  other = side.other()
+  desk.replace_plan(side, desk.scenario.plan(other), "{side.label} now matches {other.label}.")
 }

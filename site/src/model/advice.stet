@@ -1,0 +1,59 @@
+// Whether to take the wall on, and the single changes that might save it.
+import ./calendar { may_day, new_year, year_days }
+import ./comparison { Outlook }
+import ./diary { Diary }
+import ./job { Job }
+import ./plan { Plan, StartDay, Stock, max_stock }
+import ./starts
+
+pub type Remedy = start_on(StartDay) | stock(Stock) | wait_for_spring
+
+pub fn Remedy.applied_to(self, plan: Plan) -> Plan {
+  match self {
+    :start_on(start) => Plan { ..plan, start }
+    :stock(stock) => Plan { ..plan, stock }
+    :wait_for_spring => Plan { ..plan, start: may_day }
+  }
+}
+
+// The same job with this one change, in the same weather.
+pub fn Remedy.tried_on(self, diary: Diary) -> Diary {
+  claim result.year == diary.year
+
+  Diary(Job { ..diary.job, plan: @applied_to(diary.job.plan) }, diary.year)
+}
+
+pub fn is_safe(outlook: Outlook) -> Bool {
+  start = outlook.diary.job.plan.start
+  start < new_year and outlook.starts[start] == :safe
+}
+
+pub fn remedies(outlook: Outlook) -> List<Remedy> {
+  diary = outlook.diary
+  var found = List<Remedy>()
+  if not is_safe(outlook) and starts.last_safe(outlook.starts) is some(day) {
+    found.push(:start_on(day))
+  }
+
+  if diary.totals().frostings > 0 and enough_covers(diary) is some(stock) {
+    found.push(:stock(stock))
+  }
+
+  if diary.job.plan.start != may_day { found.push(:wait_for_spring) }
+  found
+}
+
+// The smallest stock that saves every course, which is what the busiest frost would call for.
+fn enough_covers(diary: Diary) -> Stock? {
+  ample = Remedy.stock(max_stock).tried_on(diary)
+  if ample.totals().frostings > 0 { return none }
+
+  var most = 0
+  for day in 0..year_days {
+    if ample.job.estimates.is_frost(ample.year[day].low) {
+      most = max(most, ample.entries[day].covers_in_use())
+    }
+  }
+
+  Stock.of(most)
+}

@@ -1,0 +1,24 @@
+import ./comparison { Comparison, Scenario }
+import ./samples { small_job, year_with_frosts }
+import ./weather { Climate }
+
+test "the advised stock saves the wall, and one cover fewer doesn't" (job: Job, climate: Climate) {
+  diary = Diary(job, climate.year())
+  stock = enough_covers(diary) else return
+  expect Remedy.stock(stock).tried_on(diary).totals().frostings == 0
+  expect stock == 0 or Remedy.stock(stock - 1).tried_on(diary).totals().frostings > 0
+}
+
+test "two tender courses need two covers each" {
+  expect enough_covers(Diary(small_job(), year_with_frosts([4]))) == 4
+}
+
+test "spring is all that's left for a wall that no start or stock can save" {
+  var scenario = Scenario {
+    a: Plan { length: 30, courses: 16, crew: 6, start: 80, mortar: :putty },
+  }
+
+  scenario.estimates.cover_length = 2
+  scenario.estimates.putty_days = 60
+  expect remedies(Comparison(scenario).of(:a)) == [:wait_for_spring]
+}

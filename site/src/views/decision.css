@@ -1,0 +1,18 @@
+.plan-tag { margin-right: 0.4rem }
+.answer { margin: 0; font-size: 1.05rem; color: var(--plan) }
+
+ul { margin: -0.3rem 0 0; padding: 0 }
+
+li {
+  display: grid;
+  grid-template-columns: 8.6rem 1fr auto;
+  gap: 0.75rem;
+  align-items: center;
+  margin: 0;
+  padding: 0.4rem 0;
+  border-top: 1px solid var(--line);
+  line-height: 1.3;
+}
+
+small { display: block; font-size: 0.75rem; color: var(--muted-foreground) }
+.price { text-align: right }

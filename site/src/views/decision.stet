@@ -1,0 +1,80 @@
+// The page's answer for one plan, and what else the mason could do.
+import ../desk
+import ../model/advice { Remedy }
+import ../model/bill
+import ../model/calendar
+import ../model/comparison { Side }
+import ../model/weather { Season }
+import ../words
+
+pub view Decision(side: Side) {
+  live remedies = advice.remedies(desk.compared.of(side))
+
+  <section
+    class="panel report decision plan-{side.name}"
+    aria-label="Advice for {side.label}"
+    tabindex="-1"
+  >
+    <h2><span class="plan-tag">{side.label}</span>" Take it on, or wait?"</h2>
+    <p class="answer">{answer(side)}</p>
+    if not @remedies.is_empty() {
+      <p class="hint">"With one change, in this {desk.scenario.climate.season.name} season:"</p>
+      <ul>
+        for remedy in @remedies key label(remedy) { <Alternative side={side} remedy={remedy}/> }
+      </ul>
+    }
+  </section>
+}
+
+fn answer(side: Side) -> Text {
+  harmful = Season.all.filter(season => desk.seasons[Int(season)].of(side).bill.rework > 0)
+  if harmful.size == Season.all.size {
+    return "Not like this. It loses courses in all three seasons."
+  }
+
+  if not harmful.is_empty() {
+    names = harmful.map(season => season.name).join(" or ")
+    return "It's a gamble. It loses courses if the season is {names}."
+  }
+
+  if desk.seasons.all(compared => advice.is_safe(compared.of(side))) {
+    "Take it on. In this run of weather, it's safe in all three seasons."
+  } else {
+    "It takes no damage in any season, but don't count on a wall before the new year."
+  }
+}
+
+fn label(remedy: Remedy) -> Text {
+  match remedy {
+    :start_on(day) => "Start on {calendar.label(day)}"
+    :stock(stock) => "Stock {stock.with_noun("cover", "covers")}"
+    :wait_for_spring => "Wait until 1 May"
+  }
+}
+
+view Alternative(side: Side, remedy: Remedy) {
+  live tried = remedy.tried_on(desk.compared.of(side).diary)
+  live cost = bill.total(@tried).cost()
+  live saving = desk.compared.of(side).bill.cost() - @cost
+
+  fn adopt(click: PointerEvent) {
+    // The list changes at once, so the second half of a double click lands on another remedy.
+    if click.click_count > 1 { return }
+    desk.replace_plan(side, @tried.job.plan, "{side.label}: {label(remedy)}.")
+  }
+
+  <li>
+    <button class="small" on.click={adopt(event)}>{label(remedy)}</button>
+    <span>{words.verdict(@tried)}<small>"Off site: {words.last_day(@tried)}"</small></span>
+    <span class="price">
+      <b>{words.pounds(@cost)}</b>
+      <small>
+        if @saving == 0 {
+          "the same"
+        } else {
+          "{words.pounds(@saving.abs())} {if @saving > 0 { "less" } else { "more" }}"
+        }
+      </small>
+    </span>
+  </li>
+}

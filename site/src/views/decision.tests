@@ -1,0 +1,49 @@
+import test_tabs { css, open_tab }
+import ../reading { figures }
+
+with test_tabs
+
+test "each alternative comes out as it said it would, and can be undone" {
+  choice = each(0..3)
+  tab = open_tab("/")
+  before = figures(tab, "a")
+  labels = tab.texts(css(".decision.plan-a button"))
+
+  // Nine courses are tender at the first frost, and each needs three covers.
+  expect labels == ["Start on 14 Sep", "Stock 27 covers", "Wait until 1 May"]
+  promised = tab.texts(css(".decision.plan-a .price b"))[choice]
+  tab.click(css(".decision.plan-a button", text: labels[choice]))
+  expect tab.texts(css(".plan-a .verdict")) == ["No frost damage"]
+  expect figures(tab, "a")[4] == promised
+
+  tab.click("Undo")
+  expect figures(tab, "a") == before
+}
+
+test "waiting for spring saves all that the covers and the rework cost" {
+  tab = open_tab("/")
+  expect figures(tab, "a")[4] == "£17,004"
+
+  // The bare wall is 18 × £480 + 144 × £4.
+  expect tab.texts(css(".decision.plan-a li:last-child :is(b, small)"))
+    == ["Off site: 24 May", "£9,216", "£7,788 less"]
+}
+
+test "the answer goes by all three seasons" {
+  tab = open_tab("/")
+  answer = css(".plan-a .answer")
+  expect tab.has_text(answer, "if the season is ordinary or harsh.")
+  expect tab.has_text(css(".plan-b .answer"), "if the season is harsh.")
+  tab.type("Start date", "0")
+  expect tab.has_text(answer, "Take it on.")
+  tab.type("Start date", "85")
+  expect tab.has_text(answer, "Not like this.")
+  tab.type("Start date", "273")
+  expect tab.has_text(answer, "don't count on a wall before the new year")
+}
+
+test "a double click adopts only the remedy that was under the pointer" {
+  tab = open_tab("/")
+  tab.double_click("Start on 14 Sep")
+  expect tab.value("Start date") == "44"
+}
