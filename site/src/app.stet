@@ -2,6 +2,7 @@ import widgets/toasts
 import widgets/tooltips
 import ./model/comparison { Side }
 import ./views/decision { Decision }
+import ./views/estimates_panel { EstimatesPanel }
 import ./views/plan_card { PlanCard }
 import ./views/plan_controls { PlanControls }
 import ./views/rake_out { RakeOutList }
@@ -15,6 +16,7 @@ view Page() {
     <header class="masthead">
       <h1>"Lime Work Before Frost"</h1>
       <p>"One more wall this autumn, or leave it until spring?"</p>
+      <a href="#estimates">"All figures are estimates. See the rules"</a>
     </header>
     <aside aria-label="Settings">
       <WeatherControls/>
@@ -31,6 +33,7 @@ view Page() {
       </div>
       <SeasonTable/>
       <RakeOutList/>
+      <EstimatesPanel/>
     </main>
     <toasts.ToastList/>
     <tooltips.Tooltips/>

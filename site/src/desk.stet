@@ -1,6 +1,7 @@
 // What the mason has set, and what follows from it.
 import widgets/toasts
 import ./model/comparison { Comparison, Scenario, Side }
+import ./model/estimates { Estimates }
 import ./model/plan { Plan }
 import ./model/weather { Season }
 
@@ -21,4 +22,14 @@ pub action replace_plan(side: Side, plan: Plan, notice: Text) {
   before = copy @scenario.plan(side)
   change(it => it.plan(side) = plan)
   if await toasts.show_with_button(notice, "Undo") { change(it => it.plan(side) = before) }
+}
+
+pub action restore_estimates() {
+  overlap if running
+
+  before = copy @scenario.estimates
+  change(it => it.estimates = Estimates {})
+  if await toasts.show_with_button("The estimates have been restored.", "Undo") {
+    change(it => it.estimates = before)
+  }
 }

@@ -45,7 +45,7 @@ pub data Estimates {
   cover_price: CoverPrice = 1,
 }
 
-pub fn Estimates.curing_days(self, mortar: Mortar) -> CuringDays {
+pub fn Estimates.curing_days(self, mortar: Mortar) -> edit CuringDays {
   match mortar {
     :nhl5 => @nhl5_days
     :nhl35 => @nhl35_days

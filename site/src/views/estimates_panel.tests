@@ -1,0 +1,69 @@
+import test_tabs { css, open_tab }
+import ../reading { figures, states }
+
+with test_tabs
+
+test "every rule is labeled as an estimate, and the curing bars follow their dials" {
+  tab = open_tab("/")
+  expect tab.texts(css(".rule .badge")) == List.filled(4, "Estimate")
+  tab.type("Curing stops at", "6")
+  tab.type("Full speed from", "16")
+  expect tab.texts(css(".worth li"))
+    == ["0% 4 °C", "20% 8 °C", "60% 12 °C", "100% 16 °C", "100% 20 °C"]
+}
+
+test "a wall worked out by hand from the mason's own estimates" {
+  tab = open_tab("/")
+
+  // Each day of early August is now a whole curing day, and the crew lays one course a day.
+  for (dial, number) in [
+    ("Start date", 0), ("Height", 7), ("Full speed from", 10), ("A dry day is worth", 100),
+    ("NHL 3.5 needs", 5), ("A mason lays", 6), ("Working week", 7), ("A mason repoints", 2),
+    ("A mason costs", 100), ("A cover's length", 6), ("Using a cover", 3), ("Cold snap", 20),
+  ] {
+    tab.type(dial, "{number}")
+  }
+
+  tab.type("Calendar", "6")
+  expect states(tab, "a")
+    == ["hard", "hard", "80% cured", "60% cured", "40% cured", "20% cured", "0% cured"]
+  expect tab.attribute(css(".plan-a .course:first-child"), "style")?.contains("--glow: 100%")
+    == true
+  expect tab.attribute(css(".plan-a .course:nth-child(5)"), "style")?.contains("--glow: 40%")
+    == true
+
+  tab.click("Cold snap, 8 Aug to 14 Aug")
+  tab.type("Calendar", "8")
+  expect states(tab, "a")[1..]
+    == ["hard", "rake out", "rake out", "40%, covered", "20%, covered", "0%, covered"]
+
+  // Building is 7 × £200 + 84 × £4, covers are 7 × 6 × £3, and rework is 2 × (3 × £200 + 12 × £4).
+  expect figures(tab, "a")[2..7] == ["13", "6 of rework", "£3,158", "£1,296 of rework", "6 May"]
+  tab.click("Leave repairs until 1 May")
+  expect figures(tab, "a")[2..7] == ["13", "6 of rework", "£3,158", "£1,296 of rework", "20 Aug"]
+}
+
+test "the temperature dials decide what counts as frost, cover weather and working weather" {
+  tab = open_tab("/")
+
+  // The night of 19 October is 3.8 °C, after a day of 8.6 °C, and 4 November's is −0.7 °C.
+  tab.type("Cover up within", "4")
+  expect tab.texts(css(".covers-used b")) == ["A: 6 of 6", "B: 12 of 12"]
+  tab.type("No work below", "9")
+  expect tab.has_text(css(".plan-a .tonight"), "too cold to work")
+  tab.type("Calendar", "95")
+  tab.type("Frost at or below", "-1")
+  expect tab.has_text(css(".plan-a .tonight"), "No frost")
+    and tab.count(css(".course.frosted")) == 0
+}
+
+test "restoring the estimates leaves the plans alone, and can be undone" {
+  tab = open_tab("/")
+  expect tab.is_disabled("Restore the estimates")
+  tab.type("Lime putty needs", "50")
+  tab.type("Crew", "5")
+  tab.click("Restore the estimates")
+  expect tab.value("Lime putty needs") == "35" and tab.value("Crew") == "5"
+  tab.click("Undo")
+  expect tab.value("Lime putty needs") == "50"
+}
