@@ -1,5 +1,7 @@
+import widgets/dialog
 import widgets/toasts
 import widgets/tooltips
+import ./desk
 import ./model/comparison { Side }
 import ./views/decision { Decision }
 import ./views/estimates_panel { EstimatesPanel }
@@ -17,6 +19,7 @@ view Page() {
       <h1>"Lime Work Before Frost"</h1>
       <p>"One more wall this autumn, or leave it until spring?"</p>
       <a href="#estimates">"All figures are estimates. See the rules"</a>
+      <button class="small ghost" on.click={desk.start_over()}>"Start over"</button>
     </header>
     <aside aria-label="Settings">
       <WeatherControls/>
@@ -35,6 +38,7 @@ view Page() {
       <RakeOutList/>
       <EstimatesPanel/>
     </main>
+    <dialog.ConfirmDialog/>
     <toasts.ToastList/>
     <tooltips.Tooltips/>
   </div>

@@ -1,4 +1,5 @@
-import test_tabs { css, open_tab }
+import test_tabs { becomes_true, css, open_tab }
+import ./reading { figures }
 
 with test_tabs
 
@@ -9,4 +10,46 @@ test "the page opens on two plans, only one of which survives the first frost" {
   expect tab.texts(css(".plan-b .verdict")) == ["No frost damage"]
   tab.type("Calendar", "0")
   expect tab.texts(css(".state")) == List.filled(24, "not laid")
+}
+
+test "plans, weather and estimates outlast a reload, until she starts over" {
+  tab = open_tab("/")
+  opening = figures(tab, "a")
+  tab.type("Crew", "4")
+  tab.type("A mason costs", "300")
+  tab.click("Snap this week")
+  changed = figures(tab, "a")
+  tab.reload()
+  tab.click("Start over")
+  tab.press("escape")
+  expect figures(tab, "a") == changed and changed != opening
+
+  tab.click("Start over")
+  tab.click("Reset everything")
+  expect figures(tab, "a") == opening
+}
+
+test "two tabs keep each other's changes" {
+  (first, second) = (open_tab("/"), open_tab("/"))
+  first.type("Crew", "4")
+  second.type("Length", "20")
+  expect becomes_true(2s, () => first.value("Length") == "20" and second.value("Crew") == "4")
+}
+
+test "a saved plan that's out of range is set aside" {
+  tab = open_tab("/")
+  tab.store(:local, "scenario", `{"a":{"crew":5}}`)
+  tab.reload()
+  expect tab.value("Crew") == "5"
+  tab.store(:local, "scenario", `{"a":{"crew":0}}`)
+  tab.reload()
+  expect tab.value("Crew") == "2"
+}
+
+test "the model still works when nothing can be saved" {
+  tab = open_tab("/")
+  tab.set_storage_full(true)
+  tab.type("Start date", "0")
+  tab.type("Crew", "4")
+  expect figures(tab, "a")[2] == "9"
 }

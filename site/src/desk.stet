@@ -1,16 +1,19 @@
 // What the mason has set, and what follows from it.
+import storage
+import widgets/dialog
 import widgets/toasts
 import ./model/comparison { Comparison, Scenario, Side }
 import ./model/estimates { Estimates }
 import ./model/plan { Plan }
 import ./model/weather { Season }
 
-pub var scenario = Scenario {}
+live saved = storage.slot("scenario", Scenario {})
 
+pub live scenario = @saved.value
 pub live seasons = Season.all.map(season => Comparison(@scenario.in_season(season)))
 pub live compared = @seasons[Int(@scenario.climate.season)]
 
-pub fn change(make_change: pure fn(edit Scenario)) { make_change(edit @scenario) }
+pub fn change(make_change: pure fn(edit Scenario)) { @saved.change(make_change) }
 
 pub fn change_plan(side: Side, make_change: pure fn(edit Plan)) {
   change(it => make_change(edit it.plan(side)))
@@ -31,5 +34,19 @@ pub action restore_estimates() {
   change(it => it.estimates = Estimates {})
   if await toasts.show_with_button("The estimates have been restored.", "Undo") {
     change(it => it.estimates = before)
+  }
+}
+
+pub action start_over() {
+  skip if running
+
+  detail = "Both plans, the weather and the estimates go back to how they began."
+  if await dialog.confirm(
+    "Start over?",
+    detail: detail,
+    accept: "Reset everything",
+    is_destructive: true,
+  ) {
+    @saved.set(Scenario {})
   }
 }
