@@ -11,12 +11,21 @@
   --cold: #84c5ff;
   --panel: #121821;
   --line: #252f3d;
+  --background: var(--panel);
+  --card: var(--panel);
+  --popover: #1a222e;
+  --muted: #1a222e;
+  --secondary: #232d3b;
+  --accent: #293545;
+  --border: var(--line);
   --font-size: 14px;
   --radius: 6px;
 }
 
 .plan-a { --plan: #c4e86b }
 .plan-b { --plan: #c2a8ff }
+.controls.plan-a { @palette { color: #c4e86b; gray: cool } }
+.controls.plan-b { @palette { color: #c2a8ff; gray: cool } }
 
 html, body { background: #0a0e14 }
 body { font-variant-numeric: tabular-nums }
@@ -27,7 +36,7 @@ body { font-variant-numeric: tabular-nums }
   gap: 0.75rem;
   max-width: 100rem;
   margin: 0 auto;
-  padding: 0.75rem 1rem 2rem;
+  padding: 0.5rem 1rem 2rem;
   background: none;
 }
 
@@ -69,7 +78,7 @@ main { display: grid; grid-template-columns: minmax(0, 1fr); gap: 0.75rem; align
   white-space: nowrap;
 }
 
-.report { --background: var(--panel); --card: var(--panel); --border: var(--line); display: grid; grid-template-columns: minmax(0, 1fr); gap: 0.7rem; align-content: start }
+.report { display: grid; grid-template-columns: minmax(0, 1fr); gap: 0.7rem; align-content: start }
 .report h2 small { margin-left: 0.4rem }
 
 .key {
@@ -87,7 +96,7 @@ main { display: grid; grid-template-columns: minmax(0, 1fr); gap: 0.75rem; align
 
 .bad { color: var(--frosted) }
 
-.hint, .panel h2 small { margin: 0; font-size: 0.75rem; font-weight: 400; color: var(--muted-foreground) }
+.hint, .panel h2 small { margin: 0; font-size: 0.75rem; font-weight: 400; letter-spacing: 0; color: var(--muted-foreground) }
 
 aside {
   display: grid;
@@ -98,12 +107,10 @@ aside {
 
 .controls { display: grid; grid-template-columns: minmax(0, 1fr); gap: 0.6rem }
 .controls [role="tabpanel"] { margin: 0; padding: 0 }
-.controls [role="tablist"] { --primary: var(--plan) }
 .controls [role="tab"], .controls .segmented button { flex: 1; justify-content: center }
 .controls [role="tab"][aria-selected="true"] { color: var(--plan) }
 .controls .segmented { display: flex; width: 100% }
-.controls label { --primary: var(--plan); font-size: 0.82rem; font-weight: 400; color: var(--muted-foreground) }
-.weather { --plan: var(--cold) }
+.controls label { font-size: 0.82rem; font-weight: 400; color: var(--muted-foreground) }
 
 @media (min-width: 1000px) {
   .desk { grid-template-columns: 18.5rem minmax(0, 1fr) }

@@ -8,6 +8,7 @@ import ./views/estimates_panel { EstimatesPanel }
 import ./views/plan_card { PlanCard }
 import ./views/plan_controls { PlanControls }
 import ./views/rake_out { RakeOutList }
+import ./views/scoreboard { Scoreboard }
 import ./views/seasons { SeasonTable }
 import ./views/timeline { Timeline }
 import ./views/wall
@@ -24,6 +25,7 @@ view Page() {
     <aside aria-label="Settings">
       <WeatherControls/>
       <PlanControls/>
+      <Scoreboard/>
     </aside>
     <main>
       <div id="walls" class="pair">

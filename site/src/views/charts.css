@@ -1,5 +1,5 @@
-.plot { position: relative; height: 3.9rem }
-.nights .plot { height: 5.5rem }
+.plot { position: relative; height: 3.6rem }
+.nights .plot { height: 5rem }
 
 svg { position: absolute; width: 100%; height: 100%; overflow: visible }
 

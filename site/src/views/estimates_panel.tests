@@ -39,6 +39,8 @@ test "a wall worked out by hand from the mason's own estimates" {
 
   // Building is 7 × £200 + 84 × £4, covers are 7 × 6 × £3, and rework is 2 × (3 × £200 + 12 × £4).
   expect figures(tab, "a")[2..7] == ["13", "6 of rework", "£3,158", "£1,296 of rework", "6 May"]
+  expect tab.texts(css(".scoreboard .plan-a > *"))
+    == ["A: last safe {figures(tab, "a")[0]}", "2 repairs, £3,158 in all"]
   tab.click("Leave repairs until 1 May")
   expect figures(tab, "a")[2..7] == ["13", "6 of rework", "£3,158", "£1,296 of rework", "20 Aug"]
 }

@@ -1,7 +1,7 @@
-.plan-card { display: flex; flex-direction: column; gap: 0.6rem; overflow: hidden }
+.plan-card { display: flex; flex-direction: column; gap: 0.4rem; overflow: hidden }
 
-header { display: flex; align-items: baseline; gap: 0.7rem }
-.verdict { margin: 0; font-size: 1.1rem; font-weight: 600 }
+header { display: flex; flex-wrap: wrap; align-items: baseline; gap: 0.1rem 0.6rem }
+.verdict { margin: 0 auto 0 0; font-size: 1.05rem; font-weight: 600 }
 
 .figures {
   display: grid;

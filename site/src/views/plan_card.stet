@@ -5,6 +5,7 @@ import ../model/calendar
 import ../model/comparison { Outlook, Side }
 import ../model/crew { Work }
 import ../model/diary { Diary }
+import ../model/plan { Plan }
 import ../words
 import ./wall { Wall }
 
@@ -17,10 +18,16 @@ pub view PlanCard(side: Side) {
       <p class="verdict" class.bad={@outlook.diary.totals().frostings > 0}>
         {words.verdict(@outlook.diary)}
       </p>
+      <p class="hint recipe">{recipe(@outlook.diary.job.plan)}</p>
     </header>
     <Figures outlook={@outlook}/>
     <Site diary={@outlook.diary}/>
   </section>
+}
+
+fn recipe(plan: Plan) -> Text {
+  crew = plan.crew.with_noun("mason", "masons")
+  "{plan.length} m · {plan.mortar.label} · {crew} · {plan.stock.with_noun("cover", "covers")}"
 }
 
 view Figures(outlook: Outlook) {

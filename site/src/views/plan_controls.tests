@@ -16,6 +16,7 @@ test "size, crew, mortar and start all reach the figures" {
   expect figures(tab, "a")[2..]
     == ["6", "0 of rework", "£4,670", "£0 of rework", "10 Aug", "begun 3 Aug"]
   expect states(tab, "a") == List.filled(7, "hard")
+  expect tab.is_visible("10 m · NHL 5 · 3 masons · 6 covers")
   expect tab.is_visible("1.05 m, 7 courses")
   expect tab.is_visible("3 to a course, so enough for 2 courses.")
   expect figures(tab, "b") == other

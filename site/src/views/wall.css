@@ -1,5 +1,5 @@
 .wall {
-  --height: 13.5rem;
+  --height: 12.5rem;
   display: grid;
   grid-auto-rows: min(calc(var(--height) / var(--courses)), 1.6rem);
   align-content: end;

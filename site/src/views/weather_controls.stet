@@ -6,7 +6,7 @@ import ./snaps { SnapButtons }
 pub view WeatherControls() {
   climate = desk.scenario.climate
 
-  <section class="panel controls weather" aria-label="Weather">
+  <section class="panel controls" aria-label="Weather">
     <h2>"Weather " <small>"made up, and the same for both"</small></h2>
     <div class="segmented" role="group" aria-label="Season">
       for season in Season.all {

@@ -1,0 +1,19 @@
+// This stays in sight while she scrolls down to change an estimate, so that she sees what it does.
+import ../desk
+import ../model/comparison { Side }
+import ../words
+
+pub view Scoreboard() {
+  <section class="panel scoreboard" aria-label="At a glance">
+    for side in Side.all {
+      outlook = desk.compared.of(side)
+      repairs = outlook.diary.totals().frostings
+      <p class="plan-{side.name}">
+        <b>"{side.letter}: last safe {words.last_safe(outlook.starts)}"</b>
+        <span class.bad={repairs > 0}>
+          "{repairs.with_noun("repair", "repairs")}, {words.pounds(outlook.bill.cost())} in all"
+        </span>
+      </p>
+    }
+  </section>
+}
