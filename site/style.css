@@ -11,13 +11,6 @@
   --cold: #84c5ff;
   --panel: #121821;
   --line: #252f3d;
-  --background: var(--panel);
-  --card: var(--panel);
-  --popover: #1a222e;
-  --muted: #1a222e;
-  --secondary: #232d3b;
-  --accent: #293545;
-  --border: var(--line);
   --font-size: 14px;
   --radius: 6px;
 }
@@ -26,6 +19,17 @@
 .plan-b { --plan: #c2a8ff }
 .controls.plan-a { @palette { color: #c4e86b; gray: cool } }
 .controls.plan-b { @palette { color: #c2a8ff; gray: cool } }
+
+/* The surfaces are the blue of a night sky, whichever palette colors the controls. */
+:root, .panel.controls {
+  --background: var(--panel);
+  --card: var(--panel);
+  --popover: #1a222e;
+  --muted: #1a222e;
+  --secondary: #232d3b;
+  --accent: #293545;
+  --border: var(--line);
+}
 
 html, body { background: #0a0e14 }
 body { font-variant-numeric: tabular-nums }
@@ -52,6 +56,8 @@ body { font-variant-numeric: tabular-nums }
 .masthead p { margin: 0 auto 0 0; color: var(--muted-foreground) }
 
 main { display: grid; grid-template-columns: minmax(0, 1fr); gap: 0.75rem; align-content: start }
+
+#walls { display: grid; grid-template-columns: 1fr 1fr; gap: 0.75rem }
 
 .pair {
   display: grid;
@@ -122,4 +128,11 @@ aside {
     max-height: calc(100dvh - 1.5rem);
     overflow-y: auto;
   }
+}
+
+/* In one column, the walls and their calendar come before the settings. */
+@media (width < 1000px) {
+  main { display: contents }
+  .masthead, #walls, .wall-key, .timeline { order: -1 }
+  .desk { padding-inline: 0.5rem }
 }

@@ -28,7 +28,7 @@ view Page() {
       <Scoreboard/>
     </aside>
     <main>
-      <div id="walls" class="pair">
+      <div id="walls">
         for side in Side.all { <PlanCard side={side}/> }
       </div>
       <wall.Key/>

@@ -53,3 +53,10 @@ test "the model still works when nothing can be saved" {
   tab.type("Crew", "4")
   expect figures(tab, "a")[2] == "9"
 }
+
+test "the page fits a phone, a tablet and a small laptop" {
+  tab = open_tab("/")
+  tab.resize(each(360, 768, 1024), 800)
+  tab.click("Whole year")
+  expect not tab.overflows_horizontally(css("html"))
+}

@@ -1,4 +1,4 @@
-.plan-card { display: flex; flex-direction: column; gap: 0.4rem; overflow: hidden }
+.plan-card { container-type: inline-size; display: flex; flex-direction: column; gap: 0.4rem; overflow: hidden }
 
 header { display: flex; flex-wrap: wrap; align-items: baseline; gap: 0.1rem 0.6rem }
 .verdict { margin: 0 auto 0 0; font-size: 1.05rem; font-weight: 600 }
@@ -7,7 +7,7 @@ header { display: flex; flex-wrap: wrap; align-items: baseline; gap: 0.1rem 0.6r
   display: grid;
   grid-template-columns: repeat(4, auto);
   gap: 0.5rem;
-  margin: 0 0 auto;
+  margin: auto 0 0;
   font-size: 0.75rem;
   color: var(--muted-foreground);
 }
@@ -38,6 +38,20 @@ header { display: flex; flex-wrap: wrap; align-items: baseline; gap: 0.1rem 0.6r
 
 .freezing .low { color: var(--cold); font-weight: 600 }
 
-@media (max-width: 480px) {
+@container (max-width: 30rem) {
+  .recipe { width: 100% }
+}
+
+@container (max-width: 21rem) {
   .figures { grid-template-columns: 1fr 1fr }
+}
+
+@container (max-width: 15rem) {
+  .verdict { width: 100%; font-size: 0.8rem }
+  .figures { grid-template-columns: 1fr; gap: 0.3rem; font-size: 0.7rem }
+  .figures div { display: grid; grid-template-columns: 1fr auto; align-items: baseline }
+  .figures dt { font-size: 0.72rem }
+  .figures dt + dd { font-size: 0.95rem }
+  .figures dd + dd { grid-column: 1 / -1; text-align: right }
+  .tonight { flex-direction: column; font-size: 0.7rem; white-space: nowrap }
 }

@@ -57,6 +57,7 @@ pub view RakeOutList() {
       table={@table}
       label="Frosted courses"
       empty="Neither plan loses a course in this weather. Try a harsher season, or a cold snap."
+      cards={false}
       style.max-height="26rem"
     >
       view cell(row, field) {

@@ -9,7 +9,14 @@ pub view Scoreboard() {
       outlook = desk.compared.of(side)
       repairs = outlook.diary.totals().frostings
       <p class="plan-{side.name}">
-        <b>"{side.letter}: last safe {words.last_safe(outlook.starts)}"</b>
+        <b>
+          "{side.letter}: "
+          if outlook.starts.has(:safe) {
+            "last safe {words.last_safe(outlook.starts)}"
+          } else {
+            "no safe start"
+          }
+        </b>
         <span class.bad={repairs > 0}>
           "{repairs.with_noun("repair", "repairs")}, {words.pounds(outlook.bill.cost())} in all"
         </span>

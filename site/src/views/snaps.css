@@ -17,11 +17,8 @@
   overflow: hidden;
 }
 
+.weeks :global(svg) { max-width: 85% }
 .weeks button:hover { background: #2b4463; color: var(--cold) }
 .weeks button[aria-pressed="true"] { background: var(--cold); color: #0b2038 }
 
 .snap-buttons { display: grid; grid-template-columns: 1fr auto; gap: 0.4rem }
-
-@media (max-width: 700px) {
-  .weeks :global(svg) { display: none }
-}

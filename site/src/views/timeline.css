@@ -36,6 +36,8 @@ header .hint { flex: 1 1 14rem; margin-left: 0.3rem }
 .timeline :global(.legend b) { color: var(--plan, inherit); font-weight: 600 }
 .timeline :global(.legend small) { font-size: 0.7rem }
 
+.footnote { margin-top: 0.7rem }
+
 .scrubber { position: absolute; inset: 0 0 0 var(--gutter); cursor: ew-resize; touch-action: pan-y }
 
 .needle {
@@ -49,7 +51,24 @@ header .hint { flex: 1 1 14rem; margin-left: 0.3rem }
 
 @media (max-width: 700px) {
   .timeline { --legend: 0rem; --axis: 2.6rem }
-  .timeline :global(.legend) { grid-column: 1 / -1; display: flex; align-items: baseline; gap: 0.6rem; margin-block: 0.3rem }
+  header .hint { order: 1; margin: 0 }
+  header .segmented { margin-left: auto }
+  .timeline header h2 { min-width: 4.2rem; font-size: 1.2rem }
+
+  /* Each legend moves above its chart, and hides the needle that would run through its words. */
+  .timeline :global(.legend) {
+    grid-column: 1 / -1;
+    z-index: 1;
+    display: flex;
+    align-items: baseline;
+    gap: 0.6rem;
+    margin-bottom: 0.3rem;
+    background: var(--panel);
+    white-space: nowrap;
+    overflow: hidden;
+    pointer-events: none;
+  }
+
   .timeline :global(.legend + *) { grid-column: 2 }
   .crowded .month:nth-child(even) { display: none }
 }

@@ -36,6 +36,10 @@ pub view Timeline() {
       <CostChart/>
       <Scrubber/>
     </div>
+    <p class="hint footnote">
+      "The blocks under each plan's courses are its working days, which are pink for rework. "
+      "Dashed lines mark the frost point and each plan's stock of covers."
+    </p>
   </section>
 }
 

@@ -74,3 +74,10 @@
 .fresh { background: linear-gradient(90deg, #ffeaa0, #d9690f) }
 .set { background: var(--hard) }
 .lost { background: var(--frosted) }
+
+/* On a phone both walls stay side by side, and their words are left to screen readers. */
+@container (max-width: 15rem) {
+  .wall { --height: 10rem }
+  .course { position: relative; grid-template-columns: 0.8rem 1fr; font-size: 0.6rem }
+  .state { position: absolute; clip-path: inset(50%) }
+}

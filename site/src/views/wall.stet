@@ -50,7 +50,7 @@ view Blankets(covers: Covers) {
 }
 
 pub view Key() {
-  <ul class="key" aria-label="Key to the walls">
+  <ul class="key wall-key" aria-label="Key to the walls">
     <li><i class="fresh"></i>"Tender: the brighter, the less cured"</li>
     <li><i class="set"></i>"Hard"</li>
     <li><i class="cover"></i>"A numbered cover"</li>
