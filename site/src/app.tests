@@ -60,3 +60,22 @@ test "the page fits a phone, a tablet and a small laptop" {
   tab.click("Whole year")
   expect not tab.overflows_horizontally(css("html"))
 }
+
+test "every dial can go to its end" {
+  set_time_limit(120s)
+  limit = each("min", "max")
+  tab = open_tab("/")
+  for dial in tab.texts(css(".dial .name")) {
+    end = tab.attribute(dial, limit) else panic("{dial} has no {limit}")
+    tab.type(dial, end)
+    expect tab.value(dial) == end
+  }
+
+  // At the least, 4 m at 1 m a day. At the most, 480 m at 72 m a day.
+  expect figures(tab, "a")[2] == (if limit == "min" { "4" } else { "7" })
+}
+
+test "random use breaks nothing" {
+  set_time_limit(120s)
+  open_tab("/").run_random_steps(80)
+}
