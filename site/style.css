@@ -9,7 +9,7 @@
   --frosted: #ff6b87;
   --cover: #5fe0d0;
   --cold: #84c5ff;
-  --panel: #121821;
+  --panel: light-dark(#fff, #121821);
   --line: #252f3d;
   --font-size: 14px;
   --radius: 6px;
@@ -20,14 +20,15 @@
 .controls.plan-a { @palette { color: #c4e86b; gray: cool } }
 .controls.plan-b { @palette { color: #c2a8ff; gray: cool } }
 
-/* The surfaces are the blue of a night sky, whichever palette colors the controls. */
+/* The surfaces are the blue of a night sky, whichever palette colors the controls.
+   The light ones are for a printout. */
 :root, .panel.controls {
   --background: var(--panel);
   --card: var(--panel);
-  --popover: #1a222e;
-  --muted: #1a222e;
-  --secondary: #232d3b;
-  --accent: #293545;
+  --popover: light-dark(#fff, #1a222e);
+  --muted: light-dark(#fff, #1a222e);
+  --secondary: light-dark(#eee, #232d3b);
+  --accent: light-dark(#eee, #293545);
   --border: var(--line);
 }
 
@@ -52,7 +53,7 @@ body { font-variant-numeric: tabular-nums }
   gap: 0.1rem 1rem;
 }
 
-.masthead h1 { margin: 0; font: 600 1.55rem Georgia, "Times New Roman", serif; color: #f4ead6 }
+.masthead h1 { margin: 0; font: 600 1.55rem Georgia, "Times New Roman", serif; color: light-dark(#000, #f4ead6) }
 .masthead p { margin: 0 auto 0 0; color: var(--muted-foreground) }
 
 main { display: grid; grid-template-columns: minmax(0, 1fr); gap: 0.75rem; align-content: start }

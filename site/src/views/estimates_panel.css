@@ -2,13 +2,18 @@ header { display: flex; flex-wrap: wrap; justify-content: space-between; align-i
 
 .rules {
   display: grid;
-  grid-template-columns: repeat(auto-fit, minmax(14.5rem, 1fr));
+  grid-template-columns: repeat(auto-fit, minmax(max(14.5rem, 40%), 1fr));
   gap: 1.5rem;
   align-items: start;
 }
 
+@media (min-width: 1400px) {
+  .rules { grid-template-columns: repeat(4, 1fr) }
+  .rule > p:first-of-type { min-height: 4lh }
+}
+
 h3 { display: flex; justify-content: space-between; align-items: center; margin: 0; font-size: 0.92rem }
-.rule > p:first-of-type { min-height: 4lh; margin: 0; font-size: 0.8rem }
+.rule > p:first-of-type { margin: 0; font-size: 0.8rem }
 
 .worth { display: flex; gap: 0.4rem; height: 5rem; margin: 0; padding: 0; font-size: 0.7rem }
 .worth li { flex: 1; display: flex; flex-direction: column; justify-content: end; margin: 0; text-align: center }
