@@ -22,3 +22,10 @@ test "the list says so when there's nothing to rake out" {
   tab.type("Start date", "0")
   expect tab.has_text(css(".rake-out"), "Neither plan loses a course")
 }
+
+test "each course is listed under its own plan" {
+  tab = open_tab("/")
+  tab.click("Harsh")
+  expect tab.texts(css(".verdict")) == ["Rake out courses 1–10", "Rake out courses 4–8"]
+  expect tab.texts(css(".rake-out tr:has(.plan-b) td:nth-child(2)")) == ["4", "5", "6", "7", "8"]
+}

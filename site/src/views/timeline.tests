@@ -104,3 +104,22 @@ test "a touch that the browser takes over doesn't leave the cursor held" {
   tab.point_at(css(".scrubber"), 300.0, 20.0)
   expect date(tab) == "1 Aug"
 }
+
+test "the charts' lines meet their axes where they should" {
+  tab = open_tab("/")
+
+  // At two covers to a course, all ten come into use.
+  tab.type("A cover's length", "6")
+  tab.type("Frost covers", "10")
+  stock = tab.bounding_box(css(".covers-used .plan-a .series"))
+  ten = tab.bounding_box(css(".covers-used .tick", text: "10"))
+  expect (stock.y - ten.y).abs() < 2.0
+
+  tab.type("Calendar", "92")
+  november = tab.bounding_box(css(".month", text: "Nov"))
+  half_day = tab.bounding_box(css(".scrubber")).width / 364.0
+  expect (tab.bounding_box(css(".needle")).x - november.x - half_day).abs() < 1.0
+
+  tab.type("Frost at or below", "-2")
+  expect path(tab, ".nights .limit") == "M0 20H182"
+}
