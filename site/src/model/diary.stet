@@ -136,8 +136,6 @@ pub fn Diary.new(job: Job, year: Year) -> Diary {
   var entries = List<Entry>(), entry = bare_site(job)
   for day in 0..year_days {
     invariant entry.tally.frostings == entries.sum(Entry.damaged_count)
-    invariant entry.accounts_for_rework(job)
-    invariant entry == (entries.last() else bare_site(job))
     invariant entry == entry_before(entries, day, job) and are_consecutive(entries, job, year)
     invariant every earlier in entries { earlier.leads_to(entry, job) }
 

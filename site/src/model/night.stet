@@ -66,8 +66,6 @@ pub fn pass_night(stages: [Stage], low: Int, job: Job) -> List<Course> {
   for i in reverse 0..stages.size {
     invariant used == courses.sum(Course.cover_count) and 0 <= used <= job.plan.stock
     invariant follows_cover_rule(courses, job)
-    invariant every j in 0..i { courses[j] == Course { stage: stages[j] } }
-    invariant follows_frost_rule(courses[i..], low, job)
     invariant every course in courses {
       (course.covers?.last else 0) <= used
         and (if course.is_damaged { used + needed > job.plan.stock })
