@@ -28,7 +28,7 @@
   --popover: light-dark(#fff, #1a222e);
   --muted: light-dark(#fff, #1a222e);
   --secondary: light-dark(#eee, #232d3b);
-  --accent: light-dark(#eee, #293545);
+  --accent: light-dark(#eee, #26313f);
   --border: var(--line);
 }
 
