@@ -32,6 +32,11 @@ pub fn Scenario.plan(self, side: Side) -> edit Plan {
 }
 
 pub fn Scenario.in_season(self, season: Season) -> Scenario {
+  // The three seasons share the plans, the estimates, the run of weather and the cold snaps.
+  claim result.climate.season == season
+  claim self
+    == Scenario { ..result, climate: Climate { ..result.climate, season: @climate.season } }
+
   Scenario { ..self, climate: Climate { ..@climate, season } }
 }
 

@@ -33,16 +33,19 @@ pub fn Climate.toggle_snap(edit self, week: Week) {
 }
 
 pub fn Climate.year(self) -> Year {
+  // Every snap chills all seven days of its week, and changes nothing else.
+  spec usual = usual_year(@season, @pattern)
+  claim every day in 0..year_days {
+    drop = if @snaps.has(day / 7) { @snap_depth * 10 } else { 0 }
+    result[day].low == usual[day].low - drop
+      and result[day].mean == usual[day].mean - drop
+      and result[day].is_damp == usual[day].is_damp
+  }
+
   with_snaps(usual_year(@season, @pattern), @snaps, @snap_depth)
 }
 
 fn with_snaps(usual: Year, snaps: [Week], depth: SnapDepth) -> Year {
-  // A snap chills all seven days of its week, and no others.
-  claim every day in 0..year_days {
-    drop = if snaps.has(day / 7) { depth * 10 } else { 0 }
-    result[day].low == usual[day].low - drop and result[day].mean == usual[day].mean - drop
-  }
-
   List.filled_by(year_days, day => {
     drop = if snaps.has(day / 7) { depth * 10 } else { 0 }
     Weather { ..usual[day], low: usual[day].low - drop, mean: usual[day].mean - drop }

@@ -1,4 +1,4 @@
-import ./calendar
+import ./calendar { year_weeks }
 
 test "a harsher season is colder on every night" (pattern: Pattern) {
   mild = usual_year(:mild, pattern)
@@ -21,4 +21,18 @@ test "a snap chills its own week, and lifting it restores the year" {
   expect [13, 14, 20, 21].map(day => usual[day].low - snapped[day].low) == [0, 60, 60, 0]
   climate.toggle_snap(2)
   expect climate.year() == usual
+}
+
+test "every week can have a snap at once" {
+  var climate = Climate { snap_depth: 20 }
+  usual = climate.year()
+  for week in reverse 0..year_weeks { climate.toggle_snap(week) }
+  for day, weather in climate.year() {
+    expect weather
+      == Weather { ..usual[day], low: usual[day].low - 200, mean: usual[day].mean - 200 }
+  }
+}
+
+test "a week that's saved twice is only chilled once" {
+  expect Climate { snaps: [9, 3, 9] }.year() == Climate { snaps: [3, 9] }.year()
 }
