@@ -1,0 +1,15 @@
+import ./plan { Mortar }
+
+test "each mortar needs its own curing days" {
+  estimates = Estimates { nhl5_days: 2, nhl35_days: 3, nhl2_days: 5, putty_days: 7 }
+  jobs = Mortar.all.map(mortar => Job { plan: Plan { mortar }, estimates })
+  expect jobs.map(job => job.curing_days()) == [2, 3, 5, 7]
+  expect jobs.map(job => job.percent_cured(199)) == [99, 66, 39, 28]
+}
+
+test "covers and days are rounded up to whole ones" {
+  // Two masons lay 8 m a day and repoint 6 m, and a cover is 4 m long.
+  job = Job { plan: Plan { length: 13, courses: 5 } }
+  expect job.covers_a_course() == 4 and job.days_to_lay() == 9 and job.days_a_repair() == 3
+  expect [0, 8, 9].map(days => job.meters_laid(days)) == [0, 64, 65]
+}
