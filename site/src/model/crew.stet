@@ -24,12 +24,23 @@ pub fn choose_work(
   if has_laying { :laying } else { :repairing }
 }
 
+// Whether a day of laying puts any stone on this course. The crew works from the ground up.
+pub spec fn gets_stone(course: Int, earlier_days: Int, job: Job) -> Bool {
+  (pace, length) = (job.plan.crew * job.estimates.laying_pace, job.plan.length)
+  earlier_days * pace < (course + 1) * length and course * length < (earlier_days + 1) * pace
+}
+
 // A course is as tender as its freshest mortar, so one that takes several days to lay only begins
 // to cure on the last of them. Laying more of a frosted course doesn't mend it.
 pub fn lay(edit stages: List<Stage>, earlier_days: Int, job: Job) {
+  proved require stages.size == job.plan.courses and 0 <= earlier_days < job.days_to_lay()
   claim stages.size == old stages.size
   claim stages.sum(Stage.repair_days_left) == old stages.sum(Stage.repair_days_left)
   claim every i, stage in old stages { (stages[i] is :frosted(_)) == (stage is :frosted(_)) }
+  claim every i, stage in old stages {
+    is_fresh = gets_stone(i, earlier_days, job) and stage is not :frosted(_)
+    stages[i] == if is_fresh { :tender(0) } else { stage }
+  }
 
   first = job.meters_laid(earlier_days) / job.plan.length
   end = job.meters_laid(earlier_days + 1).ceil_div(job.plan.length)
@@ -44,7 +55,11 @@ pub fn repair(edit stages: List<Stage>) {
   claim stages.size == old stages.size
   claim stages.sum(Stage.repair_days_left) == old stages.sum(Stage.repair_days_left) - 1
   claim every i, stage in old stages {
-    if stages[i] is :frosted(_) { stage is :frosted(_) }
+    if stage is :frosted(_) {
+      stages[i] is :frosted(_) or stages[i] == :tender(0)
+    } else {
+      stages[i] == stage
+    }
   }
 
   for i in 0..stages.size {

@@ -14,6 +14,12 @@ pub fn gain(weather: Weather, estimates: Estimates) -> Gain {
   claim if weather.mean <= estimates.stall * 10 { result == 0 }
   claim if weather.mean >= estimates.ideal * 10 and weather.is_damp { result == full_day }
 
+  // In between it rises in a straight line, and a dry day gets its share of that, rounded down.
+  spec span = (estimates.ideal - estimates.stall) * 10
+  spec warmth = min(weather.mean - estimates.stall * 10, span)
+  spec best = if weather.is_damp { full_day } else { estimates.dry_share }
+  claim if warmth > 0 { result * span <= best * warmth < (result + 1) * span }
+
   (stall, ideal) = (estimates.stall * 10, estimates.ideal * 10)
   share = if weather.is_damp { full_day } else { estimates.dry_share }
   share * (weather.mean.clamp(stall, ideal) - stall) / (ideal - stall)
@@ -25,7 +31,21 @@ pub proof fn colder_days_never_cure_faster(colder: Weather, warmer: Weather, est
   claim gain(colder, estimates) <= gain(warmer, estimates)
 }
 
+// Tender mortar keeps what it collects, and is hard exactly when it has all the days that it needs.
+// Weather changes no other stage.
+pub spec fn Stage.cures_to(self, later: Stage, collected: Int, needed: CuringDays) -> Bool {
+  match self {
+    :tender(cure) if cure + collected < needed * full_day => {
+      later is :tender(later_cure) and later_cure == cure + collected
+    }
+    :tender(_) => later is :hard
+    else => later == self
+  }
+}
+
 pub fn Stage.cured(self, gained: Gain, needed: CuringDays) -> Stage {
+  claim @cures_to(result, gained, needed)
+
   cure = match self {
     :tender(so_far) => so_far + gained
     else => return self

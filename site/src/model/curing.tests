@@ -18,3 +18,14 @@ test "mortar is hard on the day that it has collected enough" {
 test "warm days don't heal a frosted course" {
   expect Stage.frosted(2).cured(100, 1) == :frosted(2)
 }
+
+test "mortar takes all of its days, however many those are" {
+  needed = each(1..=60)
+  var stage = Stage.tender(0)
+  for day in 0..needed {
+    expect stage == :tender(day * 100)
+    stage = stage.cured(100, needed)
+  }
+
+  expect stage == :hard
+}

@@ -17,7 +17,15 @@ pub data Tally {
 
 pub data Entry { work: Work = :idle, courses: List<Course>, tally: Tally = Tally {} }
 
-pub fn bare_site(job: Job) -> Entry { Entry { courses: List.filled(job.plan.courses, Course {}) } }
+pub fn bare_site(job: Job) -> Entry {
+  claim result.fits(job) and result.work == :idle
+  claim result.tally == Tally { laying_days: 0, repair_days: 0, frostings: 0, cover_nights: 0 }
+  claim every course in result.courses {
+    course.stage is :unlaid and course.covers is none and not course.is_damaged
+  }
+
+  Entry { courses: List.filled(job.plan.courses, Course {}) }
+}
 
 pub fn Entry.covers_in_use(self) -> Int { @courses.sum(Course.cover_count) }
 
@@ -27,6 +35,33 @@ pub fn Entry.damaged_count(self) -> Int { @courses.count(course => course.is_dam
 pub fn Entry.is_settled(self, job: Job) -> Bool {
   @tally.laying_days >= job.days_to_lay()
     and @courses.all(course => course.stage is :hard and not course.is_damaged)
+}
+
+// Whether this could be a day of that job.
+pub spec fn Entry.fits(self, job: Job) -> Bool {
+  @courses.size == job.plan.courses and 0 <= @tally.laying_days <= job.days_to_lay()
+}
+
+// Whether the crew laid stone on a sound course that day, or finished repointing a frosted one.
+pub spec fn Entry.has_fresh_mortar(self, course: Int, before: Entry, job: Job) -> Bool {
+  if before.courses[course].needs_raking() {
+    @courses[course].stage is not :frosted(_)
+  } else {
+    @work == :laying and crew.gets_stone(course, before.tally.laying_days, job)
+  }
+}
+
+// This is what "tender" means in the frost rule. Fresh mortar is tender and has collected nothing.
+// Any other sound course collects just what the day's weather gives, covered or not.
+spec fn Entry.follows_curing_rule(self, before: Entry, weather: Weather, job: Job) -> Bool {
+  gained = curing.gain(weather, job.estimates)
+  every i, course in @courses {
+    if @has_fresh_mortar(i, before, job) {
+      course.stage == :tender(0)
+    } else if not before.courses[i].needs_raking() {
+      before.courses[i].stage.cures_to(course.stage, gained, job.curing_days())
+    }
+  }
 }
 
 // No rework is forgotten: each day of it has been worked, or is still waiting on the wall.
@@ -55,6 +90,9 @@ proof fn damage_adds_rework(stages: [Stage], courses: [Course], job: Job) {
 
 // The mortar cures, the crew works, and then night falls.
 pub fn Entry.next(self, day: Day, weather: Weather, job: Job) -> Entry {
+  proved require @fits(job)
+  claim result.fits(job)
+  claim result.follows_curing_rule(self, weather, job)
   claim follows_frost_rule(result.courses, weather.low, job)
   claim follows_cover_rule(result.courses, job) and result.covers_in_use() <= job.plan.stock
   claim result.tally.frostings == @tally.frostings + result.damaged_count()
@@ -103,6 +141,11 @@ fn Entry.stages_next_day(self, weather: Weather, job: Job) -> List<Stage> {
 // Everything that the page says about a plan is read from a Diary, so the rules are stated here.
 pub type Diary { pub readonly job: Job, pub readonly year: Year, pub readonly entries: List<Entry> }
   claim @entries.size == year_days
+  claim every entry in @entries { entry.fits(@job) }
+  claim every day in 0..@job.plan.start { @entries[day] == bare_site(@job) }
+  claim every day, entry in @entries {
+    entry.follows_curing_rule(entry_before(@entries, day, @job), @year[day], @job)
+  }
   claim every day, entry in @entries { follows_frost_rule(entry.courses, @year[day].low, @job) }
   claim every entry in @entries { follows_cover_rule(entry.courses, @job) }
   claim every entry in @entries { entry.covers_in_use() <= @job.plan.stock }
@@ -135,6 +178,7 @@ pub fn Diary.new(job: Job, year: Year) -> Diary {
 
   var entries = List<Entry>(), entry = bare_site(job)
   for day in 0..year_days {
+    invariant entry.fits(job)
     invariant entry.tally.frostings == entries.sum(Entry.damaged_count)
     invariant entry == entry_before(entries, day, job) and are_consecutive(entries, job, year)
     invariant every earlier in entries { earlier.leads_to(entry, job) }
