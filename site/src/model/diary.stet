@@ -1,10 +1,12 @@
 // A job played through a year of weather, with an entry for each day.
 import ./calendar { Day, last_day, year_days }
 import ./crew { Work }
-import ./curing { Stage }
+import ./curing { Stage, full_day }
 import ./job { Job }
 import ./night { Course, follows_cover_rule, follows_frost_rule }
 import ./weather { Weather, Year }
+
+part tenderness
 
 // Running totals, up to and including an entry's night. A course that's damaged twice is counted
 // twice in `frostings`.

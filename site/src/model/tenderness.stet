@@ -1,0 +1,49 @@
+// What would hurt a mason who trusted the page, proved never to happen. The diary's own claims are
+// about one day at a time, and these follow a wall through the year.
+part of diary
+
+spec fn is_fresh(diary: Diary, course: Int, day: Int) -> Bool {
+  before = entry_before(diary.entries, day, diary.job)
+  diary.entries[day].has_fresh_mortar(course, before, diary.job)
+}
+
+// The cure that the weather gives after `worked`, up to and including `day`.
+spec fn collected(diary: Diary, worked: Int, day: Int) -> Int {
+  diary.year[worked + 1..day + 1].sum(weather => curing.gain(weather, diary.job.estimates))
+}
+
+// She's never told that young mortar is safe. Until new or repointed work has had its curing days,
+// it's tender or already lost, and any frost that finds it uncovered leaves it to be raked out.
+pub proof fn young_mortar_is_never_safe(diary: Diary, course: Int, worked: Day, day: Day) {
+  require 0 <= course < diary.job.plan.courses and worked <= day
+  require is_fresh(diary, course, worked)
+  require collected(diary, worked, day) < diary.job.curing_days() * full_day
+  decreases day
+
+  spec now = diary.entries[day].courses[course]
+  spec is_frost = diary.year[day].low <= diary.job.estimates.frost * 10
+  claim now.stage is :frosted(_)
+    or (now.stage is :tender(cure) and cure <= collected(diary, worked, day))
+  claim if is_frost and now.covers is none { now.is_damaged or now.stage is :frosted(_) }
+
+  if day > worked { young_mortar_is_never_safe(diary, course, worked, day - 1) }
+}
+
+// Nor is she told to rake out sound work. Mortar that's left in peace until it has had its curing
+// days is hard, and no frost harms it.
+pub proof fn cured_mortar_is_never_lost(diary: Diary, course: Int, worked: Day, day: Day) {
+  require 0 <= course < diary.job.plan.courses and worked <= day
+  require is_fresh(diary, course, worked)
+  require every later in worked + 1..=day { not is_fresh(diary, course, later) }
+  require every night in worked..day { not diary.entries[night].courses[course].is_damaged }
+  decreases day
+
+  spec now = diary.entries[day].courses[course]
+  claim if collected(diary, worked, day) >= diary.job.curing_days() * full_day {
+    now.stage is :hard and not now.is_damaged
+  } else {
+    now.stage is :tender(cure) and cure == collected(diary, worked, day)
+  }
+
+  if day > worked { cured_mortar_is_never_lost(diary, course, worked, day - 1) }
+}
