@@ -3,7 +3,7 @@ import ./calendar { Day, last_day, year_days }
 import ./crew { Work }
 import ./curing { Stage, full_day }
 import ./job { Job }
-import ./night { Course, follows_cover_rule, follows_frost_rule }
+import ./night { Course, covers_on, follows_cover_rule, follows_frost_rule, uses_covers_well }
 import ./weather { Weather, Year }
 
 part tenderness
@@ -15,6 +15,14 @@ pub data Tally {
   repair_days: Int = 0,
   frostings: Int = 0,
   cover_nights: Int = 0,
+}
+
+// The totals hold all that these days show on the wall, and nothing else.
+pub spec fn Tally.adds_up(self, days: [Entry]) -> Bool {
+  @laying_days == days.count(entry => entry.work == :laying)
+    and @repair_days == days.count(entry => entry.work == :repairing)
+    and @frostings == days.sum(Entry.damaged_count)
+    and @cover_nights == days.sum(entry => covers_on(entry.courses))
 }
 
 pub data Entry { work: Work = :idle, courses: List<Course>, tally: Tally = Tally {} }
@@ -29,7 +37,11 @@ pub fn bare_site(job: Job) -> Entry {
   Entry { courses: List.filled(job.plan.courses, Course {}) }
 }
 
-pub fn Entry.covers_in_use(self) -> Int { @courses.sum(Course.cover_count) }
+pub fn Entry.covers_in_use(self) -> Int {
+  claim result == covers_on(@courses)
+
+  @courses.sum(Course.cover_count)
+}
 
 pub fn Entry.damaged_count(self) -> Int { @courses.count(course => course.is_damaged) }
 
@@ -97,6 +109,12 @@ pub fn Entry.next(self, day: Day, weather: Weather, job: Job) -> Entry {
   claim result.follows_curing_rule(self, weather, job)
   claim follows_frost_rule(result.courses, weather.low, job)
   claim follows_cover_rule(result.courses, job) and result.covers_in_use() <= job.plan.stock
+  claim uses_covers_well(result.courses, weather.low, job)
+  claim result.tally.laying_days
+    == @tally.laying_days + (if result.work == :laying { 1 } else { 0 })
+  claim result.tally.repair_days
+    == @tally.repair_days + (if result.work == :repairing { 1 } else { 0 })
+  claim result.tally.cover_nights == @tally.cover_nights + covers_on(result.courses)
   claim result.tally.frostings == @tally.frostings + result.damaged_count()
   claim if @accounts_for_rework(job) { result.accounts_for_rework(job) }
   claim if @is_settled(job) { result.is_settled(job) and result.damaged_count() == 0 }
@@ -150,8 +168,10 @@ pub type Diary { pub readonly job: Job, pub readonly year: Year, pub readonly en
   }
   claim every day, entry in @entries { follows_frost_rule(entry.courses, @year[day].low, @job) }
   claim every entry in @entries { follows_cover_rule(entry.courses, @job) }
+  claim every day, entry in @entries { uses_covers_well(entry.courses, @year[day].low, @job) }
   claim every entry in @entries { entry.covers_in_use() <= @job.plan.stock }
   claim every entry in @entries { entry.accounts_for_rework(@job) }
+  claim every day, entry in @entries { entry.tally.adds_up(@entries[..day + 1]) }
   claim @entries[last_day].tally.frostings == @entries.sum(Entry.damaged_count)
   claim are_consecutive(@entries, @job, @year)
   claim every entry in @entries { entry.leads_to(@entries[last_day], @job) }
@@ -181,7 +201,8 @@ pub fn Diary.new(job: Job, year: Year) -> Diary {
   var entries = List<Entry>(), entry = bare_site(job)
   for day in 0..year_days {
     invariant entry.fits(job)
-    invariant entry.tally.frostings == entries.sum(Entry.damaged_count)
+    invariant entry.tally.adds_up(entries)
+    invariant every i, earlier in entries { earlier.tally.adds_up(entries[..i + 1]) }
     invariant entry == entry_before(entries, day, job) and are_consecutive(entries, job, year)
     invariant every earlier in entries { earlier.leads_to(entry, job) }
 

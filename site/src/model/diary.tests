@@ -1,4 +1,6 @@
 import ./calendar { may_day }
+import ./estimates { Estimates }
+import ./plan { Plan }
 import ./samples { small_job, year_with_frosts }
 
 fn Diary.stages(self, day: Day) -> List<Stage> { @entries[day].courses.map(course => course.stage) }
@@ -53,4 +55,14 @@ test "a job has no last day if the year ends with rework still to do" {
   for day in 0..year_days { year[day].is_damp = false }
   diary = Diary(job, year)
   expect diary.totals().frostings == 3 and diary.finished() is none
+}
+
+test "the largest stock can all be in use, and all of it is counted" {
+  // By day 6 all sixteen courses are up and tender, and each needs fifteen covers.
+  var job = small_job(stock: 120)
+  job.plan = Plan { ..job.plan, length: 30, courses: 16, crew: 6, mortar: :putty }
+  job.estimates = Estimates { ..job.estimates, laying_pace: 12, cover_length: 2 }
+  diary = Diary(job, year_with_frosts([6, 7]))
+  expect diary.frostings().map(frosting => frosting.course) == [0, 1, 2, 3, 4, 5, 6, 7]
+  expect diary.entries[6].covers_in_use() == 120 and diary.totals().cover_nights == 240
 }

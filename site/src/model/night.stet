@@ -43,12 +43,37 @@ pub spec fn follows_cover_rule(courses: [Course], job: Job) -> Bool {
   are_apart and are_real
 }
 
+// The covers that are lying on the wall.
+pub spec fn covers_on(courses: [Course]) -> Int {
+  courses.sum(course => if course.covers is some(covers) {
+    covers.last - covers.first + 1
+  } else {
+    0
+  })
+}
+
+// Covers cost money, so they only go on tender courses on cold nights, and no more than reach. They
+// go from the top down, for as long as the stock lasts.
+pub spec fn uses_covers_well(courses: [Course], low: Int, job: Job) -> Bool {
+  is_cold = low <= (job.estimates.frost + job.estimates.cover_margin) * 10
+  every i, course in courses {
+    is_at_risk = is_cold and course.stage is :tender(_)
+    if course.covers is some(covers) {
+      is_at_risk and covers.last - covers.first + 1 == job.covers_a_course()
+    } else if is_at_risk {
+      job.plan.stock - covers_on(courses) < job.covers_a_course()
+        and every lower in 0..i { courses[lower].covers is none }
+    }
+  }
+}
+
 // The top courses are the newest work, so they're covered first. Half a covered course would still
 // have to be raked out, so a course gets all that it needs or none.
 pub fn pass_night(stages: [Stage], low: Int, job: Job) -> List<Course> {
   claim result.size == stages.size and every i, course in result { course.stage == stages[i] }
   claim follows_frost_rule(result, low, job)
   claim follows_cover_rule(result, job)
+  claim uses_covers_well(result, low, job)
 
   // She never uses more covers than she has, or loses a course that her spare ones could have
   // saved.
@@ -66,6 +91,17 @@ pub fn pass_night(stages: [Stage], low: Int, job: Job) -> List<Course> {
   for i in reverse 0..stages.size {
     invariant used == courses.sum(Course.cover_count) and 0 <= used <= job.plan.stock
     invariant follows_cover_rule(courses, job)
+    invariant used == covers_on(courses)
+    invariant every lower in 0..i { courses[lower].covers is none }
+    invariant every done in i..stages.size {
+      is_at_risk = is_cold and stages[done] is :tender(_)
+      if courses[done].covers is some(covers) {
+        is_at_risk and covers.last - covers.first + 1 == needed
+      } else if is_at_risk {
+        used + needed > job.plan.stock and every lower in 0..done { courses[lower].covers is none }
+      }
+    }
+
     invariant every course in courses {
       (course.covers?.last else 0) <= used
         and (if course.is_damaged { used + needed > job.plan.stock })
