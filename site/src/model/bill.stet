@@ -1,7 +1,8 @@
 // What a job takes, in the crew's days and in pounds.
-import ./calendar { Day }
+import ./calendar { Day, last_day }
 import ./diary { Diary, Entry, Tally }
 import ./job { Job }
+import ./night { covers_on }
 
 pub data Bill { laying_days: Int, rework_days: Int, building: Int, covers: Int, rework: Int }
 
@@ -9,8 +10,25 @@ pub fn Bill.days(self) -> Int { @laying_days + @rework_days }
 
 pub fn Bill.cost(self) -> Int { @building + @covers + @rework }
 
+// She pays for each day of laying and its mortar, each night that a cover lay on the wall, and one
+// whole repair each time that a course was damaged, even if it had been damaged before.
+pub spec fn Bill.charges_for(self, laying_days: Int, nights: [Entry], job: Job) -> Bool {
+  (plan, estimates) = (job.plan, job.estimates)
+  meters = min(laying_days * plan.crew * estimates.laying_pace, plan.length * plan.courses)
+  damaged = nights.sum(Entry.damaged_count)
+  @laying_days == laying_days
+    and @building == laying_days * plan.crew * estimates.wage + meters * plan.mortar.pounds_a_meter
+    and @covers == nights.sum(entry => covers_on(entry.courses)) * estimates.cover_price
+    and @rework_days == damaged * job.days_a_repair()
+    and @rework == damaged * repair_cost(job)
+    and @days() == laying_days + @rework_days
+    and @cost() == @building + @covers + @rework
+}
+
 // The wages and the new mortar for one frosted course.
 pub fn repair_cost(job: Job) -> Int {
+  spec wages = job.days_a_repair() * job.plan.crew * job.estimates.wage
+  claim result == wages + job.plan.length * job.plan.mortar.pounds_a_meter
   claim result > 0
 
   job.days_a_repair() * wages_a_day(job) + job.plan.length * job.plan.mortar.pounds_a_meter
@@ -20,6 +38,8 @@ fn wages_a_day(job: Job) -> Int { job.plan.crew * job.estimates.wage }
 
 // The whole job, including any work that's still to do when the year ends.
 pub fn total(diary: Diary) -> Bill {
+  claim result.charges_for(diary.job.days_to_lay(), diary.entries, diary.job)
+
   // Rework always appears in both the days and the cost.
   spec damaged = diary.entries.sum(Entry.damaged_count)
   claim result.days() == diary.job.days_to_lay() + damaged * diary.job.days_a_repair()
@@ -32,7 +52,12 @@ pub fn total(diary: Diary) -> Bill {
 }
 
 // Rework is booked on the night of the damage, since from then on it can't be avoided.
-pub fn up_to(diary: Diary, day: Day) -> Bill { price(diary.entries[day].tally, diary.job) }
+pub fn up_to(diary: Diary, day: Day) -> Bill {
+  spec so_far = diary.entries[..day + 1]
+  claim result.charges_for(so_far.count(entry => entry.work == :laying), so_far, diary.job)
+
+  price(diary.entries[day].tally, diary.job)
+}
 
 fn price(tally: Tally, job: Job) -> Bill {
   mortar = job.meters_laid(tally.laying_days) * job.plan.mortar.pounds_a_meter
@@ -43,4 +68,43 @@ fn price(tally: Tally, job: Job) -> Bill {
     covers: tally.cover_nights * job.estimates.cover_price,
     rework: tally.frostings * repair_cost(job),
   }
+}
+
+// The cost chart never hands money back, and never lets a night's damage pass without a step up in
+// both the days and the cost.
+pub proof fn damage_always_shows(diary: Diary, day: Day) {
+  require day > 0
+
+  spec (before, after) = (up_to(diary, day - 1), up_to(diary, day))
+  claim after.cost() >= before.cost() and after.days() >= before.days()
+  claim if any course in diary.entries[day].courses { course.is_damaged } {
+    after.cost() > before.cost() and after.days() > before.days()
+  }
+
+  spec (earlier, tonight) = (diary.entries[day - 1], diary.entries[day])
+  prove diary.entries[..day + 1] == diary.entries[..day] + [tonight]
+  prove tonight.tally.laying_days >= earlier.tally.laying_days
+  prove covers_on(tonight.courses) >= 0
+  prove tonight.tally.cover_nights >= earlier.tally.cover_nights
+  prove tonight.tally.frostings == earlier.tally.frostings + tonight.damaged_count()
+  more_costs_more(earlier.tally, tonight.tally, diary.job)
+}
+
+proof fn more_costs_more(less: Tally, more: Tally, job: Job) {
+  require less.laying_days <= more.laying_days and less.cover_nights <= more.cover_nights
+  require less.frostings <= more.frostings
+
+  claim if price(less, job) returns low and price(more, job) returns high {
+    low.building <= high.building
+      and low.covers <= high.covers
+      and high.rework - low.rework >= more.frostings - less.frostings
+      and high.rework_days - low.rework_days >= more.frostings - less.frostings
+  }
+}
+
+// If the wall is up within the year, the cost chart ends at the price on the plan's card.
+pub proof fn the_chart_ends_at_the_total(diary: Diary) {
+  require diary.totals().laying_days == diary.job.days_to_lay()
+
+  claim up_to(diary, last_day) == total(diary)
 }

@@ -1,4 +1,4 @@
-import ./calendar { last_day, year_days }
+import ./calendar { year_days }
 import ./samples { small_job, year_with_frosts }
 
 test "a sound wall costs six days' wages and 24 m of mortar" {
@@ -22,4 +22,14 @@ test "a wall that's never laid is still priced in full" {
   var year = year_with_frosts([])
   for day in 0..year_days { year[day].mean = 0 }
   expect total(Diary(small_job(), year)).cost() == 696
+}
+
+test "a course that's frosted again and again is paid for each time" {
+  // The top course is repointed on days 10, 14, 18, 22 and 26, and lost again after all but the
+  // last.
+  diary = Diary(small_job(repairs_at_once: true), year_with_frosts([7, 11, 15, 19, 23]))
+  bills = [6, 7, 11, 15, 19, 23].map(day => up_to(diary, day))
+  expect bills.map(bill => bill.cost()) == [696, 1028, 1360, 1692, 2024, 2356]
+  expect bills.map(bill => bill.days()) == [6, 9, 12, 15, 18, 21]
+  expect total(diary) == up_to(diary, 23)
 }
