@@ -1,11 +1,12 @@
 // Two plans, put through one year of weather.
 import json { Json }
 import ./bill { Bill }
+import ./calendar { new_year }
 import ./diary { Diary }
 import ./estimates { Estimates }
 import ./job { Job }
 import ./plan { Plan }
-import ./starts { Outcome }
+import ./starts { Outcome, are_outcomes_of, outcome_of }
 import ./weather { Climate, Season, Year }
 
 pub table Side | label: Str | letter: Str {
@@ -41,11 +42,19 @@ pub fn Scenario.in_season(self, season: Season) -> Scenario {
 }
 
 // How one plan fares, and how it would have fared from each other starting day.
-pub data Outlook { diary: Diary, bill: Bill, starts: List<Outcome> }
+pub type Outlook {
+  pub readonly diary: Diary,
+  pub readonly bill: Bill,
+  pub readonly starts: List<Outcome>,
+}
+  // The bill and the starting days are about the diary's own job, in the diary's own weather.
+  claim @bill.charges_for(@diary.job.days_to_lay(), @diary.entries, @diary.job)
+  claim are_outcomes_of(@starts, @diary.job, @diary.year)
+  claim if @diary.job.plan.start < new_year { @starts[@diary.job.plan.start] == outcome_of(@diary) }
 
 fn outlook(job: Job, year: Year) -> Outlook {
   diary = Diary(job, year)
-  Outlook { bill: bill.total(diary), starts: starts.outcomes(diary.job, diary.year), diary }
+  Outlook { bill: bill.total(diary), starts: starts.outcomes(job, year), diary }
 }
 
 pub type Comparison { pub readonly year: Year, a: Outlook, b: Outlook }
@@ -65,4 +74,19 @@ pub fn Comparison.new(scenario: Scenario) -> Comparison {
 
 pub fn Comparison.of(self, side: Side) -> read Outlook {
   if side == :a { @a } else { @b }
+}
+
+// This is all that the views can ask for, from the settings through to one plan's results.
+pub proof fn each_plan_faces_the_chosen_weather(scenario: Scenario, season: Season, side: Side) {
+  spec plan = match side {
+    :a => scenario.a
+    :b => scenario.b
+  }
+
+  spec job = Job { plan, estimates: scenario.estimates }
+  spec year = Climate { ..scenario.climate, season }.year()
+  spec shown = Comparison(scenario.in_season(season)).of(side)
+
+  claim shown.diary.job == job and shown.diary.year == year
+  claim are_outcomes_of(shown.starts, job, year)
 }

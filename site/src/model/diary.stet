@@ -174,7 +174,9 @@ pub type Diary { pub readonly job: Job, pub readonly year: Year, pub readonly en
   claim every day, entry in @entries { entry.tally.adds_up(@entries[..day + 1]) }
   claim @entries[last_day].tally.frostings == @entries.sum(Entry.damaged_count)
   claim are_consecutive(@entries, @job, @year)
-  claim every entry in @entries { entry.leads_to(@entries[last_day], @job) }
+  claim every later in 0..year_days {
+    every earlier in 0..=later { @entries[earlier].leads_to(@entries[later], @job) }
+  }
 
 pub spec fn entry_before(entries: [Entry], day: Int, job: Job) -> Entry {
   if day <= job.plan.start { bare_site(job) } else { entries[day - 1] }
@@ -205,6 +207,9 @@ pub fn Diary.new(job: Job, year: Year) -> Diary {
     invariant every i, earlier in entries { earlier.tally.adds_up(entries[..i + 1]) }
     invariant entry == entry_before(entries, day, job) and are_consecutive(entries, job, year)
     invariant every earlier in entries { earlier.leads_to(entry, job) }
+    invariant every later in 0..day {
+      every earlier in 0..=later { entries[earlier].leads_to(entries[later], job) }
+    }
 
     if day >= job.plan.start { entry = entry.next(day, year[day], job) }
     entries.push(entry)
@@ -213,7 +218,11 @@ pub fn Diary.new(job: Job, year: Year) -> Diary {
   Diary { job, year, entries }
 }
 
-pub fn Diary.totals(self) -> Tally { @entries[last_day].tally }
+pub fn Diary.totals(self) -> Tally {
+  claim result.adds_up(@entries)
+
+  @entries[last_day].tally
+}
 
 // The day that the last stone goes on, or none if that isn't within the year.
 pub fn Diary.topped_out(self) -> Day? {

@@ -9,12 +9,31 @@ import ./weather { Year }
 // So a start is only safe if the wall is also up by the new year.
 pub type Outcome = safe | frosted | unfinished
 
+pub spec fn outcome_of(diary: Diary) -> Outcome {
+  if diary.totals().frostings > 0 { return :frosted }
+  is_up = diary.entries[new_year - 1].tally.laying_days == diary.job.days_to_lay()
+  if is_up { :safe } else { :unfinished }
+}
+
+// Each day has the outcome that this job's whole diary would have in this year, if begun that day.
+pub spec fn are_outcomes_of(outcomes: [Outcome], job: Job, year: Year) -> Bool {
+  outcomes.size == new_year and every start in 0..new_year {
+    moved = Job { ..job, plan: Plan { ..job.plan, start } }
+    if Diary(moved, year) returns whole { outcomes[start] == outcome_of(whole) }
+  }
+}
+
 pub fn starting_on(job: Job, start: StartDay) -> Job {
   Job { ..job, plan: Plan { ..job.plan, start } }
 }
 
 // The outcome for each starting day.
 pub fn outcomes(job: Job, year: Year) -> List<Outcome> {
+  claim are_outcomes_of(result, job, year)
+  claim if job.plan.start < new_year and Diary(job, year) returns whole {
+    result[job.plan.start] == outcome_of(whole)
+  }
+
   List.filled_by(new_year, start => outcome(starting_on(job, start), year))
 }
 
@@ -29,12 +48,16 @@ pub fn last_safe(outcomes: [Outcome]) -> Int? {
 
 // This runs hundreds of times for each change, so it keeps no diary, and stops as soon as it knows.
 fn outcome(job: Job, year: Year) -> Outcome {
-  claim if Diary(job, year) returns whole { (result == :frosted) == (whole.totals().frostings > 0) }
+  claim if Diary(job, year) returns whole { result == outcome_of(whole) }
 
   var entry = bare_site(job), is_up_in_time = false
   for day in job.plan.start..year_days {
     invariant entry.tally.frostings == 0
     invariant if Diary(job, year) returns whole { entry == entry_before(whole.entries, day, job) }
+    invariant if Diary(job, year) returns whole {
+      so_far = entry_before(whole.entries, min(day, new_year), job)
+      is_up_in_time == (so_far.tally.laying_days == job.days_to_lay())
+    }
 
     entry = entry.next(day, year[day], job)
     if entry.tally.frostings > 0 { return :frosted }
