@@ -1,5 +1,5 @@
 // A job played through a year of weather, with an entry for each day.
-import ./calendar { Day, last_day, year_days }
+import ./calendar { Day, last_day, may_day, year_days }
 import ./crew { Work }
 import ./curing { Stage, full_day }
 import ./job { Job }
@@ -51,9 +51,16 @@ pub fn Entry.is_settled(self, job: Job) -> Bool {
     and @courses.all(course => course.stage is :hard and not course.is_damaged)
 }
 
-// Whether this could be a day of that job.
+// Whether this could be a day of that job, with stone on just the courses that the crew has
+// reached.
 pub spec fn Entry.fits(self, job: Job) -> Bool {
-  @courses.size == job.plan.courses and 0 <= @tally.laying_days <= job.days_to_lay()
+  reached = @tally.laying_days * (job.plan.crew * job.estimates.laying_pace)
+  @courses.size == job.plan.courses
+    and 0 <= @tally.laying_days <= job.days_to_lay()
+    and every i, course in @courses {
+      (course.stage is :unlaid) == (reached <= i * job.plan.length)
+        and (if course.is_damaged { course.stage is :tender(_) })
+    }
 }
 
 // Whether the crew laid stone on a sound course that day, or finished repointing a frosted one.
@@ -76,6 +83,18 @@ spec fn Entry.follows_curing_rule(self, before: Entry, weather: Weather, job: Jo
       before.courses[i].stage.cures_to(course.stage, gained, job.curing_days())
     }
   }
+}
+
+// The crew works on just the days when it can, and there's something that it may do.
+spec fn Entry.follows_work_rule(self, before: Entry, day: Int, weather: Weather, job: Job) -> Bool {
+  can_work = day >= job.plan.start
+    and (day - job.plan.start) % 7 < job.estimates.work_week
+    and weather.mean >= job.estimates.coldest_work * 10
+  is_up = before.tally.laying_days == job.days_to_lay()
+  may_repair = is_up and (job.plan.repairs_at_once or day >= may_day)
+  has_damage = any course in before.courses { course.needs_raking() }
+  (@work == :laying) == (can_work and not is_up)
+    and (@work == :repairing) == (can_work and may_repair and has_damage)
 }
 
 // No rework is forgotten: each day of it has been worked, or is still waiting on the wall.
@@ -107,6 +126,7 @@ pub fn Entry.next(self, day: Day, weather: Weather, job: Job) -> Entry {
   proved require @fits(job)
   claim result.fits(job)
   claim result.follows_curing_rule(self, weather, job)
+  claim result.follows_work_rule(self, day, weather, job)
   claim follows_frost_rule(result.courses, weather.low, job)
   claim follows_cover_rule(result.courses, job) and result.covers_in_use() <= job.plan.stock
   claim uses_covers_well(result.courses, weather.low, job)
@@ -165,6 +185,9 @@ pub type Diary { pub readonly job: Job, pub readonly year: Year, pub readonly en
   claim every day in 0..@job.plan.start { @entries[day] == bare_site(@job) }
   claim every day, entry in @entries {
     entry.follows_curing_rule(entry_before(@entries, day, @job), @year[day], @job)
+  }
+  claim every day, entry in @entries {
+    entry.follows_work_rule(entry_before(@entries, day, @job), day, @year[day], @job)
   }
   claim every day, entry in @entries { follows_frost_rule(entry.courses, @year[day].low, @job) }
   claim every entry in @entries { follows_cover_rule(entry.courses, @job) }
