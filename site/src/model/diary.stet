@@ -211,8 +211,12 @@ spec fn are_consecutive(entries: [Entry], job: Job, year: Year) -> Bool {
   }
 }
 
-// Damage is never taken off the tally, and a settled wall takes no more.
+// Neither work nor damage is ever taken off the tally, and a settled wall takes no more.
 spec fn Entry.leads_to(self, later: Entry, job: Job) -> Bool {
+  if later.tally.laying_days < @tally.laying_days or later.tally.repair_days < @tally.repair_days {
+    return false
+  }
+
   if @is_settled(job) {
     later.is_settled(job) and later.tally.frostings == @tally.frostings
   } else {
@@ -252,9 +256,50 @@ pub fn Diary.topped_out(self) -> Day? {
   Day.of(try @entries.find_where(entry => entry.tally.laying_days >= @job.days_to_lay()))
 }
 
+spec fn Entry.is_sound(self, job: Job) -> Bool {
+  @tally.laying_days == job.days_to_lay() and @courses.all(course => not course.needs_raking())
+}
+
+// All of a job's days have been worked just when the wall is sound, and has had all its frostings.
+proof fn work_ends_when_sound(entry: Entry, frostings: Int, job: Job) {
+  require entry.fits(job) and entry.accounts_for_rework(job) and entry.tally.frostings <= frostings
+
+  spec worked = entry.tally.laying_days + entry.tally.repair_days
+  spec days = job.days_to_lay() + frostings * job.days_a_repair()
+  claim worked <= days
+  claim (worked == days) == (entry.is_sound(job) and entry.tally.frostings == frostings)
+
+  prove rework_waiting(entry.courses, job) >= 0
+  prove (rework_waiting(entry.courses, job) == 0) == entry.courses.all(it => not it.needs_raking())
+}
+
 // The crew's last day on site, rework included, or none if work is left at the year's end.
 pub fn Diary.finished(self) -> Day? {
+  // She's never told that the crew has left while there's a course to lay or to rake out, even one
+  // that a later frost will damage.
+  claim (result is not none) == @entries[last_day].is_sound(@job)
+  claim if result is some(last) {
+    @entries[last].work is :laying | :repairing
+      and every day in last..year_days { @entries[day].is_sound(@job) }
+  }
+
   days = @job.days_to_lay() + @totals().frostings * @job.days_a_repair()
+  prove every entry in @entries {
+    worked = entry.tally.laying_days + entry.tally.repair_days
+    worked <= days
+      and (worked == days)
+        == (entry.is_sound(@job) and entry.tally.frostings == @totals().frostings)
+  } by {
+    work_ends_when_sound(entry, @totals().frostings, @job)
+  }
+
+  prove every day, entry in @entries {
+    before = entry_before(@entries, day, @job).tally
+    entry.work is :laying | :repairing
+      or entry.tally.laying_days + entry.tally.repair_days
+        == before.laying_days + before.repair_days
+  }
+
   Day.of(
     try @entries.find_where(entry => entry.tally.laying_days + entry.tally.repair_days == days)
   )
@@ -263,10 +308,39 @@ pub fn Diary.finished(self) -> Day? {
 // One course, counted from 0 at the ground, that was damaged on one night.
 pub data Frosting { day: Day, course: Int, cure: Int }
 
+spec fn Diary.records(self, frosting: Frosting) -> Bool {
+  course = @entries[frosting.day].courses.get(frosting.course) else return false
+  course.is_damaged and course.stage == :tender(frosting.cure)
+}
+
 pub fn Diary.frostings(self) -> List<Frosting> {
+  // The list has every damaged course and no other, with one line for each repair that's charged.
+  claim every frosting in result { @records(frosting) }
+  claim every frosting: Frosting {
+    if @records(frosting) { result.has(frosting) }
+  }
+
+  claim result.size == @totals().frostings
+
   var found = List<Frosting>()
   for day in 0..year_days {
+    invariant every frosting in found { @records(frosting) }
+    invariant every frosting: Frosting {
+      if @records(frosting) and frosting.day < day { found.has(frosting) }
+    }
+
+    invariant found.size == @entries[..day].sum(Entry.damaged_count)
+
+    spec earlier = found.size
     for i, course in @entries[day].courses {
+      invariant every frosting in found { @records(frosting) }
+      invariant every frosting: Frosting {
+        is_passed = frosting.day < day or (frosting.day == day and frosting.course < i)
+        if @records(frosting) and is_passed { found.has(frosting) }
+      }
+
+      invariant found.size == earlier + @entries[day].courses[..i].count(it => it.is_damaged)
+
       if course.is_damaged and course.stage is :tender(cure) {
         found.push(Frosting { day, course: i, cure })
       }
