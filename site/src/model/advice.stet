@@ -4,7 +4,7 @@ import ./comparison { Outlook }
 import ./diary { Diary }
 import ./job { Job }
 import ./plan { Plan, StartDay, Stock, max_stock }
-import ./starts
+import ./starts { outcome_of }
 
 pub type Remedy = start_on(StartDay) | stock(Stock) | wait_for_spring
 
@@ -19,16 +19,45 @@ pub fn Remedy.applied_to(self, plan: Plan) -> Plan {
 // The same job with this one change, in the same weather.
 pub fn Remedy.tried_on(self, diary: Diary) -> Diary {
   claim result.year == diary.year
+  claim result.job.estimates == diary.job.estimates
+
+  spec before = diary.job.plan
+  spec after = result.job.plan
+  claim before == Plan { ..after, start: before.start, stock: before.stock }
+  claim match self {
+    :start_on(start) => after.start == start and after.stock == before.stock
+    :stock(stock) => after.stock == stock and after.start == before.start
+    :wait_for_spring => after.start == may_day and after.stock == before.stock
+  }
 
   Diary(Job { ..diary.job, plan: @applied_to(diary.job.plan) }, diary.year)
 }
 
 pub fn is_safe(outlook: Outlook) -> Bool {
+  claim result == (outcome_of(outlook.diary) == :safe)
+
+  // She's never told to take on a wall that loses a course, or still lacks one on 31 December.
+  spec entries = outlook.diary.entries
+  claim if result {
+    every entry in entries {
+      every course in entry.courses { not course.is_damaged }
+    }
+  }
+
+  claim if result {
+    every course in entries[new_year - 1].courses { course.stage is not :unlaid }
+  }
+
   start = outlook.diary.job.plan.start
   start < new_year and outlook.starts[start] == :safe
 }
 
 pub fn remedies(outlook: Outlook) -> List<Remedy> {
+  // A suggested starting day is a safe one for this wall, in this weather.
+  claim every remedy in result {
+    if remedy is :start_on(day) { day < new_year and outlook.starts[day] == :safe }
+  }
+
   diary = outlook.diary
   var found = List<Remedy>()
   if not is_safe(outlook) and starts.last_safe(outlook.starts) is some(day) {

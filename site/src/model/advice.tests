@@ -22,3 +22,10 @@ test "spring is all that's left for a wall that no start or stock can save" {
   scenario.estimates.putty_days = 60
   expect remedies(Comparison(scenario).of(:a)) == [:wait_for_spring]
 }
+
+test "a plan is offered just the changes that could help it" {
+  compared = Comparison(Scenario {})
+  expect remedies(compared.of(:a)) == [:start_on(44), :stock(27), :wait_for_spring]
+  expect remedies(compared.of(:b)) == [:wait_for_spring]
+  expect remedies(Comparison(Scenario { a: Plan { start: may_day } }).of(:a)) == [:start_on(44)]
+}
