@@ -18,6 +18,7 @@ pub fn Remedy.applied_to(self, plan: Plan) -> Plan {
 
 // The same job with this one change, in the same weather.
 pub fn Remedy.tried_on(self, diary: Diary) -> Diary {
+  claim never panics
   claim result.year == diary.year
   claim result.job.estimates == diary.job.estimates
 
@@ -53,6 +54,9 @@ pub fn is_safe(outlook: Outlook) -> Bool {
 }
 
 pub fn remedies(outlook: Outlook) -> List<Remedy> {
+  claim never panics
+  claim terminates
+
   // A suggested starting day is a safe one for this wall, in this weather.
   claim every remedy in result {
     if remedy is :start_on(day) { day < new_year and outlook.starts[day] == :safe }

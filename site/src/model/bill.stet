@@ -38,6 +38,7 @@ fn wages_a_day(job: Job) -> Int { job.plan.crew * job.estimates.wage }
 
 // The whole job, including any work that's still to do when the year ends.
 pub fn total(diary: Diary) -> Bill {
+  claim never panics
   claim result.charges_for(diary.job.days_to_lay(), diary.entries, diary.job)
 
   // Rework always appears in both the days and the cost.
@@ -53,6 +54,7 @@ pub fn total(diary: Diary) -> Bill {
 
 // Rework is booked on the night of the damage, since from then on it can't be avoided.
 pub fn up_to(diary: Diary, day: Day) -> Bill {
+  claim never panics
   spec so_far = diary.entries[..day + 1]
   claim result.charges_for(so_far.count(entry => entry.work == :laying), so_far, diary.job)
 

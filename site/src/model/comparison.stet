@@ -62,6 +62,8 @@ pub type Comparison { pub readonly year: Year, a: Outlook, b: Outlook }
   claim @a.diary.year == @year and @b.diary.year == @year
 
 pub fn Comparison.new(scenario: Scenario) -> Comparison {
+  claim never panics
+  claim terminates
   claim result.year == scenario.climate.year()
   claim result.a.diary.job == Job { plan: scenario.a, estimates: scenario.estimates }
   claim result.b.diary.job == Job { plan: scenario.b, estimates: scenario.estimates }

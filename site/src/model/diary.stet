@@ -4,6 +4,7 @@ import ./crew { Work }
 import ./curing { Stage, full_day }
 import ./job { Job }
 import ./night { Course, covers_on, follows_cover_rule, follows_frost_rule, uses_covers_well }
+import ./plan { max_courses, max_stock }
 import ./weather { Weather, Year }
 
 part tenderness
@@ -23,6 +24,13 @@ pub spec fn Tally.adds_up(self, days: [Entry]) -> Bool {
     and @repair_days == days.count(entry => entry.work == :repairing)
     and @frostings == days.sum(Entry.damaged_count)
     and @cover_nights == days.sum(entry => covers_on(entry.courses))
+}
+
+// The most that so many days can add up to, which shows that no total or price overflows.
+pub spec fn Tally.is_within(self, days: Int) -> Bool {
+  0 <= @repair_days <= days
+    and 0 <= @frostings <= days * max_courses
+    and 0 <= @cover_nights <= days * max_stock
 }
 
 pub data Entry { work: Work = :idle, courses: List<Course>, tally: Tally = Tally {} }
@@ -60,6 +68,7 @@ pub spec fn Entry.fits(self, job: Job) -> Bool {
     and every i, course in @courses {
       (course.stage is :unlaid) == (reached <= i * job.plan.length)
         and (if course.is_damaged { course.stage is :tender(_) })
+        and (if course.stage is :tender(cure) { 0 <= cure < job.curing_days() * full_day })
     }
 }
 
@@ -123,8 +132,9 @@ proof fn damage_adds_rework(stages: [Stage], courses: [Course], job: Job) {
 
 // The mortar cures, the crew works, and then night falls.
 pub fn Entry.next(self, day: Day, weather: Weather, job: Job) -> Entry {
-  proved require @fits(job)
-  claim result.fits(job)
+  proved require @fits(job) and @tally.is_within(day)
+  claim never panics
+  claim result.fits(job) and result.tally.is_within(day + 1)
   claim result.follows_curing_rule(self, weather, job)
   claim result.follows_work_rule(self, day, weather, job)
   claim follows_frost_rule(result.courses, weather.low, job)
@@ -181,7 +191,7 @@ fn Entry.stages_next_day(self, weather: Weather, job: Job) -> List<Stage> {
 // Everything that the page says about a plan is read from a Diary, so the rules are stated here.
 pub type Diary { pub readonly job: Job, pub readonly year: Year, pub readonly entries: List<Entry> }
   claim @entries.size == year_days
-  claim every entry in @entries { entry.fits(@job) }
+  claim every day, entry in @entries { entry.fits(@job) and entry.tally.is_within(day + 1) }
   claim every day in 0..@job.plan.start { @entries[day] == bare_site(@job) }
   claim every day, entry in @entries {
     entry.follows_curing_rule(entry_before(@entries, day, @job), @year[day], @job)
@@ -225,11 +235,13 @@ spec fn Entry.leads_to(self, later: Entry, job: Job) -> Bool {
 }
 
 pub fn Diary.new(job: Job, year: Year) -> Diary {
+  claim never panics
   claim result.job == job and result.year == year
 
   var entries = List<Entry>(), entry = bare_site(job)
   for day in 0..year_days {
-    invariant entry.fits(job)
+    invariant entry.fits(job) and entry.tally.is_within(day)
+    invariant every i, earlier in entries { earlier.fits(job) and earlier.tally.is_within(i + 1) }
     invariant entry.tally.adds_up(entries)
     invariant every i, earlier in entries { earlier.tally.adds_up(entries[..i + 1]) }
     invariant entry == entry_before(entries, day, job) and are_consecutive(entries, job, year)
@@ -275,6 +287,8 @@ proof fn work_ends_when_sound(entry: Entry, frostings: Int, job: Job) {
 
 // The crew's last day on site, rework included, or none if work is left at the year's end.
 pub fn Diary.finished(self) -> Day? {
+  claim never panics
+
   // She's never told that the crew has left while there's a course to lay or to rake out, even one
   // that a later frost will damage.
   claim (result is not none) == @entries[last_day].is_sound(@job)
@@ -314,6 +328,8 @@ spec fn Diary.records(self, frosting: Frosting) -> Bool {
 }
 
 pub fn Diary.frostings(self) -> List<Frosting> {
+  claim never panics
+
   // The list has every damaged course and no other, with one line for each repair that's charged.
   claim every frosting in result { @records(frosting) }
   claim every frosting: Frosting {

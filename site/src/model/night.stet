@@ -1,9 +1,10 @@
 // One night on the wall: the covers are handed out, and then the frost finds what it can.
 import ./curing { Stage }
 import ./job { Job }
+import ./plan { max_stock }
 
 // The covers in stock are numbered from 1. These lie end to end along one course.
-pub data Covers { first: Int, last: Int }
+pub data Covers { first: Int, last: Int } where 1 <= first <= last <= max_stock
 
 pub fn Covers.count(self) -> Int { @last - @first + 1 }
 

@@ -10,10 +10,11 @@ pub table Mortar | label: Str   | pounds_a_meter: Int {
   putty          | "Lime putty" | 3
 }
 
+pub const max_courses = 16
 pub const max_stock = 120
 
 pub type Meters = Int where 2 <= it <= 30
-pub type CourseCount = Int where 2 <= it <= 16
+pub type CourseCount = Int where 2 <= it <= max_courses
 pub type StartDay = Int where 0 <= it <= may_day
 pub type Crew = Int where 1 <= it <= 6
 pub type Stock = Int where 0 <= it <= max_stock

@@ -48,10 +48,12 @@ pub fn last_safe(outcomes: [Outcome]) -> Int? {
 
 // This runs hundreds of times for each change, so it keeps no diary, and stops as soon as it knows.
 fn outcome(job: Job, year: Year) -> Outcome {
+  claim never panics
   claim if Diary(job, year) returns whole { result == outcome_of(whole) }
 
   var entry = bare_site(job), is_up_in_time = false
   for day in job.plan.start..year_days {
+    invariant entry.fits(job) and entry.tally.is_within(day)
     invariant entry.tally.frostings == 0
     invariant if Diary(job, year) returns whole { entry == entry_before(whole.entries, day, job) }
     invariant if Diary(job, year) returns whole {

@@ -33,6 +33,8 @@ pub fn Climate.toggle_snap(edit self, week: Week) {
 }
 
 pub fn Climate.year(self) -> Year {
+  claim never panics
+
   // Every snap chills all seven days of its week, and changes nothing else.
   spec usual = usual_year(@season, @pattern)
   claim every day in 0..year_days {
@@ -54,9 +56,13 @@ fn with_snaps(usual: Year, snaps: [Week], depth: SnapDepth) -> Year {
 
 // The seasons of one pattern share their spells, so a harsher one is colder on every day.
 fn usual_year(season: Season, pattern: Pattern) -> Year {
+  claim every weather in result { -200 <= weather.low < weather.mean <= 300 }
+
   var dice = random.new(pattern), days = List<Weather>()
   var spell = 0, is_damp = false
   for day in 0..year_days {
+    invariant -88 <= spell <= 88
+
     spell = spell * 3 / 4 + dice.below(45) - 22
     is_damp = dice.below(100) < (if is_damp { 65 } else { 30 })
     mean = normal_mean(day) + season.shift + spell
