@@ -1,0 +1,140 @@
+// A second, plain telling of the rules in README.md, which shares no function with the model. It
+// lays a meter at a time and hands out a cover at a time, so it has no rounding to get wrong.
+import random
+import ./bill
+import ./calendar { year_days }
+import ./crew { Work }
+import ./curing { Stage }
+import ./diary { Diary, Frosting }
+import ./estimates { Estimates }
+import ./job { Job }
+import ./plan { Mortar, Plan }
+import ./weather { Climate, Season, Weather, Year }
+
+// `cure` is none until the first stone, and `to_repoint` is in meters.
+data Layer { cure: Int? = none, to_repoint: Int = 0, covers: Int = 0 }
+
+data Site {
+  plan: Plan,
+  estimates: Estimates,
+  layers: List<Layer>,
+  meters: Int = 0,
+  days: Int = 0,
+  pounds: Int = 0,
+  lost: List<Frosting> = [],
+}
+
+fn Site.is_up(self) -> Bool { @meters == @plan.length * @plan.courses }
+
+fn Site.stage(self, i: Int) -> Stage {
+  days = [@estimates.nhl5_days, @estimates.nhl35_days, @estimates.nhl2_days, @estimates.putty_days]
+  cure = @layers[i].cure else return :unlaid
+  if @layers[i].to_repoint > 0 { return :frosted(@days_to_repoint(@layers[i].to_repoint)) }
+  if cure < days[Int(@plan.mortar)] * 100 { :tender(cure) } else { :hard }
+}
+
+fn Site.days_to_repoint(self, meters: Int) -> Int {
+  var days = 0
+  while days * @plan.crew * @estimates.repair_pace < meters { days += 1 }
+  days
+}
+
+fn Site.pay(edit self, days: Int, meters: Int) {
+  @days += days
+  @pounds += days * @plan.crew * @estimates.wage + meters * [5, 4, 4, 3][Int(@plan.mortar)]
+}
+
+fn Site.cure(edit self, weather: Weather) {
+  span = (@estimates.ideal - @estimates.stall) * 10
+  warmth = min(max(weather.mean - @estimates.stall * 10, 0), span)
+  gained = (if weather.is_damp { 100 } else { @estimates.dry_share }) * warmth / span
+  for edit layer in @layers { layer.cure = layer.cure.map(cure => cure + gained) }
+}
+
+fn Site.work(edit self, day: Int, weather: Weather) -> Work {
+  lowest = @layers.find_where(layer => layer.to_repoint > 0)
+  to_mend = if @is_up() and (@plan.repairs_at_once or day >= 273) { lowest } else { none }
+  if day < @plan.start or (@is_up() and to_mend is none) { return :idle }
+  if (day - @plan.start) % 7 >= @estimates.work_week { return :day_off }
+  if weather.mean < @estimates.coldest_work * 10 { return :too_cold }
+  if to_mend is some(i) {
+    left = @layers[i].to_repoint - @plan.crew * @estimates.repair_pace
+    @layers[i] = Layer { cure: 0, to_repoint: max(left, 0) }
+    return :repairing
+  }
+
+  @pay(1, 0)
+  for _ in 0..@plan.crew * @estimates.laying_pace {
+    if @is_up() { break }
+    @layers[@meters / @plan.length].cure = 0
+    @meters += 1
+    @pay(0, 1)
+  }
+
+  :laying
+}
+
+fn Site.night(edit self, day: Int, weather: Weather) {
+  var in_store: Int = @plan.stock
+  for i in reverse 0..@layers.size {
+    @layers[i].covers = 0
+    :tender(cure) = @stage(i) else continue
+    var covers = 0
+    while covers * @estimates.cover_length < @plan.length { covers += 1 }
+    if weather.low <= (@estimates.frost + @estimates.cover_margin) * 10 and covers <= in_store {
+      in_store -= covers
+      @layers[i].covers = covers
+      @pounds += covers * @estimates.cover_price
+    } else if weather.low <= @estimates.frost * 10 {
+      @layers[i].to_repoint = @plan.length
+      @lost.push(Frosting { day, course: i, cure })
+      @pay(@days_to_repoint(@plan.length), @plan.length)
+    }
+  }
+}
+
+fn expect_agreement(job: Job, year: Year) {
+  diary = Diary(job, year)
+  layers = List.filled(job.plan.courses, Layer {})
+  var site = Site { plan: job.plan, estimates: job.estimates, layers }, last_worked = 0
+  for day in 0..year_days {
+    site.cure(year[day])
+    work = site.work(day, year[day])
+    at_dusk = List.filled_by(job.plan.courses, i => site.stage(i))
+    site.night(day, year[day])
+    if work is :laying | :repairing { last_worked = day }
+
+    so_far = bill.up_to(diary, day)
+    expect diary.entries[day].work == work
+    expect so_far.days() == site.days and so_far.cost() == site.pounds
+    for i, course in diary.entries[day].courses {
+      expect course.stage == at_dusk[i] and course.cover_count() == site.layers[i].covers
+    }
+  }
+
+  is_done = site.is_up() and site.layers.all(layer => layer.to_repoint == 0)
+  expect if is_done { diary.finished() == last_worked } else { diary.finished() is none }
+  expect diary.frostings() == site.lost.sorted_by(frosting => (frosting.day, frosting.course))
+}
+
+test "a diary agrees with the plain model on every day" (job: Job, climate: Climate) {
+  expect_agreement(job, climate.year())
+}
+
+// Generated values lean to the ends of their ranges, where few walls meet a frost half cured.
+test "so does a wall that's built into the cold" (seed: u32) {
+  var dice = random.new(seed)
+  plan = Plan {
+    length: 2 + dice.below(29),
+    courses: 2 + dice.below(15),
+    start: 30 + dice.below(80),
+    crew: 1 + dice.below(6),
+    mortar: Mortar.all[dice.below(4)],
+    stock: dice.below([10, 121][dice.below(2)]),
+    repairs_at_once: dice.below(2) == 0,
+  }
+
+  estimates = Estimates { cover_length: 2 + dice.below(4), coldest_work: dice.below(6) }
+  climate = Climate { season: Season.all[dice.below(3)], pattern: 1 + dice.below(20) }
+  expect_agreement(Job { plan, estimates }, climate.year())
+}
