@@ -69,3 +69,20 @@ test "restoring the estimates leaves the plans alone, and can be undone" {
   tab.click("Undo")
   expect tab.value("Lime putty needs") == "50"
 }
+
+test "each mortar hardens by its own dial" {
+  tab = open_tab("/")
+
+  // The first course is finished on 2 August, and has collected five whole days by the 7th.
+  for (dial, number) in [
+    ("Start date", 0), ("Full speed from", 10), ("A dry day is worth", 100), ("Calendar", 6),
+    ("NHL 5 needs", 10), ("NHL 3.5 needs", 20), ("NHL 2 needs", 25), ("Lime putty needs", 50),
+  ] {
+    tab.type(dial, "{number}")
+  }
+
+  for (mortar, percent) in [("nhl5", 50), ("nhl35", 25), ("nhl2", 20), ("putty", 10)] {
+    tab.type("Mortar", mortar)
+    expect states(tab, "a")[0] == "{percent}% cured"
+  }
+}
