@@ -1,7 +1,7 @@
 // Whether to take the wall on, and the single changes that might save it.
 import ./calendar { may_day, new_year, year_days }
 import ./comparison { Outlook }
-import ./diary { Diary }
+import ./diary { Diary, Entry }
 import ./job { Job }
 import ./plan { Plan, StartDay, Stock, max_stock }
 import ./starts { outcome_of }
@@ -48,6 +48,9 @@ pub fn is_safe(outlook: Outlook) -> Bool {
   claim if result {
     every course in entries[new_year - 1].courses { course.stage is not :unlaid }
   }
+
+  // No night's damage can hide in a total of zero.
+  prove every entry in entries { entry.damaged_count() <= entries.sum(Entry.damaged_count) }
 
   start = outlook.diary.job.plan.start
   start < new_year and outlook.starts[start] == :safe

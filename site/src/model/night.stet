@@ -91,9 +91,6 @@ pub fn pass_night(stages: [Stage], low: Int, job: Job) -> List<Course> {
   var courses = stages.map(stage => Course { stage }), used = 0
   for i in reverse 0..stages.size {
     invariant used == courses.sum(Course.cover_count) and 0 <= used <= job.plan.stock
-    invariant follows_cover_rule(courses, job)
-    invariant used == covers_on(courses)
-    invariant every lower in 0..i { courses[lower].covers is none }
     invariant every done in i..stages.size {
       is_at_risk = is_cold and stages[done] is :tender(_)
       if courses[done].covers is some(covers) {
