@@ -129,6 +129,24 @@ test "each wall shows its own damage and covers, with no cover in two places" {
   }
 }
 
+test "each loss begins a frosted stretch on its own course's thread" {
+  tab = open_hard_year()
+  for side in Side.all {
+    courses = hard_year.plan(side).courses
+    lane = ".lane.plan-{side.name}"
+    expect tab.count(css("{lane} .unlaid")) == courses
+
+    // A course that's lost on the night of its repointing stays in the stretch that it was in.
+    diary = diary_of(side)
+    lost = diary.frostings()
+      .filter(it => not diary.entries[it.day - 1].courses[it.course].needs_raking())
+    expect tab.count(css("{lane} .frosted")) == lost.size
+    for it in lost {
+      expect tab.count(css("{lane} .frosted[x='{it.day}'][y='{courses - 1 - it.course}']")) == 1
+    }
+  }
+}
+
 test "every season's row has all of the snaps" {
   tab = open_hard_year()
   for i, season in Season.all {

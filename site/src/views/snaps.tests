@@ -33,3 +33,21 @@ test "a snap can be dropped on the cursor's week, and all of them cleared" {
   tab.click("Clear 2 snaps")
   expect tab.texts(css(".nights b")) == ["3.8 °C"] and tab.is_disabled("No snaps")
 }
+
+test "a fifth snap, in May, can spoil a wall that waited for spring" {
+  tab = open_tab("/")
+  tab.type("Start date", "273")
+  tab.type("Cold snap", "20")
+  tab.click("Whole year")
+  for week in ["1 Aug to 7 Aug", "3 Oct to 9 Oct", "2 Jan to 8 Jan", "24 Apr to 30 Apr"] {
+    tab.click("Cold snap, {week}")
+  }
+
+  expect tab.texts(css(".plan-a .verdict")) == ["No frost damage"]
+
+  // The first week's work reaches the fourth course, and the covers reach the top two.
+  tab.click("Cold snap, 8 May to 14 May")
+  expect tab.texts(css(".plan-a .verdict")) == ["Rake out courses 1–2"]
+  expect tab.texts(css(".plan-a .wall .doomed")) == ["2", "1"]
+  expect tab.count(css(`.weeks [aria-pressed="true"]`)) == 5
+}
