@@ -65,6 +65,11 @@ pub fn remedies(outlook: Outlook) -> List<Remedy> {
     if remedy is :start_on(day) { day < new_year and outlook.starts[day] == :safe }
   }
 
+  // If hers isn't safe and another day is, she's offered one.
+  claim if not is_safe(outlook) and outlook.starts.has(:safe) {
+    any remedy in result { remedy is :start_on(_) }
+  }
+
   diary = outlook.diary
   var found = List<Remedy>()
   if not is_safe(outlook) and starts.last_safe(outlook.starts) is some(day) {

@@ -21,8 +21,8 @@ pub spec fn Bill.charges_for(self, laying_days: Int, nights: [Entry], job: Job) 
     and @covers == nights.sum(entry => covers_on(entry.courses)) * estimates.cover_price
     and @rework_days == damaged * job.days_a_repair()
     and @rework == damaged * repair_cost(job)
-    and @days() == laying_days + @rework_days
-    and @cost() == @building + @covers + @rework
+    and (@days() returns _ and @days() == laying_days + @rework_days)
+    and (@cost() returns _ and @cost() == @building + @covers + @rework)
 }
 
 // The wages and the new mortar for one frosted course.

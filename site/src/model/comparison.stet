@@ -78,7 +78,8 @@ pub fn Comparison.of(self, side: Side) -> read Outlook {
   if side == :a { @a } else { @b }
 }
 
-// This is all that the views can ask for, from the settings through to one plan's results.
+// From the settings through to what a view is given: in any season, a plan's diary and its starting
+// days are its own, in a year that has nothing to do with which plan it is.
 pub proof fn each_plan_faces_the_chosen_weather(scenario: Scenario, season: Season, side: Side) {
   spec plan = match side {
     :a => scenario.a

@@ -46,6 +46,7 @@ pub fn bare_site(job: Job) -> Entry {
 }
 
 pub fn Entry.covers_in_use(self) -> Int {
+  claim never panics
   claim result == covers_on(@courses)
 
   @courses.sum(Course.cover_count)
