@@ -18,18 +18,25 @@ It's written in Stet, whose pages are experimental, and has only been tried in C
 
 ## The rules that it keeps
 
-These are proved for any plan, estimates and weather, provided that the calculation returns. That it never panics is only tested.
+These are proved of the model, for any plan, estimates and weather. Working out the comparison, the bills and the suggested changes is also proved never to panic.
 
 | Rule | What's proved | Where, in site/src/model |
 |-|-|-|
-| A course is damaged exactly when frost finds it tender and uncovered. | That holds on every night. Nothing else leaves a course frosted, and it can only stop being so on a day of repairs. | night, diary |
-| One cover never protects two places at once. | No two courses share a cover, a covered course has enough to reach its whole length, and no more are used than are in stock. No course is lost while enough spare covers for it lie unused. | night, diary |
-| Rework always appears in both the days and the cost. | Each time a course is damaged, one whole repair is added to both, and neither addition is zero. A sound wall pays for none. Each day of rework has been worked, or is still waiting on the wall. | bill, diary |
-| Compared plans face identical weather. | Both plans are played through one year, which depends only on the weather's settings. A suggested change is tried in that year too. | comparison, advice |
+| A course is damaged exactly when frost finds it tender and uncovered. | That holds on every night. Nothing else leaves a course frosted, and it can only stop being so on a day of repairs. The list to rake out has each damaged course with its night, and no other. | night, diary |
+| A course hardens by collecting warm, damp days. | Fresh or repointed work is tender and has collected nothing. Unless frost takes it, it stays tender until it has collected its own mortar's days, and is then hard. A day's worth rises in a straight line between the two curing temperatures, and a dry day gets its share of that. | curing, job, diary, tenderness |
+| One cover never protects two places at once. | No two courses share a cover, a covered course has just enough to reach its whole length, and no more are used than are in stock. They only go on tender courses on cold nights, highest first, and no course is lost while enough spare ones for it lie unused. She pays for exactly the covers that lay on the wall each night. | night, diary, bill |
+| Rework always appears in both the days and the cost. | Each time a course is damaged, even again, one whole repair is added to both, and neither addition is zero. That holds of the total, and of the running bill from that night on. A sound wall pays for none. Each day of rework has been worked, or is still waiting on the wall, and none is left after the day that the crew is said to be off site. | bill, job, diary |
+| Compared plans face identical weather. | Both plans are played through one year, which depends only on the weather's settings. Their bills, their starting days and each suggested change come from that same year. In all three seasons, every cold snap chills its own week by the chosen depth, and changes nothing else. | comparison, weather, advice |
+| Each plan has its last safe start. | Each starting day up to 31 December has the outcome that a whole year begun on that day would have, and the last safe start is the latest safe one. A plan that's called safe loses no course, and is up by 31 December. | starts, comparison, advice |
 
-It's also proved that a cold snap chills just its own week, and that a colder day never cures faster than an equally damp warm one. The quick trial of a starting day finds damage exactly when a full year would, and the last safe start is the latest day that the trials call safe.
+It's also proved on which days the crew lays or repairs, how many days the wall and a repair take, and that wages and mortar are charged at their stated prices.
 
-**Only tested:** how fast courses are laid and harden, the size of a repair and all the prices, the made-up weather, whether a wall is up by the new year, that each trial is filed under the right day, and the advice. So is everything that's drawn, worded or saved. Page tests read the figures, lists and drawings back, and one follows a wall that was worked out by hand.
+**Where the proofs stop.** They end at the values that the model hands to the page. They say that the estimates are followed, and not that they're good ones. These are only tested:
+
+- In the model: the made-up weather before any snap, the calendar's dates, the mortar prices themselves, which frosted course is repaired first, the reason given for a day without work, and the order of the rake-out list. So is the rest of the advice, including that a suggested stock of covers is the smallest that saves the wall. plain.tests plays generated jobs through a second, plain model, and compares every day.
+- Everything that's drawn, worded or saved, and that each control and view is joined to the right plan and season. Page tests read the figures, lists and drawings back, and one follows a wall that was worked out by hand. hard_year.tests does so with the largest wall and stock, five snaps, and courses that are lost again and again.
+
+**Checked as it runs:** that a number from a dial or from the browser's storage is within its range. That the views never panic is only tested.
 
 ## Where the brief was silent
 
