@@ -43,6 +43,13 @@ test "a course that's repaired at once can be frosted again" {
   expect diary.totals().repair_days == 6 and diary.finished() == 14
 }
 
+test "frost damages a half-repointed course, and its repair begins again" {
+  // The top course has had two of its three days of repair when the second frost comes.
+  diary = Diary(small_job(repairs_at_once: true), year_with_frosts([7, 9]))
+  expect diary.frostings().map(frosting => (frosting.day, frosting.course)) == [(7, 2), (9, 2)]
+  expect diary.totals().repair_days == 5 and diary.finished() == 12
+}
+
 test "covers save what they cover, and are counted for each night" {
   diary = Diary(small_job(stock: 3), year_with_frosts([4, 5]))
   expect diary.frostings().map(frosting => frosting.course) == [1]
