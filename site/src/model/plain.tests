@@ -11,7 +11,7 @@ import ./job { Job }
 import ./plan { Mortar, Plan }
 import ./weather { Climate, Season, Weather, Year }
 
-// `cure` is none until the first stone, and `to_repoint` is in meters.
+// `cure` is that of the newest sound mortar, if there's any, and `to_repoint` is in meters.
 data Layer { cure: Int? = none, to_repoint: Int = 0, covers: Int = 0 }
 
 data Site {
@@ -26,11 +26,16 @@ data Site {
 
 fn Site.is_up(self) -> Bool { @meters == @plan.length * @plan.courses }
 
-fn Site.stage(self, i: Int) -> Stage {
+fn Site.tender_cure(self, i: Int) -> Int? {
   days = [@estimates.nhl5_days, @estimates.nhl35_days, @estimates.nhl2_days, @estimates.putty_days]
-  cure = @layers[i].cure else return :unlaid
+  cure = try @layers[i].cure
+  if cure < days[Int(@plan.mortar)] * 100 { cure } else { none }
+}
+
+fn Site.stage(self, i: Int) -> Stage {
   if @layers[i].to_repoint > 0 { return :frosted(@days_to_repoint(@layers[i].to_repoint)) }
-  if cure < days[Int(@plan.mortar)] * 100 { :tender(cure) } else { :hard }
+  if @layers[i].cure is none { return :unlaid }
+  if @tender_cure(i) is some(cure) { :tender(cure) } else { :hard }
 }
 
 fn Site.days_to_repoint(self, meters: Int) -> Int {
@@ -66,7 +71,8 @@ fn Site.work(edit self, day: Int, weather: Weather) -> Work {
   @pay(1, 0)
   for _ in 0..@plan.crew * @estimates.laying_pace {
     if @is_up() { break }
-    @layers[@meters / @plan.length].cure = 0
+    edit layer = @layers[@meters / @plan.length]
+    if layer.to_repoint == 0 { layer.cure = 0 }
     @meters += 1
     @pay(0, 1)
   }
@@ -78,7 +84,7 @@ fn Site.night(edit self, day: Int, weather: Weather) {
   var in_store: Int = @plan.stock
   for i in reverse 0..@layers.size {
     @layers[i].covers = 0
-    :tender(cure) = @stage(i) else continue
+    cure = @tender_cure(i) else continue
     var covers = 0
     while covers * @estimates.cover_length < @plan.length { covers += 1 }
     if weather.low <= (@estimates.frost + @estimates.cover_margin) * 10 and covers <= in_store {
@@ -86,9 +92,10 @@ fn Site.night(edit self, day: Int, weather: Weather) {
       @layers[i].covers = covers
       @pounds += covers * @estimates.cover_price
     } else if weather.low <= @estimates.frost * 10 {
-      @layers[i].to_repoint = @plan.length
+      paid_for = @days_to_repoint(@layers[i].to_repoint)
+      @layers[i] = Layer { to_repoint: @plan.length }
       @lost.push(Frosting { day, course: i, cure })
-      @pay(@days_to_repoint(@plan.length), @plan.length)
+      @pay(@days_to_repoint(@plan.length) - paid_for, @plan.length)
     }
   }
 }

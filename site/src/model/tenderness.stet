@@ -12,6 +12,17 @@ spec fn collected(diary: Diary, worked: Int, day: Int) -> Int {
   diary.year[worked + 1..day + 1].sum(weather => curing.gain(weather, diary.job.estimates))
 }
 
+// No day's repointing comes through that night's frost for nothing. It takes covers, or it's lost.
+pub proof fn new_pointing_is_covered_or_lost(diary: Diary, day: Day) {
+  require diary.entries[day].work == :repairing
+  require diary.year[day].low <= diary.job.estimates.frost * 10
+
+  spec before = entry_before(diary.entries, day, diary.job)
+  claim any i, course in diary.entries[day].courses {
+    before.courses[i].needs_raking() and (course.is_damaged or course.covers is not none)
+  }
+}
+
 // She's never told that young mortar is safe. Until new or repointed work has had its curing days,
 // it's tender or already lost, and any frost that finds it uncovered leaves it to be raked out.
 pub proof fn young_mortar_is_never_safe(diary: Diary, course: Int, worked: Day, day: Day) {
