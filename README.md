@@ -23,9 +23,9 @@ These are proved of the model, for any plan, estimates and weather. Working out 
 | Rule | What's proved | Where, in site/src/model |
 |-|-|-|
 | A course is damaged exactly when frost finds it tender and uncovered. | That holds on every night. Nothing else leaves a course frosted, and it can only stop being so on a day of repairs. The list to rake out has each damaged course with its night, and no other. | night, diary |
-| A course hardens by collecting warm, damp days. | Fresh or repointed work is tender and has collected nothing. Unless frost takes it, it stays tender until it has collected its own mortar's days, and is then hard. A day's worth rises in a straight line between the two curing temperatures, and a dry day gets its share of that. | curing, job, diary, tenderness |
+| A course hardens by collecting warm, damp days. | New stone on a sound course is tender and has collected nothing, and so is each day's repointing, even part-way through a repair. Unless frost takes it, it stays tender until it has collected its own mortar's days, and is then hard. A day's worth rises in a straight line between the two curing temperatures, and a dry day gets its share of that. | curing, job, diary, tenderness |
 | One cover never protects two places at once. | No two courses share a cover, a covered course has just enough to reach its whole length, and no more are used than are in stock. They only go on tender courses on cold nights, highest first, and no course is lost while enough spare ones for it lie unused. She pays for exactly the covers that lay on the wall each night. | night, diary, bill |
-| Rework always appears in both the days and the cost. | Each time a course is damaged, even again, one whole repair is added to both, and neither addition is zero. That holds of the total, and of the running bill from that night on. A sound wall pays for none. Each day of rework has been worked, or is still waiting on the wall, and none is left after the day that the crew is said to be off site. | bill, job, diary |
+| Rework always appears in both the days and the cost. | Each time a course is damaged, even again, it's left needing one whole repair. The days that this adds are billed with their wages and a course's mortar, and there's always at least one. That holds of the total, and of the running bill from that night on. A sound wall pays for none. Each day of rework has been worked, or is still waiting on the wall, and none is left after the day that the crew is said to be off site. | bill, job, diary |
 | Compared plans face identical weather. | Both plans are played through one year, which depends only on the weather's settings. Their bills, their starting days and each suggested change come from that same year. In all three seasons, every cold snap chills its own week by the chosen depth, and changes nothing else. | comparison, weather, advice |
 | Each plan has its last safe start. | Each starting day up to 31 December has the outcome that a whole year begun on that day would have, and the last safe start is the latest safe one. A plan that's called safe loses no course, and is up by 31 December. | starts, comparison, advice |
 
@@ -44,7 +44,7 @@ It's also proved on which days the crew lays or repairs, how many days the wall 
 - **The year** is 52 weeks from 1 August, and spring work begins on 1 May. A working week counts from the plan's start. Work that's left at the year's end is still in the days and the cost.
 - **A course** is tender from its first stone, and is as tender as its newest mortar.
 - **A cover** protects one stretch of one course from any frost, and doesn't speed its curing. Covers go to the highest tender courses first, on days off too. They cost money for each night in use, and nothing to own.
-- **Repairs** begin once the wall is up, and wait for 1 May unless the plan says otherwise. A repointed course can be frosted again.
+- **Repairs** begin once the wall is up, and wait for 1 May unless the plan says otherwise. A course is tender from its first day of repointing, and can be frosted again. If that's part-way through, the repair starts over, so she loses the days that it has had and a whole course's mortar.
 - **The walls** are drawn taller than life, but to the same scale as each other.
 
 ## The code

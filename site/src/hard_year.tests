@@ -114,7 +114,7 @@ test "each wall shows its own damage and covers, with no cover in two places" {
         == entry.courses.map(it => it.stage is :frosted(_))
       expect shown.map(state => state == "hard") == entry.courses.map(it => it.stage is :hard)
       expect tab.count(css("{wall} .tender"))
-        == entry.courses.count(it => it.stage is :tender(_) and not it.is_damaged)
+        == entry.courses.count(it => it.stage.is_tender() and not it.is_damaged)
       for i, course in entry.courses {
         expect tab.count(css("{wall} li:nth-last-child({i + 1}) .cover")) == course.cover_count()
       }
@@ -138,8 +138,11 @@ test "each loss begins a frosted stretch on its own course's thread" {
 
     // A course that's lost on the night of its repointing stays in the stretch that it was in.
     diary = diary_of(side)
-    lost = diary.frostings()
-      .filter(it => not diary.entries[it.day - 1].courses[it.course].needs_raking())
+    lost = diary.frostings().filter(it => {
+      before = diary.entries[it.day - 1].courses[it.course]
+      before.stage.is_tender() and not before.is_damaged
+    })
+
     expect tab.count(css("{lane} .frosted")) == lost.size
     for it in lost {
       expect tab.count(css("{lane} .frosted[x='{it.day}'][y='{courses - 1 - it.course}']")) == 1

@@ -1,6 +1,6 @@
 // What a job takes, in the crew's days and in pounds.
 import ./calendar { Day, last_day }
-import ./diary { Diary, Entry, Tally }
+import ./diary { Diary, Entry, Tally, days_lost_on }
 import ./job { Job }
 import ./night { covers_on }
 
@@ -10,8 +10,8 @@ pub fn Bill.days(self) -> Int { @laying_days + @rework_days }
 
 pub fn Bill.cost(self) -> Int { @building + @covers + @rework }
 
-// She pays for each day of laying and its mortar, each night that a cover lay on the wall, and one
-// whole repair each time that a course was damaged, even if it had been damaged before.
+// She pays for each day of laying and its mortar, and each night that a cover lay on the wall. Each
+// time that a course is damaged, even again, she pays for the days lost and a course's mortar.
 pub spec fn Bill.charges_for(self, laying_days: Int, nights: [Entry], job: Job) -> Bool {
   (plan, estimates) = (job.plan, job.estimates)
   meters = min(laying_days * plan.crew * estimates.laying_pace, plan.length * plan.courses)
@@ -19,19 +19,21 @@ pub spec fn Bill.charges_for(self, laying_days: Int, nights: [Entry], job: Job) 
   @laying_days == laying_days
     and @building == laying_days * plan.crew * estimates.wage + meters * plan.mortar.pounds_a_meter
     and @covers == nights.sum(entry => covers_on(entry.courses)) * estimates.cover_price
-    and @rework_days == damaged * job.days_a_repair()
-    and @rework == damaged * repair_cost(job)
+    and @rework_days == nights.sum(entry => days_lost_on(entry.courses, job))
+    and @rework
+      == @rework_days * plan.crew * estimates.wage
+        + damaged * plan.length * plan.mortar.pounds_a_meter
     and (@days() returns _ and @days() == laying_days + @rework_days)
     and (@cost() returns _ and @cost() == @building + @covers + @rework)
 }
 
-// The wages and the new mortar for one frosted course.
-pub fn repair_cost(job: Job) -> Int {
-  spec wages = job.days_a_repair() * job.plan.crew * job.estimates.wage
-  claim result == wages + job.plan.length * job.plan.mortar.pounds_a_meter
-  claim result > 0
+// The wages for so many days of rework, and the new mortar for so many courses.
+pub fn rework_cost(days: Int, courses: Int, job: Job) -> Int {
+  spec wages = days * job.plan.crew * job.estimates.wage
+  claim result == wages + courses * job.plan.length * job.plan.mortar.pounds_a_meter
+  claim if days > 0 and courses > 0 { result > 0 }
 
-  job.days_a_repair() * wages_a_day(job) + job.plan.length * job.plan.mortar.pounds_a_meter
+  days * wages_a_day(job) + courses * job.plan.length * job.plan.mortar.pounds_a_meter
 }
 
 fn wages_a_day(job: Job) -> Int { job.plan.crew * job.estimates.wage }
@@ -43,8 +45,10 @@ pub fn total(diary: Diary) -> Bill {
 
   // Rework always appears in both the days and the cost.
   spec damaged = diary.entries.sum(Entry.damaged_count)
-  claim result.days() == diary.job.days_to_lay() + damaged * diary.job.days_a_repair()
-  claim result.cost() == result.building + result.covers + damaged * repair_cost(diary.job)
+  spec lost = diary.totals().days_lost
+  claim result.days() == diary.job.days_to_lay() + lost and lost >= damaged
+  claim result.cost()
+    == result.building + result.covers + rework_cost(lost, diary.totals().frostings, diary.job)
 
   // Damage is never free, and she's never charged for rework on a sound wall.
   claim (result.rework_days > 0) == (damaged > 0) and (result.rework > 0) == (damaged > 0)
@@ -65,10 +69,10 @@ fn price(tally: Tally, job: Job) -> Bill {
   mortar = job.meters_laid(tally.laying_days) * job.plan.mortar.pounds_a_meter
   Bill {
     laying_days: tally.laying_days,
-    rework_days: tally.frostings * job.days_a_repair(),
+    rework_days: tally.days_lost,
     building: tally.laying_days * wages_a_day(job) + mortar,
     covers: tally.cover_nights * job.estimates.cover_price,
-    rework: tally.frostings * repair_cost(job),
+    rework: rework_cost(tally.days_lost, tally.frostings, job),
   }
 }
 
@@ -89,12 +93,15 @@ pub proof fn damage_always_shows(diary: Diary, day: Day) {
   prove covers_on(tonight.courses) >= 0
   prove tonight.tally.cover_nights >= earlier.tally.cover_nights
   prove tonight.tally.frostings == earlier.tally.frostings + tonight.damaged_count()
+  prove days_lost_on(tonight.courses, diary.job) >= tonight.damaged_count()
+  prove tonight.tally.days_lost
+    == earlier.tally.days_lost + days_lost_on(tonight.courses, diary.job)
   more_costs_more(earlier.tally, tonight.tally, diary.job)
 }
 
 proof fn more_costs_more(less: Tally, more: Tally, job: Job) {
   require less.laying_days <= more.laying_days and less.cover_nights <= more.cover_nights
-  require less.frostings <= more.frostings
+  require 0 <= more.frostings - less.frostings <= more.days_lost - less.days_lost
 
   claim if price(less, job) returns low and price(more, job) returns high {
     low.building <= high.building

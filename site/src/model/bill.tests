@@ -24,6 +24,11 @@ test "a wall that's never laid is still priced in full" {
   expect total(Diary(small_job(), year)).cost() == 696
 }
 
+test "a repair that's frosted part-way costs the days that it had had, and new mortar" {
+  bill = total(Diary(small_job(repairs_at_once: true), year_with_frosts([7, 9])))
+  expect bill.rework_days == 3 + 2 and bill.rework == 332 + 232
+}
+
 test "a course that's frosted again and again is paid for each time" {
   // The top course is repointed on days 10, 14, 18, 22 and 26, and lost again after all but the
   // last.

@@ -16,7 +16,7 @@ pub fn choose_work(
 ) -> Work {
   has_laying = laying_days < job.days_to_lay()
   may_repair = job.plan.repairs_at_once or day >= may_day
-  has_repairs = may_repair and stages.any(stage => stage is :frosted(_))
+  has_repairs = may_repair and stages.any(Stage.needs_repair)
 
   if day < job.plan.start or not (has_laying or has_repairs) { return :idle }
   if (day - job.plan.start) % 7 >= job.estimates.work_week { return :day_off }
@@ -36,35 +36,34 @@ pub fn lay(edit stages: List<Stage>, earlier_days: Int, job: Job) {
   proved require stages.size == job.plan.courses and 0 <= earlier_days < job.days_to_lay()
   claim stages.size == old stages.size
   claim stages.sum(Stage.repair_days_left) == old stages.sum(Stage.repair_days_left)
-  claim every i, stage in old stages { (stages[i] is :frosted(_)) == (stage is :frosted(_)) }
+  claim every i, stage in old stages { stages[i].needs_repair() == stage.needs_repair() }
   claim every i, stage in old stages {
-    is_fresh = gets_stone(i, earlier_days, job) and stage is not :frosted(_)
+    is_fresh = gets_stone(i, earlier_days, job) and not stage.needs_repair()
     stages[i] == if is_fresh { :tender(0) } else { stage }
   }
 
   first = job.meters_laid(earlier_days) / job.plan.length
   end = job.meters_laid(earlier_days + 1).ceil_div(job.plan.length)
   for i in first..end {
-    if stages[i] is not :frosted(_) { stages[i] = :tender(0) }
+    if not stages[i].needs_repair() { stages[i] = :tender(0) }
   }
 }
 
-// Gives a day to the lowest frosted course. Once it's repointed, it's as tender as new work.
+// Gives a day to the lowest frosted course. Each day's repointing is as tender as new work.
 pub fn repair(edit stages: List<Stage>) {
-  proved require stages.any(stage => stage is :frosted(_))
+  proved require stages.any(Stage.needs_repair)
   claim stages.size == old stages.size
   claim stages.sum(Stage.repair_days_left) == old stages.sum(Stage.repair_days_left) - 1
+  claim any i, stage in old stages { stage.needs_repair() and stages[i].is_tender() }
   claim every i, stage in old stages {
-    if stage is :frosted(_) {
-      stages[i] is :frosted(_) or stages[i] == :tender(0)
-    } else {
-      stages[i] == stage
-    }
+    stages[i] == stage
+      or (stages[i].cure() == 0 and stages[i].repair_days_left() == stage.repair_days_left() - 1)
   }
 
   for i in 0..stages.size {
-    if stages[i] is :frosted(days_left) {
-      stages[i] = if days_left > 1 { :frosted(days_left - 1) } else { :tender(0) }
+    days_left = stages[i].repair_days_left()
+    if days_left > 0 {
+      stages[i] = if days_left > 1 { :in_repair(0, days_left - 1) } else { :tender(0) }
       return
     }
   }

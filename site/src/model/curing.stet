@@ -7,8 +7,28 @@ pub const full_day = 100
 pub type Gain = Int where 0 <= it <= full_day
 pub type RepairDays = Int where it >= 1
 
-// A frosted course has no sound mortar left to cure or to protect. It waits to be raked out.
-pub type Stage = unlaid | tender(cure: Int) | hard | frosted(days_left: RepairDays)
+// A frosted course waits to be raked out, and has no tender mortar to protect. One that's in repair
+// has some, in the part that has been repointed so far.
+pub type Stage =
+  | unlaid
+  | tender(cure: Int)
+  | hard
+  | frosted(days_left: RepairDays)
+  | in_repair(cure: Int, days_left: RepairDays)
+
+pub fn Stage.is_tender(self) -> Bool { self is :tender(_) | :in_repair(_, _) }
+
+pub fn Stage.needs_repair(self) -> Bool { self is :frosted(_) | :in_repair(_, _) }
+
+// What its newest mortar has collected, or none if it has no tender mortar.
+pub fn Stage.cure(self) -> Int? {
+  claim (result is not none) == @is_tender()
+
+  match self {
+    :tender(cure) | :in_repair(cure, _) => cure
+    else => none
+  }
+}
 
 pub fn gain(weather: Weather, estimates: Estimates) -> Gain {
   claim if weather.mean <= estimates.stall * 10 { result == 0 }
@@ -39,6 +59,12 @@ pub spec fn Stage.cures_to(self, later: Stage, collected: Int, needed: CuringDay
       later is :tender(later_cure) and later_cure == cure + collected
     }
     :tender(_) => later is :hard
+    :in_repair(cure, days_left) if cure + collected < needed * full_day => {
+      later is :in_repair(later_cure, later_left)
+        and later_cure == cure + collected
+        and later_left == days_left
+    }
+    :in_repair(_, days_left) => later == :frosted(days_left)
     else => later == self
   }
 }
@@ -46,14 +72,15 @@ pub spec fn Stage.cures_to(self, later: Stage, collected: Int, needed: CuringDay
 pub fn Stage.cured(self, gained: Gain, needed: CuringDays) -> Stage {
   claim @cures_to(result, gained, needed)
 
-  cure = match self {
-    :tender(so_far) => so_far + gained
-    else => return self
+  cure = (@cure() else return self) + gained
+  is_hard = cure >= needed * full_day
+  if self is :in_repair(_, days_left) {
+    return if is_hard { :frosted(days_left) } else { :in_repair(cure, days_left) }
   }
 
-  if cure >= needed * full_day { :hard } else { :tender(cure) }
+  if is_hard { :hard } else { :tender(cure) }
 }
 
 pub fn Stage.repair_days_left(self) -> Int {
-  if self is :frosted(days_left) { days_left } else { 0 }
+  if self is :frosted(days_left) | :in_repair(_, days_left) { days_left } else { 0 }
 }

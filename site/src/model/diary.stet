@@ -2,7 +2,7 @@
 import ./calendar { Day, last_day, may_day, year_days }
 import ./crew { Work }
 import ./curing { Stage, full_day }
-import ./job { Job }
+import ./job { Job, max_repair_days }
 import ./night { Course, covers_on, follows_cover_rule, follows_frost_rule, uses_covers_well }
 import ./plan { max_courses, max_stock }
 import ./weather { Weather, Year }
@@ -10,19 +10,22 @@ import ./weather { Weather, Year }
 part tenderness
 
 // Running totals, up to and including an entry's night. A course that's damaged twice is counted
-// twice in `frostings`.
+// twice in `frostings`. `days_lost` is all the rework that they've caused, and `repair_days` is how
+// much of it has been done.
 pub data Tally {
   laying_days: Int = 0,
   repair_days: Int = 0,
   frostings: Int = 0,
+  days_lost: Int = 0,
   cover_nights: Int = 0,
 }
 
 // The totals hold all that these days show on the wall, and nothing else.
-pub spec fn Tally.adds_up(self, days: [Entry]) -> Bool {
+pub spec fn Tally.adds_up(self, days: [Entry], job: Job) -> Bool {
   @laying_days == days.count(entry => entry.work == :laying)
     and @repair_days == days.count(entry => entry.work == :repairing)
     and @frostings == days.sum(Entry.damaged_count)
+    and @days_lost == days.sum(entry => days_lost_on(entry.courses, job))
     and @cover_nights == days.sum(entry => covers_on(entry.courses))
 }
 
@@ -30,6 +33,7 @@ pub spec fn Tally.adds_up(self, days: [Entry]) -> Bool {
 pub spec fn Tally.is_within(self, days: Int) -> Bool {
   0 <= @repair_days <= days
     and 0 <= @frostings <= days * max_courses
+    and @frostings <= @days_lost <= @frostings * max_repair_days
     and 0 <= @cover_nights <= days * max_stock
 }
 
@@ -37,7 +41,8 @@ pub data Entry { work: Work = :idle, courses: List<Course>, tally: Tally = Tally
 
 pub fn bare_site(job: Job) -> Entry {
   claim result.fits(job) and result.work == :idle
-  claim result.tally == Tally { laying_days: 0, repair_days: 0, frostings: 0, cover_nights: 0 }
+  claim result.tally
+    == Tally { laying_days: 0, repair_days: 0, frostings: 0, days_lost: 0, cover_nights: 0 }
   claim every course in result.courses {
     course.stage is :unlaid and course.covers is none and not course.is_damaged
   }
@@ -54,6 +59,10 @@ pub fn Entry.covers_in_use(self) -> Int {
 
 pub fn Entry.damaged_count(self) -> Int { @courses.count(course => course.is_damaged) }
 
+pub spec fn days_lost_on(courses: [Course], job: Job) -> Int {
+  courses.sum(course => course.days_lost(job))
+}
+
 // Whether the whole wall is up and hard, after which nothing more can happen to it.
 pub fn Entry.is_settled(self, job: Job) -> Bool {
   @tally.laying_days >= job.days_to_lay()
@@ -68,34 +77,43 @@ pub spec fn Entry.fits(self, job: Job) -> Bool {
     and 0 <= @tally.laying_days <= job.days_to_lay()
     and every i, course in @courses {
       (course.stage is :unlaid) == (reached <= i * job.plan.length)
-        and (if course.is_damaged { course.stage is :tender(_) })
-        and (if course.stage is :tender(cure) { 0 <= cure < job.curing_days() * full_day })
+        and (if course.is_damaged { course.stage.is_tender() })
+        and (if course.stage.cure() is some(cure) { 0 <= cure < job.curing_days() * full_day })
+        and has_repair_in_range(course.stage, job)
     }
 }
 
-// Whether the crew laid stone on a sound course that day, or finished repointing a frosted one.
+// No course needs more than one whole repair, and one that has new pointing has had some of it.
+spec fn has_repair_in_range(stage: Stage, job: Job) -> Bool {
+  stage.repair_days_left() <= job.days_a_repair() - (if stage.is_tender() { 1 } else { 0 })
+}
+
+// Whether the crew laid stone on a sound course that day, or repointed any of a frosted one.
 pub spec fn Entry.has_fresh_mortar(self, course: Int, before: Entry, job: Job) -> Bool {
   if before.courses[course].needs_raking() {
-    @courses[course].stage is not :frosted(_)
+    @courses[course].stage.repair_days_left() < days_waiting(before.courses[course], job)
   } else {
     @work == :laying and crew.gets_stone(course, before.tally.laying_days, job)
   }
 }
 
 // This is what "tender" means in the frost rule. Fresh mortar is tender and has collected nothing.
-// Any other sound course collects just what the day's weather gives, covered or not.
+// Any other sound mortar collects just what the day's weather gives, covered or not.
 spec fn Entry.follows_curing_rule(self, before: Entry, weather: Weather, job: Job) -> Bool {
   gained = curing.gain(weather, job.estimates)
   every i, course in @courses {
     if @has_fresh_mortar(i, before, job) {
-      course.stage == :tender(0)
-    } else if not before.courses[i].needs_raking() {
+      course.stage.cure() == 0 and (course.stage == :tender(0) or before.courses[i].needs_raking())
+    } else if before.courses[i].is_damaged {
+      course.stage == :frosted(job.days_a_repair())
+    } else {
       before.courses[i].stage.cures_to(course.stage, gained, job.curing_days())
     }
   }
 }
 
-// The crew works on just the days when it can, and there's something that it may do.
+// The crew works on just the days when it can, and there's something that it may do. Each day of
+// repairs leaves tender mortar on a course that needed it.
 spec fn Entry.follows_work_rule(self, before: Entry, day: Int, weather: Weather, job: Job) -> Bool {
   can_work = day >= job.plan.start
     and (day - job.plan.start) % 7 < job.estimates.work_week
@@ -103,29 +121,40 @@ spec fn Entry.follows_work_rule(self, before: Entry, day: Int, weather: Weather,
   is_up = before.tally.laying_days == job.days_to_lay()
   may_repair = is_up and (job.plan.repairs_at_once or day >= may_day)
   has_damage = any course in before.courses { course.needs_raking() }
+  has_new_pointing = any i, course in before.courses {
+    course.needs_raking() and @courses[i].stage.is_tender()
+  }
+
   (@work == :laying) == (can_work and not is_up)
     and (@work == :repairing) == (can_work and may_repair and has_damage)
+    and (if @work == :repairing { has_new_pointing })
 }
 
 // No rework is forgotten: each day of it has been worked, or is still waiting on the wall.
 pub spec fn Entry.accounts_for_rework(self, job: Job) -> Bool {
-  @tally.repair_days + rework_waiting(@courses, job) == @tally.frostings * job.days_a_repair()
+  @tally.repair_days + rework_waiting(@courses, job) == @tally.days_lost
 }
 
 spec fn rework_waiting(courses: [Course], job: Job) -> Int {
-  courses.sum(course => {
-    if course.is_damaged { job.days_a_repair() } else { course.stage.repair_days_left() }
-  })
+  courses.sum(course => days_waiting(course, job))
 }
 
-// Each course that a night damages adds one whole repair to the work that's waiting.
+spec fn days_waiting(course: Course, job: Job) -> Int {
+  if course.is_damaged { job.days_a_repair() } else { course.stage.repair_days_left() }
+}
+
+// Each course that a night damages adds at least a day to the work that's waiting.
 proof fn damage_adds_rework(stages: [Stage], courses: [Course], job: Job) {
   require courses.size == stages.size and every i, course in courses { course.stage == stages[i] }
   require every course in courses {
-    if course.is_damaged { course.stage is :tender(_) }
+    if course.is_damaged {
+      course.stage.is_tender() and has_repair_in_range(course.stage, job)
+    }
   }
 
-  spec added = courses.count(course => course.is_damaged) * job.days_a_repair()
+  spec added = days_lost_on(courses, job)
+  spec damaged = courses.count(course => course.is_damaged)
+  claim damaged <= added <= damaged * max_repair_days
   claim rework_waiting(courses, job) == stages.sum(Stage.repair_days_left) + added
 
   if courses.size > 0 { damage_adds_rework(stages[1..], courses[1..], job) }
@@ -147,12 +176,13 @@ pub fn Entry.next(self, day: Day, weather: Weather, job: Job) -> Entry {
     == @tally.repair_days + (if result.work == :repairing { 1 } else { 0 })
   claim result.tally.cover_nights == @tally.cover_nights + covers_on(result.courses)
   claim result.tally.frostings == @tally.frostings + result.damaged_count()
+  claim result.tally.days_lost == @tally.days_lost + days_lost_on(result.courses, job)
   claim if @accounts_for_rework(job) { result.accounts_for_rework(job) }
   claim if @is_settled(job) { result.is_settled(job) and result.damaged_count() == 0 }
 
   // Nothing but a night's damage leaves a course frosted, and nothing but a repair mends it.
   claim result.courses.size == @courses.size and every i, before in @courses {
-    is_frosted = result.courses[i].stage is :frosted(_)
+    is_frosted = result.courses[i].stage.needs_repair()
     is_frosted == before.needs_raking() or (before.needs_raking() and result.work == :repairing)
   }
 
@@ -171,12 +201,14 @@ pub fn Entry.next(self, day: Day, weather: Weather, job: Job) -> Entry {
   courses = night.pass_night(stages, weather.low, job)
   proof damage_adds_rework(stages, courses, job)
   tally.frostings += courses.count(course => course.is_damaged)
+  prove every course in courses { 0 <= course.days_lost(job) <= max_repair_days }
+  tally.days_lost += courses.sum(course => course.days_lost(job))
   tally.cover_nights += courses.sum(Course.cover_count)
   Entry { work, courses, tally }
 }
 
 fn Entry.stages_next_day(self, weather: Weather, job: Job) -> List<Stage> {
-  claim every i, course in @courses { (result[i] is :frosted(_)) == course.needs_raking() }
+  claim every i, course in @courses { result[i].needs_repair() == course.needs_raking() }
 
   gained = curing.gain(weather, job.estimates)
   needed = job.curing_days()
@@ -205,7 +237,7 @@ pub type Diary { pub readonly job: Job, pub readonly year: Year, pub readonly en
   claim every day, entry in @entries { uses_covers_well(entry.courses, @year[day].low, @job) }
   claim every entry in @entries { entry.covers_in_use() <= @job.plan.stock }
   claim every entry in @entries { entry.accounts_for_rework(@job) }
-  claim every day, entry in @entries { entry.tally.adds_up(@entries[..day + 1]) }
+  claim every day, entry in @entries { entry.tally.adds_up(@entries[..day + 1], @job) }
   claim @entries[last_day].tally.frostings == @entries.sum(Entry.damaged_count)
   claim are_consecutive(@entries, @job, @year)
   claim every later in 0..year_days {
@@ -228,6 +260,7 @@ spec fn Entry.leads_to(self, later: Entry, job: Job) -> Bool {
     return false
   }
 
+  if later.tally.days_lost < @tally.days_lost { return false }
   if @is_settled(job) {
     later.is_settled(job) and later.tally.frostings == @tally.frostings
   } else {
@@ -243,8 +276,8 @@ pub fn Diary.new(job: Job, year: Year) -> Diary {
   for day in 0..year_days {
     invariant entry.fits(job) and entry.tally.is_within(day)
     invariant every i, earlier in entries { earlier.fits(job) and earlier.tally.is_within(i + 1) }
-    invariant entry.tally.adds_up(entries)
-    invariant every i, earlier in entries { earlier.tally.adds_up(entries[..i + 1]) }
+    invariant entry.tally.adds_up(entries, job)
+    invariant every i, earlier in entries { earlier.tally.adds_up(entries[..i + 1], job) }
     invariant entry == entry_before(entries, day, job) and are_consecutive(entries, job, year)
     invariant every earlier in entries { earlier.leads_to(entry, job) }
     invariant every later in 0..day {
@@ -259,7 +292,7 @@ pub fn Diary.new(job: Job, year: Year) -> Diary {
 }
 
 pub fn Diary.totals(self) -> Tally {
-  claim result.adds_up(@entries)
+  claim result.adds_up(@entries, @job)
 
   @entries[last_day].tally
 }
@@ -273,14 +306,14 @@ spec fn Entry.is_sound(self, job: Job) -> Bool {
   @tally.laying_days == job.days_to_lay() and @courses.all(course => not course.needs_raking())
 }
 
-// All of a job's days have been worked just when the wall is sound, and has had all its frostings.
-proof fn work_ends_when_sound(entry: Entry, frostings: Int, job: Job) {
-  require entry.fits(job) and entry.accounts_for_rework(job) and entry.tally.frostings <= frostings
+// All of a job's days have been worked just when the wall is sound, and will lose no more of them.
+proof fn work_ends_when_sound(entry: Entry, days_lost: Int, job: Job) {
+  require entry.fits(job) and entry.accounts_for_rework(job) and entry.tally.days_lost <= days_lost
 
   spec worked = entry.tally.laying_days + entry.tally.repair_days
-  spec days = job.days_to_lay() + frostings * job.days_a_repair()
+  spec days = job.days_to_lay() + days_lost
   claim worked <= days
-  claim (worked == days) == (entry.is_sound(job) and entry.tally.frostings == frostings)
+  claim (worked == days) == (entry.is_sound(job) and entry.tally.days_lost == days_lost)
 
   prove rework_waiting(entry.courses, job) >= 0
   prove (rework_waiting(entry.courses, job) == 0) == entry.courses.all(it => not it.needs_raking())
@@ -298,14 +331,14 @@ pub fn Diary.finished(self) -> Day? {
       and every day in last..year_days { @entries[day].is_sound(@job) }
   }
 
-  days = @job.days_to_lay() + @totals().frostings * @job.days_a_repair()
+  days = @job.days_to_lay() + @totals().days_lost
   prove every entry in @entries {
     worked = entry.tally.laying_days + entry.tally.repair_days
     worked <= days
       and (worked == days)
-        == (entry.is_sound(@job) and entry.tally.frostings == @totals().frostings)
+        == (entry.is_sound(@job) and entry.tally.days_lost == @totals().days_lost)
   } by {
-    work_ends_when_sound(entry, @totals().frostings, @job)
+    work_ends_when_sound(entry, @totals().days_lost, @job)
   }
 
   prove every day, entry in @entries {
@@ -321,11 +354,13 @@ pub fn Diary.finished(self) -> Day? {
 }
 
 // One course, counted from 0 at the ground, that was damaged on one night.
-pub data Frosting { day: Day, course: Int, cure: Int }
+pub data Frosting { day: Day, course: Int, cure: Int, days_lost: Int }
 
 spec fn Diary.records(self, frosting: Frosting) -> Bool {
   course = @entries[frosting.day].courses.get(frosting.course) else return false
-  course.is_damaged and course.stage == :tender(frosting.cure)
+  course.is_damaged
+    and course.stage.cure() == frosting.cure
+    and course.days_lost(@job) == frosting.days_lost
 }
 
 pub fn Diary.frostings(self) -> List<Frosting> {
@@ -358,8 +393,8 @@ pub fn Diary.frostings(self) -> List<Frosting> {
 
       invariant found.size == earlier + @entries[day].courses[..i].count(it => it.is_damaged)
 
-      if course.is_damaged and course.stage is :tender(cure) {
-        found.push(Frosting { day, course: i, cure })
+      if course.is_damaged and course.stage.cure() is some(cure) {
+        found.push(Frosting { day, course: i, cure, days_lost: course.days_lost(@job) })
       }
     }
   }

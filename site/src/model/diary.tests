@@ -25,8 +25,10 @@ test "the crew stays home on days off and in the cold" {
 
 test "frost damages a half-laid course, and finishing it doesn't mend it" {
   diary = Diary(small_job(), year_with_frosts([4]))
-  expect diary.frostings()
-    == [Frosting { day: 4, course: 1, cure: 100 }, Frosting { day: 4, course: 2, cure: 0 }]
+  expect diary.frostings() == [
+    Frosting { day: 4, course: 1, cure: 100, days_lost: 3 },
+    Frosting { day: 4, course: 2, cure: 0, days_lost: 3 },
+  ]
   expect diary.stages(may_day - 1) == [:hard, :frosted(3), :frosted(3)]
 }
 
@@ -34,7 +36,7 @@ test "repairs wait for May, and leave fresh mortar" {
   diary = Diary(small_job(), year_with_frosts([4, 5, 6]))
   expect diary.stages(may_day + 2) == [:hard, :tender(0), :frosted(3)]
   expect diary.topped_out() == 5 and diary.finished() == may_day + 5
-  expect diary.totals() == Tally { laying_days: 6, repair_days: 6, frostings: 2 }
+  expect diary.totals() == Tally { laying_days: 6, repair_days: 6, frostings: 2, days_lost: 6 }
 }
 
 test "a course that's repaired at once can be frosted again" {
@@ -48,6 +50,18 @@ test "frost damages a half-repointed course, and its repair begins again" {
   diary = Diary(small_job(repairs_at_once: true), year_with_frosts([7, 9]))
   expect diary.frostings().map(frosting => (frosting.day, frosting.course)) == [(7, 2), (9, 2)]
   expect diary.totals().repair_days == 5 and diary.finished() == 12
+}
+
+test "a half-repointed course takes covers, until its new pointing is hard" {
+  // With one day's work a week, the second course is finished on day 21, and lost on day 28, when
+  // the third takes its covers. Its repair has days 42, 49 and 56.
+  var job = small_job(stock: 2, repairs_at_once: true), year = year_with_frosts([28, 43, 45])
+  job.estimates.work_week = 1
+  for day in 22..28 { year[day].mean = 0 }
+  diary = Diary(job, year)
+  expect diary.stages(43)[1] == :in_repair(100, 2) and diary.entries[43].covers_in_use() == 2
+  expect diary.stages(45)[1] == :frosted(2) and diary.entries[45].covers_in_use() == 0
+  expect diary.totals().frostings == 1 and diary.finished() == 56
 }
 
 test "covers save what they cover, and are counted for each night" {

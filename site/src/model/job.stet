@@ -50,9 +50,13 @@ pub fn Job.meters_laid(self, laying_days: Int) -> Int {
   min(laying_days * @meters_a_day(), @plan.meters())
 }
 
+// The longest course, repointed by one mason at a meter a day.
+pub const max_repair_days = 30
+
 // Each course is rounded up to whole days, so no repair can hide in the slack of another day.
 pub fn Job.days_a_repair(self) -> RepairDays {
   claim is_just_enough(result, @plan.crew * @estimates.repair_pace, @plan.length)
+  claim result <= max_repair_days
 
   @plan.length.ceil_div(@plan.crew * @estimates.repair_pace)
 }

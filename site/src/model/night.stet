@@ -13,13 +13,19 @@ pub data Course { stage: Stage = :unlaid, covers: Covers? = none, is_damaged: Bo
 
 pub fn Course.cover_count(self) -> Int { @covers?.count() else 0 }
 
-pub fn Course.needs_raking(self) -> Bool { @is_damaged or @stage is :frosted(_) }
+pub fn Course.needs_raking(self) -> Bool { @is_damaged or @stage.needs_repair() }
+
+// The days of rework that the night added. After any damage a course needs one whole repair, so a
+// repair that was under way loses the days that it has had.
+pub fn Course.days_lost(self, job: Job) -> Int {
+  if @is_damaged { job.days_a_repair() - @stage.repair_days_left() } else { 0 }
+}
 
 // A course is damaged exactly when frost finds it tender and uncovered.
 pub spec fn follows_frost_rule(courses: [Course], low: Int, job: Job) -> Bool {
   every course in courses {
     is_frost = low <= job.estimates.frost * 10
-    course.is_damaged == (is_frost and course.stage is :tender(_) and course.covers is none)
+    course.is_damaged == (is_frost and course.stage.is_tender() and course.covers is none)
   }
 }
 
@@ -58,7 +64,7 @@ pub spec fn covers_on(courses: [Course]) -> Int {
 pub spec fn uses_covers_well(courses: [Course], low: Int, job: Job) -> Bool {
   is_cold = low <= (job.estimates.frost + job.estimates.cover_margin) * 10
   every i, course in courses {
-    is_at_risk = is_cold and course.stage is :tender(_)
+    is_at_risk = is_cold and course.stage.is_tender()
     if course.covers is some(covers) {
       is_at_risk and covers.last - covers.first + 1 == job.covers_a_course()
     } else if is_at_risk {
@@ -92,7 +98,7 @@ pub fn pass_night(stages: [Stage], low: Int, job: Job) -> List<Course> {
   for i in reverse 0..stages.size {
     invariant used == courses.sum(Course.cover_count) and 0 <= used <= job.plan.stock
     invariant every done in i..stages.size {
-      is_at_risk = is_cold and stages[done] is :tender(_)
+      is_at_risk = is_cold and stages[done].is_tender()
       if courses[done].covers is some(covers) {
         is_at_risk and covers.last - covers.first + 1 == needed
       } else if is_at_risk {
@@ -105,7 +111,7 @@ pub fn pass_night(stages: [Stage], low: Int, job: Job) -> List<Course> {
         and (if course.is_damaged { used + needed > job.plan.stock })
     }
 
-    if stages[i] is not :tender(_) { continue }
+    if not stages[i].is_tender() { continue }
     if is_cold and used + needed <= job.plan.stock {
       courses[i].covers = Covers { first: used + 1, last: used + needed }
       used += needed

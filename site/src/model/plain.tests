@@ -33,7 +33,11 @@ fn Site.tender_cure(self, i: Int) -> Int? {
 }
 
 fn Site.stage(self, i: Int) -> Stage {
-  if @layers[i].to_repoint > 0 { return :frosted(@days_to_repoint(@layers[i].to_repoint)) }
+  left = @days_to_repoint(@layers[i].to_repoint)
+  if left > 0 {
+    return :in_repair(@tender_cure(i) else return :frosted(left), left)
+  }
+
   if @layers[i].cure is none { return :unlaid }
   if @tender_cure(i) is some(cure) { :tender(cure) } else { :hard }
 }
@@ -92,10 +96,10 @@ fn Site.night(edit self, day: Int, weather: Weather) {
       @layers[i].covers = covers
       @pounds += covers * @estimates.cover_price
     } else if weather.low <= @estimates.frost * 10 {
-      paid_for = @days_to_repoint(@layers[i].to_repoint)
+      days_lost = @days_to_repoint(@plan.length) - @days_to_repoint(@layers[i].to_repoint)
       @layers[i] = Layer { to_repoint: @plan.length }
-      @lost.push(Frosting { day, course: i, cure })
-      @pay(@days_to_repoint(@plan.length) - paid_for, @plan.length)
+      @lost.push(Frosting { day, course: i, cure, days_lost })
+      @pay(days_lost, @plan.length)
     }
   }
 }

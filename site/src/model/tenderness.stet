@@ -33,9 +33,9 @@ pub proof fn young_mortar_is_never_safe(diary: Diary, course: Int, worked: Day, 
 
   spec now = diary.entries[day].courses[course]
   spec is_frost = diary.year[day].low <= diary.job.estimates.frost * 10
-  claim now.stage is :frosted(_)
-    or (now.stage is :tender(cure) and cure <= collected(diary, worked, day))
-  claim if is_frost and now.covers is none { now.is_damaged or now.stage is :frosted(_) }
+  spec is_lost = now.stage == :frosted(diary.job.days_a_repair())
+  claim is_lost or (now.stage.cure() is some(cure) and cure <= collected(diary, worked, day))
+  claim if is_frost and now.covers is none { now.is_damaged or is_lost }
 
   if day > worked { young_mortar_is_never_safe(diary, course, worked, day - 1) }
 }
@@ -50,10 +50,12 @@ pub proof fn cured_mortar_is_never_lost(diary: Diary, course: Int, worked: Day, 
   decreases day
 
   spec now = diary.entries[day].courses[course]
+  spec left = diary.entries[worked].courses[course].stage.repair_days_left()
+  claim now.stage.repair_days_left() == left
   claim if collected(diary, worked, day) >= diary.job.curing_days() * full_day {
-    now.stage is :hard and not now.is_damaged
+    (if left == 0 { now.stage is :hard } else { now.stage is :frosted(_) }) and not now.is_damaged
   } else {
-    now.stage is :tender(cure) and cure == collected(diary, worked, day)
+    now.stage.cure() is some(cure) and cure == collected(diary, worked, day)
   }
 
   if day > worked { cured_mortar_is_never_lost(diary, course, worked, day - 1) }

@@ -153,8 +153,9 @@ view Frost() {
 view Labor() {
   <Rule title="Work and rework">
     <p>
-      "Once the wall is up, a frosted course takes whole days to rake out and repoint, and is then "
-      "tender again. Its cost is booked on the night of the frost."
+      "Once the wall is up, a frosted course takes whole days to rake out and repoint. It's tender "
+      "from the first of them, and starts over if it's frosted again. Its cost is booked on the "
+      "night of the frost."
     </p>
     <Dial
       label="A mason lays"

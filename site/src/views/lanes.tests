@@ -13,9 +13,9 @@ test "a lane counts its own wall's courses on the chosen day" {
 test "a lane draws the frosted courses, and the days of laying and rework" {
   tab = open_tab("/")
 
-  // Course 4 is the ninth from the top, and is frosted from 4 November until its repair on 2 May.
+  // Course 4 is the ninth from the top, and is frosted from 4 November until its repair on 1 May.
   expect tab.count(css(`.lane.plan-a .frosted[x="95"]`)) == 7
-  expect tab.attribute(css(`.lane.plan-a .frosted[y="8"]`), "width") == "179"
+  expect tab.attribute(css(`.lane.plan-a .frosted[y="8"]`), "width") == "178"
 
   // Eighteen days of laying are three weeks and three days, and fourteen of rework two and four.
   expect tab.count(css(`.lane.plan-a .laying[width="5"]`)) == 3

@@ -20,8 +20,8 @@ fn repairs(side: Side, diary: Diary) -> List<Repair> {
     night: frosting.day,
     low: diary.year[frosting.day].low,
     cured: diary.job.percent_cured(frosting.cure),
-    days: diary.job.days_a_repair(),
-    cost: bill.repair_cost(diary.job),
+    days: frosting.days_lost,
+    cost: bill.rework_cost(frosting.days_lost, 1, diary.job),
   })
 }
 

@@ -64,7 +64,7 @@ pub type Look = unlaid | tender | hard | frosted
 pub fn look(course: Course) -> Look {
   match course.stage {
     :unlaid => :unlaid
-    :tender(_) => if course.is_damaged { :frosted } else { :tender }
+    :tender(_) | :in_repair(_, _) => if course.is_damaged { :frosted } else { :tender }
     :hard => :hard
     :frosted(_) => :frosted
   }
@@ -72,15 +72,17 @@ pub fn look(course: Course) -> Look {
 
 // Frost doesn't spare a course that's nearly hard, so even that keeps some glow.
 fn glow(course: Course, job: Job) -> Int {
-  if course.stage is :tender(cure) { 100 - job.percent_cured(cure) * 3 / 4 } else { 0 }
+  if course.stage.cure() is some(cure) { 100 - job.percent_cured(cure) * 3 / 4 } else { 0 }
 }
 
 fn state(course: Course, job: Job) -> Text {
   match course.stage {
     :unlaid => "not laid"
-    :tender(_) if course.is_damaged => "frosted tonight"
+    :tender(_) | :in_repair(_, _) if course.is_damaged => "frosted tonight"
     :tender(cure) if course.covers is not none => "{job.percent_cured(cure)}%, covered"
     :tender(cure) => "{job.percent_cured(cure)}% cured"
+    :in_repair(_, _) if course.covers is not none => "repair, covered"
+    :in_repair(cure, _) => "{job.percent_cured(cure)}%, in repair"
     :hard => "hard"
     :frosted(_) => "rake out"
   }
