@@ -47,3 +47,19 @@ test "a double click adopts only the remedy that was under the pointer" {
   tab.double_click("Start on 14 Sep")
   expect tab.value("Start date") == "44"
 }
+
+test "a wall that's half built when the year ends isn't promised to be free of damage" {
+  tab = open_tab("/")
+
+  // This is 120 days' work, so from 1 May it runs into the next October.
+  tab.type("Length", "30")
+  tab.type("Height", "16")
+  tab.type("Crew", "1")
+  expect tab.has_text(
+    css(".decision.plan-a li:last-child"),
+    "No damage yet, but not hard by 30 Jul",
+  )
+  tab.click(css(".decision.plan-a button", text: "Wait until 1 May"))
+  expect tab.texts(css(".plan-a .verdict")) == ["No damage yet, but not hard by 30 Jul"]
+  expect tab.has_text(css(".plan-a .answer"), "Too soon to say.")
+}
