@@ -1,5 +1,5 @@
 // Whether to take the wall on, and the single changes that might save it.
-import ./calendar { may_day, new_year, year_days }
+import ./calendar { last_day, may_day, new_year, year_days }
 import ./comparison { Outlook }
 import ./diary { Diary, Entry }
 import ./job { Job }
@@ -32,6 +32,15 @@ pub fn Remedy.tried_on(self, diary: Diary) -> Diary {
   }
 
   Diary(Job { ..diary.job, plan: @applied_to(diary.job.plan) }, diary.year)
+}
+
+// She's only told that a wall takes no damage if it has had none, and if the year's end leaves
+// nothing for a later frost to find.
+pub fn is_in_the_clear(diary: Diary) -> Bool {
+  spec is_hard = every course in diary.entries[last_day].courses { course.stage is :hard }
+  claim result == (diary.entries.sum(Entry.damaged_count) == 0 and is_hard)
+
+  diary.totals().frostings == 0
 }
 
 pub fn is_safe(outlook: Outlook) -> Bool {
