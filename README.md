@@ -28,6 +28,7 @@ These are proved of the model, for any plan, estimates and weather. Working out 
 | Rework always appears in both the days and the cost. | Each time a course is damaged, even again, it's left needing one whole repair. The days that this adds are billed with their wages and a course's mortar, and there's always at least one. That holds of the total, and of the running bill from that night on. A sound wall pays for none. Each day of rework has been worked, or is still waiting on the wall, and none is left after the day that the crew is said to be off site. | bill, job, diary |
 | Compared plans face identical weather. | Both plans are played through one year, which depends only on the weather's settings. Their bills, their starting days and each suggested change come from that same year. In all three seasons, every cold snap chills its own week by the chosen depth, and changes nothing else. | comparison, weather, advice |
 | Each plan has its last safe start. | Each starting day up to 31 December has the outcome that a whole year begun on that day would have, and the last safe start is the latest safe one. A plan that's called safe loses no course, and is up by 31 December. | starts, comparison, advice |
+| "No frost damage" is final. | A wall is in the clear exactly when it has lost no course, and every course is laid and hard at the year's end. | advice |
 
 It's also proved on which days the crew lays or repairs, how many days the wall and a repair take, and that wages and mortar are charged at their stated prices.
 
@@ -41,7 +42,7 @@ It's also proved on which days the crew lays or repairs, how many days the wall 
 ## Where the brief was silent
 
 - **A safe start** loses no course all year, and has the wall up by 31 December. Otherwise a start so late that no stone gets laid would count as safe. An earlier day than the last safe one may still be unsafe, as after a cold snap, so the page shows them all.
-- **The year** is 52 weeks from 1 August, and spring work begins on 1 May. A working week counts from the plan's start. Work that's left at the year's end is still in the days and the cost.
+- **The year** is 52 weeks from 1 August, and spring work begins on 1 May. A working week counts from the plan's start. Work that's left at the year's end is still in the days and the cost. A wall that isn't all hard by then has "no damage yet", since the next autumn isn't played.
 - **A course** is tender from its first stone, and is as tender as its newest mortar.
 - **A cover** protects one stretch of one course from any frost, and doesn't speed its curing. Covers go to the highest tender courses first, on days off too. They cost money for each night in use, and nothing to own.
 - **Repairs** begin once the wall is up, and wait for 1 May unless the plan says otherwise. A course is tender from its first day of repointing, and can be frosted again. If that's part-way through, the repair starts over, so she loses the days that it has had and a whole course's mortar.

@@ -37,6 +37,11 @@ fn answer(side: Side) -> Text {
     return "It's a gamble. It loses courses if the season is {names}."
   }
 
+  if not desk.seasons.all(compared => advice.is_in_the_clear(compared.of(side).diary)) {
+    return "Too soon to say. It may not all be hard by {words.year_end}, when this model stops, "
+      + "so next autumn's frosts could still find it."
+  }
+
   if desk.seasons.all(compared => advice.is_safe(compared.of(side))) {
     "Take it on. In this run of weather, it's safe in all three seasons."
   } else {

@@ -63,3 +63,12 @@ test "a wall that's half built when the year ends isn't promised to be free of d
   expect tab.texts(css(".plan-a .verdict")) == ["No damage yet, but not hard by 30 Jul"]
   expect tab.has_text(css(".plan-a .answer"), "Too soon to say.")
 }
+
+test "nor is one that comes through the winter under covers, but never hardens" {
+  tab = open_tab("/")
+  tab.type("Frost covers", "36")
+  expect tab.has_text(css(".plan-a .answer"), "Take it on.")
+  tab.type("NHL 3.5 needs", "60")
+  tab.type("A dry day is worth", "0")
+  expect tab.has_text(css(".plan-a .answer"), "Too soon to say.")
+}
