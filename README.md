@@ -46,6 +46,7 @@ It's also proved on which days the crew lays or repairs, how many days the wall 
 - **A course** is tender from its first stone, and is as tender as its newest mortar.
 - **A cover** protects one stretch of one course from any frost, and doesn't speed its curing. Covers go to the highest tender courses first, on days off too. They cost money for each night in use, and nothing to own.
 - **Repairs** begin once the wall is up, and wait for 1 May unless the plan says otherwise. A course is tender from its first day of repointing, and can be frosted again. If that's part-way through, the repair starts over, so she loses the days that it has had and a whole course's mortar.
+- **Undo** puts back what its own change replaced, and keeps any setting that has been changed since, in any tab.
 - **The walls** are drawn taller than life, but to the same scale as each other.
 
 ## The code

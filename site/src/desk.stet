@@ -5,6 +5,7 @@ import widgets/toasts
 import ./model/comparison { Comparison, Scenario, Side }
 import ./model/estimates { Estimates }
 import ./model/plan { Plan }
+import ./model/undo
 import ./model/weather { Season }
 
 live saved = storage.slot("scenario", Scenario {})
@@ -24,7 +25,9 @@ pub action replace_plan(side: Side, plan: Plan, notice: Text) {
 
   before = copy @scenario.plan(side)
   change(it => it.plan(side) = plan)
-  if await toasts.show_with_button(notice, "Undo") { change(it => it.plan(side) = before) }
+  if await toasts.show_with_button(notice, "Undo") {
+    change(it => it.plan(side) = undo.in_plan(it.plan(side), before, plan))
+  }
 }
 
 pub action restore_estimates() {
@@ -33,7 +36,7 @@ pub action restore_estimates() {
   before = copy @scenario.estimates
   change(it => it.estimates = Estimates {})
   if await toasts.show_with_button("The estimates have been restored.", "Undo") {
-    change(it => it.estimates = before)
+    change(it => it.estimates = undo.in_estimates(it.estimates, before, Estimates {}))
   }
 }
 
@@ -47,6 +50,8 @@ pub action start_over() {
     accept: "Reset everything",
     is_destructive: true,
   ) {
+    replace_plan.stop()
+    restore_estimates.stop()
     @saved.set(Scenario {})
   }
 }
