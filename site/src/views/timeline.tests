@@ -123,3 +123,10 @@ test "the charts' lines meet their axes where they should" {
   tab.type("Frost at or below", "-2")
   expect path(tab, ".nights .limit") == "M0 20H182"
 }
+
+test "the night chart keeps a scale under a deep cold snap" {
+  tab = open_tab("/")
+  tab.type("Cold snap", "20")
+  tab.click("Snap this week")
+  expect tab.texts(css(".nights .tick")) == ["−10 °C", "0 °C", "10 °C"]
+}
