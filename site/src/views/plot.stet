@@ -6,8 +6,10 @@ pub data Scale { bottom: Int, top: Int, step: Int } where bottom < top and step 
 // A scale of round numbers that holds zero and all the values, with a little room above.
 pub fn Scale.new(values: [Int]) -> Scale {
   (least, most) = (min(values.min() else 0, 0), max(values.max() else 0, 1))
-  range = most - least
-  Scale { bottom: least, top: most + range.ceil_div(10), step: round_step(range.ceil_div(3)) }
+
+  // The marks count from zero, so a step has to fit on one side of it.
+  step = round_step(max(most, -least).ceil_div(3))
+  Scale { bottom: least, top: most + (most - least).ceil_div(10), step }
 }
 
 // The first of 1, 2, 5, 10, 20 and so on that's large enough.
@@ -25,7 +27,7 @@ pub fn Scale.ticks(self) -> List<Int> {
 // How far up the chart a value is, as a percentage.
 pub fn Scale.up(self, value: Int) -> F64 { F64(value - @bottom) * 100.0 / F64(@top - @bottom) }
 
-expect Scale([-62, 140]).ticks() == [0, 100]
+expect Scale([-62, 140]).ticks() == [-50, 0, 50, 100, 150]
 expect Scale([0, 12]).ticks() == [0, 5, 10]
 expect Scale([0, 0]).ticks() == [0, 1, 2]
 expect Scale { bottom: -10, top: 30, step: 10 }.up(0) == 25.0
