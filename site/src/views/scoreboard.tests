@@ -1,0 +1,16 @@
+import test_tabs { BrowserTab, css, open_tab }
+
+with test_tabs
+
+fn is_focus_in_sight(tab: BrowserTab) -> Bool {
+  focused = tab.bounding_box(css(":focus"))
+  focused.y >= 0.0 and focused.y + focused.height <= tab.bounding_box(css(".scoreboard")).y
+}
+
+test "on a small laptop, the scoreboard doesn't hide the switch that she has tabbed to" {
+  tab = open_tab("/")
+  tab.resize(1366, 650)
+  tab.focus("Snap this week")
+  for _ in 0..9 { tab.press("tab") }
+  expect tab.is_focused("Leave repairs until 1 May") and is_focus_in_sight(tab)
+}
