@@ -1,4 +1,4 @@
-import test_tabs { BrowserTab, css, open_tab }
+import test_tabs { BrowserTab, css, open_tab, role }
 
 with test_tabs
 
@@ -13,4 +13,17 @@ test "on a small laptop, the scoreboard doesn't hide the switch that she has tab
   tab.focus("Snap this week")
   for _ in 0..9 { tab.press("tab") }
   expect tab.is_focused("Leave repairs until 1 May") and is_focus_in_sight(tab)
+}
+
+test "nor any other setting, in either layout" {
+  set_time_limit(120s)
+  tab = open_tab("/")
+  tab.resize(each(390, 1366), each(480, 600, 720))
+  tab.focus("Mild")
+  while not tab.is_focused("Copy Plan B here") {
+    tab.press("tab")
+
+    // The plan's whole panel is a stop too, and may be taller than the window.
+    expect tab.is_focused(role(:tabpanel)) or is_focus_in_sight(tab)
+  }
 }
