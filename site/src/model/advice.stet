@@ -40,7 +40,8 @@ pub fn is_in_the_clear(diary: Diary) -> Bool {
   spec is_hard = every course in diary.entries[last_day].courses { course.stage is :hard }
   claim result == (diary.entries.sum(Entry.damaged_count) == 0 and is_hard)
 
-  diary.totals().frostings == 0 and diary.entries[last_day].courses.all(course => course.stage is :hard)
+  diary.totals().frostings == 0
+    and diary.entries[last_day].courses.all(course => course.stage is :hard)
 }
 
 pub fn is_safe(outlook: Outlook) -> Bool {
@@ -98,12 +99,12 @@ fn enough_covers(diary: Diary) -> Stock? {
   ample = Remedy.stock(max_stock).tried_on(diary)
   if ample.totals().frostings > 0 { return none }
 
-  var most = 0
+  var most: Stock = 0
   for day in 0..year_days {
     if ample.job.estimates.is_frost(ample.year[day].low) {
       most = max(most, ample.entries[day].covers_in_use())
     }
   }
 
-  Stock.of(most)
+  most
 }

@@ -4,7 +4,11 @@ import ./weather { Climate }
 
 test "the advised stock saves the wall, and one cover fewer doesn't" (job: Job, climate: Climate) {
   diary = Diary(job, climate.year())
-  stock = enough_covers(diary) else return
+  stock = enough_covers(diary) else {
+    expect Remedy.stock(max_stock).tried_on(diary).totals().frostings > 0
+    return
+  }
+
   expect Remedy.stock(stock).tried_on(diary).totals().frostings == 0
   expect stock == 0 or Remedy.stock(stock - 1).tried_on(diary).totals().frostings > 0
 }
