@@ -8,6 +8,17 @@ It's written in Stet, whose pages are experimental, and has only been tried in C
     stet prove --thorough && stet test --thorough --scripts    # the page tests need Chromium
     stet release        # writes the site to site/dist
 
+## Questions for the owner
+
+The brief doesn't settle these, and each can change a mason's decision. Please answer them before a release.
+
+1. **Should the model run on into a second autumn?** It stops on 30 July. A wall that isn't hard by then is flagged if it has lost nothing, but its price leaves out any later covers and damage, and its start can still count as safe. So for 30 m, 16 courses and one mason, waiting until May reads "£17,640 less", though the work would last until October.
+2. **Should covers cost something to buy, or fail in a deep frost?** Both would count against taking the wall on. Today "Stock 27 covers" saves £5,673 with nothing paid for the 21 new ones, and a cover saves a tender course at −27 °C.
+3. **Should the last safe start be the end of the first unbroken run of safe days?** It's the latest safe day of all. With NHL 5 and 27 covers, in the mild season of run 7, that's 15 November, though 13 earlier days aren't safe. Only the strip under **Every season** shows them all.
+4. **Should a part-built course need covers, and repairs, for just that part?** It counts as a whole one, which errs toward caution. With ten 4 m covers and 40 m laid, a course is lost while two covers lie where there's no stone yet.
+5. **Should a repair that's frosted part-way start over?** It does, even if its earliest pointing had hardened. It could lose just the part that's still tender.
+6. **Should the page show each day's mean temperature and dampness, and have dials for the mortar prices?** Curing goes by the first two, but only the nights are charted. The prices are shown, and fixed.
+
 ## Using it
 
 1. Set each plan's start, size, crew, mortar and covers, and choose a season.
@@ -28,13 +39,15 @@ These are proved of the model, for any plan, estimates and weather. Working out 
 | Rework always appears in both the days and the cost. | Each time a course is damaged, even again, it's left needing one whole repair. The days that this adds are billed with their wages and a course's mortar, and there's always at least one. That holds of the total, and of the running bill from that night on. A sound wall pays for none. Each day of rework has been worked, or is still waiting on the wall, and none is left after the day that the crew is said to be off site. | bill, job, diary |
 | Compared plans face identical weather. | Both plans are played through one year, which depends only on the weather's settings. Their bills, their starting days and each suggested change come from that same year. In all three seasons, every cold snap chills its own week by the chosen depth, and changes nothing else. | comparison, weather, advice |
 | Each plan has its last safe start. | Each starting day up to 31 December has the outcome that a whole year begun on that day would have, and the last safe start is the latest safe one. A plan that's called safe loses no course, and is up by 31 December. | starts, comparison, advice |
-| "No frost damage" is final. | A wall is in the clear exactly when it has lost no course, and every course is laid and hard at the year's end. | advice |
+| A wall isn't cleared too soon. | A wall is in the clear exactly when it has lost no course, and every course is laid and hard at the year's end. | advice |
 
 It's also proved on which days the crew lays or repairs, how many days the wall and a repair take, and that wages and mortar are charged at their stated prices.
 
 **Where the proofs stop.** They end at the values that the model hands to the page. They say that the estimates are followed, and not that they're good ones. These are only tested:
 
 - In the model: the made-up weather before any snap, the calendar's dates, the mortar prices themselves, which frosted course is repaired first, the reason given for a day without work, and the order of the rake-out list. So is the rest of the advice, including that a suggested stock of covers is the smallest that saves the wall. plain.tests plays generated jobs through a second, plain model, and compares every day.
+- The answer to "Take it on, or wait?", which a view puts together from the three seasons.
+- That Undo keeps the settings that were changed since. It's only proved to restore a plan or the estimates exactly when none were.
 - Everything that's drawn, worded or saved, and that each control and view is joined to the right plan and season. Page tests read the figures, lists and drawings back, and one follows a wall that was worked out by hand. hard_year.tests does so with the largest wall and stock, five snaps, and courses that are lost again and again.
 
 **Checked as it runs:** that a number from a dial or from the browser's storage is within its range. That the views never panic is only tested.
