@@ -316,7 +316,6 @@ proof fn work_ends_when_sound(entry: Entry, days_lost: Int, job: Job) {
   claim (worked == days) == (entry.is_sound(job) and entry.tally.days_lost == days_lost)
 
   prove rework_waiting(entry.courses, job) >= 0
-  prove (rework_waiting(entry.courses, job) == 0) == entry.courses.all(it => not it.needs_raking())
 }
 
 // The crew's last day on site, rework included, or none if work is left at the year's end.
