@@ -8,16 +8,16 @@ It's written in Stet, whose pages are experimental, and has only been tried in C
     stet prove --thorough && stet test --thorough --scripts    # the page tests need Chromium
     stet release        # writes the site to site/dist
 
-## Questions for the owner
+## What the owner has settled
 
-The brief doesn't settle these, and each can change a mason's decision. Please answer them before a release.
+1. **The model stops on 30 July.** Unless every course is laid and hard by then, the job's cost is only a floor, and reads "at least £…" wherever that total is given. A suggested change shows no "less", "more" or "the same" when either its cost or the plan's is a floor.
+2. **Covers are free to own, and stop any frost.** A suggested stock says how many more covers that is, and that buying them isn't in the price.
+3. **The last safe start is the latest safe day of all.** It reads as a deadline, so when any earlier day from 1 August isn't safe, the plan's card says how many.
+4. **A part-built course counts as a whole one,** for both its covers and its repair.
+5. **A repair that's frosted part-way starts over.**
+6. **The curing's weather is shown, and mortar prices are estimates.** Beside the night temperature are the chosen day's mean, whether it's damp or dry, and the percentage of a curing day that it gives. Each mortar's price has a dial, from £1 to £20 a meter, and is charged alike for building and for rework, in both plans.
 
-1. **Should the model run on into a second autumn?** It stops on 30 July. A wall that isn't hard by then is flagged if it has lost nothing, but its price leaves out any later covers and damage, and its start can still count as safe. So for 30 m, 16 courses and one mason, waiting until May reads "£17,640 less", though the work would last until October.
-2. **Should covers cost something to buy, or fail in a deep frost?** Both would count against taking the wall on. Today "Stock 27 covers" saves £5,673 with nothing paid for the 21 new ones, and a cover saves a tender course at −27 °C.
-3. **Should the last safe start be the end of the first unbroken run of safe days?** It's the latest safe day of all. With NHL 5 and 27 covers, in the mild season of run 7, that's 15 November, though 13 earlier days aren't safe. Only the strip under **Every season** shows them all.
-4. **Should a part-built course need covers, and repairs, for just that part?** It counts as a whole one, which errs toward caution. With ten 4 m covers and 40 m laid, a course is lost while two covers lie where there's no stone yet.
-5. **Should a repair that's frosted part-way start over?** It does, even if its earliest pointing had hardened. It could lose just the part that's still tender.
-6. **Should the page show each day's mean temperature and dampness, and have dials for the mortar prices?** Curing goes by the first two, but only the nights are charted. The prices are shown, and fixed.
+The owner has also accepted all that's under "Where the brief was silent".
 
 ## Using it
 
