@@ -1,4 +1,4 @@
-import test_tabs { open_tab }
+import test_tabs { css, open_tab }
 import ../reading { figures }
 
 with test_tabs
@@ -19,4 +19,19 @@ test "one that never gets a day warm enough to work on is not begun" {
   tab.reload()
   tab.type("Cold snap", "20")
   expect figures(tab, "a")[6..] == ["After July", "not begun"]
+}
+
+test "whatever the start, a card's wall is begun on the day that its ground course gets stone" {
+  set_time_limit(120s)
+  tab = open_tab("/")
+  tab.click(each("Mild", "Ordinary", "Harsh"))
+  tab.click("Cold snap, 26 Sep to 2 Oct")
+  for start in 21..=calendar.may_day by 21 {
+    tab.type("Start date", "{start}")
+    for side in Side.all {
+      bare = tab.attribute(css(".lane.plan-{side.name} .unlaid:first-of-type"), "width")
+      day = bare?.to_int() else panic("the ground course is never bare")
+      expect figures(tab, side.name)[7] == "begun {calendar.label(day)}"
+    }
+  }
 }
