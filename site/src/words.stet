@@ -38,6 +38,10 @@ fn ranges(numbers: [Int]) -> Text {
 
 expect ranges([1, 2, 2, 3, 5, 5, 7, 8]) == "1–3, 5, 7–8"
 
+pub fn begun(diary: Diary) -> Text {
+  if diary.begun() is some(day) { "begun {calendar.label(day)}" } else { "not begun" }
+}
+
 pub fn last_day(diary: Diary) -> Text { calendar.label(diary.finished() else return "After July") }
 
 pub fn last_safe(outcomes: [Outcome]) -> Text {

@@ -297,6 +297,19 @@ pub fn Diary.totals(self) -> Tally {
   @entries[last_day].tally
 }
 
+// The day that the first stone goes on, which the cold can make far later than the plan's start. It's
+// none if the site is bare all year.
+pub fn Diary.begun(self) -> Day? {
+  claim never panics
+  claim every day in 0..(result else year_days) {
+    every course in @entries[day].courses { course.stage is :unlaid }
+  }
+
+  claim if result is some(first) { @entries[first].courses[0].stage is not :unlaid }
+
+  Day.of(try @entries.find_where(entry => entry.tally.laying_days > 0))
+}
+
 // The day that the last stone goes on, or none if that isn't within the year.
 pub fn Diary.topped_out(self) -> Day? {
   Day.of(try @entries.find_where(entry => entry.tally.laying_days >= @job.days_to_lay()))

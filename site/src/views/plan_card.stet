@@ -52,7 +52,7 @@ view Figures(outlook: Outlook) {
     <div>
       <dt>"Off site"</dt>
       <dd>{words.last_day(outlook.diary)}</dd>
-      <dd>"begun {calendar.label(outlook.diary.job.plan.start)}"</dd>
+      <dd>{words.begun(outlook.diary)}</dd>
     </div>
   </dl>
 }
