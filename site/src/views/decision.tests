@@ -72,3 +72,32 @@ test "nor is one that comes through the winter under covers, but never hardens" 
   tab.type("A dry day is worth", "0")
   expect tab.has_text(css(".plan-a .answer"), "Too soon to say.")
 }
+
+test "she isn't told to take on a wall that a harsh season leaves unbuilt until April" {
+  tab = open_tab("/")
+  tab.type("Frost covers", "36")
+  tab.type("Start date", "80")
+  for (season, up_on) in [("Mild", "12 Nov"), ("Ordinary", "19 Nov"), ("Harsh", "23 Apr")] {
+    tab.click(season)
+    expect tab.texts(css(".plan-a .verdict")) == ["No frost damage"]
+    expect figures(tab, "a")[6] == up_on
+    expect tab.texts(css(".plan-a .answer"))
+      == ["It takes no damage in any season, but don't count on a wall before the new year."]
+  }
+}
+
+test "nor promised no damage, if only a harsh season leaves it tender on 30 July" {
+  tab = open_tab("/")
+  tab.type("Length", "17")
+  tab.type("Crew", "1")
+  tab.type("Start date", "273")
+  tab.click("Whole year")
+  tab.type("Calendar", "363")
+  for (season, courses) in [
+    ("Mild", "12 hard"), ("Ordinary", "12 hard"), ("Harsh", "1 tender, 11 hard"),
+  ] {
+    tab.click(season)
+    expect tab.texts(css(".lane.plan-a small")) == [courses]
+    expect tab.has_text(css(".plan-a .answer"), "Too soon to say.")
+  }
+}
