@@ -1,6 +1,6 @@
 // Whether to take the wall on, and the single changes that might save it.
 import ./calendar { last_day, may_day, new_year, year_days }
-import ./comparison { Outlook }
+import ./comparison { Comparison, Outlook, Side }
 import ./diary { Diary, Entry }
 import ./job { Job }
 import ./plan { Plan, StartDay, Stock, max_stock }
@@ -64,6 +64,62 @@ pub fn is_safe(outlook: Outlook) -> Bool {
 
   start = outlook.diary.job.plan.start
   start < new_year and outlook.starts[start] == :safe
+}
+
+pub fn loses_courses(outlook: Outlook) -> Bool {
+  claim result == (outlook.diary.entries.sum(Entry.damaged_count) > 0)
+
+  outlook.diary.totals().frostings > 0
+}
+
+// The answers to "Take it on, or wait?", from the worst to the best.
+pub type Answer = not_like_this | gamble | too_soon_to_say | not_by_new_year | take_it_on
+
+// She can't know which season she'll get, so the answer heeds the worst of them.
+pub fn answer(seasons: [Comparison], side: Side) -> Answer {
+  claim never panics
+
+  spec may_lose = any compared in seasons { loses_courses(compared.of(side)) }
+  spec may_escape = any compared in seasons { not loses_courses(compared.of(side)) }
+  spec is_always_clear = every compared in seasons { is_in_the_clear(compared.of(side).diary) }
+  spec is_always_safe = every compared in seasons { is_safe(compared.of(side)) }
+  claim match result {
+    :not_like_this => may_lose and not may_escape
+    :gamble => may_lose and may_escape
+    :too_soon_to_say => not may_lose and not is_always_clear
+    :not_by_new_year => is_always_clear and not is_always_safe
+    :take_it_on => is_always_clear and is_always_safe
+  }
+
+  // She's never told to take on a wall that some season leaves short of a course on 31 December.
+  claim if result == :take_it_on {
+    every compared in seasons {
+      every course in compared.of(side).diary.entries[new_year - 1].courses {
+        course.stage is not :unlaid
+      }
+    }
+  }
+
+  // Nor that a wall takes no damage, if some season frosts it or leaves it for the next autumn to
+  // find.
+  claim if result is :take_it_on | :not_by_new_year {
+    every compared in seasons {
+      entries = compared.of(side).diary.entries
+      entries.sum(Entry.damaged_count) == 0
+        and every course in entries[last_day].courses { course.stage is :hard }
+    }
+  }
+
+  if seasons.any(compared => loses_courses(compared.of(side))) {
+    is_certain = seasons.all(compared => loses_courses(compared.of(side)))
+    return if is_certain { :not_like_this } else { :gamble }
+  }
+
+  if not seasons.all(compared => is_in_the_clear(compared.of(side).diary)) {
+    return :too_soon_to_say
+  }
+
+  if seasons.all(compared => is_safe(compared.of(side))) { :take_it_on } else { :not_by_new_year }
 }
 
 pub fn remedies(outlook: Outlook) -> List<Remedy> {

@@ -297,8 +297,8 @@ pub fn Diary.totals(self) -> Tally {
   @entries[last_day].tally
 }
 
-// The day that the first stone goes on, which the cold can make far later than the plan's start. It's
-// none if the site is bare all year.
+// The day that the first stone goes on, which the cold can make far later than the plan's start.
+// It's none if the site is bare all year.
 pub fn Diary.begun(self) -> Day? {
   claim never panics
   claim every day in 0..(result else year_days) {

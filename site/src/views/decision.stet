@@ -1,6 +1,6 @@
 // The page's answer for one plan, and what else the mason could do.
 import ../desk
-import ../model/advice { Remedy }
+import ../model/advice { Answer, Remedy }
 import ../model/bill
 import ../model/calendar
 import ../model/comparison { Side }
@@ -8,6 +8,7 @@ import ../model/weather { Season }
 import ../words
 
 pub view Decision(side: Side) {
+  live answer = advice.answer(desk.seasons, side)
   live remedies = advice.remedies(desk.compared.of(side))
 
   <section
@@ -16,7 +17,7 @@ pub view Decision(side: Side) {
     tabindex="-1"
   >
     <h2><span class="plan-tag">{side.label}</span>" Take it on, or wait?"</h2>
-    <p class="answer">{answer(side)}</p>
+    <p class="answer">{wording(@answer, side)}</p>
     if not @remedies.is_empty() {
       <p class="hint">"With one change, in this {desk.scenario.climate.season.name} season:"</p>
       <ul>
@@ -26,27 +27,23 @@ pub view Decision(side: Side) {
   </section>
 }
 
-fn answer(side: Side) -> Text {
-  harmful = Season.all.filter(season => desk.seasons[Int(season)].of(side).bill.rework > 0)
-  if harmful.size == Season.all.size {
-    return "Not like this. It loses courses in all three seasons."
+fn wording(answer: Answer, side: Side) -> Text {
+  match answer {
+    :not_like_this => "Not like this. It loses courses in all three seasons."
+    :gamble => "It's a gamble. It loses courses if the season is {harmful_seasons(side)}."
+    :too_soon_to_say => {
+      "Too soon to say. It may not all be hard by {words.year_end}, when this model stops, "
+        + "so next autumn's frosts could still find it."
+    }
+    :not_by_new_year =>
+      "It takes no damage in any season, but don't count on a wall before the new year."
+    :take_it_on => "Take it on. In this run of weather, it's safe in all three seasons."
   }
+}
 
-  if not harmful.is_empty() {
-    names = harmful.map(season => season.name).join(" or ")
-    return "It's a gamble. It loses courses if the season is {names}."
-  }
-
-  if not desk.seasons.all(compared => advice.is_in_the_clear(compared.of(side).diary)) {
-    return "Too soon to say. It may not all be hard by {words.year_end}, when this model stops, "
-      + "so next autumn's frosts could still find it."
-  }
-
-  if desk.seasons.all(compared => advice.is_safe(compared.of(side))) {
-    "Take it on. In this run of weather, it's safe in all three seasons."
-  } else {
-    "It takes no damage in any season, but don't count on a wall before the new year."
-  }
+fn harmful_seasons(side: Side) -> Text {
+  harmful = Season.all.filter(season => advice.loses_courses(desk.seasons[Int(season)].of(side)))
+  harmful.map(season => season.name).join(" or ")
 }
 
 fn label(remedy: Remedy) -> Text {
