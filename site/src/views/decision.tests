@@ -1,4 +1,4 @@
-import test_tabs { css, open_tab }
+import test_tabs { BrowserTab, css, open_tab }
 import ../reading { figures }
 
 with test_tabs
@@ -100,4 +100,15 @@ test "nor promised no damage, if only a harsh season leaves it tender on 30 July
     expect tab.texts(css(".lane.plan-a small")) == [courses]
     expect tab.has_text(css(".plan-a .answer"), "Too soon to say.")
   }
+}
+
+fn answer_style(tab: BrowserTab, side: Side) -> Text? {
+  tab.attribute(css(".plan-{side.name} .answer"), "style")
+}
+
+test "bad news is in the color of a frosted course, and not in plan A's green" {
+  tab = open_tab("/")
+  tab.type("Start date", "85")
+  expect tab.has_text(css(".plan-a .answer"), "Not like this.")
+  expect answer_style(tab, :a) == "color: var(--frosted);"
 }
