@@ -1,4 +1,4 @@
-import test_tabs { BrowserTab, css, open_tab }
+import test_tabs { BrowserTab, css, open_tab, role }
 import ../reading { figures }
 
 with test_tabs
@@ -111,4 +111,25 @@ test "bad news is in the color of a frosted course, and not in plan A's green" {
   tab.type("Start date", "85")
   expect tab.has_text(css(".plan-a .answer"), "Not like this.")
   expect answer_style(tab, :a) == "color: var(--frosted);"
+}
+
+test "every answer is colored by what it says, alike for both plans" {
+  set_time_limit(120s)
+  side = each(Side.a, Side.b)
+  tab = open_tab("/")
+  tab.click(role(:tab, side.label))
+  tab.type("Mortar", "nhl35")
+  tab.type("Frost covers", "6")
+  for (dial, number, opening, color) in [
+    ("Start date", 0, "Take it on.", "safe"),
+    ("Start date", 56, "It's a gamble.", "doubtful"),
+    ("Start date", 85, "Not like this.", "frosted"),
+    ("Start date", 273, "It takes no damage", "foreground"),
+    ("Length", 30, "It takes no damage", "foreground"),
+    ("Crew", 1, "Too soon to say.", "doubtful"),
+  ] {
+    tab.type(dial, "{number}")
+    expect tab.has_text(css(".plan-{side.name} .answer"), opening)
+    expect answer_style(tab, side) == "color: var(--{color});"
+  }
 }
