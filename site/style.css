@@ -9,6 +9,8 @@
   --frosted: #ff6b87;
   --cover: #5fe0d0;
   --cold: #84c5ff;
+  --safe: #4fd39c;
+  --doubtful: var(--tender);
   --panel: light-dark(#fff, #121821);
   --line: #252f3d;
   --font-size: 14px;

@@ -1,5 +1,5 @@
 .plan-tag { margin-right: 0.4rem }
-.answer { margin: 0; font-size: 1.05rem; color: var(--plan) }
+.answer { margin: 0; font-size: 1.05rem }
 
 ul { margin: -0.3rem 0 0; padding: 0 }
 

@@ -17,7 +17,7 @@ pub view Decision(side: Side) {
     tabindex="-1"
   >
     <h2><span class="plan-tag">{side.label}</span>" Take it on, or wait?"</h2>
-    <p class="answer">{wording(@answer, side)}</p>
+    <p class="answer" style.color={color(@answer)}>{wording(@answer, side)}</p>
     if not @remedies.is_empty() {
       <p class="hint">"With one change, in this {desk.scenario.climate.season.name} season:"</p>
       <ul>
@@ -39,6 +39,13 @@ fn wording(answer: Answer, side: Side) -> Text {
       "It takes no damage in any season, but don't count on a wall before the new year."
     :take_it_on => "Take it on. In this run of weather, it's safe in all three seasons."
   }
+}
+
+table color(answer: Answer) -> Literal {
+  :not_like_this              => "var(--frosted)"
+  :gamble or :too_soon_to_say => "var(--doubtful)"
+  :not_by_new_year            => "var(--foreground)"
+  :take_it_on                 => "var(--safe)"
 }
 
 fn harmful_seasons(side: Side) -> Text {
