@@ -115,7 +115,7 @@ aside {
 }
 
 /* The scoreboard sticks to the bottom, so a control that takes the focus scrolls clear of it. */
-html, aside { scroll-padding-bottom: 5rem }
+html, aside { scroll-padding-bottom: 7.5rem }
 
 .controls { display: grid; grid-template-columns: minmax(0, 1fr); gap: 0.6rem }
 .controls [role="tabpanel"] { margin: 0; padding: 0 }

@@ -1,7 +1,6 @@
 // The other page tests stay near the opening plans. These take two plans that differ in everything,
 // in a year with many snaps, and check that the views pass on all that the model says.
-import json
-import test_tabs { BrowserTab, css, open_tab }
+import test_tabs { BrowserTab, css }
 import ./model/bill
 import ./model/calendar { year_days }
 import ./model/comparison { Scenario, Side }
@@ -11,7 +10,7 @@ import ./model/job { Job }
 import ./model/plan { Plan }
 import ./model/starts
 import ./model/weather { Climate, Season }
-import ./reading { figures, states }
+import ./reading { figures, open_with, states }
 
 with test_tabs
 
@@ -33,9 +32,7 @@ const hard_year = Scenario {
 }
 
 fn open_hard_year() -> BrowserTab {
-  tab = open_tab("/")
-  tab.store(:local, "scenario", json.encode(hard_year))
-  tab.reload()
+  tab = open_with(hard_year)
   tab.click("Whole year")
   tab
 }
@@ -159,7 +156,9 @@ test "every season's row has all of the snaps" {
       last_safe = starts.last_safe(starts.outcomes(diary.job, diary.year))
       cells = tab.texts(css(".seasons tbody tr:nth-child({i * 2 + j + 1}) td"))
       expect cells[3] == if last_safe is some(day) { calendar.label(day) } else { "None" }
-      expect cells[4..].map(number) == [diary.totals().frostings, total.days(), total.cost()]
+      expect cells[4..6].map(number) == [diary.totals().frostings, total.days()]
+      is_hard = diary.entries[calendar.last_day].courses.all(it => it.stage is :hard)
+      expect cells[6] == "{if is_hard { "" } else { "at least " }}£{total.cost().with_commas()}"
     }
   }
 }

@@ -1,5 +1,23 @@
-// Ways for the page tests to read what's shown.
-import test_tabs { BrowserTab, css }
+// Ways for the page tests to open the page, and to read what's shown.
+import json
+import test_tabs { BrowserTab, css, open_tab }
+import ./model/comparison { Scenario }
+import ./model/plan { Plan }
+
+pub fn open_with(scenario: Scenario) -> BrowserTab {
+  tab = open_tab("/")
+  tab.store(:local, "scenario", json.encode(scenario))
+  tab.reload()
+  tab
+}
+
+// One mason can't get either of these walls hard by 30 July, and they lose 16 courses between them.
+pub fn open_long_walls() -> BrowserTab {
+  open_with(Scenario {
+    a: Plan { length: 30, courses: 16, start: 56, crew: 1 },
+    b: Plan { length: 20, start: 56, crew: 1 },
+  })
+}
 
 // A plan's last safe start, working days, cost and last day, each followed by its small print.
 pub fn figures(tab: BrowserTab, side: Str) -> List<Text> {

@@ -1,5 +1,6 @@
 // The model's numbers and verdicts, as the page says them.
 import ./model/advice
+import ./model/bill { Quote }
 import ./model/calendar { new_year }
 import ./model/diary { Diary }
 import ./model/starts { Outcome }
@@ -7,6 +8,10 @@ import ./model/starts { Outcome }
 pub const year_end = calendar.label(calendar.last_day)
 
 pub fn pounds(amount: Int) -> Text { "£{amount.with_commas()}" }
+
+pub fn cost(quote: Quote) -> Text {
+  if quote.is_final { pounds(quote.pounds) } else { "at least {pounds(quote.pounds)}" }
+}
 
 pub fn degrees(tenths: Int) -> Text {
   "{if tenths < 0 { "−" } else { "" }}{tenths.abs() / 10}.{tenths.abs() % 10} °C"

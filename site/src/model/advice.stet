@@ -40,8 +40,7 @@ pub fn is_in_the_clear(diary: Diary) -> Bool {
   spec is_hard = every course in diary.entries[last_day].courses { course.stage is :hard }
   claim result == (diary.entries.sum(Entry.damaged_count) == 0 and is_hard)
 
-  diary.totals().frostings == 0
-    and diary.entries[last_day].courses.all(course => course.stage is :hard)
+  diary.totals().frostings == 0 and diary.ends_hard()
 }
 
 pub fn is_safe(outlook: Outlook) -> Bool {

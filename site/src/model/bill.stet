@@ -56,6 +56,32 @@ pub fn total(diary: Diary) -> Bill {
   price(Tally { ..diary.totals(), laying_days: diary.job.days_to_lay() }, diary.job)
 }
 
+// The whole job's cost, as she's given it. The model stops on 30 July, so a wall that isn't hard by
+// then may yet need covers and repairs, and its cost is only a floor.
+pub data Quote { pounds: Int, is_final: Bool }
+
+pub fn quote(diary: Diary) -> Quote {
+  claim never panics
+  claim result.pounds == total(diary).cost()
+  claim result.is_final == every course in diary.entries[last_day].courses { course.stage is :hard }
+
+  // A final cost has all been run up by 30 July, and leaves no stone to lay and nothing to rake
+  // out.
+  claim if result.is_final {
+    result.pounds == up_to(diary, last_day).cost() and diary.finished() is not none
+  }
+
+  Quote { pounds: total(diary).cost(), is_final: diary.ends_hard() }
+}
+
+// How much less this is than the other. That can't be known if either is only a floor.
+pub fn Quote.saving_on(self, other: Quote) -> Int? {
+  claim (result is not none) == (@is_final and other.is_final)
+  claim if result is some(saving) { @pounds + saving == other.pounds }
+
+  if @is_final and other.is_final { other.pounds - @pounds } else { none }
+}
+
 // Rework is booked on the night of the damage, since from then on it can't be avoided.
 pub fn up_to(diary: Diary, day: Day) -> Bill {
   claim never panics

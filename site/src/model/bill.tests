@@ -38,3 +38,11 @@ test "a course that's frosted again and again is paid for each time" {
   expect bills.map(bill => bill.days()) == [6, 9, 12, 15, 18, 21]
   expect total(diary) == up_to(diary, 23)
 }
+
+test "a cost is final if the top course hardens on 30 July, and a floor if it needs a day more" {
+  for (warm_days, is_final) in [(9, true), (8, false), (0, false)] {
+    var year = year_with_frosts([])
+    for day in 0..year_days - warm_days { year[day].mean = 0 }
+    expect quote(Diary(small_job(), year)) == Quote { pounds: 696, is_final }
+  }
+}

@@ -315,6 +315,11 @@ pub fn Diary.topped_out(self) -> Day? {
   Day.of(try @entries.find_where(entry => entry.tally.laying_days >= @job.days_to_lay()))
 }
 
+// Whether every course is laid and hard on 30 July, so that next autumn's frosts can't matter.
+pub fn Diary.ends_hard(self) -> Bool {
+  @entries[last_day].courses.all(course => course.stage is :hard)
+}
+
 spec fn Entry.is_sound(self, job: Job) -> Bool {
   @tally.laying_days == job.days_to_lay() and @courses.all(course => not course.needs_raking())
 }

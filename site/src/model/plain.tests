@@ -125,6 +125,11 @@ fn expect_agreement(job: Job, year: Year) {
 
   is_done = site.is_up() and site.layers.all(layer => layer.to_repoint == 0)
   expect if is_done { diary.finished() == last_worked } else { diary.finished() is none }
+  is_hard =
+    is_done and List.filled_by(job.plan.courses, i => site.tender_cure(i)).all(cure => cure is none)
+  quote = bill.quote(diary)
+  expect quote.is_final == is_hard
+  expect if site.is_up() { quote.pounds == site.pounds } else { quote.pounds > site.pounds }
   expect diary.frostings() == site.lost.sorted_by(frosting => (frosting.day, frosting.course))
 }
 

@@ -63,8 +63,8 @@ fn label(remedy: Remedy) -> Text {
 
 view Alternative(side: Side, remedy: Remedy) {
   live tried = remedy.tried_on(desk.compared.of(side).diary)
-  live cost = bill.total(@tried).cost()
-  live saving = desk.compared.of(side).bill.cost() - @cost
+  live quote = bill.quote(@tried)
+  live saving = @quote.saving_on(bill.quote(desk.compared.of(side).diary))
 
   fn adopt(click: PointerEvent) {
     // The list changes at once, so the second half of a double click lands on another remedy.
@@ -76,14 +76,15 @@ view Alternative(side: Side, remedy: Remedy) {
     <button class="small" on.click={adopt(event)}>{label(remedy)}</button>
     <span>{words.verdict(@tried)}<small>"Off site: {words.last_day(@tried)}"</small></span>
     <span class="price">
-      <b>{words.pounds(@cost)}</b>
-      <small>
-        if @saving == 0 {
-          "the same"
-        } else {
-          "{words.pounds(@saving.abs())} {if @saving > 0 { "less" } else { "more" }}"
-        }
-      </small>
+      <b>{words.cost(@quote)}</b>
+      if @saving is some(saving) { <small>{difference(saving)}</small> }
     </span>
   </li>
 }
+
+fn difference(saving: Int) -> Text {
+  if saving == 0 { return "the same" }
+  "{words.pounds(saving.abs())} {if saving > 0 { "less" } else { "more" }}"
+}
+
+expect [1200, 0, -5].map(difference) == ["£1,200 less", "the same", "£5 more"]

@@ -46,6 +46,11 @@ header { display: flex; flex-wrap: wrap; align-items: baseline; gap: 0.1rem 0.6r
   .figures { grid-template-columns: 1fr 1fr }
 }
 
+/* "At least" needs the room of two columns, and both cards keep the same layout. */
+@container (15rem < width <= 29rem) {
+  :global(#walls:has(.floor)) .figures { grid-template-columns: 3fr 2fr }
+}
+
 @container (max-width: 15rem) {
   .verdict { width: 100%; font-size: 0.8rem }
   .figures { grid-template-columns: 1fr; gap: 0.3rem; font-size: 0.7rem }

@@ -1,6 +1,7 @@
 // One plan's verdict for the year, above its wall as that stands on the chosen day.
 import ../cursor
 import ../desk
+import ../model/bill { quote }
 import ../model/calendar
 import ../model/comparison { Outlook, Side }
 import ../model/crew { Work }
@@ -31,7 +32,7 @@ fn recipe(plan: Plan) -> Text {
 }
 
 view Figures(outlook: Outlook) {
-  bill = outlook.bill
+  (bill, cost) = (outlook.bill, quote(outlook.diary))
 
   <dl class="figures">
     <div>
@@ -46,7 +47,7 @@ view Figures(outlook: Outlook) {
     </div>
     <div>
       <dt>"Cost"</dt>
-      <dd>{words.pounds(bill.cost())}</dd>
+      <dd class.floor={not cost.is_final}>{words.cost(cost)}</dd>
       <dd class.bad={bill.rework > 0}>"{words.pounds(bill.rework)} of rework"</dd>
     </div>
     <div>

@@ -1,5 +1,7 @@
 import test_tabs { css, open_tab }
-import ../reading { figures }
+import ../model/comparison { Scenario }
+import ../model/weather { Climate }
+import ../reading { figures, open_with }
 
 with test_tabs
 
@@ -13,11 +15,8 @@ test "a wall that the cold holds up is begun on the day of its first stone" {
 }
 
 test "one that never gets a day warm enough to work on is not begun" {
-  tab = open_tab("/")
-  snaps = List.filled_by(13, i => "{39 + i}").join(",")
-  tab.store(:local, "scenario", `{"a":{"start":273},"climate":{"snaps":[` + snaps + "]}}")
-  tab.reload()
-  tab.type("Cold snap", "20")
+  climate = Climate { snaps: List.filled_by(13, i => 39 + i), snap_depth: 20 }
+  tab = open_with(Scenario { a: Plan { start: calendar.may_day }, climate })
   expect figures(tab, "a")[6..] == ["After July", "not begun"]
 }
 

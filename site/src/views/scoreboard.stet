@@ -1,5 +1,6 @@
 // This stays in sight while she scrolls down to change an estimate, so that she sees what it does.
 import ../desk
+import ../model/bill
 import ../model/comparison { Side }
 import ../words
 
@@ -18,7 +19,7 @@ pub view Scoreboard() {
           }
         </b>
         <span class.bad={repairs > 0}>
-          "{repairs.with_noun("repair", "repairs")}, {words.pounds(outlook.bill.cost())} in all"
+          "{repairs.with_noun("repair", "repairs")}, {words.cost(bill.quote(outlook.diary))} in all"
         </span>
       </p>
     }

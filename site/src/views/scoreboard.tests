@@ -1,4 +1,7 @@
 import test_tabs { BrowserTab, css, open_tab, role }
+import ../model/comparison { Scenario }
+import ../model/plan { Plan }
+import ../reading { open_with }
 
 with test_tabs
 
@@ -17,7 +20,10 @@ test "on a small laptop, the scoreboard doesn't hide the switch that she has tab
 
 test "nor any other setting, in either layout" {
   set_time_limit(120s)
-  tab = open_tab("/")
+
+  // This wall's cost is a floor, which takes the scoreboard from two lines to four.
+  late = Plan { length: 30, crew: 1, courses: 8, start: 273, stock: 120 }
+  tab = open_with(each(Scenario {}, Scenario { a: late, b: Plan { ..late, stock: 119 } }))
   tab.resize(each(390, 1366), each(480, 600, 720))
   tab.focus("Mild")
   while not tab.is_focused("Copy Plan B here") {

@@ -2,6 +2,7 @@
 import fields
 import extra/data_table
 import ../desk
+import ../model/bill { Quote }
 import ../model/calendar { new_year }
 import ../model/comparison { Side }
 import ../model/starts { Outcome }
@@ -9,7 +10,7 @@ import ../model/weather { Season }
 import ../words
 import ./plot
 
-data Trial { season: Season, side: Side, last_safe: Int?, repairs: Int, days: Int, cost: Int }
+data Trial { season: Season, side: Side, last_safe: Int?, repairs: Int, days: Int, cost: Quote }
 
 pub Trial is fields.Fields
 
@@ -21,7 +22,7 @@ fn trial(season: Season, side: Side) -> Trial {
     last_safe: starts.last_safe(outlook.starts),
     repairs: outlook.diary.totals().frostings,
     days: outlook.bill.days(),
-    cost: outlook.bill.cost(),
+    cost: bill.quote(outlook.diary),
   }
 }
 
@@ -34,7 +35,7 @@ pub view SeasonTable() {
     data_table.column("last_safe", "Last safe start"),
     data_table.column("repairs", "Repairs"),
     data_table.column("days", "Days"),
-    data_table.column("cost", "Cost"),
+    data_table.column("cost.pounds", "Cost"),
   ]
   live table = data_table.table(@rows, row => "{row.season.name} {row.side.name}", @columns)
 
@@ -51,7 +52,7 @@ pub view SeasonTable() {
           "strip" => <Strip outcomes={outcomes} start={desk.scenario.plan(row.side).start}/>
           "last_safe" => <b>{words.last_safe(outcomes)}</b>
           "repairs" => <span class.bad={row.repairs > 0}>"{row.repairs}"</span>
-          "cost" => "{words.pounds(row.cost)}"
+          "cost.pounds" => "{words.cost(row.cost)}"
           else => "{@table.cell_text(row, field)}"
         }
       }

@@ -1,0 +1,60 @@
+// A cost that's only a floor, in each place where the page gives a job's total.
+import test_tabs { BrowserTab, css, open_tab }
+import ./reading { figures, open_long_walls }
+
+with test_tabs
+
+// The cost of one of plan A's suggested changes, followed by any difference.
+fn prices(tab: BrowserTab, label: Str) -> List<Text> {
+  row = tab.texts(css(".decision.plan-a button")).find(label) else panic("{label} isn't offered")
+  tab.texts(css(".decision.plan-a li:nth-child({row + 1}) .price > *"))
+}
+
+test "a wall that's unfinished or still tender on 30 July costs at least its total" {
+  tab = open_long_walls()
+  expect figures(tab, "a")[4] == "at least £48,360"
+  expect figures(tab, "b")[4..7] == ["at least £31,860", "£15,840 of rework", "26 Jul"]
+  expect tab.texts(css(".scoreboard span"))
+    == ["7 repairs, at least £48,360 in all", "9 repairs, at least £31,860 in all"]
+  expect tab.texts(css(".seasons td:last-child"))[2..4] == ["at least £48,360", "at least £31,860"]
+
+  tab.click("Whole year")
+  tab.type("Calendar", "363")
+  expect tab.texts(css(".lane.plan-b small")) == ["2 tender, 10 hard"]
+}
+
+test "no change is compared with a plan whose cost is a floor" {
+  tab = open_long_walls()
+  expect prices(tab, "Stock 40 covers") == ["£35,840"]
+  expect prices(tab, "Wait until 1 May") == ["at least £30,720"]
+}
+
+test "a plan whose cost is final is compared with just the changes that are final too" {
+  tab = open_tab("/")
+  tab.type("Length", "20")
+  tab.type("Crew", "1")
+  tab.type("Start date", "0")
+  expect figures(tab, "a")[4] == "£19,505"
+  expect prices(tab, "Stock 15 covers") == ["£16,650", "£2,855 less"]
+  expect prices(tab, "Wait until 1 May") == ["at least £15,360"]
+}
+
+test "a cost is a floor in just the seasons that leave the wall tender" {
+  tab = open_tab("/")
+  tab.type("Length", "17")
+  tab.type("Crew", "1")
+  tab.type("Start date", "273")
+
+  // The bare wall is 51 × £240 + 204 × £4, and a harsh May adds £15 for covers.
+  expect tab.texts(css(".seasons tr:has(.plan-a) td:last-child"))
+    == ["£13,056", "£13,056", "at least £13,071"]
+}
+
+test "floors and final costs sort together, by their amounts" {
+  tab = open_long_walls()
+  tab.type("Frost covers", "40")
+  tab.click(css(".seasons th button", text: "Cost"))
+  costs = tab.texts(css(".seasons td:last-child"))
+  amounts = costs.map(cost => cost.replace("at least ", ""))
+  expect amounts == amounts.sorted() and 0 < costs.count(cost => amounts.has(cost)) < 6
+}
