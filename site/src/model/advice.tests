@@ -11,6 +11,9 @@ test "the advised stock saves the wall, and one cover fewer doesn't" (job: Job, 
 
   expect Remedy.stock(stock).tried_on(diary).totals().frostings == 0
   expect stock == 0 or Remedy.stock(stock - 1).tried_on(diary).totals().frostings > 0
+
+  // It's only suggested for a wall that's damaged, so it always means more covers than she has.
+  expect (stock > job.plan.stock) == (diary.totals().frostings > 0)
 }
 
 test "two tender courses need two covers each" {

@@ -6,7 +6,7 @@ ul { margin: -0.3rem 0 0; padding: 0 }
 li {
   display: grid;
   grid-template-columns: 8.6rem 1fr auto;
-  gap: 0.75rem;
+  gap: 0.15rem 0.75rem;
   align-items: center;
   margin: 0;
   padding: 0.4rem 0;
@@ -16,3 +16,4 @@ li {
 
 small { display: block; font-size: 0.75rem; color: var(--muted-foreground) }
 .price { text-align: right }
+.purchase { grid-column: 1 / -1; text-align: right }

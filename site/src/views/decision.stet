@@ -79,6 +79,12 @@ view Alternative(side: Side, remedy: Remedy) {
       <b>{words.cost(@quote)}</b>
       if @saving is some(saving) { <small>{difference(saving)}</small> }
     </span>
+    if remedy is :stock(stock) {
+      extra = stock - desk.scenario.plan(side).stock
+      <small class="purchase">
+        "Buying {extra.with_noun("more cover", "more covers")} isn't in the price."
+      </small>
+    }
   </li>
 }
 

@@ -133,3 +133,20 @@ test "every answer is colored by what it says, alike for both plans" {
     expect answer_style(tab, side) == "color: var(--{color});"
   }
 }
+
+test "a suggested stock says how many more covers that is, and that they aren't in the price" {
+  tab = open_tab("/")
+  expect tab.texts(css(".purchase")) == ["Buying 21 more covers isn't in the price."]
+  tab.type("Length", "20")
+  tab.type("Crew", "1")
+  tab.type("Start date", "0")
+  expect tab.texts(css("li:has(.purchase) :is(button, .purchase)"))
+    == ["Stock 15 covers", "Buying 9 more covers isn't in the price."]
+  tab.type("Frost covers", "14")
+  expect tab.texts(css(".purchase")) == ["Buying 1 more cover isn't in the price."]
+
+  // Plan B has 12 of its own.
+  tab.click("Harsh")
+  expect tab.texts(css(".plan-b li:has(.purchase) :is(button, .purchase)"))
+    == ["Stock 27 covers", "Buying 15 more covers isn't in the price."]
+}
