@@ -21,7 +21,7 @@ pub fn open_long_walls() -> BrowserTab {
 
 // A plan's last safe start, working days, cost and last day, each followed by its small print.
 pub fn figures(tab: BrowserTab, side: Str) -> List<Text> {
-  tab.texts(css(".plan-{side} .figures dd"))
+  tab.texts(css(".plan-{side} .figures dd:not(.earlier)"))
 }
 
 // What's written beside each course, from the ground up.

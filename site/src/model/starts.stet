@@ -46,6 +46,27 @@ pub fn last_safe(outcomes: [Outcome]) -> Int? {
   outcomes.find_last_where(outcome => outcome == :safe)
 }
 
+// How many days before the last safe start aren't safe themselves.
+pub fn earlier_unsafe(outcomes: [Outcome]) -> Int {
+  claim result
+    == if last_safe(outcomes) is some(last) {
+      last + 1 - outcomes.count(outcome => outcome == :safe)
+    } else {
+      0
+    }
+
+  // She reads the last safe start as a deadline, so no unsafe day before a safe one goes
+  // unmentioned.
+  claim every later, outcome in outcomes {
+    if result == 0 and outcome == :safe {
+      every day in 0..later { outcomes[day] == :safe }
+    }
+  }
+
+  last = last_safe(outcomes) else return 0
+  outcomes[..last].count(outcome => outcome != :safe)
+}
+
 // This runs hundreds of times for each change, so it keeps no diary, and stops as soon as it knows.
 fn outcome(job: Job, year: Year) -> Outcome {
   claim never panics

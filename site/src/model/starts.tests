@@ -39,3 +39,9 @@ test "there may be no safe start" {
   always = List.filled_by(year_days, day => day)
   expect last_safe(outcomes(small_job(), year_with_frosts(always))) is none
 }
+
+test "only the unsafe days before the last safe one are counted as earlier" {
+  expect earlier_unsafe([:frosted, :safe, :unfinished, :frosted, :safe, :frosted]) == 3
+  expect earlier_unsafe([:safe, :safe, :frosted]) == 0
+  expect earlier_unsafe([:frosted, :unfinished]) == 0
+}

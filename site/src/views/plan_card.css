@@ -16,6 +16,10 @@ header { display: flex; flex-wrap: wrap; align-items: baseline; gap: 0.1rem 0.6r
 .figures dt + dd { font-size: 1.3rem; font-weight: 600; color: var(--foreground) }
 .figures div:first-child dt + dd { color: var(--plan) }
 
+/* This line wraps within its column, and leaves the two cards' figures level. */
+.earlier { contain: inline-size; color: var(--doubtful) }
+:global(#walls:has(.earlier)) .figures { margin: 0 0 auto }
+
 .site {
   margin: 0 -1rem -0.85rem;
   padding: 0.5rem 0.75rem 0;

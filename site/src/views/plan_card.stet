@@ -7,6 +7,7 @@ import ../model/comparison { Outlook, Side }
 import ../model/crew { Work }
 import ../model/diary { Diary }
 import ../model/plan { Plan }
+import ../model/starts
 import ../words
 import ./wall { Wall }
 
@@ -33,12 +34,18 @@ fn recipe(plan: Plan) -> Text {
 
 view Figures(outlook: Outlook) {
   (bill, cost) = (outlook.bill, quote(outlook.diary))
+  unsafe_days = starts.earlier_unsafe(outlook.starts)
 
   <dl class="figures">
     <div>
       <dt>"Last safe start"</dt>
       <dd>{words.last_safe(outlook.starts)}</dd>
       <dd>{words.margin(outlook.diary.job.plan.start, outlook.starts)}</dd>
+      if unsafe_days > 0 {
+        <dd class="earlier">
+          "{unsafe_days.with_noun("earlier day isn't", "earlier days aren't")} safe"
+        </dd>
+      }
     </div>
     <div>
       <dt>"Working days"</dt>

@@ -1,4 +1,4 @@
-import test_tabs { css, open_tab }
+import test_tabs { css, open_tab, role }
 import ../model/comparison { Scenario }
 import ../model/weather { Climate }
 import ../reading { figures, open_with }
@@ -33,4 +33,19 @@ test "whatever the start, a card's wall is begun on the day that its ground cour
       expect figures(tab, side.name)[7] == "begun {calendar.label(day)}"
     }
   }
+}
+
+test "a card says how many days before its last safe start aren't safe, if there are any" {
+  tab = open_tab("/")
+  expect tab.count(css(".earlier")) == 0
+  tab.click(role(:tab, "Plan B"))
+  tab.type("Frost covers", "27")
+  tab.click("Mild")
+  tab.type("Run of weather", "7")
+  expect figures(tab, "b")[..2] == ["15 Nov", "22 days to spare"]
+  expect tab.texts(css(".plan-b .earlier")) == ["13 earlier days aren't safe"]
+
+  // They're counted from 1 August, wherever the plan itself starts.
+  tab.type("Start date", "273")
+  expect tab.texts(css(".plan-b .earlier")) == ["13 earlier days aren't safe"]
 }
