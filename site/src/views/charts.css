@@ -1,6 +1,14 @@
 .plot { position: relative; height: 3.6rem }
 .nights .plot { height: 5rem }
 
+.curing { display: flex; flex-direction: column; align-items: start; column-gap: 0.6rem; margin: 0; color: var(--tender) }
+
+/* The legend is then a row above its chart, and the day's curing takes a second one. */
+@media (max-width: 700px) {
+  .nights .legend { flex-wrap: wrap }
+  .curing { flex-direction: row; width: 100% }
+}
+
 svg { position: absolute; width: 100%; height: 100%; overflow: visible }
 
 path { fill: none; stroke: var(--plan, #e3edf7); vector-effect: non-scaling-stroke }

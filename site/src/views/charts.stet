@@ -3,6 +3,7 @@ import ../cursor
 import ../desk
 import ../model/bill
 import ../model/comparison { Side }
+import ../model/curing
 import ../model/diary { Entry }
 import ../words
 import ./plot { Scale }
@@ -12,13 +13,19 @@ pub view NightChart() {
   live lows = desk.compared.year[..cursor.days_shown].map(weather => weather.low)
   live frost = @estimates.frost * 10
   live scale = Scale(@lows + [@frost - 20])
-  live tonight = desk.compared.year[cursor.day].low
+  live today = desk.compared.year[cursor.day]
 
   <div class="track nights">
     <div class="legend">
       <h3>"Night temperature"</h3>
-      <b>{words.degrees(@tonight)}</b>
+      <b>{words.degrees(@today.low)}</b>
       <small>"Blue bars are frosts."</small>
+      <p class="curing">
+        <small>
+          "Mean {words.degrees(@today.mean)}, {if @today.is_damp { "damp" } else { "dry" }}"
+        </small>
+        <small>"Gives {curing.gain(@today, @estimates)}% of a curing day"</small>
+      </p>
     </div>
     <Plot label="Each night's lowest temperature" scale={@scale} unit={:degrees}>
       for day, low in @lows key day {

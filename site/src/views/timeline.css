@@ -61,7 +61,7 @@ header .hint { flex: 1 1 14rem; margin-left: 0.3rem }
     z-index: 1;
     display: flex;
     align-items: baseline;
-    gap: 0.6rem;
+    gap: 0 0.6rem;
     margin-bottom: 0.3rem;
     background: var(--panel);
     white-space: nowrap;

@@ -130,3 +130,34 @@ test "the night chart keeps a scale under a deep cold snap" {
   tab.click("Snap this week")
   expect tab.texts(css(".nights .tick")) == ["−10 °C", "0 °C", "10 °C"]
 }
+
+test "the day's mean, dampness and curing follow the calendar, the snaps and the estimates" {
+  tab = open_tab("/")
+  curing = css(".nights .curing small")
+  expect date(tab) == "19 Oct"
+  expect tab.texts(curing) == ["Mean 8.6 °C, dry", "Gives 29% of a curing day"]
+  tab.type("Calendar", "80")
+  expect tab.texts(curing) == ["Mean 9.7 °C, damp", "Gives 51% of a curing day"]
+  tab.click("Snap this week")
+  expect tab.texts(curing) == ["Mean 1.7 °C, damp", "Gives 0% of a curing day"]
+
+  // 1.7 °C is 11% of the way from 0 °C to 15 °C.
+  tab.type("Curing stops at", "0")
+  expect tab.texts(curing) == ["Mean 1.7 °C, damp", "Gives 11% of a curing day"]
+}
+
+test "they aren't cut off on a phone, and keep clear of the chart's scale" {
+  tab = open_tab("/")
+  tab.type("Full speed from", "10")
+  tab.type("A dry day is worth", "100")
+  tab.type("Calendar", "0")
+  expect tab.is_visible("Gives 100% of a curing day")
+  for width in [360, 701, 1366] {
+    tab.resize(width, 800)
+    expect not tab.overflows_horizontally(css(".nights .legend"))
+    marks = tab.bounding_boxes(css(".nights .tick span"))
+    for words in tab.bounding_boxes(css(".curing small")) {
+      expect not marks.any(mark => mark.overlaps(words))
+    }
+  }
+}
