@@ -60,7 +60,7 @@ header { display: flex; flex-wrap: wrap; align-items: baseline; gap: 0.1rem 0.6r
   .figures { grid-template-columns: 1fr; gap: 0.3rem; font-size: 0.7rem }
   .figures div { display: grid; grid-template-columns: 1fr auto; align-items: baseline }
   .figures dt { font-size: 0.72rem }
-  .figures dt + dd { font-size: 0.95rem }
+  .figures dt + dd { padding-left: 0.3rem; font-size: 0.95rem; text-align: right }
   .figures dd + dd { grid-column: 1 / -1; text-align: right }
   .tonight { flex-direction: column; font-size: 0.7rem; white-space: nowrap }
 }
