@@ -46,6 +46,23 @@ test "a saved plan that's out of range is set aside" {
   expect tab.value("Crew") == "2"
 }
 
+test "settings that were saved before mortar had price dials still open, at the old prices" {
+  tab = open_tab("/")
+  plan = `{"length":12,"courses":12,"start":273,"crew":2,"mortar":"putty","stock":40,`
+    + `"repairs_at_once":false}`
+  climate = `{"season":"mild","pattern":1,"snaps":[3],"snap_depth":8}`
+  estimates = `{"stall":4,"ideal":15,"dry_share":70,"nhl5_days":9,"nhl35_days":14,"nhl2_days":21,`
+    + `"putty_days":30,"frost":0,"cover_margin":2,"cover_length":4,"coldest_work":5,`
+    + `"work_week":5,"laying_pace":4,"repair_pace":3,"wage":300,"cover_price":1}`
+  saved =
+    `{"a":` + plan + `,"b":` + plan + `,"climate":` + climate + `,"estimates":` + estimates + "}"
+  tab.store(:local, "scenario", saved)
+  tab.reload()
+
+  // The wall is 18 × £600 + 144 × £3.
+  expect figures(tab, "a")[4] == "£11,232" and tab.value("Lime putty needs") == "30"
+}
+
 test "the model still works when nothing can be saved" {
   tab = open_tab("/")
   tab.set_storage_full(true)

@@ -25,6 +25,10 @@ const own_settings = Scenario {
     repair_pace: 4,
     wage: 200,
     cover_price: 2,
+    nhl5_price: 9,
+    nhl35_price: 8,
+    nhl2_price: 7,
+    putty_price: 6,
   },
 }
 

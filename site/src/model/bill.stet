@@ -17,12 +17,11 @@ pub spec fn Bill.charges_for(self, laying_days: Int, nights: [Entry], job: Job) 
   meters = min(laying_days * plan.crew * estimates.laying_pace, plan.length * plan.courses)
   damaged = nights.sum(Entry.damaged_count)
   @laying_days == laying_days
-    and @building == laying_days * plan.crew * estimates.wage + meters * plan.mortar.pounds_a_meter
+    and @building == laying_days * plan.crew * estimates.wage + meters * job.mortar_price()
     and @covers == nights.sum(entry => covers_on(entry.courses)) * estimates.cover_price
     and @rework_days == nights.sum(entry => days_lost_on(entry.courses, job))
     and @rework
-      == @rework_days * plan.crew * estimates.wage
-        + damaged * plan.length * plan.mortar.pounds_a_meter
+      == @rework_days * plan.crew * estimates.wage + damaged * plan.length * job.mortar_price()
     and (@days() returns _ and @days() == laying_days + @rework_days)
     and (@cost() returns _ and @cost() == @building + @covers + @rework)
 }
@@ -30,10 +29,10 @@ pub spec fn Bill.charges_for(self, laying_days: Int, nights: [Entry], job: Job) 
 // The wages for so many days of rework, and the new mortar for so many courses.
 pub fn rework_cost(days: Int, courses: Int, job: Job) -> Int {
   spec wages = days * job.plan.crew * job.estimates.wage
-  claim result == wages + courses * job.plan.length * job.plan.mortar.pounds_a_meter
+  claim result == wages + courses * job.plan.length * job.mortar_price()
   claim if days > 0 and courses > 0 { result > 0 }
 
-  days * wages_a_day(job) + courses * job.plan.length * job.plan.mortar.pounds_a_meter
+  days * wages_a_day(job) + courses * job.plan.length * job.mortar_price()
 }
 
 fn wages_a_day(job: Job) -> Int { job.plan.crew * job.estimates.wage }
@@ -92,7 +91,7 @@ pub fn up_to(diary: Diary, day: Day) -> Bill {
 }
 
 fn price(tally: Tally, job: Job) -> Bill {
-  mortar = job.meters_laid(tally.laying_days) * job.plan.mortar.pounds_a_meter
+  mortar = job.meters_laid(tally.laying_days) * job.mortar_price()
   Bill {
     laying_days: tally.laying_days,
     rework_days: tally.days_lost,

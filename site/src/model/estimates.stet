@@ -14,6 +14,7 @@ pub type WorkWeek = Int where 1 <= it <= 7
 pub type Pace = Int where 1 <= it <= 12
 pub type Wage = Int where 50 <= it <= 500
 pub type CoverPrice = Int where 0 <= it <= 10
+pub type MortarPrice = Int where 1 <= it <= 20
 
 pub data Estimates {
   // Mortar doesn't cure at or below the first mean temperature, and cures fastest from the second.
@@ -43,6 +44,11 @@ pub data Estimates {
   wage: Wage = 240,
   // The price of one cover for one night.
   cover_price: CoverPrice = 1,
+  // The price of each mortar for a meter of one course, whether it's laid or repointed.
+  nhl5_price: MortarPrice = 5,
+  nhl35_price: MortarPrice = 4,
+  nhl2_price: MortarPrice = 4,
+  putty_price: MortarPrice = 3,
 }
 
 pub fn Estimates.curing_days(self, mortar: Mortar) -> edit CuringDays {
@@ -51,6 +57,15 @@ pub fn Estimates.curing_days(self, mortar: Mortar) -> edit CuringDays {
     :nhl35 => @nhl35_days
     :nhl2 => @nhl2_days
     :putty => @putty_days
+  }
+}
+
+pub fn Estimates.mortar_price(self, mortar: Mortar) -> edit MortarPrice {
+  match mortar {
+    :nhl5 => @nhl5_price
+    :nhl35 => @nhl35_price
+    :nhl2 => @nhl2_price
+    :putty => @putty_price
   }
 }
 

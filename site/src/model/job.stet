@@ -1,6 +1,6 @@
 // A plan together with the estimates that it's judged by, and the quantities that follow from them.
 import ./curing { RepairDays, full_day }
-import ./estimates { CuringDays, Estimates }
+import ./estimates { CuringDays, Estimates, MortarPrice }
 import ./plan { Plan }
 
 pub data Job { plan: Plan = Plan {}, estimates: Estimates = Estimates {} }
@@ -17,6 +17,17 @@ pub fn Job.curing_days(self) -> CuringDays {
   }
 
   @estimates.curing_days(@plan.mortar)
+}
+
+pub fn Job.mortar_price(self) -> MortarPrice {
+  claim result == match @plan.mortar {
+    :nhl5 => @estimates.nhl5_price
+    :nhl35 => @estimates.nhl35_price
+    :nhl2 => @estimates.nhl2_price
+    :putty => @estimates.putty_price
+  }
+
+  @estimates.mortar_price(@plan.mortar)
 }
 
 // Whether `count` pieces of `size` are enough for `whole`, with none to spare.

@@ -49,8 +49,14 @@ fn Site.days_to_repoint(self, meters: Int) -> Int {
 }
 
 fn Site.pay(edit self, days: Int, meters: Int) {
+  prices = [
+    @estimates.nhl5_price,
+    @estimates.nhl35_price,
+    @estimates.nhl2_price,
+    @estimates.putty_price,
+  ]
   @days += days
-  @pounds += days * @plan.crew * @estimates.wage + meters * [5, 4, 4, 3][Int(@plan.mortar)]
+  @pounds += days * @plan.crew * @estimates.wage + meters * prices[Int(@plan.mortar)]
 }
 
 fn Site.cure(edit self, weather: Weather) {

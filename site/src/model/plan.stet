@@ -3,11 +3,11 @@ import ./calendar { may_day }
 
 pub const course_height_cm = 15
 
-pub table Mortar | label: Str   | pounds_a_meter: Int {
-  nhl5           | "NHL 5"      | 5
-  nhl35          | "NHL 3.5"    | 4
-  nhl2           | "NHL 2"      | 4
-  putty          | "Lime putty" | 3
+pub table Mortar | label: Str {
+  nhl5           | "NHL 5"
+  nhl35          | "NHL 3.5"
+  nhl2           | "NHL 2"
+  putty          | "Lime putty"
 }
 
 pub const max_courses = 16

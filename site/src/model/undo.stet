@@ -44,5 +44,9 @@ pub fn in_estimates(now: Estimates, before: Estimates, after: Estimates) -> Esti
     repair_pace: setting(now.repair_pace, before.repair_pace, after.repair_pace),
     wage: setting(now.wage, before.wage, after.wage),
     cover_price: setting(now.cover_price, before.cover_price, after.cover_price),
+    nhl5_price: setting(now.nhl5_price, before.nhl5_price, after.nhl5_price),
+    nhl35_price: setting(now.nhl35_price, before.nhl35_price, after.nhl35_price),
+    nhl2_price: setting(now.nhl2_price, before.nhl2_price, after.nhl2_price),
+    putty_price: setting(now.putty_price, before.putty_price, after.putty_price),
   }
 }

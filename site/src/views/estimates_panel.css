@@ -7,9 +7,13 @@ header { display: flex; flex-wrap: wrap; justify-content: space-between; align-i
   align-items: start;
 }
 
+/* The fifth rule has a row to itself, with its dials in the columns of the other four. */
+.rule:last-child { grid-column: 1 / -1; grid-template-columns: subgrid; column-gap: normal }
+.rule:last-child > :is(h3, p) { grid-column: 1 / -1 }
+
 @media (min-width: 1400px) {
   .rules { grid-template-columns: repeat(4, 1fr) }
-  .rule > p:first-of-type { min-height: 4lh }
+  .rule:not(:last-child) > p:first-of-type { min-height: 4lh }
 }
 
 h3 { display: flex; justify-content: space-between; align-items: center; margin: 0; font-size: 0.92rem }

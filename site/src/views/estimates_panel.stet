@@ -24,7 +24,7 @@ pub view EstimatesPanel() {
         "Restore the estimates"
       </button>
     </header>
-    <div class="rules"><Curing/><Hardening/><Frost/><Labor/></div>
+    <div class="rules"><Curing/><Hardening/><Frost/><Labor/><MortarPrices/></div>
   </section>
 }
 
@@ -97,14 +97,32 @@ view Hardening() {
         on.turn={set_curing_days(mortar, value)}
       />
     }
-    prices = Mortar.all.map(mortar => "{mortar.label} {words.pounds(mortar.pounds_a_meter)}")
-    <p class="hint">
-      "A course is {course_height_cm} cm high. Its mortar costs, by the meter: {prices.join(", ")}."
-    </p>
   </Rule>
 }
 
 fn set_curing_days(mortar: Mortar, days: Int) { set(it => it.curing_days(mortar) = days) }
+
+view MortarPrices() {
+  <Rule title="Mortar prices">
+    <p>
+      "Mortar is priced for a meter of one course, which is {course_height_cm} cm high. Building "
+      "and rework pay the same."
+    </p>
+    for mortar in Mortar.all {
+      price = @current.mortar_price(mortar)
+      <Dial
+        label="{mortar.label} costs"
+        number={price}
+        least={1}
+        most={20}
+        reading="{words.pounds(price)} a meter"
+        on.turn={set_mortar_price(mortar, value)}
+      />
+    }
+  </Rule>
+}
+
+fn set_mortar_price(mortar: Mortar, price: Int) { set(it => it.mortar_price(mortar) = price) }
 
 view Frost() {
   <Rule title="Frost and covers">

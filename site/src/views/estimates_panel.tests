@@ -5,7 +5,7 @@ with test_tabs
 
 test "every rule is labeled as an estimate, and the curing bars follow their dials" {
   tab = open_tab("/")
-  expect tab.texts(css(".rule .badge")) == List.filled(4, "Estimate")
+  expect tab.texts(css(".rule .badge")) == List.filled(5, "Estimate")
   tab.type("Curing stops at", "6")
   tab.type("Full speed from", "16")
   expect tab.texts(css(".worth li"))
@@ -84,5 +84,37 @@ test "each mortar hardens by its own dial" {
   for (mortar, percent) in [("nhl5", 50), ("nhl35", 25), ("nhl2", 20), ("putty", 10)] {
     tab.type("Mortar", mortar)
     expect states(tab, "a")[0] == "{percent}% cured"
+  }
+}
+
+test "a mortar's price is charged for building and rework, and is saved, restored and undone" {
+  tab = open_tab("/")
+  tab.type("NHL 3.5 costs", "10")
+  tab.reload()
+  expect figures(tab, "a")[2..6] == ["32", "14 of rework", "£18,372", "£7,560 of rework"]
+  expect tab.texts(css(".rake-out td:last-child")) == List.filled(7, "£1,080")
+  expect tab.texts(css(".decision.plan-a li:last-child :is(button, b)"))
+    == ["Wait until 1 May", "£10,080"]
+  expect figures(tab, "b")[4] == "£9,858"
+  tab.click("Restore the estimates")
+  expect figures(tab, "a")[4] == "£17,004"
+  tab.click("Undo")
+  expect figures(tab, "a")[4] == "£18,372"
+}
+
+test "each mortar is priced by its own dial, from £1 to £20, in both plans" {
+  tab = open_tab("/")
+  dials = Mortar.all.map(mortar => "{mortar.label} costs")
+  expect dials.map(dial => tab.value(dial)) == ["5", "4", "4", "3"]
+  for i, dial in dials {
+    expect tab.attribute(dial, "min") == "1" and tab.attribute(dial, "max") == "20"
+    tab.type(dial, ["20", "10", "7", "1"][i])
+  }
+
+  // The first day's work is £480 of wages and 8 m of mortar. Plan B keeps its NHL 5.
+  tab.type("Calendar", "56")
+  for (mortar, cost) in [("nhl5", 640), ("nhl35", 560), ("nhl2", 536), ("putty", 488)] {
+    tab.type("Mortar", mortar)
+    expect tab.texts(css(".costs b")) == ["A: £{cost}", "B: £640"]
   }
 }
