@@ -1,6 +1,11 @@
 .strip { position: relative; width: clamp(11rem, 29vw, 32rem); height: 1.5rem }
 .strip svg { display: block; width: 100%; height: 100% }
 
+/* The strip gives way to the settings beside the table and the figures in it, which take 55rem. */
+@media (min-width: 1000px) {
+  .strip { max-width: max(9rem, 100vw - 55rem) }
+}
+
 .strip span {
   position: absolute;
   top: 10%;

@@ -35,7 +35,7 @@ pub view SeasonTable() {
     data_table.column("last_safe", "Last safe start"),
     data_table.column("repairs", "Repairs"),
     data_table.column("days", "Days"),
-    data_table.column("cost.pounds", "Cost"),
+    data_table.column("cost.pounds", "Cost", cell_class: "wrap"),
   ]
   live table = data_table.table(@rows, row => "{row.season.name} {row.side.name}", @columns)
 
