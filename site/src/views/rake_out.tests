@@ -1,5 +1,5 @@
 import test_tabs { css, in_row, open_tab }
-import ../reading { date, figures, states }
+import ../reading { date, figures, open_long_walls, states }
 
 with test_tabs
 
@@ -28,4 +28,12 @@ test "each course is listed under its own plan" {
   tab.click("Harsh")
   expect tab.texts(css(".verdict")) == ["Rake out courses 1–10", "Rake out courses 4–8"]
   expect tab.texts(css(".rake-out tr:has(.plan-b) td:nth-child(2)")) == ["4", "5", "6", "7", "8"]
+}
+
+const more_follow = "More follow. Scroll down the list."
+
+test "a long list says how many each plan has, and that more follow" {
+  tab = open_long_walls()
+  expect tab.texts(css(".rake-out .counts")) == ["Plan A has 7 repairs, and Plan B has 9 repairs."]
+  expect tab.is_visible(more_follow)
 }
