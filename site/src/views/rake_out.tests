@@ -1,5 +1,7 @@
-import test_tabs { css, in_row, open_tab }
-import ../reading { date, figures, open_long_walls, states }
+import test_tabs { BrowserTab, becomes_true, css, in_row, open_tab }
+import ../model/comparison { Scenario }
+import ../model/plan { Plan }
+import ../reading { date, figures, open_long_walls, open_with, states }
 
 with test_tabs
 
@@ -36,4 +38,32 @@ test "a long list says how many each plan has, and that more follow" {
   tab = open_long_walls()
   expect tab.texts(css(".rake-out .counts")) == ["Plan A has 7 repairs, and Plan B has 9 repairs."]
   expect tab.is_visible(more_follow)
+}
+
+const list = ".rake-out div:has(> table)"
+
+fn has_rows_below(tab: BrowserTab) -> Bool {
+  (frame, rows) = (tab.bounding_box(css(list)), tab.bounding_box(css(".rake-out table")))
+  rows.y + rows.height > frame.y + frame.height + 1.0
+}
+
+test "at any length, and wherever it's scrolled to, it says that more follow just when they do" {
+  set_time_limit(180s)
+
+  // These walls lose every course, so their heights set the list's length.
+  doomed = Plan { length: 2, courses: 6, start: 80, mortar: :putty, stock: 0 }
+  tab = open_with(Scenario { a: doomed, b: doomed })
+  tab.resize(each(390, 1050), 800)
+  for courses in [3, 4, 16, 8, 12, 2, 12] {
+    tab.type("Height", "{courses}")
+    expect tab.is_visible(more_follow) == has_rows_below(tab)
+    for distance in [2000.0, -30.0, 2000.0] {
+      tab.scroll_by(css(list), 0.0, distance)
+      expect has_rows_below(tab) == (courses > 3 and distance < 0.0)
+      expect becomes_true(1s, () => tab.is_visible(more_follow) == has_rows_below(tab))
+    }
+
+    expect tab.texts(css(".rake-out .counts"))
+      == ["Plan A has {courses} repairs, and Plan B has 6 repairs."]
+  }
 }
