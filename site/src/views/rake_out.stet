@@ -9,6 +9,9 @@ import ../model/comparison { Side }
 import ../model/diary { Diary }
 import ../words
 
+// A longer list scrolls, in a box that cuts the next row in half.
+const rows_in_sight = 9
+
 data Repair { side: Side, course: Int, night: Day, low: Int, cured: Int, days: Int, cost: Int }
 
 pub Repair is fields.Fields
@@ -30,7 +33,16 @@ fn show(night: Day) {
   Window.scroll_into_view("walls")
 }
 
+fn count(side: Side) -> Text {
+  frostings = desk.compared.of(side).diary.totals().frostings
+  "{side.label} has {frostings.with_noun("repair", "repairs")}"
+}
+
 pub view RakeOutList() {
+  // The list's length when she scrolled to its end, or 0 if she's further up. It may have grown
+  // since.
+  var rows_reached = 0
+
   live rows = Side.all.flat_map(side => repairs(side, desk.compared.of(side).diary))
   live columns = [
     data_table.column("side", "Plan"),
@@ -53,12 +65,14 @@ pub view RakeOutList() {
       "Courses to rake out "
       <small>"Frost found these tender and uncovered. Pick a date to see that night."</small>
     </h2>
+    if not @rows.is_empty() { <p class="counts">"{count(:a)}, and {count(:b)}."</p> }
     <data_table.Table
       table={@table}
       label="Frosted courses"
       empty="Neither plan loses a course in this weather. Try a harsher season, or a cold snap."
       cards={false}
-      style.max-height="26rem"
+      style.max-height={if @rows.size > rows_in_sight { "27rem" } else { "none" }}
+      on.scroll={@rows_reached = if event.distance_to_bottom < 2.0 { @rows.size } else { 0 }}
     >
       view cell(row, field) {
         match field {
@@ -73,5 +87,14 @@ pub view RakeOutList() {
         }
       }
     </data_table.Table>
+    if @rows.size > rows_in_sight {
+      <p class="more">
+        if @rows.size > @rows_reached {
+          "More follow. Scroll down the list."
+        } else {
+          "That's the end of the list."
+        }
+      </p>
+    }
   </section>
 }
