@@ -17,3 +17,8 @@ li {
 small { display: block; font-size: 0.75rem; color: var(--muted-foreground) }
 .price { text-align: right }
 .purchase { grid-column: 1 / -1; text-align: right }
+
+/* On a phone, "at least" goes above its amount, to leave room for the verdict. */
+@media (max-width: 30rem) {
+  .price b { display: inline-block; width: min-content }
+}
