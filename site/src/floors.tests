@@ -58,3 +58,18 @@ test "floors and final costs sort together, by their amounts" {
   amounts = costs.map(cost => cost.replace("at least ", ""))
   expect amounts == amounts.sorted() and 0 < costs.count(cost => amounts.has(cost)) < 6
 }
+
+test "a wall isn't finished just because the laid part of its top course has hardened" {
+  tab = open_tab("/")
+
+  // At 8 m a week from 1 May, 104 m of the 108 are laid by 24 July, and are hard by the 30th.
+  for (dial, number) in [
+    ("Height", 9), ("Start date", 273), ("Working week", 1), ("NHL 3.5 needs", 2),
+  ] {
+    tab.type(dial, "{number}")
+  }
+
+  expect figures(tab, "a")[4..7] == ["at least £7,152", "£0 of rework", "After July"]
+  expect tab.texts(css(".plan-a .verdict")) == ["No damage yet, but not hard by 30 Jul"]
+  expect tab.has_text(css(".plan-a .answer"), "Too soon to say.")
+}
