@@ -37,8 +37,7 @@ pub fn Remedy.tried_on(self, diary: Diary) -> Diary {
 // She's only told that a wall takes no damage if it has had none, and if the year's end leaves
 // nothing for a later frost to find.
 pub fn is_in_the_clear(diary: Diary) -> Bool {
-  spec is_hard = every course in diary.entries[last_day].courses { course.stage is :hard }
-  claim result == (diary.entries.sum(Entry.damaged_count) == 0 and is_hard)
+  claim result == (diary.entries.sum(Entry.damaged_count) == 0 and diary.ends_hard())
 
   diary.totals().frostings == 0 and diary.ends_hard()
 }
@@ -90,22 +89,18 @@ pub fn answer(seasons: [Comparison], side: Side) -> Answer {
     :take_it_on => is_always_clear and is_always_safe
   }
 
-  // She's never told to take on a wall that some season leaves short of a course on 31 December.
+  // She's never told to take on a wall that some season leaves unbuilt on 31 December.
   claim if result == :take_it_on {
-    every compared in seasons {
-      every course in compared.of(side).diary.entries[new_year - 1].courses {
-        course.stage is not :unlaid
-      }
-    }
+    every compared in seasons { compared.of(side).diary.is_built_by(new_year - 1) }
   }
 
-  // Nor that a wall takes no damage, if some season frosts it or leaves it for the next autumn to
-  // find.
+  // Nor that a wall takes no damage, if some season frosts it, or leaves it unbuilt or tender.
   claim if result is :take_it_on | :not_by_new_year {
     every compared in seasons {
-      entries = compared.of(side).diary.entries
-      entries.sum(Entry.damaged_count) == 0
-        and every course in entries[last_day].courses { course.stage is :hard }
+      diary = compared.of(side).diary
+      diary.entries.sum(Entry.damaged_count) == 0
+        and diary.is_built_by(last_day)
+        and every course in diary.entries[last_day].courses { course.stage is :hard }
     }
   }
 

@@ -62,7 +62,7 @@ pub data Quote { pounds: Int, is_final: Bool }
 pub fn quote(diary: Diary) -> Quote {
   claim never panics
   claim result.pounds == total(diary).cost()
-  claim result.is_final == every course in diary.entries[last_day].courses { course.stage is :hard }
+  claim result.is_final == diary.ends_hard()
 
   // A final cost has all been run up by 30 July, and leaves no stone to lay and nothing to rake
   // out.

@@ -315,8 +315,16 @@ pub fn Diary.topped_out(self) -> Day? {
   Day.of(try @entries.find_where(entry => entry.tally.laying_days >= @job.days_to_lay()))
 }
 
+// Whether every meter has been laid. The stages can't tell, since a part-built course can be hard.
+pub spec fn Diary.is_built_by(self, day: Day) -> Bool {
+  @job.meters_laid(@entries[day].tally.laying_days) == @job.plan.length * @job.plan.courses
+}
+
 // Whether every course is laid and hard on 30 July, so that next autumn's frosts can't matter.
 pub fn Diary.ends_hard(self) -> Bool {
+  spec is_hard = every course in @entries[last_day].courses { course.stage is :hard }
+  claim result == (@is_built_by(last_day) and is_hard)
+
   @entries[last_day].courses.all(course => course.stage is :hard)
 }
 
