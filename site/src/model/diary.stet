@@ -325,7 +325,7 @@ pub fn Diary.ends_hard(self) -> Bool {
   spec is_hard = every course in @entries[last_day].courses { course.stage is :hard }
   claim result == (@is_built_by(last_day) and is_hard)
 
-  @entries[last_day].courses.all(course => course.stage is :hard)
+  @entries[last_day].is_settled(@job)
 }
 
 spec fn Entry.is_sound(self, job: Job) -> Bool {
