@@ -13,7 +13,7 @@ It's written in Stet, whose pages are experimental, and has only been tried in C
 1. **The model stops on 30 July.** Unless every course is laid and hard by then, the job's cost is only a floor, and reads "at least £…" wherever that total is given. A suggested change shows no "less", "more" or "the same" when either its cost or the plan's is a floor.
 2. **Covers are free to own, and stop any frost.** A suggested stock says how many more covers that is, and that buying them isn't in the price.
 3. **The last safe start is the latest safe day of all.** It reads as a deadline, so when any earlier day from 1 August isn't safe, the plan's card says how many.
-4. **A part-built course counts as a whole one,** for both its covers and its repair.
+4. **A part-built course counts as a whole one,** for both its covers and its repair. But the wall isn't laid until that course is complete.
 5. **A repair that's frosted part-way starts over.**
 6. **The curing's weather is shown, and mortar prices are estimates.** Beside the night temperature are the chosen day's mean, whether it's damp or dry, and the percentage of a curing day that it gives. Each mortar's price has a dial, from £1 to £20 a meter, and is charged alike for building and for rework, in both plans.
 
@@ -21,10 +21,10 @@ The owner has also accepted all that's under "Where the brief was silent".
 
 ## Using it
 
-1. Set each plan's start, size, crew, mortar and covers, and choose a season.
+1. Set each plan's start, size, crew, mortar and covers, and choose a season. A card's "begun" is the day of the first stone, which the cold can put long after the start.
 2. Drag across the calendar or the charts, or press Play. Mortar glows while it's tender, and turns pink if it's frosted.
 3. Press a week's snowflake to drop a cold snap on it.
-4. Read on for the ways to save each plan, its last safe start in each season, and the courses to rake out.
+4. Read on for the ways to save each plan, its last safe start in each season, and the courses to rake out. That list says how many repairs each plan has, counting a course each time that it's lost, and when more rows follow. From 1,000 px up, both tables show all their columns.
 5. Put your own numbers in under **Rules and estimates**. The browser keeps your settings.
 
 ## The rules that it keeps
@@ -39,16 +39,17 @@ These are proved of the model, for any plan, estimates and weather. Working out 
 | Rework always appears in both the days and the cost. | Each time a course is damaged, even again, it's left needing one whole repair. The days that this adds are billed with their wages and a course's mortar, and there's always at least one. That holds of the total, and of the running bill from that night on. A sound wall pays for none. Each day of rework has been worked, or is still waiting on the wall, and none is left after the day that the crew is said to be off site. | bill, job, diary |
 | Compared plans face identical weather. | Both plans are played through one year, which depends only on the weather's settings. Their bills, their starting days and each suggested change come from that same year. In all three seasons, every cold snap chills its own week by the chosen depth, and changes nothing else. | comparison, weather, advice |
 | Each plan has its last safe start. | Each starting day up to 31 December has the outcome that a whole year begun on that day would have, and the last safe start is the latest safe one. A plan that's called safe loses no course, and is up by 31 December. | starts, comparison, advice |
-| A wall isn't cleared too soon. | A wall is in the clear exactly when it has lost no course, and every course is laid and hard at the year's end. | advice |
+| A wall isn't cleared too soon. | A wall is in the clear exactly when it has lost no course, and every meter of every course is laid and hard at the year's end. | advice, diary |
+| A cost is final exactly when the whole wall is laid and hard by 30 July. | That holds even if the laid part of an unfinished course has hardened. A final cost has all been run up by then, and leaves nothing to lay or rake out. Two costs have a difference exactly when both are final. | bill, diary |
+| "Take it on, or wait?" heeds the worst season. | Of the seasons that it's given, "Take it on" means that every one is safe and in the clear, and "no damage" that every one is in the clear. "Not like this" means that all lose a course, "It's a gamble" that only some do, and "Too soon to say" that none does but one leaves the wall unbuilt or tender. | advice |
 
-It's also proved on which days the crew lays or repairs, how many days the wall and a repair take, and that wages and mortar are charged at their stated prices.
+It's also proved on which days the crew lays or repairs, how many days the wall and a repair take, and that wages and the plan's own mortar are charged at the estimates' prices, for building and rework alike. So are the day of the first stone, and the number of unsafe days before the last safe start.
 
 **Where the proofs stop.** They end at the values that the model hands to the page. They say that the estimates are followed, and not that they're good ones. These are only tested:
 
-- In the model: the made-up weather before any snap, the calendar's dates, the mortar prices themselves, which frosted course is repaired first, the reason given for a day without work, and the order of the rake-out list. So is the rest of the advice, including that a suggested stock of covers is the smallest that saves the wall. plain.tests plays generated jobs through a second, plain model, and compares every day.
-- The answer to "Take it on, or wait?", which a view puts together from the three seasons.
+- In the model: the made-up weather before any snap, the calendar's dates, the mortars' opening prices, which frosted course is repaired first, the reason given for a day without work, and the order of the rake-out list. So is the rest of the advice, including that a suggested stock of covers is the smallest that saves the wall. plain.tests plays generated jobs through a second, plain model, and compares every day.
 - That Undo keeps the settings that were changed since. It's only proved to restore a plan or the estimates exactly when none were.
-- Everything that's drawn, worded or saved, and that each control and view is joined to the right plan and season. Page tests read the figures, lists and drawings back, and one follows a wall that was worked out by hand. hard_year.tests does so with the largest wall and stock, five snaps, and courses that are lost again and again.
+- Everything that's drawn, worded or saved, and that each control and view is joined to the right plan and season. That includes the words "at least" before each floor, that the answer is given all three seasons, and its color. Page tests read the figures, lists and drawings back, and one follows a wall that was worked out by hand. hard_year.tests does so with the largest wall and stock, five snaps, and courses that are lost again and again.
 
 **Checked as it runs:** that a number from a dial or from the browser's storage is within its range. That the views never panic is only tested.
 
