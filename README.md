@@ -19,6 +19,30 @@ It's written in Stet, whose pages are experimental, and has only been tried in C
 
 The owner has also accepted all that's under "Where the brief was silent".
 
+## The odds and the advice
+
+**The sixty years** are the 20 runs in each of the three seasons, all with her cold snaps and estimates. They're made up, and count equally. A plan's year is the first of these that fits: *frosted* if it loses a course, *not hard* if it isn't all laid and hard by 30 July, *late* if it isn't up by 31 December, and otherwise *good*. The first three are bad years.
+
+**Her risk** is the bad years that she can stand, from 0 to 30, for both plans. It opens at 6, also for older saves, and is saved. "Start over" resets it, and "Restore the estimates" doesn't.
+
+**The odds** give each plan's average cost to the pound and working days to a tenth, with halves rounded up, and its highest cost. A tie for that goes to the milder season, and then the lower run. If any year's cost is a floor, both costs read "at least". The **deadline** is the latest start up to 31 December with no more bad years than her risk, and any earlier days that exceed it are counted.
+
+**"Take it on, or wait?"** is the first of these that fits:
+
+1. "Not like this": more than 30 years are frosted.
+2. "It's a gamble": the frosted exceed her risk.
+3. "Too soon to say": the frosted and not hard together exceed it.
+4. "Don't count on a wall before the new year": the bad years exceed it.
+5. "Take it on".
+
+Unless it's "Take it on", she's offered each single change that would make it so, in this order: starting on the deadline, the smallest larger stock, the smallest larger crew, and the mortar with the lowest average as shown, with a tie going to the first listed. "Wait until 1 May" always comes last, unless that's her start.
+
+The odds and the advice may follow a moment after a change. Until then they say so, and no outdated suggestion can be taken. These must always hold:
+
+- Both plans face the same sixty years. Each year's kind, days and cost are exactly what the page gives with that year on show.
+- "Take it on" appears exactly when the bad years are within her risk. Every suggestion but spring leads to it.
+- Which year is on show never changes the odds or the advice.
+
 ## Using it
 
 1. Set each plan's start, size, crew, mortar and covers, and choose a season. A card's "begun" is the day of the first stone, which the cold can put long after the start.
