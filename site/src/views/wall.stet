@@ -55,7 +55,12 @@ pub view Key() {
     <li><i class="set"></i>"Hard"</li>
     <li><i class="cover"></i>"A numbered cover"</li>
     <li><i class="lost"></i>"Frosted"</li>
-    <li><b class="doomed">"7"</b>"Frosted at some time this year"</li>
+    <li>
+      <span>
+        "A pink course number, such as " <b class="doomed">"7"</b>
+        ", means that course is frosted at some time this year"
+      </span>
+    </li>
   </ul>
 }
 

@@ -32,3 +32,8 @@ test "a half-repointed course glows, and is lost to the next frost if it's uncov
   // Nine courses were lost in autumn, at two days each, and now the first five days' repairs are.
   expect reading.figures(tab, "a")[3] == "23 of rework"
 }
+
+test "the key says that its pink 7 is a course's number" {
+  expect open_tab("/").texts(css(".wall-key li:has(.doomed)"))
+    == ["A pink course number, such as 7, means that course is frosted at some time this year"]
+}
