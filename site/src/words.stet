@@ -53,6 +53,11 @@ pub fn last_safe(outcomes: [Outcome]) -> Text {
   calendar.label(starts.last_safe(outcomes) else return "None")
 }
 
+// A last day to start on is in its plan's color. That may be green, so having none can't be.
+pub fn deadline_color(day: Int?) -> Literal {
+  if day is none { "var(--frosted)" } else { "var(--plan)" }
+}
+
 // Where a starting day stands against the last safe one.
 pub fn margin(start: Int, outcomes: [Outcome]) -> Text {
   if start >= new_year { return "if begun in autumn" }

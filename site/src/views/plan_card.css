@@ -14,7 +14,6 @@ header { display: flex; flex-wrap: wrap; align-items: baseline; gap: 0.1rem 0.6r
 
 .figures :is(dt, dd) { margin: 0; font-weight: 400; line-height: 1.35 }
 .figures dt + dd { font-size: 1.3rem; font-weight: 600; color: var(--foreground) }
-.figures div:first-child dt + dd { color: var(--plan) }
 
 /* This line wraps within its column, and leaves the two cards' figures level. */
 .earlier { contain: inline-size; color: var(--doubtful) }

@@ -39,7 +39,9 @@ view Figures(outlook: Outlook) {
   <dl class="figures">
     <div>
       <dt>"Last safe start"</dt>
-      <dd>{words.last_safe(outlook.starts)}</dd>
+      <dd style.color={words.deadline_color(starts.last_safe(outlook.starts))}>
+        {words.last_safe(outlook.starts)}
+      </dd>
       <dd>{words.margin(outlook.diary.job.plan.start, outlook.starts)}</dd>
       if unsafe_days > 0 {
         <dd class="earlier">

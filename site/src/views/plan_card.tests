@@ -49,3 +49,13 @@ test "a card says how many days before its last safe start aren't safe, if there
   tab.type("Start date", "273")
   expect tab.texts(css(".plan-b .earlier")) == ["13 earlier days aren't safe"]
 }
+
+test "having no safe start isn't in the plan's color, on its card or in the scoreboard" {
+  tab = open_with(Scenario { a: Plan { length: 30, courses: 16, crew: 1 } })
+  expect figures(tab, "a")[0] == "None" and figures(tab, "b")[0] != "None"
+  for (side, color) in [("a", "frosted"), ("b", "plan")] {
+    for place in [".plan-{side} .figures div:first-child dt + dd", ".scoreboard .plan-{side} b"] {
+      expect tab.attribute(css(place), "style") == "color: var(--{color});"
+    }
+  }
+}

@@ -2,6 +2,7 @@
 import ../desk
 import ../model/bill
 import ../model/comparison { Side }
+import ../model/starts
 import ../words
 
 pub view Scoreboard() {
@@ -10,7 +11,7 @@ pub view Scoreboard() {
       outlook = desk.compared.of(side)
       repairs = outlook.diary.totals().frostings
       <p class="plan-{side.name}">
-        <b>
+        <b style.color={words.deadline_color(starts.last_safe(outlook.starts))}>
           "{side.letter}: "
           if outlook.starts.has(:safe) {
             "last safe {words.last_safe(outlook.starts)}"
