@@ -6,6 +6,7 @@ import ./diary { Diary }
 import ./estimates { Estimates }
 import ./job { Job }
 import ./plan { Plan }
+import ./prospect { Prospect, YearNumber, number_of, run_of, season_of }
 import ./starts { Outcome, are_outcomes_of, outcome_of }
 import ./weather { Climate, Season, Year }
 
@@ -39,6 +40,24 @@ pub fn Scenario.in_season(self, season: Season) -> Scenario {
     == Scenario { ..result, climate: Climate { ..result.climate, season: @climate.season } }
 
   Scenario { ..self, climate: Climate { ..@climate, season } }
+}
+
+pub fn Scenario.prospect(self, side: Side) -> Prospect {
+  job = Job { plan: @plan(side), estimates: @estimates }
+  Prospect { job, snaps: @climate.snaps, snap_depth: @climate.snap_depth }
+}
+
+// The same settings, with one of the sixty years on show.
+pub fn Scenario.showing(self, number: YearNumber) -> Scenario {
+  claim number_of(result.climate.season, result.climate.pattern) == number
+
+  // Which year is on show never changes what the odds and the advice are worked out from.
+  claim every side: Side { result.prospect(side) == @prospect(side) }
+
+  Scenario {
+    ..self,
+    climate: Climate { ..@climate, season: season_of(number), pattern: run_of(number) },
+  }
 }
 
 // How one plan fares, and how it would have fared from each other starting day.
@@ -92,4 +111,8 @@ pub proof fn each_plan_faces_the_chosen_weather(scenario: Scenario, season: Seas
 
   claim shown.diary.job == job and shown.diary.year == year
   claim are_outcomes_of(shown.starts, job, year)
+}
+
+pub proof fn both_plans_face_the_same_sixty_years(scenario: Scenario) {
+  claim scenario.prospect(:a).years() == scenario.prospect(:b).years()
 }

@@ -12,7 +12,9 @@ pub table Season | label: Str | shift: Int {
   harsh          | "Harsh"    | -25
 }
 
-pub type Pattern = Int where 1 <= it <= 20
+pub const pattern_count = 20
+
+pub type Pattern = Int where 1 <= it <= pattern_count
 pub type SnapDepth = Int where 2 <= it <= 20
 
 pub data Climate {
