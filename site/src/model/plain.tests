@@ -1,7 +1,7 @@
 // A second, plain telling of the rules in README.md, which shares no function with the model. It
 // lays a meter at a time and hands out a cover at a time, so it has no rounding to get wrong.
 import random
-import ./bill
+import ./bill { Quote }
 import ./calendar { year_days }
 import ./crew { Work }
 import ./curing { Stage }
@@ -9,6 +9,7 @@ import ./diary { Diary, Frosting }
 import ./estimates { Estimates }
 import ./job { Job }
 import ./plan { Mortar, Plan }
+import ./trial { Kind, Trial }
 import ./weather { Climate, Season, Weather, Year }
 
 // `cure` is that of the newest sound mortar, if there's any, and `to_repoint` is in meters.
@@ -110,7 +111,41 @@ fn Site.night(edit self, day: Int, weather: Weather) {
   }
 }
 
+pub fn plain_trial(job: Job, year: Year) -> Trial {
+  layers = List.filled(job.plan.courses, Layer {})
+  var site = Site { plan: job.plan, estimates: job.estimates, layers }, is_late = true
+  for day in job.plan.start..year_days {
+    site.cure(year[day])
+    _ = site.work(day, year[day])
+    site.night(day, year[day])
+    if day <= 152 and site.is_up() { is_late = false }
+  }
+
+  is_tender =
+    List.filled_by(job.plan.courses, i => site.tender_cure(i)).any(cure => cure is not none)
+  kind: Kind = if not site.lost.is_empty() {
+    :frosted
+  } else if is_tender or not site.is_up() {
+    :not_hard
+  } else if is_late {
+    :late
+  } else {
+    :good
+  }
+
+  is_final = site.is_up() and not is_tender and site.layers.all(layer => layer.to_repoint == 0)
+
+  // She pays for what's still to be laid.
+  while not site.is_up() {
+    _ = site.work(job.plan.start, Weather { low: 200, mean: 250, is_damp: true })
+  }
+
+  Trial { kind, days: site.days, cost: Quote { pounds: site.pounds, is_final } }
+}
+
 fn expect_agreement(job: Job, year: Year) {
+  expect Trial(job, year) == plain_trial(job, year)
+
   diary = Diary(job, year)
   layers = List.filled(job.plan.courses, Layer {})
   var site = Site { plan: job.plan, estimates: job.estimates, layers }, last_worked = 0

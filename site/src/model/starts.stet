@@ -1,5 +1,5 @@
 // The same job tried on every starting day from 1 August to 31 December.
-import ./calendar { new_year, year_days }
+import ./calendar { last_day, new_year, year_days }
 import ./diary { Diary, Entry, bare_site, entry_before }
 import ./job { Job }
 import ./plan { Plan, StartDay }
@@ -67,10 +67,28 @@ pub fn earlier_unsafe(outcomes: [Outcome]) -> Int {
   outcomes[..last].count(outcome => outcome != :safe)
 }
 
-// This runs hundreds of times for each change, so it keeps no diary, and stops as soon as it knows.
 fn outcome(job: Job, year: Year) -> Outcome {
   claim never panics
   claim if Diary(job, year) returns whole { result == outcome_of(whole) }
+
+  match ending(job, year) {
+    :frosted => :frosted
+    :spared(is_up_in_time, _) => if is_up_in_time { :safe } else { :unfinished }
+  }
+}
+
+pub type Ending = frosted | spared(is_up_in_time: Bool, ends_hard: Bool)
+
+spec fn ending_of(diary: Diary) -> Ending {
+  if outcome_of(diary) == :frosted { return :frosted }
+  :spared(outcome_of(diary) == :safe, diary.entries[last_day].is_settled(diary.job))
+}
+
+// This runs thousands of times for each change, so it keeps no diary, and stops as soon as it
+// knows.
+pub fn ending(job: Job, year: Year) -> Ending {
+  claim never panics
+  claim if Diary(job, year) returns whole { result == ending_of(whole) }
 
   var entry = bare_site(job), is_up_in_time = false
   for day in job.plan.start..year_days {
@@ -85,8 +103,8 @@ fn outcome(job: Job, year: Year) -> Outcome {
     entry = entry.next(day, year[day], job)
     if entry.tally.frostings > 0 { return :frosted }
     if day < new_year and entry.tally.laying_days >= job.days_to_lay() { is_up_in_time = true }
-    if entry.is_settled(job) { break }
+    if entry.is_settled(job) { return :spared(is_up_in_time, true) }
   }
 
-  if is_up_in_time { :safe } else { :unfinished }
+  :spared(is_up_in_time, false)
 }

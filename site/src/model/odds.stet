@@ -1,0 +1,83 @@
+// One plan over all sixty years.
+import ./bill { Quote }
+import ./job { Job }
+import ./prospect { YearNumber, Years, year_count }
+import ./trial { Kind, Trial }
+
+pub data Odds { trials: List<Trial> } where trials.size == year_count
+
+pub spec fn Odds.are_for(self, job: Job, years: Years) -> Bool {
+  every number in 0..year_count { @trials[number] == Trial(job, years[number]) }
+}
+
+pub fn Odds.new(job: Job, years: Years) -> Odds {
+  claim never panics
+  claim result.are_for(job, years)
+  claim result.bad_years() == bad_years(job, years)
+
+  Odds { trials: years.map(year => Trial(job, year)) }
+}
+
+// This prices nothing, so it's quick enough to ask of every start, stock and crew.
+pub fn bad_years(job: Job, years: Years) -> Int {
+  claim never panics
+
+  years.count(year => trial.kind(job, year) != :good)
+}
+
+pub fn Odds.count(self, kind: Kind) -> Int { @trials.count(it => it.kind == kind) }
+
+pub fn Odds.bad_years(self) -> Int {
+  claim result == @count(:frosted) + @count(:not_hard) + @count(:late)
+  claim result + @count(:good) == 60
+
+  @trials.count(it => it.kind != :good)
+}
+
+fn Odds.has_no_floor(self) -> Bool { @trials.all(it => it.cost.is_final) }
+
+// Whether this is the nearest whole number to a sixtieth of the total, with a half rounded up.
+spec fn is_average(average: Int, total: Int) -> Bool {
+  average * 60 - 30 <= total < average * 60 + 30
+}
+
+fn average(total: Int) -> Int { (total + year_count / 2) / year_count }
+
+pub fn Odds.average_cost(self) -> Quote {
+  claim never panics
+  claim is_average(result.pounds, @trials.sum(it => it.cost.pounds))
+  claim result.is_final == every it in @trials { it.cost.is_final }
+
+  Quote { pounds: average(@trials.sum(it => it.cost.pounds)), is_final: @has_no_floor() }
+}
+
+// The average working days, in tenths of a day.
+pub fn Odds.average_tenths(self) -> Int {
+  claim never panics
+  claim is_average(result, @trials.sum(it => it.days) * 10)
+
+  average(@trials.sum(it => it.days) * 10)
+}
+
+// The year with the highest cost. A tie goes to the milder season, and then to the lower run.
+pub fn Odds.dearest_year(self) -> YearNumber {
+  claim never panics
+  claim every it in @trials { it.cost.pounds <= @trials[result].cost.pounds }
+  claim every earlier in 0..result { @trials[earlier].cost.pounds < @trials[result].cost.pounds }
+
+  var dearest: YearNumber = 0
+  for number, it in @trials {
+    if it.cost.pounds > @trials[dearest].cost.pounds { dearest = number }
+  }
+
+  dearest
+}
+
+// Any year whose cost is a floor might yet overtake the dearest.
+pub fn Odds.highest_cost(self) -> Quote {
+  claim never panics
+  claim result.pounds == @trials[@dearest_year()].cost.pounds
+  claim result.is_final == every it in @trials { it.cost.is_final }
+
+  Quote { pounds: @trials[@dearest_year()].cost.pounds, is_final: @has_no_floor() }
+}
