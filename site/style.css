@@ -111,6 +111,8 @@ main { display: grid; grid-template-columns: minmax(0, 1fr); gap: 0.75rem; align
 .key i { width: 1.4rem; height: 0.65rem; border-radius: 2px }
 
 .bad { color: var(--frosted) }
+.working { color: var(--cold) }
+.outdated { opacity: 0.35; filter: grayscale(1) }
 
 .hint, .panel h2 small { margin: 0; font-size: 0.75rem; font-weight: 400; letter-spacing: 0; color: var(--muted-foreground) }
 

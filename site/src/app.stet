@@ -2,9 +2,11 @@ import widgets/dialog
 import widgets/toasts
 import widgets/tooltips
 import ./desk
+import ./forecasts { Forecaster }
 import ./model/comparison { Side }
 import ./views/decision { Decision }
 import ./views/estimates_panel { EstimatesPanel }
+import ./views/odds_panel { OddsPanel }
 import ./views/plan_card { PlanCard }
 import ./views/plan_controls { PlanControls }
 import ./views/rake_out { RakeOutList }
@@ -33,6 +35,7 @@ view Page() {
       </div>
       <wall.Key/>
       <Timeline/>
+      <OddsPanel/>
       <div class="pair">
         for side in Side.all { <Decision side={side}/> }
       </div>
@@ -40,6 +43,7 @@ view Page() {
       <RakeOutList/>
       <EstimatesPanel/>
     </main>
+    for side in Side.all { <Forecaster side={side}/> }
     <dialog.ConfirmDialog/>
     <toasts.ToastList/>
     <tooltips.Tooltips/>

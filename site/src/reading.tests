@@ -1,6 +1,6 @@
 // Ways for the page tests to open the page, and to read what's shown.
 import json
-import test_tabs { BrowserTab, css, open_tab }
+import test_tabs { BrowserTab, becomes_true, css, open_tab }
 import ./model/comparison { Scenario }
 import ./model/plan { Plan }
 
@@ -18,6 +18,9 @@ pub fn open_long_walls() -> BrowserTab {
     b: Plan { length: 20, start: 56, crew: 1 },
   })
 }
+
+// Waits until nothing is still being worked out.
+pub fn await_odds(tab: BrowserTab) { expect becomes_true(2s, () => tab.count(css(".working")) == 0) }
 
 // A plan's last safe start, working days, cost and last day, each followed by its small print.
 pub fn figures(tab: BrowserTab, side: Str) -> List<Text> {

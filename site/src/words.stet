@@ -3,6 +3,7 @@ import ./model/advice
 import ./model/bill { Quote }
 import ./model/calendar { new_year }
 import ./model/diary { Diary }
+import ./model/prospect { YearNumber, run_of, season_of }
 import ./model/starts { Outcome }
 
 pub const year_end = calendar.label(calendar.last_day)
@@ -12,6 +13,8 @@ pub fn pounds(amount: Int) -> Text { "£{amount.with_commas()}" }
 pub fn cost(quote: Quote) -> Text {
   if quote.is_final { pounds(quote.pounds) } else { "at least {pounds(quote.pounds)}" }
 }
+
+pub fn year(number: YearNumber) -> Text { "{season_of(number).name} run {run_of(number)}" }
 
 pub fn degrees(tenths: Int) -> Text {
   "{if tenths < 0 { "−" } else { "" }}{tenths.abs() / 10}.{tenths.abs() % 10} °C"
