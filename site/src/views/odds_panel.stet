@@ -3,6 +3,7 @@ import ../forecasts
 import ../model/comparison { Side }
 import ../model/forecast { Forecast }
 import ../words
+import ./marks { Marks }
 
 pub view OddsPanel() {
   <section class="panel report odds" aria-label="The odds">
@@ -34,6 +35,7 @@ view PlanOdds(side: Side) {
     // The last odds stay, faded, so that the dials below them don't move as she turns one.
     if forecasts.latest(side) is some(forecast) {
       <div class="results" class.outdated={not @is_current} aria-busy={not @is_current}>
+        <Marks side={side} odds={forecast.odds}/>
         <Summary forecast={forecast}/>
       </div>
     }
