@@ -43,7 +43,7 @@ pub action restore_estimates() {
 pub action start_over() {
   skip if running
 
-  detail = "Both plans, the weather and the estimates go back to how they began."
+  detail = "Both plans, the weather, your risk and the estimates go back to how they began."
   if await dialog.confirm(
     "Start over?",
     detail: detail,

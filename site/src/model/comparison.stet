@@ -4,6 +4,7 @@ import ./bill { Bill }
 import ./calendar { new_year }
 import ./diary { Diary }
 import ./estimates { Estimates }
+import ./forecast { Risk }
 import ./job { Job }
 import ./plan { Plan }
 import ./prospect { Prospect, YearNumber, number_of, run_of, season_of }
@@ -25,6 +26,7 @@ pub data Scenario {
   b: Plan = Plan { start: 56, mortar: :nhl5, stock: 12 },
   climate: Climate = Climate {},
   estimates: Estimates = Estimates {},
+  risk: Risk = 6,
 }
 
 pub Scenario is Json

@@ -1,8 +1,12 @@
 // Both plans over all sixty years.
+import ../desk
 import ../forecasts
+import ../model/calendar
 import ../model/comparison { Side }
-import ../model/forecast { Forecast }
+import ../model/forecast { Forecast, Risk, max_risk }
+import ../model/prospect { year_count }
 import ../words
+import ./dial { Dial }
 import ./marks { Marks }
 
 pub view OddsPanel() {
@@ -15,6 +19,14 @@ pub view OddsPanel() {
           "and estimates. They're made up, and they count equally."
         </p>
       </div>
+      <Dial
+        label="Bad years I can stand"
+        number={desk.scenario.risk}
+        least={0}
+        most={max_risk}
+        reading="{desk.scenario.risk} of {year_count}"
+        on.turn={desk.change(it => it.risk = value)}
+      />
     </header>
     <div class="sides">
       for side in Side.all { <PlanOdds side={side}/> }
@@ -36,15 +48,16 @@ view PlanOdds(side: Side) {
     if forecasts.latest(side) is some(forecast) {
       <div class="results" class.outdated={not @is_current} aria-busy={not @is_current}>
         <Marks side={side} odds={forecast.odds}/>
-        <Summary forecast={forecast}/>
+        <Summary forecast={forecast} risk={desk.scenario.risk}/>
       </div>
     }
   </section>
 }
 
-view Summary(forecast: Forecast) {
+view Summary(forecast: Forecast, risk: Risk) {
   odds = forecast.odds
   tenths = odds.average_tenths()
+  (deadline, too_risky) = (forecast.deadline(risk), forecast.earlier_too_risky(risk))
 
   <dl class="summary">
     <div><dt>"Average cost"</dt><dd>{words.cost(odds.average_cost())}</dd></div>
@@ -53,6 +66,24 @@ view Summary(forecast: Forecast) {
       <dt>"Highest cost"</dt>
       <dd>{words.cost(odds.highest_cost())}</dd>
       <dd>"in {words.year(odds.dearest_year())}"</dd>
+    </div>
+    <div class="deadline">
+      <dt>"Deadline"</dt>
+      <dd style.color={words.deadline_color(deadline)}>
+        if deadline is some(day) { {calendar.label(day)} } else { "None" }
+      </dd>
+      <dd>
+        if deadline is none {
+          "no start is within your risk"
+        } else {
+          "the latest start within your risk"
+        }
+      </dd>
+      if too_risky > 0 {
+        <dd class="too-risky">
+          "{too_risky.with_noun("earlier day exceeds", "earlier days exceed")} your risk"
+        </dd>
+      }
     </div>
   </dl>
 }

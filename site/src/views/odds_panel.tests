@@ -1,5 +1,7 @@
 import test_tabs { BrowserTab, css, open_tab, role, wait }
-import ../reading { await_odds }
+import ../model/comparison { Scenario }
+import ../model/plan { Plan }
+import ../reading { await_odds, open_with }
 
 with test_tabs
 
@@ -50,4 +52,63 @@ test "a change overtakes the odds that were being worked out, even from another 
   turner.type("Start date", "32")
   await_odds(tab)
   expect summary(tab, :a)[0] == "£10,651"
+}
+
+const risk_dial = "Bad years I can stand"
+
+fn deadlines(tab: BrowserTab) -> List<Text> { tab.texts(css(".summary .deadline dt + dd")) }
+
+test "her risk is saved, and moves both deadlines" {
+  set_time_limit(120s)
+  tab = open_tab("/")
+  await_odds(tab)
+  expect tab.attribute(risk_dial, "aria-valuetext") == "6 of 60"
+  expect tab.attribute(risk_dial, "min") == "0" and tab.attribute(risk_dial, "max") == "30"
+  expect deadlines(tab) == ["25 Aug", "7 Sep"]
+  tab.type(risk_dial, "27")
+  tab.reload()
+  await_odds(tab)
+  expect tab.value(risk_dial) == "27" and deadlines(tab)[1] == "26 Sep"
+  tab.type(risk_dial, "0")
+  expect deadlines(tab) == ["22 Aug", "1 Sep"]
+}
+
+test "an older save opens at a risk of 6, to which only starting over goes back" {
+  tab = open_tab("/")
+  tab.store(:local, "scenario", `{"a":{"crew":5},"estimates":{"wage":300}}`)
+  tab.reload()
+  expect tab.value(risk_dial) == "6" and tab.value("Crew") == "5"
+  tab.type(risk_dial, "11")
+  tab.click("Restore the estimates")
+  expect tab.value(risk_dial) == "11" and tab.value("A mason costs") == "240"
+  tab.click("Start over")
+  tab.click("Reset everything")
+  expect tab.value(risk_dial) == "6"
+}
+
+test "snaps reach the odds, and the earlier days that exceed her risk are counted" {
+  set_time_limit(120s)
+  tab = open_tab("/")
+  tab.click("Cold snap, 26 Sep to 2 Oct")
+  await_odds(tab)
+  expect tab.texts(css(".kinds li:first-child b")) == ["44 frosted", "30 frosted"]
+  expect deadlines(tab) == ["10 Aug", "22 Aug"] and tab.count(css(".too-risky")) == 0
+
+  tab.click("Clear 1 snap")
+  tab.click("Cold snap, 8 Aug to 14 Aug")
+  tab.type("Cold snap", "15")
+  await_odds(tab)
+  expect deadlines(tab)[0] == "25 Aug"
+  expect tab.texts(css(".plan-a .too-risky")) == ["5 earlier days exceed your risk"]
+}
+
+test "having no deadline isn't in the plan's color" {
+  tab = open_with(Scenario { a: Plan { length: 17, crew: 1, start: 273 } })
+  await_odds(tab)
+  shown = summary(tab, :a)
+  expect shown[0] == "at least £13,061"
+  expect shown[2..]
+    == ["at least £13,086", "in harsh run 9", "None", "no start is within your risk"]
+  expect tab.attribute(css(".plan-a .deadline dt + dd"), "style") == "color: var(--frosted);"
+  expect tab.attribute(css(".plan-b .deadline dt + dd"), "style") == "color: var(--plan);"
 }
