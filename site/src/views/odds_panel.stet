@@ -8,6 +8,7 @@ import ../model/prospect { year_count }
 import ../words
 import ./dial { Dial }
 import ./marks { Marks }
+import ./risk_chart { RiskChart }
 
 pub view OddsPanel() {
   <section class="panel report odds" aria-label="The odds">
@@ -49,6 +50,7 @@ view PlanOdds(side: Side) {
       <div class="results" class.outdated={not @is_current} aria-busy={not @is_current}>
         <Marks side={side} odds={forecast.odds}/>
         <Summary forecast={forecast} risk={desk.scenario.risk}/>
+        <RiskChart forecast={forecast} risk={desk.scenario.risk}/>
       </div>
     }
   </section>
