@@ -1,6 +1,6 @@
 // A cost that's only a floor, in each place where the page gives a job's total.
 import test_tabs { BrowserTab, css, open_tab }
-import ./reading { figures, open_long_walls }
+import ./reading { answer, figures, open_long_walls }
 
 with test_tabs
 
@@ -60,6 +60,7 @@ test "floors and final costs sort together, by their amounts" {
 }
 
 test "a wall isn't finished just because the laid part of its top course has hardened" {
+  set_time_limit(120s)
   tab = open_tab("/")
 
   // At 8 m a week from 1 May, 104 m of the 108 are laid by 24 July, and are hard by the 30th.
@@ -71,5 +72,5 @@ test "a wall isn't finished just because the laid part of its top course has har
 
   expect figures(tab, "a")[4..7] == ["at least £7,152", "£0 of rework", "After July"]
   expect tab.texts(css(".plan-a .verdict")) == ["No damage yet, but not hard by 30 Jul"]
-  expect tab.has_text(css(".plan-a .answer"), "Too soon to say.")
+  expect answer(tab, "a")[0] == "Too soon to say."
 }

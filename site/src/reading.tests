@@ -22,6 +22,12 @@ pub fn open_long_walls() -> BrowserTab {
 // Waits until nothing is still being worked out.
 pub fn await_odds(tab: BrowserTab) { expect becomes_true(2s, () => tab.count(css(".working")) == 0) }
 
+// A plan's answer and the counts behind it, once they've been worked out.
+pub fn answer(tab: BrowserTab, side: Str) -> List<Text> {
+  await_odds(tab)
+  tab.texts(css(".plan-{side} :is(.answer, .reasons)"))
+}
+
 // A plan's last safe start, working days, cost and last day, each followed by its small print.
 pub fn figures(tab: BrowserTab, side: Str) -> List<Text> {
   tab.texts(css(".plan-{side} .figures dd:not(.earlier)"))

@@ -3,8 +3,10 @@ import ./model/advice
 import ./model/bill { Quote }
 import ./model/calendar { new_year }
 import ./model/diary { Diary }
+import ./model/odds { Odds }
 import ./model/prospect { YearNumber, run_of, season_of }
 import ./model/starts { Outcome }
+import ./model/trial { Kind }
 
 pub const year_end = calendar.label(calendar.last_day)
 
@@ -15,6 +17,12 @@ pub fn cost(quote: Quote) -> Text {
 }
 
 pub fn year(number: YearNumber) -> Text { "{season_of(number).name} run {run_of(number)}" }
+
+// Such as "5 frosted, 55 good", with no mention of a kind that has no years.
+pub fn counts(odds: Odds) -> Text {
+  present = Kind.all.filter(kind => odds.count(kind) > 0)
+  present.map(kind => "{odds.count(kind)} {kind.label}").join(", ")
+}
 
 pub fn degrees(tenths: Int) -> Text {
   "{if tenths < 0 { "−" } else { "" }}{tenths.abs() / 10}.{tenths.abs() % 10} °C"

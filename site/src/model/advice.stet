@@ -1,9 +1,12 @@
 // Whether to take the wall on, and the single changes that might save it.
-import ./calendar { last_day, may_day, new_year, year_days }
-import ./comparison { Comparison, Outlook, Side }
+import ./calendar { may_day, new_year, year_days }
+import ./comparison { Outlook }
 import ./diary { Diary, Entry }
+import ./forecast { Risk }
 import ./job { Job }
+import ./odds { Odds }
 import ./plan { Plan, StartDay, Stock, max_stock }
+import ./prospect { year_count }
 import ./starts { outcome_of }
 
 pub type Remedy = start_on(StartDay) | stock(Stock) | wait_for_spring
@@ -64,56 +67,30 @@ pub fn is_safe(outlook: Outlook) -> Bool {
   start < new_year and outlook.starts[start] == :safe
 }
 
-pub fn loses_courses(outlook: Outlook) -> Bool {
-  claim result == (outlook.diary.entries.sum(Entry.damaged_count) > 0)
-
-  outlook.diary.totals().frostings > 0
-}
-
 // The answers to "Take it on, or wait?", from the worst to the best.
 pub type Answer = not_like_this | gamble | too_soon_to_say | not_by_new_year | take_it_on
 
-// She can't know which season she'll get, so the answer heeds the worst of them.
-pub fn answer(seasons: [Comparison], side: Side) -> Answer {
+pub fn answer(odds: Odds, risk: Risk) -> Answer {
   claim never panics
 
-  spec may_lose = any compared in seasons { loses_courses(compared.of(side)) }
-  spec may_escape = any compared in seasons { not loses_courses(compared.of(side)) }
-  spec is_always_clear = every compared in seasons { is_in_the_clear(compared.of(side).diary) }
-  spec is_always_safe = every compared in seasons { is_safe(compared.of(side)) }
+  spec lost = odds.count(:frosted)
+  spec unsound = lost + odds.count(:not_hard)
   claim match result {
-    :not_like_this => may_lose and not may_escape
-    :gamble => may_lose and may_escape
-    :too_soon_to_say => not may_lose and not is_always_clear
-    :not_by_new_year => is_always_clear and not is_always_safe
-    :take_it_on => is_always_clear and is_always_safe
+    :not_like_this => lost > 30
+    :gamble => risk < lost <= 30
+    :too_soon_to_say => lost <= risk < unsound
+    :not_by_new_year => unsound <= risk < unsound + odds.count(:late)
+    :take_it_on => odds.count(:good) >= 60 - risk
   }
 
-  // She's never told to take on a wall that some season leaves unbuilt on 31 December.
-  claim if result == :take_it_on {
-    every compared in seasons { compared.of(side).diary.is_built_by(new_year - 1) }
-  }
+  // She's never told to take on more than she can stand, nor put off a wall that's within it.
+  claim (result == :take_it_on) == (odds.bad_years() <= risk)
 
-  // Nor that a wall takes no damage, if some season frosts it, or leaves it unbuilt or tender.
-  claim if result is :take_it_on | :not_by_new_year {
-    every compared in seasons {
-      diary = compared.of(side).diary
-      diary.entries.sum(Entry.damaged_count) == 0
-        and diary.is_built_by(last_day)
-        and every course in diary.entries[last_day].courses { course.stage is :hard }
-    }
-  }
-
-  if seasons.any(compared => loses_courses(compared.of(side))) {
-    is_certain = seasons.all(compared => loses_courses(compared.of(side)))
-    return if is_certain { :not_like_this } else { :gamble }
-  }
-
-  if not seasons.all(compared => is_in_the_clear(compared.of(side).diary)) {
-    return :too_soon_to_say
-  }
-
-  if seasons.all(compared => is_safe(compared.of(side))) { :take_it_on } else { :not_by_new_year }
+  frosted = odds.count(:frosted)
+  if frosted > year_count / 2 { return :not_like_this }
+  if frosted > risk { return :gamble }
+  if frosted + odds.count(:not_hard) > risk { return :too_soon_to_say }
+  if odds.bad_years() > risk { :not_by_new_year } else { :take_it_on }
 }
 
 pub fn remedies(outlook: Outlook) -> List<Remedy> {

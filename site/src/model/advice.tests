@@ -1,5 +1,7 @@
+import ./bill { Quote }
 import ./comparison { Comparison, Scenario }
 import ./samples { small_job, year_with_frosts }
+import ./trial { Kind, Trial }
 import ./weather { Climate }
 
 test "the advised stock saves the wall, and one cover fewer doesn't" (job: Job, climate: Climate) {
@@ -35,4 +37,30 @@ test "a plan is offered just the changes that could help it" {
   expect remedies(compared.of(:a)) == [:start_on(44), :stock(27), :wait_for_spring]
   expect remedies(compared.of(:b)) == [:wait_for_spring]
   expect remedies(Comparison(Scenario { a: Plan { start: may_day } }).of(:a)) == [:start_on(44)]
+}
+
+fn answer_for(frosted: Int, not_hard: Int, late: Int, risk: Risk) -> Answer {
+  var trials = List<Trial>()
+  for i, years in [frosted, not_hard, late, year_count - frosted - not_hard - late] {
+    trials.grow_by(years, Trial {
+      kind: Kind.all[i],
+      days: 1,
+      cost: Quote { pounds: 1, is_final: true },
+    })
+  }
+
+  answer(Odds { trials }, risk)
+}
+
+test answer_for {
+  31, 0, 0, 30 => :not_like_this
+  30, 0, 0, 30 => :take_it_on
+  30, 9, 9, 29 => :gamble
+  7, 0, 0, 6   => :gamble
+  6, 1, 9, 6   => :too_soon_to_say
+  0, 60, 0, 30 => :too_soon_to_say
+  3, 3, 1, 6   => :not_by_new_year
+  2, 2, 2, 6   => :take_it_on
+  0, 0, 1, 0   => :not_by_new_year
+  0, 0, 0, 0   => :take_it_on
 }

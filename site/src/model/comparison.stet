@@ -50,11 +50,11 @@ pub fn Scenario.prospect(self, side: Side) -> Prospect {
 }
 
 // The same settings, with one of the sixty years on show.
-pub fn Scenario.showing(self, number: YearNumber) -> Scenario {
+pub fn Scenario.showing(take self, number: YearNumber) -> Scenario {
   claim number_of(result.climate.season, result.climate.pattern) == number
 
   // Which year is on show never changes what the odds and the advice are worked out from.
-  claim every side: Side { result.prospect(side) == @prospect(side) }
+  claim every side: Side { result.prospect(side) == (old self).prospect(side) }
 
   Scenario {
     ..self,

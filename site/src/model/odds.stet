@@ -13,13 +13,13 @@ pub spec fn Odds.are_for(self, job: Job, years: Years) -> Bool {
 pub fn Odds.new(job: Job, years: Years) -> Odds {
   claim never panics
   claim result.are_for(job, years)
-  claim result.bad_years() == bad_years(job, years)
+  claim result.bad_years() == count_bad_years(job, years)
 
   Odds { trials: years.map(year => Trial(job, year)) }
 }
 
 // This prices nothing, so it's quick enough to ask of every start, stock and crew.
-pub fn bad_years(job: Job, years: Years) -> Int {
+pub fn count_bad_years(job: Job, years: Years) -> Int {
   claim never panics
 
   years.count(year => trial.kind(job, year) != :good)

@@ -1,5 +1,6 @@
 .plan-tag { margin-right: 0.4rem }
-.answer { margin: 0; font-size: 1.05rem }
+.answer { margin: 0; font-size: 1.05rem; font-weight: 600 }
+.reasons { margin: -0.5rem 0 0 }
 
 ul { margin: -0.3rem 0 0; padding: 0 }
 

@@ -1,14 +1,14 @@
 // The page's answer for one plan, and what else the mason could do.
 import ../desk
+import ../forecasts
 import ../model/advice { Answer, Remedy }
 import ../model/bill
 import ../model/calendar
 import ../model/comparison { Side }
-import ../model/weather { Season }
+import ../model/prospect { year_count }
 import ../words
 
 pub view Decision(side: Side) {
-  live answer = advice.answer(desk.seasons, side)
   live remedies = advice.remedies(desk.compared.of(side))
 
   <section
@@ -17,7 +17,7 @@ pub view Decision(side: Side) {
     tabindex="-1"
   >
     <h2><span class="plan-tag">{side.label}</span>" Take it on, or wait?"</h2>
-    <p class="answer" style.color={color(@answer)}>{wording(@answer, side)}</p>
+    <Verdict side={side}/>
     if not @remedies.is_empty() {
       <p class="hint">"With one change, in this {desk.scenario.climate.season.name} season:"</p>
       <ul>
@@ -27,18 +27,31 @@ pub view Decision(side: Side) {
   </section>
 }
 
-fn wording(answer: Answer, side: Side) -> Text {
-  match answer {
-    :not_like_this => "Not like this. It loses courses in all three seasons."
-    :gamble => "It's a gamble. It loses courses if the season is {harmful_seasons(side)}."
-    :too_soon_to_say => {
-      "Too soon to say. It may not all be hard by {words.year_end}, when this model stops, "
-        + "so next autumn's frosts could still find it."
-    }
-    :not_by_new_year =>
-      "It takes no damage in any season, but don't count on a wall before the new year."
-    :take_it_on => "Take it on. In this run of weather, it's safe in all three seasons."
+view Verdict(side: Side) {
+  live current = forecasts.current(side)
+
+  risk = desk.scenario.risk
+
+  if @current is some(forecast) {
+    answer = advice.answer(forecast.odds, risk)
+    <p class="answer" style.color={color(answer)}>{wording(answer)}</p>
+  } else {
+    <p class="answer working">"Working out the advice…"</p>
   }
+  if forecasts.latest(side) is some(forecast) {
+    <p class="reasons" class.outdated={@current is none}>
+      "Of the {year_count} years: {words.counts(forecast.odds)}. "
+      "That's {forecast.odds.bad_years()} bad, and you can stand {risk}."
+    </p>
+  }
+}
+
+table wording(answer: Answer) -> Str {
+  :not_like_this   => "Not like this."
+  :gamble          => "It's a gamble."
+  :too_soon_to_say => "Too soon to say."
+  :not_by_new_year => "Don't count on a wall before the new year."
+  :take_it_on      => "Take it on."
 }
 
 table color(answer: Answer) -> Literal {
@@ -46,11 +59,6 @@ table color(answer: Answer) -> Literal {
   :gamble or :too_soon_to_say => "var(--doubtful)"
   :not_by_new_year            => "var(--foreground)"
   :take_it_on                 => "var(--safe)"
-}
-
-fn harmful_seasons(side: Side) -> Text {
-  harmful = Season.all.filter(season => advice.loses_courses(desk.seasons[Int(season)].of(side)))
-  harmful.map(season => season.name).join(" or ")
 }
 
 fn label(remedy: Remedy) -> Text {

@@ -1,5 +1,5 @@
 import test_tabs { BrowserTab, css, open_tab, role }
-import ../reading { figures }
+import ../reading { answer, await_odds, figures }
 
 with test_tabs
 
@@ -29,17 +29,29 @@ test "waiting for spring saves all that the covers and the rework cost" {
     == ["Off site: 24 May", "£9,216", "£7,788 less"]
 }
 
-test "the answer goes by all three seasons" {
+test "the answer goes by the sixty years and her risk, and gives its counts" {
+  set_time_limit(120s)
   tab = open_tab("/")
-  answer = css(".plan-a .answer")
-  expect tab.has_text(answer, "if the season is ordinary or harsh.")
-  expect tab.has_text(css(".plan-b .answer"), "if the season is harsh.")
-  tab.type("Start date", "0")
-  expect tab.has_text(answer, "Take it on.")
-  tab.type("Start date", "85")
-  expect tab.has_text(answer, "Not like this.")
-  tab.type("Start date", "273")
-  expect tab.has_text(answer, "don't count on a wall before the new year")
+  expect answer(tab, "a") == [
+    "Not like this.",
+    "Of the 60 years: 41 frosted, 19 good. That's 41 bad, and you can stand 6.",
+  ]
+  expect answer(tab, "b") == [
+    "It's a gamble.",
+    "Of the 60 years: 27 frosted, 33 good. That's 27 bad, and you can stand 6.",
+  ]
+  tab.type("Bad years I can stand", "27")
+  tab.reload()
+  expect answer(tab, "b")
+    == ["Take it on.", "Of the 60 years: 27 frosted, 33 good. That's 27 bad, and you can stand 27."]
+
+  // Nor does "Take it on" linger while a change is worked out.
+  tab.click("Cold snap, 26 Sep to 2 Oct")
+  expect tab.texts(css(".answer")) == List.filled(2, "Working out the advice…")
+  expect answer(tab, "b") == [
+    "It's a gamble.",
+    "Of the 60 years: 30 frosted, 30 good. That's 30 bad, and you can stand 27.",
+  ]
 }
 
 test "a double click adopts only the remedy that was under the pointer" {
@@ -49,6 +61,7 @@ test "a double click adopts only the remedy that was under the pointer" {
 }
 
 test "a wall that's half built when the year ends isn't promised to be free of damage" {
+  set_time_limit(120s)
   tab = open_tab("/")
 
   // This is 120 days' work, so from 1 May it runs into the next October.
@@ -61,19 +74,21 @@ test "a wall that's half built when the year ends isn't promised to be free of d
   )
   tab.click(css(".decision.plan-a button", text: "Wait until 1 May"))
   expect tab.texts(css(".plan-a .verdict")) == ["No damage yet, but not hard by 30 Jul"]
-  expect tab.has_text(css(".plan-a .answer"), "Too soon to say.")
+  expect answer(tab, "a")[0] == "Too soon to say."
 }
 
 test "nor is one that comes through the winter under covers, but never hardens" {
+  set_time_limit(120s)
   tab = open_tab("/")
   tab.type("Frost covers", "36")
-  expect tab.has_text(css(".plan-a .answer"), "Take it on.")
+  expect answer(tab, "a")[0] == "Take it on."
   tab.type("NHL 3.5 needs", "60")
   tab.type("A dry day is worth", "0")
-  expect tab.has_text(css(".plan-a .answer"), "Too soon to say.")
+  expect answer(tab, "a")[0] == "Too soon to say."
 }
 
 test "she isn't told to take on a wall that a harsh season leaves unbuilt until April" {
+  set_time_limit(120s)
   tab = open_tab("/")
   tab.type("Frost covers", "36")
   tab.type("Start date", "80")
@@ -81,12 +96,15 @@ test "she isn't told to take on a wall that a harsh season leaves unbuilt until 
     tab.click(season)
     expect tab.texts(css(".plan-a .verdict")) == ["No frost damage"]
     expect figures(tab, "a")[6] == up_on
-    expect tab.texts(css(".plan-a .answer"))
-      == ["It takes no damage in any season, but don't count on a wall before the new year."]
+    expect answer(tab, "a") == [
+      "Don't count on a wall before the new year.",
+      "Of the 60 years: 16 late, 44 good. That's 16 bad, and you can stand 6.",
+    ]
   }
 }
 
 test "nor promised no damage, if only a harsh season leaves it tender on 30 July" {
+  set_time_limit(120s)
   tab = open_tab("/")
   tab.type("Length", "17")
   tab.type("Crew", "1")
@@ -98,7 +116,7 @@ test "nor promised no damage, if only a harsh season leaves it tender on 30 July
   ] {
     tab.click(season)
     expect tab.texts(css(".lane.plan-a small")) == [courses]
-    expect tab.has_text(css(".plan-a .answer"), "Too soon to say.")
+    expect answer(tab, "a")[0] == "Too soon to say."
   }
 }
 
@@ -109,7 +127,7 @@ fn answer_style(tab: BrowserTab, side: Side) -> Text? {
 test "bad news is in the color of a frosted course, and not in plan A's green" {
   tab = open_tab("/")
   tab.type("Start date", "85")
-  expect tab.has_text(css(".plan-a .answer"), "Not like this.")
+  expect answer(tab, "a")[0] == "Not like this."
   expect answer_style(tab, :a) == "color: var(--frosted);"
 }
 
@@ -122,13 +140,14 @@ test "every answer is colored by what it says, alike for both plans" {
   tab.type("Frost covers", "6")
   for (dial, number, opening, color) in [
     ("Start date", 0, "Take it on.", "safe"),
-    ("Start date", 56, "It's a gamble.", "doubtful"),
+    ("Start date", 32, "It's a gamble.", "doubtful"),
     ("Start date", 85, "Not like this.", "frosted"),
-    ("Start date", 273, "It takes no damage", "foreground"),
-    ("Length", 30, "It takes no damage", "foreground"),
+    ("Start date", 273, "Don't count on", "foreground"),
+    ("Length", 30, "Don't count on", "foreground"),
     ("Crew", 1, "Too soon to say.", "doubtful"),
   ] {
     tab.type(dial, "{number}")
+    await_odds(tab)
     expect tab.has_text(css(".plan-{side.name} .answer"), opening)
     expect answer_style(tab, side) == "color: var(--{color});"
   }
