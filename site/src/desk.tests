@@ -1,5 +1,6 @@
 import json
 import test_tabs { becomes_true, css, open_tab }
+import ./reading { await_odds }
 
 with test_tabs
 
@@ -34,7 +35,8 @@ const own_settings = Scenario {
 
 test "undoing a new start keeps the length that she has set since" {
   tab = open_tab("/")
-  tab.click("Start on 14 Sep")
+  await_odds(tab)
+  tab.click("Start on 25 Aug")
   tab.type("Length", "20")
   tab.click("Undo")
   expect tab.value("Start date") == "56" and tab.value("Length") == "20"
@@ -49,6 +51,7 @@ test "any Undo puts back what it changed, and keeps each dial that either tab ha
   tab.reload()
   dials = tab.texts(css(".dial .name"))
   var expected = dials.map(dial => tab.value(dial))
+  if offer == "Wait until 1 May" { await_odds(tab) }
   turner = if half == 0 { tab } else { open_tab("/") }
   tab.click(offer)
   for i in half..dials.size by 2 {

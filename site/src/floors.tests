@@ -1,11 +1,12 @@
 // A cost that's only a floor, in each place where the page gives a job's total.
 import test_tabs { BrowserTab, css, open_tab }
-import ./reading { answer, figures, open_long_walls }
+import ./reading { answer, await_odds, figures, open_long_walls }
 
 with test_tabs
 
 // The cost of one of plan A's suggested changes, followed by any difference.
 fn prices(tab: BrowserTab, label: Str) -> List<Text> {
+  await_odds(tab)
   row = tab.texts(css(".decision.plan-a button")).find(label) else panic("{label} isn't offered")
   tab.texts(css(".decision.plan-a li:nth-child({row + 1}) .price > *"))
 }
@@ -24,19 +25,29 @@ test "a wall that's unfinished or still tender on 30 July costs at least its tot
 }
 
 test "no change is compared with a plan whose cost is a floor" {
-  tab = open_long_walls()
-  expect prices(tab, "Stock 40 covers") == ["£35,840"]
-  expect prices(tab, "Wait until 1 May") == ["at least £30,720"]
+  set_time_limit(120s)
+  tab = open_tab("/")
+  tab.type("Mortar", "putty")
+  tab.type("Start date", "10")
+  labels: List<Text> = ["Stock 36 covers", "Use NHL 3.5", "Wait until 1 May"]
+  expect labels.flat_map(label => prices(tab, label)) == ["£10,680", "£9,216", "£9,094"]
+  expect tab.texts(css(".decision.plan-a button")) == labels
+}
+
+test "nor is one that's a floor itself" {
+  set_time_limit(120s)
+  expect prices(open_long_walls(), "Wait until 1 May") == ["at least £30,888"]
 }
 
 test "a plan whose cost is final is compared with just the changes that are final too" {
+  set_time_limit(120s)
   tab = open_tab("/")
   tab.type("Length", "20")
   tab.type("Crew", "1")
   tab.type("Start date", "0")
   expect figures(tab, "a")[4] == "£19,505"
-  expect prices(tab, "Stock 15 covers") == ["£16,650", "£2,855 less"]
-  expect prices(tab, "Wait until 1 May") == ["at least £15,360"]
+  expect prices(tab, "Stock 30 covers") == ["£17,131", "£2,653 less"]
+  expect prices(tab, "Wait until 1 May") == ["at least £15,365"]
 }
 
 test "a cost is a floor in just the seasons that leave the wall tender" {

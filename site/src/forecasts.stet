@@ -1,6 +1,7 @@
-// The odds take too long to work out as a dial turns, so they follow later, from a worker.
+// The odds and the advice take too long to work out as a dial turns, so they follow from a worker.
 import worker
 import ./desk
+import ./model/advice { Advice }
 import ./model/comparison { Side }
 import ./model/forecast { Forecast }
 
@@ -8,6 +9,7 @@ import ./model/forecast { Forecast }
 const settling_time = 150ms
 
 var forecasts = Map<Side, Forecast>()
+var advised = Map<Side, Advice>()
 
 // The last one to be worked out, which may be for settings that she has changed since.
 pub fn latest(side: Side) -> Forecast? { @forecasts.get(side) }
@@ -17,18 +19,35 @@ pub fn current(side: Side) -> Forecast? {
   if forecast.prospect == desk.scenario.prospect(side) { forecast } else { none }
 }
 
-// This draws nothing. It keeps one plan's forecast up to date.
+pub fn latest_advice(side: Side) -> Advice? { @advised.get(side) }
+
+pub fn is_advice_current(side: Side) -> Bool {
+  given = latest_advice(side) else return false
+  given.forecast.prospect == desk.scenario.prospect(side) and given.risk == desk.scenario.risk
+}
+
+// This draws nothing. It keeps one plan's forecast and advice up to date. If no worker can be
+// loaded, as when the signal has gone, the page pauses to do the work itself.
 pub view Forecaster(side: Side) {
   live prospect = desk.scenario.prospect(side)
+  live risk = desk.scenario.risk
+  live ready = current(side)
 
   task work_out_odds {
     restart on @prospect
 
-    await sleep(settling_time)
     asked = copy @prospect
-
-    // If no worker can be loaded, as when the signal has gone, a pause is better than no odds.
+    await sleep(settling_time)
     forecast = await worker.run(() => Forecast(asked)) else Forecast(asked)
     @forecasts[side] = forecast
+  }
+
+  task work_out_advice {
+    restart on @ready, @risk
+
+    (forecast, limit) = (copy @ready else return, @risk)
+    await sleep(settling_time)
+    given = await worker.run(() => Advice(forecast, limit)) else Advice(forecast, limit)
+    @advised[side] = given
   }
 }

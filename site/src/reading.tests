@@ -20,12 +20,23 @@ pub fn open_long_walls() -> BrowserTab {
 }
 
 // Waits until nothing is still being worked out.
-pub fn await_odds(tab: BrowserTab) { expect becomes_true(2s, () => tab.count(css(".working")) == 0) }
+pub fn await_odds(tab: BrowserTab) {
+  expect becomes_true(2s, () => tab.count(css(".working")) == 0)
+}
 
 // A plan's answer and the counts behind it, once they've been worked out.
 pub fn answer(tab: BrowserTab, side: Str) -> List<Text> {
   await_odds(tab)
   tab.texts(css(".plan-{side} :is(.answer, .reasons)"))
+}
+
+// Each suggestion's label, counts, cost and any difference, once they've been worked out.
+pub fn offers(tab: BrowserTab, side: Str) -> List<Text> {
+  await_odds(tab)
+  rows = ".decision.plan-{side} li"
+  List.filled_by(tab.count(css(rows)), i => {
+    tab.texts(css("{rows}:nth-child({i + 1}) :is(button, .tally, .price > *)")).join(" | ")
+  })
 }
 
 // A plan's last safe start, working days, cost and last day, each followed by its small print.

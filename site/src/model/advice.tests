@@ -1,42 +1,39 @@
 import ./bill { Quote }
-import ./comparison { Comparison, Scenario }
-import ./samples { small_job, year_with_frosts }
+import ./comparison { Scenario }
+import ./estimates { Estimates }
 import ./trial { Kind, Trial }
-import ./weather { Climate }
 
-test "the advised stock saves the wall, and one cover fewer doesn't" (job: Job, climate: Climate) {
-  diary = Diary(job, climate.year())
-  stock = enough_covers(diary) else {
-    expect Remedy.stock(max_stock).tried_on(diary).totals().frostings > 0
-    return
+fn offered(plan: Plan, risk: Risk = 6, estimates: Estimates = Estimates {}) -> List<Remedy> {
+  remedies(Forecast(Scenario { a: plan, estimates }.prospect(:a)), risk)
+}
+
+test "a plan is offered just the changes that would do, in order" {
+  expect offered(Plan { start: 56 }) == [:start_on(24), :stock(36), :wait_for_spring]
+  expect offered(Plan { start: 32 })
+    == [:start_on(24), :stock(18), :crew(4), :mortar(:nhl5), :wait_for_spring]
+  expect offered(Plan { start: 32 }, risk: 18) == [:wait_for_spring]
+  expect offered(Plan { start: may_day }) == [:start_on(24)]
+}
+
+test "spring is all that's left for a wall that no single change can save" {
+  estimates = Estimates {
+    cover_length: 2,
+    nhl5_days: 60,
+    nhl35_days: 60,
+    nhl2_days: 60,
+    putty_days: 60,
   }
 
-  expect Remedy.stock(stock).tried_on(diary).totals().frostings == 0
-  expect stock == 0 or Remedy.stock(stock - 1).tried_on(diary).totals().frostings > 0
-
-  // It's only suggested for a wall that's damaged, so it always means more covers than she has.
-  expect (stock > job.plan.stock) == (diary.totals().frostings > 0)
+  plan = Plan { length: 30, courses: 16, crew: 6, start: 80, mortar: :putty }
+  expect offered(plan, estimates: estimates) == [:wait_for_spring]
 }
 
-test "two tender courses need two covers each" {
-  expect enough_covers(Diary(small_job(), year_with_frosts([4]))) == 4
-}
-
-test "spring is all that's left for a wall that no start or stock can save" {
-  var scenario = Scenario {
-    a: Plan { length: 30, courses: 16, crew: 6, start: 80, mortar: :putty },
+test "the cheapest mortar that would do is offered, or the first listed of those that tie" {
+  plan = Plan { start: 10, mortar: :putty }
+  for (price, mortar) in [(4, Mortar.nhl35), (3, Mortar.nhl2)] {
+    estimates = Estimates { nhl2_days: 14, nhl2_price: price }
+    expect offered(plan, estimates: estimates).has(:mortar(mortar))
   }
-
-  scenario.estimates.cover_length = 2
-  scenario.estimates.putty_days = 60
-  expect remedies(Comparison(scenario).of(:a)) == [:wait_for_spring]
-}
-
-test "a plan is offered just the changes that could help it" {
-  compared = Comparison(Scenario {})
-  expect remedies(compared.of(:a)) == [:start_on(44), :stock(27), :wait_for_spring]
-  expect remedies(compared.of(:b)) == [:wait_for_spring]
-  expect remedies(Comparison(Scenario { a: Plan { start: may_day } }).of(:a)) == [:start_on(44)]
 }
 
 fn answer_for(frosted: Int, not_hard: Int, late: Int, risk: Risk) -> Answer {

@@ -2,7 +2,7 @@
 import json { Json }
 import ./bill { Bill }
 import ./calendar { new_year }
-import ./diary { Diary }
+import ./diary { Diary, Entry }
 import ./estimates { Estimates }
 import ./forecast { Risk }
 import ./job { Job }
@@ -76,6 +76,22 @@ pub type Outlook {
 fn outlook(job: Job, year: Year) -> Outlook {
   diary = Diary(job, year)
   Outlook { bill: bill.total(diary), starts: starts.outcomes(job, year), diary }
+}
+
+// A start is never called safe if the wall loses a course, or still lacks one on 31 December.
+pub proof fn a_safe_start_builds_a_sound_wall(shown: Outlook) {
+  require shown.starts.get(shown.diary.job.plan.start) == :safe
+
+  spec entries = shown.diary.entries
+  claim every entry in entries {
+    every course in entry.courses { not course.is_damaged }
+  }
+
+  claim every course in entries[new_year - 1].courses { course.stage is not :unlaid }
+  claim shown.diary.is_built_by(new_year - 1)
+
+  // No night's damage can hide in a total of zero.
+  prove every entry in entries { entry.damaged_count() <= entries.sum(Entry.damaged_count) }
 }
 
 pub type Comparison { pub readonly year: Year, a: Outlook, b: Outlook }

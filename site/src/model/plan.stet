@@ -11,12 +11,13 @@ pub table Mortar | label: Str {
 }
 
 pub const max_courses = 16
+pub const max_crew = 6
 pub const max_stock = 120
 
 pub type Meters = Int where 2 <= it <= 30
 pub type CourseCount = Int where 2 <= it <= max_courses
 pub type StartDay = Int where 0 <= it <= may_day
-pub type Crew = Int where 1 <= it <= 6
+pub type Crew = Int where 1 <= it <= max_crew
 pub type Stock = Int where 0 <= it <= max_stock
 
 pub data Plan {

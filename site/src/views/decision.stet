@@ -1,16 +1,14 @@
 // The page's answer for one plan, and what else the mason could do.
 import ../desk
 import ../forecasts
-import ../model/advice { Answer, Remedy }
-import ../model/bill
+import ../model/advice { Answer, Remedy, Suggestion }
 import ../model/calendar
 import ../model/comparison { Side }
+import ../model/forecast { Forecast }
 import ../model/prospect { year_count }
 import ../words
 
 pub view Decision(side: Side) {
-  live remedies = advice.remedies(desk.compared.of(side))
-
   <section
     class="panel report decision plan-{side.name}"
     aria-label="Advice for {side.label}"
@@ -18,12 +16,7 @@ pub view Decision(side: Side) {
   >
     <h2><span class="plan-tag">{side.label}</span>" Take it on, or wait?"</h2>
     <Verdict side={side}/>
-    if not @remedies.is_empty() {
-      <p class="hint">"With one change, in this {desk.scenario.climate.season.name} season:"</p>
-      <ul>
-        for remedy in @remedies key label(remedy) { <Alternative side={side} remedy={remedy}/> }
-      </ul>
-    }
+    <Suggestions side={side}/>
   </section>
 }
 
@@ -65,30 +58,62 @@ fn label(remedy: Remedy) -> Text {
   match remedy {
     :start_on(day) => "Start on {calendar.label(day)}"
     :stock(stock) => "Stock {stock.with_noun("cover", "covers")}"
+    :crew(crew) => "Use {crew} masons"
+    :mortar(mortar) => "Use {mortar.label}"
     :wait_for_spring => "Wait until 1 May"
   }
 }
 
-view Alternative(side: Side, remedy: Remedy) {
-  live tried = remedy.tried_on(desk.compared.of(side).diary)
-  live quote = bill.quote(@tried)
-  live saving = @quote.saving_on(bill.quote(desk.compared.of(side).diary))
+view Suggestions(side: Side) {
+  live is_current = forecasts.is_advice_current(side)
+  live latest = forecasts.latest_advice(side)
+
+  if not @is_current {
+    <p class="hint"><span class="working">"Working out the suggestions…"</span></p>
+  } else if @latest?.suggestions.is_empty() == true {
+    <p class="hint">
+      "No autumn start, larger stock, larger crew or other mortar would bring it within your risk by itself."
+    </p>
+  } else {
+    <p class="hint">"The sixty years and their average cost, with one change:"</p>
+  }
+  if @latest is some(given) {
+    // A new key replaces the buttons, so that one that has the focus hands it to the panel.
+    <ul key={@is_current} class.outdated={not @is_current}>
+      for suggestion in given.suggestions key label(suggestion.remedy) {
+        <Alternative
+          side={side}
+          suggestion={suggestion}
+          forecast={given.forecast}
+          is_current={@is_current}
+        />
+      }
+    </ul>
+  }
+}
+
+view Alternative(side: Side, suggestion: Suggestion, forecast: Forecast, is_current: Bool) {
+  live quote = suggestion.odds.average_cost()
+  live saving = @quote.saving_on(forecast.odds.average_cost())
 
   fn adopt(click: PointerEvent) {
-    // The list changes at once, so the second half of a double click lands on another remedy.
-    if click.click_count > 1 { return }
-    desk.replace_plan(side, @tried.job.plan, "{side.label}: {label(remedy)}.")
+    // The list may change before the second half of a double click, which lands on another remedy.
+    if click.click_count > 1 or not forecasts.is_advice_current(side) { return }
+    changed = suggestion.remedy.applied_to(forecast.prospect.job)
+    desk.replace_plan(side, changed.plan, "{side.label}: {label(suggestion.remedy)}.")
   }
 
   <li>
-    <button class="small" on.click={adopt(event)}>{label(remedy)}</button>
-    <span>{words.verdict(@tried)}<small>"Off site: {words.last_day(@tried)}"</small></span>
+    <button class="small" disabled={not is_current} on.click={adopt(event)}>
+      {label(suggestion.remedy)}
+    </button>
+    <span class="tally">{words.counts(suggestion.odds)}</span>
     <span class="price">
       <b>{words.cost(@quote)}</b>
       if @saving is some(saving) { <small>{difference(saving)}</small> }
     </span>
-    if remedy is :stock(stock) {
-      extra = stock - desk.scenario.plan(side).stock
+    if suggestion.remedy is :stock(stock) {
+      extra = stock - forecast.prospect.job.plan.stock
       <small class="purchase">
         "Buying {extra.with_noun("more cover", "more covers")} isn't in the price."
       </small>

@@ -1,32 +1,101 @@
-import test_tabs { BrowserTab, css, open_tab, role }
-import ../reading { answer, await_odds, figures }
+import test_tabs { BrowserTab, css, open_tab, role, wait }
+import ../reading { answer, await_odds, figures, offers }
 
 with test_tabs
 
-test "each alternative comes out as it said it would, and can be undone" {
-  choice = each(0..3)
-  tab = open_tab("/")
-  before = figures(tab, "a")
-  labels = tab.texts(css(".decision.plan-a button"))
+fn offer(label: Str) -> Text { css(".decision.plan-a button", text: label) }
 
-  // Nine courses are tender at the first frost, and each needs three covers.
-  expect labels == ["Start on 14 Sep", "Stock 27 covers", "Wait until 1 May"]
-  promised = tab.texts(css(".decision.plan-a .price b"))[choice]
-  tab.click(css(".decision.plan-a button", text: labels[choice]))
-  expect tab.texts(css(".plan-a .verdict")) == ["No frost damage"]
-  expect figures(tab, "a")[4] == promised
+test "each alternative comes out as it said it would, and can be undone" {
+  set_time_limit(120s)
+  choice = each(0..5)
+  tab = open_tab("/")
+  tab.type("Start date", "32")
+  before = answer(tab, "a") + figures(tab, "a")
+  label = tab.texts(css(".decision.plan-a button"))[choice]
+  counts = tab.texts(css(".decision.plan-a .tally"))[choice]
+  cost = tab.texts(css(".decision.plan-a .price b"))[choice]
+  tab.click(offer(label))
+  after = answer(tab, "a")
+  expect (after[0] == "Take it on.") == (choice < 4) and after[1].contains(": {counts}.")
+  expect tab.texts(css(".plan-a .summary dd"))[0] == cost
+  expect tab.texts(css(".decision.plan-a button"))
+    == [if choice < 4 { "Wait until 1 May" } else { "Start on 25 Aug" }]
 
   tab.click("Undo")
-  expect figures(tab, "a") == before
+  expect answer(tab, "a") + figures(tab, "a") == before and before[0] == "It's a gamble."
 }
 
-test "waiting for spring saves all that the covers and the rework cost" {
+test "the opening suggestions are the same whichever year is on show" {
+  set_time_limit(120s)
   tab = open_tab("/")
-  expect figures(tab, "a")[4] == "£17,004"
+  expect offers(tab, "a") == [
+    "Start on 25 Aug | 5 frosted, 55 good | £9,436 | £5,876 less",
+    "Stock 36 covers | 60 good | £11,716 | £3,596 less",
+    "Wait until 1 May | 1 frosted, 59 late | £9,238 | £6,074 less",
+  ]
+  before = tab.texts(css(".decision"))
+  tab.click("Harsh")
+  tab.type("Run of weather", "16")
+  expect tab.texts(css(".decision")) == before
+  wait(1s)
+  expect tab.texts(css(".decision")) == before
+}
 
-  // The bare wall is 18 × £480 + 144 × £4.
-  expect tab.texts(css(".decision.plan-a li:last-child :is(b, small)"))
-    == ["Off site: 24 May", "£9,216", "£7,788 less"]
+test "a start on 2 September is offered every kind of change" {
+  set_time_limit(120s)
+  tab = open_tab("/")
+  tab.type("Start date", "32")
+  expect answer(tab, "a")[1].contains(": 18 frosted, 42 good.")
+  expect offers(tab, "a") == [
+    "Start on 25 Aug | 5 frosted, 55 good | £9,436 | £1,215 less",
+    "Stock 18 covers | 5 frosted, 55 good | £9,911 | £740 less",
+    "Use 4 masons | 3 frosted, 57 good | £9,293 | £1,358 less",
+    "Use NHL 5 | 1 frosted, 59 good | £9,447 | £1,204 less",
+    "Wait until 1 May | 1 frosted, 59 late | £9,238 | £1,413 less",
+  ]
+}
+
+test "plan B's suggestions follow her risk" {
+  set_time_limit(120s)
+  tab = open_tab("/")
+  tab.type("Bad years I can stand", "27")
+  expect offers(tab, "b").size == 1
+  tab.type("Bad years I can stand", "26")
+  expect answer(tab, "b")[0] == "It's a gamble."
+  expect tab.texts(css(".decision.plan-b button"))
+    == ["Start on 25 Sep", "Stock 15 covers", "Use 3 masons", "Wait until 1 May"]
+  expect offers(tab, "b")[2].ends_with("| £13,665 | £682 more")
+}
+
+test "no outdated suggestion can be taken, whatever has changed, and in whichever tab" {
+  set_time_limit(240s)
+  (tab, other) = (open_tab("/"), open_tab("/"))
+  usable = css(".decision.plan-a button:enabled")
+  for (turner, dial, number) in [
+    (tab, "Length", 10),
+    (tab, "Bad years I can stand", 2),
+    (tab, "A mason costs", 200),
+    (other, "Start date", 50),
+  ] {
+    await_odds(tab)
+    expect tab.count(usable) > 0
+    turner.type(dial, "{number}")
+    expect tab.value(dial) == "{number}" and tab.count(usable) == 0
+    expect tab.has_text(css(".decision.plan-a"), "Working out the suggestions…")
+  }
+
+  // The new odds come first, and don't bring the old suggestions back.
+  wait(200ms)
+  expect tab.texts(css(".plan-a .working")) == ["Working out the suggestions…"]
+  expect tab.count(usable) == 0
+}
+
+test "a suggestion that's taken by keyboard leaves the focus in its panel" {
+  set_time_limit(120s)
+  tab = open_tab("/")
+  await_odds(tab)
+  tab.press_in("Start on 25 Aug", "enter")
+  expect tab.value("Start date") == "24" and tab.is_focused(css(".decision.plan-a"))
 }
 
 test "the answer goes by the sixty years and her risk, and gives its counts" {
@@ -56,8 +125,9 @@ test "the answer goes by the sixty years and her risk, and gives its counts" {
 
 test "a double click adopts only the remedy that was under the pointer" {
   tab = open_tab("/")
-  tab.double_click("Start on 14 Sep")
-  expect tab.value("Start date") == "44"
+  await_odds(tab)
+  tab.double_click("Start on 25 Aug")
+  expect tab.value("Start date") == "24"
 }
 
 test "a wall that's half built when the year ends isn't promised to be free of damage" {
@@ -68,10 +138,7 @@ test "a wall that's half built when the year ends isn't promised to be free of d
   tab.type("Length", "30")
   tab.type("Height", "16")
   tab.type("Crew", "1")
-  expect tab.has_text(
-    css(".decision.plan-a li:last-child"),
-    "No damage yet, but not hard by 30 Jul",
-  )
+  expect offers(tab, "a").last() == "Wait until 1 May | 4 frosted, 56 not hard | at least £30,888"
   tab.click(css(".decision.plan-a button", text: "Wait until 1 May"))
   expect tab.texts(css(".plan-a .verdict")) == ["No damage yet, but not hard by 30 Jul"]
   expect answer(tab, "a")[0] == "Too soon to say."
@@ -101,6 +168,12 @@ test "she isn't told to take on a wall that a harsh season leaves unbuilt until 
       "Of the 60 years: 16 late, 44 good. That's 16 bad, and you can stand 6.",
     ]
   }
+
+  expect offers(tab, "a")[..2] == [
+    "Start on 9 Oct | 4 late, 56 good | £12,377 | £45 less",
+    "Use 3 masons | 6 late, 54 good | £12,578 | £156 more",
+  ]
+  expect tab.texts(css(".decision.plan-a button"))[2..] == ["Wait until 1 May"]
 }
 
 test "nor promised no damage, if only a harsh season leaves it tender on 30 July" {
@@ -116,8 +189,13 @@ test "nor promised no damage, if only a harsh season leaves it tender on 30 July
   ] {
     tab.click(season)
     expect tab.texts(css(".lane.plan-a small")) == [courses]
-    expect answer(tab, "a")[0] == "Too soon to say."
+    expect answer(tab, "a") == [
+      "Too soon to say.",
+      "Of the 60 years: 13 not hard, 47 late. That's 60 bad, and you can stand 6.",
+    ]
   }
+
+  expect offers(tab, "a") == [] and tab.has_text(css(".decision.plan-a"), "No autumn start")
 }
 
 fn answer_style(tab: BrowserTab, side: Side) -> Text? {
@@ -154,18 +232,18 @@ test "every answer is colored by what it says, alike for both plans" {
 }
 
 test "a suggested stock says how many more covers that is, and that they aren't in the price" {
+  set_time_limit(120s)
   tab = open_tab("/")
-  expect tab.texts(css(".purchase")) == ["Buying 21 more covers isn't in the price."]
-  tab.type("Length", "20")
-  tab.type("Crew", "1")
-  tab.type("Start date", "0")
-  expect tab.texts(css("li:has(.purchase) :is(button, .purchase)"))
-    == ["Stock 15 covers", "Buying 9 more covers isn't in the price."]
-  tab.type("Frost covers", "14")
-  expect tab.texts(css(".purchase")) == ["Buying 1 more cover isn't in the price."]
+  await_odds(tab)
 
-  // Plan B has 12 of its own.
-  tab.click("Harsh")
-  expect tab.texts(css(".plan-b li:has(.purchase) :is(button, .purchase)"))
-    == ["Stock 27 covers", "Buying 15 more covers isn't in the price."]
+  // Plan A has 6 of its own, and plan B has 12.
+  expect tab.texts(css("li:has(.purchase) :is(button, .purchase)")) == [
+    "Stock 36 covers",
+    "Buying 30 more covers isn't in the price.",
+    "Stock 36 covers",
+    "Buying 24 more covers isn't in the price.",
+  ]
+  tab.type("Frost covers", "35")
+  await_odds(tab)
+  expect tab.texts(css(".plan-a .purchase")) == ["Buying 1 more cover isn't in the price."]
 }

@@ -1,5 +1,5 @@
 import test_tabs { css, open_tab }
-import ../reading { figures, states }
+import ../reading { await_odds, figures, states }
 
 with test_tabs
 
@@ -88,13 +88,15 @@ test "each mortar hardens by its own dial" {
 }
 
 test "a mortar's price is charged for building and rework, and is saved, restored and undone" {
+  set_time_limit(120s)
   tab = open_tab("/")
   tab.type("NHL 3.5 costs", "10")
   tab.reload()
   expect figures(tab, "a")[2..6] == ["32", "14 of rework", "£18,372", "£7,560 of rework"]
   expect tab.texts(css(".rake-out td:last-child")) == List.filled(7, "£1,080")
+  await_odds(tab)
   expect tab.texts(css(".decision.plan-a li:last-child :is(button, b)"))
-    == ["Wait until 1 May", "£10,080"]
+    == ["Wait until 1 May", "£10,103"]
   expect figures(tab, "b")[4] == "£9,858"
   tab.click("Restore the estimates")
   expect figures(tab, "a")[4] == "£17,004"

@@ -29,7 +29,7 @@ test "each kind has a symbol of its own" {
 test "pressing a mark puts its year on show, and changes neither the odds nor the advice" {
   tab = open_tab("/")
   await_odds(tab)
-  results = css(".kinds, .summary")
+  results = css(".kinds, .summary, .decision")
   before = tab.texts(results)
   tab.click(mark(:a, "harsh run 16"))
   expect tab.attribute("Harsh", "aria-pressed") == "true"
