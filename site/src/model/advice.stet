@@ -3,7 +3,7 @@ import ./calendar { may_day }
 import ./diary { Diary, Entry }
 import ./forecast { Forecast, Risk }
 import ./job { Job }
-import ./odds { Odds, count_bad_years }
+import ./odds { Odds, bad_years_of, count_bad_years }
 import ./plan { Crew, Mortar, Plan, StartDay, Stock, max_crew, max_stock }
 import ./prospect { Prospect, Years, year_count }
 
@@ -135,13 +135,21 @@ fn remedies(forecast: Forecast, risk: Risk) -> List<Remedy> {
     }
   }
 
+  claim every remedy in result {
+    remedy == :wait_for_spring or bad_years_of(remedy.applied_to(hers), sixty) <= risk
+  }
+
   claim every i in 1..result.size { result[i - 1].place() < result[i].place() }
 
   job = forecast.prospect.job
   var found = List<Remedy>()
   if answer(forecast.odds, risk) != :take_it_on {
     years = forecast.prospect.years()
-    if forecast.deadline(risk) is some(day) { found.push(:start_on(day)) }
+    if forecast.deadline(risk) is some(day) {
+      prove forecast.bad_by_start[day] == bad_years_of(Remedy.start_on(day).applied_to(job), years)
+      found.push(:start_on(day))
+    }
+
     if enough_covers(job, years, risk) is some(stock) { found.push(:stock(stock)) }
     if enough_masons(job, years, risk) is some(crew) { found.push(:crew(crew)) }
     if cheapest_mortar(job, years, risk) is some(mortar) { found.push(:mortar(mortar)) }
@@ -152,6 +160,8 @@ fn remedies(forecast: Forecast, risk: Risk) -> List<Remedy> {
 }
 
 fn would_do(remedy: Remedy, job: Job, years: Years, risk: Risk) -> Bool {
+  claim result == (bad_years_of(remedy.applied_to(job), years) <= risk)
+
   count_bad_years(remedy.applied_to(job), years) <= risk
 }
 
@@ -216,6 +226,8 @@ fn cheapest_mortar(job: Job, years: Years, risk: Risk) -> Mortar? {
 
 fn average_with(mortar: Mortar, job: Job, years: Years) -> Int {
   claim never panics
+  claim result
+    == Odds(Job { ..job, plan: Plan { ..job.plan, mortar } }, years).average_cost().pounds
 
   Odds(Remedy.mortar(mortar).applied_to(job), years).average_cost().pounds
 }

@@ -4,11 +4,12 @@ import ./bill { Bill }
 import ./calendar { new_year }
 import ./diary { Diary, Entry }
 import ./estimates { Estimates }
-import ./forecast { Risk }
+import ./forecast { Forecast, Risk }
 import ./job { Job }
 import ./plan { Plan }
 import ./prospect { Prospect, YearNumber, number_of, run_of, season_of }
 import ./starts { Outcome, are_outcomes_of, outcome_of }
+import ./trial { Trial }
 import ./weather { Climate, Season, Year }
 
 pub table Side | label: Str | letter: Str {
@@ -133,4 +134,23 @@ pub proof fn each_plan_faces_the_chosen_weather(scenario: Scenario, season: Seas
 
 pub proof fn both_plans_face_the_same_sixty_years(scenario: Scenario) {
   claim scenario.prospect(:a).years() == scenario.prospect(:b).years()
+}
+
+// Each of the sixty has the kind, days and cost that a plan's card is given with that year on show.
+pub proof fn the_odds_agree_with_the_cards(
+  scenario: Scenario,
+  side: Side,
+  number: YearNumber,
+  worked_out: Forecast,
+) {
+  require worked_out.prospect == scenario.prospect(side)
+
+  spec shown = Comparison(scenario.showing(number).in_season(season_of(number))).of(side)
+  claim worked_out.odds.trials[number].sums_up(shown.diary)
+
+  prove shown.diary.job == worked_out.prospect.job
+  prove shown.diary.year == worked_out.prospect.years()[number]
+  prove Diary(shown.diary.job, shown.diary.year) returns _
+  prove shown.diary == Diary(shown.diary.job, shown.diary.year)
+  prove worked_out.odds.trials[number] == Trial(shown.diary.job, shown.diary.year)
 }

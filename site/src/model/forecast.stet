@@ -1,7 +1,7 @@
 // A plan's odds, and the bad years that it would have from each other starting day.
 import ./calendar { new_year }
 import ./job { Job }
-import ./odds { Odds, count_bad_years }
+import ./odds { Odds, bad_years_of, count_bad_years }
 import ./plan { Plan, StartDay }
 import ./prospect { Prospect }
 import ./starts { starting_on }
@@ -18,10 +18,10 @@ pub type Forecast {
   pub readonly bad_by_start: List<Int>,
 }
   claim @odds.are_for(@prospect.job, @prospect.years())
-  claim @odds.bad_years() == count_bad_years(@prospect.job, @prospect.years())
+  claim @odds.bad_years() == bad_years_of(@prospect.job, @prospect.years())
   claim @bad_by_start.size == new_year and every start in 0..new_year {
     moved = Job { ..@prospect.job, plan: Plan { ..@prospect.job.plan, start } }
-    @bad_by_start[start] == count_bad_years(moved, @prospect.years())
+    @bad_by_start[start] == bad_years_of(moved, @prospect.years())
   }
 
 // This plays over 9,000 years, which takes seconds for the largest walls.

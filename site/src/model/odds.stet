@@ -3,17 +3,30 @@ import ./bill { Quote }
 import ./job { Job }
 import ./prospect { YearNumber, Years, year_count }
 import ./trial { Kind, Trial }
+import ./weather { Year }
 
 pub data Odds { trials: List<Trial> } where trials.size == year_count
 
 pub spec fn Odds.are_for(self, job: Job, years: Years) -> Bool {
-  every number in 0..year_count { @trials[number] == Trial(job, years[number]) }
+  every number in 0..year_count {
+    Trial(job, years[number]) returns _ and @trials[number] == Trial(job, years[number])
+  }
+}
+
+// Claims use this in place of `count_bad_years`, since the prover knows that it always has a value.
+pub spec fn bad_years_of(job: Job, years: Years) -> Int {
+  opaque
+  years.count(year => is_bad(job, year))
+}
+
+spec fn is_bad(job: Job, year: Year) -> Bool {
+  if trial.kind(job, year) returns found { found != :good }
 }
 
 pub fn Odds.new(job: Job, years: Years) -> Odds {
   claim never panics
   claim result.are_for(job, years)
-  claim result.bad_years() == count_bad_years(job, years)
+  claim result.bad_years() == bad_years_of(job, years)
 
   Odds { trials: years.map(year => Trial(job, year)) }
 }
@@ -21,6 +34,7 @@ pub fn Odds.new(job: Job, years: Years) -> Odds {
 // This prices nothing, so it's quick enough to ask of every start, stock and crew.
 pub fn count_bad_years(job: Job, years: Years) -> Int {
   claim never panics
+  claim result == bad_years_of(job, years)
 
   years.count(year => trial.kind(job, year) != :good)
 }

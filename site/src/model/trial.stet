@@ -48,5 +48,18 @@ pub fn Trial.new(job: Job, year: Year) -> Trial {
   claim result.kind == kind(job, year)
 
   diary = Diary(job, year)
+  proof no_bill_is_out_of_bounds(diary)
   Trial { kind: kind(job, year), days: bill.total(diary).days(), cost: bill.quote(diary) }
+}
+
+proof fn no_bill_is_out_of_bounds(diary: Diary) {
+  claim if bill.total(diary) returns total {
+    0 <= total.days() <= 1_000_000 and 0 <= total.cost() <= 1_000_000_000
+  }
+
+  prove diary.totals().is_within(last_day + 1)
+  prove 0 <= diary.job.days_to_lay() <= 480
+  prove if bill.total(diary) returns total { 0 <= total.building <= 2_000_000 }
+  prove if bill.total(diary) returns total { 0 <= total.covers <= 1_000_000 }
+  prove if bill.total(diary) returns total { 0 <= total.rework <= 600_000_000 }
 }
