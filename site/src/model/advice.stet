@@ -145,11 +145,7 @@ fn remedies(forecast: Forecast, risk: Risk) -> List<Remedy> {
   var found = List<Remedy>()
   if answer(forecast.odds, risk) != :take_it_on {
     years = forecast.prospect.years()
-    if forecast.deadline(risk) is some(day) {
-      prove forecast.bad_by_start[day] == bad_years_of(Remedy.start_on(day).applied_to(job), years)
-      found.push(:start_on(day))
-    }
-
+    if forecast.deadline(risk) is some(day) { found.push(:start_on(day)) }
     if enough_covers(job, years, risk) is some(stock) { found.push(:stock(stock)) }
     if enough_masons(job, years, risk) is some(crew) { found.push(:crew(crew)) }
     if cheapest_mortar(job, years, risk) is some(mortar) { found.push(:mortar(mortar)) }

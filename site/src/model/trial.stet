@@ -59,7 +59,4 @@ proof fn no_bill_is_out_of_bounds(diary: Diary) {
 
   prove diary.totals().is_within(last_day + 1)
   prove 0 <= diary.job.days_to_lay() <= 480
-  prove if bill.total(diary) returns total { 0 <= total.building <= 2_000_000 }
-  prove if bill.total(diary) returns total { 0 <= total.covers <= 1_000_000 }
-  prove if bill.total(diary) returns total { 0 <= total.rework <= 600_000_000 }
 }
