@@ -1,5 +1,5 @@
 import test_tabs { becomes_true, css, open_tab }
-import ./reading { figures }
+import ./reading { await_odds, figures }
 
 with test_tabs
 
@@ -94,5 +94,7 @@ test "every dial can go to its end" {
 
 test "random use breaks nothing" {
   set_time_limit(120s)
-  open_tab("/").run_random_steps(80)
+  tab = open_tab("/")
+  await_odds(tab)
+  tab.run_random_steps(80)
 }

@@ -18,10 +18,10 @@ pub fn cost(quote: Quote) -> Text {
 
 pub fn year(number: YearNumber) -> Text { "{season_of(number).name} run {run_of(number)}" }
 
-// Such as "5 frosted, 55 good", with no mention of a kind that has no years.
-pub fn counts(odds: Odds) -> Text {
+// Such as "5 frosted" and "55 good", with no mention of a kind that has no years.
+pub fn counts(odds: Odds) -> List<Text> {
   present = Kind.all.filter(kind => odds.count(kind) > 0)
-  present.map(kind => "{odds.count(kind)} {kind.label}").join(", ")
+  present.map(kind => "{odds.count(kind)} {kind.label}")
 }
 
 pub fn degrees(tenths: Int) -> Text {

@@ -16,10 +16,11 @@ li {
 }
 
 small { display: block; font-size: 0.75rem; color: var(--muted-foreground) }
+.tally span { white-space: nowrap }
 .price { text-align: right }
 .purchase { grid-column: 1 / -1; text-align: right }
 
-/* On a phone, "at least" goes above its amount, to leave room for the verdict. */
+/* On a phone, "at least" goes above its amount, to leave room for the counts. */
 @media (max-width: 30rem) {
   .price b { display: inline-block; width: min-content }
 }

@@ -33,7 +33,7 @@ view Verdict(side: Side) {
   }
   if forecasts.latest(side) is some(forecast) {
     <p class="reasons" class.outdated={@current is none}>
-      "Of the {year_count} years: {words.counts(forecast.odds)}. "
+      "Of the {year_count} years: {words.counts(forecast.odds).join(", ")}. "
       "That's {forecast.odds.bad_years()} bad, and you can stand {risk}."
     </p>
   }
@@ -107,7 +107,12 @@ view Alternative(side: Side, suggestion: Suggestion, forecast: Forecast, is_curr
     <button class="small" disabled={not is_current} on.click={adopt(event)}>
       {label(suggestion.remedy)}
     </button>
-    <span class="tally">{words.counts(suggestion.odds)}</span>
+    <span class="tally">
+      for i, count in words.counts(suggestion.odds) key i {
+        if i > 0 { ", " }
+        <span>{count}</span>
+      }
+    </span>
     <span class="price">
       <b>{words.cost(@quote)}</b>
       if @saving is some(saving) { <small>{difference(saving)}</small> }

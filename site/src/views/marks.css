@@ -25,11 +25,15 @@ button.mark:hover { filter: brightness(1.25) }
 .kinds .mark { flex: none; width: 1.15rem; height: 1.15rem }
 .kinds b { font-size: 0.85rem; font-weight: 600; color: var(--foreground) }
 
-/* Where twenty marks would be too narrow to press, each season takes two rows. */
-@container (max-width: 28rem) {
+/* Where twenty marks would be too narrow to press, each season takes two rows of numbered ones. */
+@container (width < 25rem) {
   .marks { row-gap: 0.6rem }
   .runs { grid-template-columns: repeat(10, minmax(0, 1fr)) }
   .ruler { display: none }
-  button.mark { height: 1.8rem }
+  button.mark { height: 2rem; justify-items: center }
+  button.mark::after { content: attr(data-run); font-size: 0.62rem; line-height: 1.1 }
+}
+
+@container (width < 29rem) {
   .kinds { grid-template-columns: auto }
 }

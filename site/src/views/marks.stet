@@ -27,6 +27,7 @@ pub view Marks(side: Side, odds: Odds) {
             tabindex={if number == (@focused else @on_show) { 0 } else { -1 }}
             aria-label="{side.label}, {describe(number, odds.trials[number])}"
             aria-pressed={number == @on_show}
+            data-run={run}
             data-tip={describe(number, odds.trials[number])}
             on.click={desk.change(it => it = it.showing(number))}
             on.focus={@focused = number}
@@ -55,7 +56,7 @@ pub view Marks(side: Side, odds: Odds) {
       </li>
     }
   </ul>
-  <p class="hint on-show">"On show, and ringed, is {describe(@on_show, odds.trials[@on_show])}."</p>
+  <p class="hint on-show">"On show is {describe(@on_show, odds.trials[@on_show])}."</p>
 }
 
 fn describe(number: YearNumber, tried: Trial) -> Text {

@@ -37,8 +37,8 @@ test "pressing a mark puts its year on show, and changes neither the odds nor th
   expect figures(tab, "a")[2] == "42" and figures(tab, "a")[4] == "£22,314"
   expect figures(tab, "b")[2] == "32" and figures(tab, "b")[4] == "£18,441"
   expect tab.texts(css(".on-show")) == [
-    "On show, and ringed, is harsh run 16: frosted, 42 days, £22,314.",
-    "On show, and ringed, is harsh run 16: frosted, 32 days, £18,441.",
+    "On show is harsh run 16: frosted, 42 days, £22,314.",
+    "On show is harsh run 16: frosted, 32 days, £18,441.",
   ]
   expect tab.count(css(".mark[aria-pressed=true]")) == 2
   expect Side.all.all(side => tab.attribute(mark(side, "harsh run 16"), "aria-pressed") == "true")

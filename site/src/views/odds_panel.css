@@ -1,6 +1,6 @@
 header, .sides {
   display: grid;
-  grid-template-columns: repeat(auto-fit, minmax(min(100%, max(24rem, 40%)), 1fr));
+  grid-template-columns: repeat(auto-fit, minmax(min(100%, max(25rem, 40%)), 1fr));
   gap: 0.75rem 2.75rem;
 }
 

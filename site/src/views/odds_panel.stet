@@ -17,17 +17,20 @@ pub view OddsPanel() {
         <h2>"The odds"</h2>
         <p class="hint">
           "The sixty years are the 20 runs in each of the three seasons, all with your cold snaps "
-          "and estimates. They're made up, and they count equally."
+          "and estimates. They're made up, and they count equally. Press a mark to put its year on show."
         </p>
       </div>
-      <Dial
-        label="Bad years I can stand"
-        number={desk.scenario.risk}
-        least={0}
-        most={max_risk}
-        reading="{desk.scenario.risk} of {year_count}"
-        on.turn={desk.change(it => it.risk = value)}
-      />
+      <div>
+        <Dial
+          label="Bad years I can stand"
+          number={desk.scenario.risk}
+          least={0}
+          most={max_risk}
+          reading="{desk.scenario.risk} of {year_count}"
+          on.turn={desk.change(it => it.risk = value)}
+        />
+        <p class="hint">"This is your risk, for both plans."</p>
+      </div>
     </header>
     <div class="sides">
       for side in Side.all { <PlanOdds side={side}/> }

@@ -112,3 +112,26 @@ test "having no deadline isn't in the plan's color" {
   expect tab.attribute(css(".plan-a .deadline dt + dd"), "style") == "color: var(--frosted);"
   expect tab.attribute(css(".plan-b .deadline dt + dd"), "style") == "color: var(--plan);"
 }
+
+test "the odds and the advice fit a phone, a tablet and a laptop" {
+  set_time_limit(120s)
+  tab = open_with(Scenario { a: Plan { start: 10, mortar: :putty }, b: Plan { start: 32 } })
+  await_odds(tab)
+  for width in [360, 480, 768, 1000, 1220, 1440] {
+    tab.resize(width, 800)
+    expect not tab.overflows_horizontally(css("html, .odds, .summary dd, .decision"))
+    expect tab.bounding_boxes(css("button.mark")).all(mark => mark.width >= 14.0)
+  }
+}
+
+test "an estimate's dial stays under her finger while the odds are outdated" {
+  set_time_limit(120s)
+  tab = open_tab("/")
+  tab.resize(390, 800)
+  await_odds(tab)
+  panels = css(".odds, .decision")
+  heights = tab.bounding_boxes(panels).map(panel => panel.height.round())
+  tab.type("A mason costs", "300")
+  expect tab.count(css(".odds .working")) == 2
+  expect tab.bounding_boxes(panels).map(panel => panel.height.round()) == heights
+}
