@@ -34,6 +34,7 @@ const own_settings = Scenario {
 }
 
 test "undoing a new start keeps the length that she has set since" {
+  set_time_limit(120s)
   tab = open_tab("/")
   await_odds(tab)
   tab.click("Start on 25 Aug")

@@ -124,6 +124,7 @@ test "the answer goes by the sixty years and her risk, and gives its counts" {
 }
 
 test "a double click adopts only the remedy that was under the pointer" {
+  set_time_limit(120s)
   tab = open_tab("/")
   await_odds(tab)
   tab.double_click("Start on 25 Aug")

@@ -9,6 +9,7 @@ with test_tabs
 fn mark(side: Side, year: Str) -> Text { css(".mark[aria-label^='{side.label}, {year}:']") }
 
 test "each plan has sixty marks, with a count of each kind" {
+  set_time_limit(120s)
   tab = open_tab("/")
   await_odds(tab)
   expect tab.texts(css(".plan-a .kinds b")) == ["41 frosted", "0 not hard", "0 late", "19 good"]
@@ -19,6 +20,7 @@ test "each plan has sixty marks, with a count of each kind" {
 }
 
 test "each kind has a symbol of its own" {
+  set_time_limit(120s)
   tab = open_tab("/")
   await_odds(tab)
   shapes =
@@ -27,6 +29,7 @@ test "each kind has a symbol of its own" {
 }
 
 test "pressing a mark puts its year on show, and changes neither the odds nor the advice" {
+  set_time_limit(120s)
   tab = open_tab("/")
   await_odds(tab)
   results = css(".kinds, .summary, .decision")

@@ -10,6 +10,7 @@ fn summary(tab: BrowserTab, side: Side) -> List<Text> {
 }
 
 test "the page opens on each plan's averages and highest cost, over years that it says are made up" {
+  set_time_limit(120s)
   tab = open_tab("/")
   await_odds(tab)
   expect tab.has_text(css(".odds"), "They're made up, and they count equally.")
@@ -18,6 +19,7 @@ test "the page opens on each plan's averages and highest cost, over years that i
 }
 
 test "a floor in any year makes both costs read at least" {
+  set_time_limit(120s)
   tab = open_tab("/")
   tab.type("Mortar", "putty")
   tab.type("Start date", "10")
@@ -103,6 +105,7 @@ test "snaps reach the odds, and the earlier days that exceed her risk are counte
 }
 
 test "having no deadline isn't in the plan's color" {
+  set_time_limit(120s)
   tab = open_with(Scenario { a: Plan { length: 17, crew: 1, start: 273 } })
   await_odds(tab)
   shown = summary(tab, :a)

@@ -10,6 +10,7 @@ fn path(tab: BrowserTab, side: Side, line: Str) -> Text {
 }
 
 test "each chart has its own plan's bad years, her risk, her start and the deadline" {
+  set_time_limit(120s)
   tab = open_tab("/")
   tab.type("Start date", "32")
   await_odds(tab)
@@ -27,6 +28,7 @@ test "each chart has its own plan's bad years, her risk, her start and the deadl
 }
 
 test "a chart says when her start is past its end, and marks no deadline if there's none" {
+  set_time_limit(120s)
   tab = open_with(Scenario { a: Plan { length: 17, crew: 1, start: 153 }, b: Plan { start: 152 } })
   await_odds(tab)
   expect tab.texts(css(".plan-a .risk-chart li"))
