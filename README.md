@@ -1,6 +1,6 @@
 # Lime Work Before Frost
 
-One more lime-mortared wall this autumn, or leave it until spring? This page plays two plans through the same made-up year, and shows which courses will still be tender when the frost comes. Every number in it is an invented estimate, so it's for thinking with, and not a forecast or a specification.
+One more lime-mortared wall this autumn, or leave it until spring? This page plays two plans through the same made-up year, and shows which courses will still be tender when the frost comes. It then gives each plan's odds over all sixty years that it can make, and advises by them. Every number in it is an invented estimate, so it's for thinking with, and not a forecast or a specification.
 
 It's written in Stet, whose pages are experimental, and has only been tried in Chromium. It needs no server.
 
@@ -48,12 +48,13 @@ The odds and the advice may follow a moment after a change. Until then they say 
 1. Set each plan's start, size, crew, mortar and covers, and choose a season. A card's "begun" is the day of the first stone, which the cold can put long after the start.
 2. Drag across the calendar or the charts, or press Play. Mortar glows while it's tender, and turns pink if it's frosted.
 3. Press a week's snowflake to drop a cold snap on it.
-4. Read on for the ways to save each plan, its last safe start in each season, and the courses to rake out. That list says how many repairs each plan has, counting a course each time that it's lost, and when more rows follow. From 1,000 px up, both tables show all their columns.
-5. Put your own numbers in under **Rules and estimates**. The browser keeps your settings.
+4. Under **The odds**, set the bad years that you can stand, and read each plan's price, deadline and advice. Press a mark to put its year on show. By keyboard, Tab reaches a plan's marks, the arrows move among them, and Enter or Space presses one.
+5. Read on for each plan's last safe start in each season, and the courses to rake out. That list says how many repairs each plan has, counting a course each time that it's lost, and when more rows follow. From 1,000 px up, both tables show all their columns.
+6. Put your own numbers in under **Rules and estimates**. The browser keeps your settings.
 
 ## The rules that it keeps
 
-These are proved of the model, for any plan, estimates and weather. Working out the comparison, the bills and the suggested changes is also proved never to panic.
+These are proved of the model, for any plan, estimates and weather. Working out the comparison, the bills, the odds and the suggested changes is also proved never to panic.
 
 | Rule | What's proved | Where, in site/src/model |
 |-|-|-|
@@ -61,19 +62,25 @@ These are proved of the model, for any plan, estimates and weather. Working out 
 | A course hardens by collecting warm, damp days. | New stone on a sound course is tender and has collected nothing, and so is each day's repointing, even part-way through a repair. Unless frost takes it, it stays tender until it has collected its own mortar's days, and is then hard. A day's worth rises in a straight line between the two curing temperatures, and a dry day gets its share of that. | curing, job, diary, tenderness |
 | One cover never protects two places at once. | No two courses share a cover, a covered course has just enough to reach its whole length, and no more are used than are in stock. They only go on tender courses on cold nights, highest first, and no course is lost while enough spare ones for it lie unused. She pays for exactly the covers that lay on the wall each night. | night, diary, bill |
 | Rework always appears in both the days and the cost. | Each time a course is damaged, even again, it's left needing one whole repair. The days that this adds are billed with their wages and a course's mortar, and there's always at least one. That holds of the total, and of the running bill from that night on. A sound wall pays for none. Each day of rework has been worked, or is still waiting on the wall, and none is left after the day that the crew is said to be off site. | bill, job, diary |
-| Compared plans face identical weather. | Both plans are played through one year, which depends only on the weather's settings. Their bills, their starting days and each suggested change come from that same year. In all three seasons, every cold snap chills its own week by the chosen depth, and changes nothing else. | comparison, weather, advice |
-| Each plan has its last safe start. | Each starting day up to 31 December has the outcome that a whole year begun on that day would have, and the last safe start is the latest safe one. A plan that's called safe loses no course, and is up by 31 December. | starts, comparison, advice |
+| Compared plans face identical weather. | Both plans are played through one year, which depends only on the weather's settings. Their bills and their starting days come from that same year. Both face the same sixty years too, and so does each suggested change. In all three seasons, every cold snap chills its own week by the chosen depth, and changes nothing else. | comparison, weather, prospect, advice |
+| Each plan has its last safe start. | Each starting day up to 31 December has the outcome that a whole year begun on that day would have, and the last safe start is the latest safe one. A plan that's called safe loses no course, and is up by 31 December. | starts, comparison |
 | A wall isn't cleared too soon. | A wall is in the clear exactly when it has lost no course, and every meter of every course is laid and hard at the year's end. | advice, diary |
 | A cost is final exactly when the whole wall is laid and hard by 30 July. | That holds even if the laid part of an unfinished course has hardened. A final cost has all been run up by then, and leaves nothing to lay or rake out. Two costs have a difference exactly when both are final. | bill, diary |
-| "Take it on, or wait?" heeds the worst season. | Of the seasons that it's given, "Take it on" means that every one is safe and in the clear, and "no damage" that every one is in the clear. "Not like this" means that all lose a course, "It's a gamble" that only some do, and "Too soon to say" that none does but one leaves the wall unbuilt or tender. | advice |
+| Each of the sixty years agrees with the cards. | Each season and run is counted once. Its kind is the first that fits, and its kind, days and cost are those of the plan with that year on show. Which year is on show changes nothing that the odds are worked out from. | prospect, trial, comparison |
+| The odds add up. | The four counts make sixty. The averages are rounded with halves up, no year costs more than the highest, and none before it costs as much. Both costs are final exactly when all sixty are. | odds |
+| The deadline can be trusted. | Each starting day up to 31 December has the bad years that the plan would have if moved there. The deadline is within her risk, and no later day is. Unless earlier days are counted, every one is within it too. | forecast |
+| "Take it on" appears exactly when the bad years are within her risk. | That holds at any risk, and each other answer is given just when it's the first that fits. | advice |
+| Every suggestion but spring leads to "Take it on". | Each changes one setting, and the changed plan has just the odds that it promised. They come in order, and none is left out. No smaller increase in the stock or the crew would do, nor any mortar with a lower average, nor one that ties and is listed first. | advice |
 
-It's also proved on which days the crew lays or repairs, how many days the wall and a repair take, and that wages and the plan's own mortar are charged at the estimates' prices, for building and rework alike. So are the day of the first stone, and the number of unsafe days before the last safe start.
+It's also proved on which days the crew lays or repairs, how many days the wall and a repair take, and that wages and the plan's own mortar are charged at the estimates' prices, for building and rework alike. So are the day of the first stone, and the number of unsafe days before the last safe start, or too risky ones before the deadline.
 
 **Where the proofs stop.** They end at the values that the model hands to the page. They say that the estimates are followed, and not that they're good ones. These are only tested:
 
-- In the model: the made-up weather before any snap, the calendar's dates, the mortars' opening prices, which frosted course is repaired first, the reason given for a day without work, and the order of the rake-out list. So is the rest of the advice, including that a suggested stock of covers is the smallest that saves the wall. plain.tests plays generated jobs through a second, plain model, and compares every day.
+- In the model: the made-up weather before any snap, the calendar's dates, the mortars' opening prices, which frosted course is repaired first, the reason given for a day without work, and the order of the rake-out list. plain.tests plays generated jobs through a second, plain model, and compares every day. plain_odds.tests works out 24 plans' odds and advice from that model.
 - That Undo keeps the settings that were changed since. It's only proved to restore a plan or the estimates exactly when none were.
-- Everything that's drawn, worded or saved, and that each control and view is joined to the right plan and season. That includes the words "at least" before each floor, that the answer is given all three seasons, and its color. Page tests read the figures, lists and drawings back, and one follows a wall that was worked out by hand. hard_year.tests does so with the largest wall and stock, five snaps, and courses that are lost again and again.
+- Everything that's drawn, worded or saved, and that each control and view is joined to the right plan and season. That includes the words "at least" before each floor, that the answer is given her current risk, its color, and that outdated odds say so and outdated suggestions can't be taken. Page tests read the figures, lists and drawings back, and one follows a wall that was worked out by hand. hard_year.tests does so with the largest wall and stock, five snaps, and courses that are lost again and again.
+
+**Only tried by hand:** the page's speed, and its real workers, which page tests simulate. With two of the largest walls, dials respond as they did without the odds, which follow with the advice in about 3 seconds. If no worker can be loaded, the page pauses to do the work itself.
 
 **Checked as it runs:** that a number from a dial or from the browser's storage is within its range. That the views never panic is only tested.
 
@@ -85,10 +92,14 @@ It's also proved on which days the crew lays or repairs, how many days the wall 
 - **A cover** protects one stretch of one course from any frost, and doesn't speed its curing. Covers go to the highest tender courses first, on days off too. They cost money for each night in use, and nothing to own.
 - **Repairs** begin once the wall is up, and wait for 1 May unless the plan says otherwise. A course is tender from its first day of repointing, and can be frosted again. If that's part-way through, the repair starts over, so she loses the days that it has had and a whole course's mortar.
 - **Undo** puts back what its own change replaced, and keeps any setting that has been changed since, in any tab.
+- **Outdated odds and suggestions** stay in place, faded, under "Working out…", so that the page doesn't jump as a dial turns. The old answer isn't shown.
+- **A start after 31 December** is past the end of the chart of bad years, whose key says so.
+- **Mortars are compared by their amounts,** even if an average is only a floor.
+- **"None"** is pink as a deadline or a card's last safe start, and so is the scoreboard's "no safe start". In the table of seasons it's plain.
 - **The walls** are drawn taller than life, but to the same scale as each other.
 
 ## The code
 
-site/src/model has the rules, with no vars or views. Begin with diary.stet. The page's state is in desk.stet and cursor.stet, and site/src/views draws it.
+site/src/model has the rules, with no vars or views. Begin with diary.stet, and for the odds with forecast.stet. The page's state is in desk.stet, cursor.stet and forecasts.stet, and site/src/views draws it.
 
-It uses Stet's look, data_table, tabs, dialog, toasts, tooltips and icons. It leaves out panes, since the panels reflow to fit a phone; zoomable, since a drag on the charts already moves the calendar; and shortcuts, since the sliders and buttons have their own keys.
+It uses Stet's look, data_table, tabs, dialog, toasts, tooltips, list_keys and icons. It leaves out panes, since the panels reflow to fit a phone; zoomable, since a drag on the charts already moves the calendar; and shortcuts, since the sliders and buttons have their own keys.
