@@ -43,6 +43,13 @@ The odds and the advice may follow a moment after a change. Until then they say 
 - "Take it on" appears exactly when the bad years are within her risk. Every suggestion but spring leads to it.
 - Which year is on show never changes the odds or the advice.
 
+The owner hasn't yet seen these choices:
+
+- **Outdated odds and suggestions** stay in place, faded, under "Working out…", so that the page doesn't jump as a dial turns. The old answer isn't shown.
+- **A start after 31 December** is past the end of the chart of bad years, whose key says so.
+- **Mortars are compared by their amounts,** even if an average is only a floor.
+- **"None"** is pink as a deadline or a card's last safe start, and so is the scoreboard's "no safe start". In the table of seasons it's plain.
+
 ## Using it
 
 1. Set each plan's start, size, crew, mortar and covers, and choose a season. A card's "begun" is the day of the first stone, which the cold can put long after the start.
@@ -92,10 +99,6 @@ It's also proved on which days the crew lays or repairs, how many days the wall 
 - **A cover** protects one stretch of one course from any frost, and doesn't speed its curing. Covers go to the highest tender courses first, on days off too. They cost money for each night in use, and nothing to own.
 - **Repairs** begin once the wall is up, and wait for 1 May unless the plan says otherwise. A course is tender from its first day of repointing, and can be frosted again. If that's part-way through, the repair starts over, so she loses the days that it has had and a whole course's mortar.
 - **Undo** puts back what its own change replaced, and keeps any setting that has been changed since, in any tab.
-- **Outdated odds and suggestions** stay in place, faded, under "Working out…", so that the page doesn't jump as a dial turns. The old answer isn't shown.
-- **A start after 31 December** is past the end of the chart of bad years, whose key says so.
-- **Mortars are compared by their amounts,** even if an average is only a floor.
-- **"None"** is pink as a deadline or a card's last safe start, and so is the scoreboard's "no safe start". In the table of seasons it's plain.
 - **The walls** are drawn taller than life, but to the same scale as each other.
 
 ## The code
