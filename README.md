@@ -8,16 +8,32 @@ It's written in Stet, whose pages are experimental, and has only been tried in C
     stet prove --thorough && stet test --thorough --scripts    # the page tests need Chromium
     stet release        # writes the site to site/dist
 
+## An open question
+
+**Should a light repair ever take no days?** Where a whole repair takes one day, half of it rounded down is none. But rework must always appear in both the days and the cost, so that light repair takes one day too. It's still listed as "light", and saves nothing.
+
 ## What the owner has settled
 
 1. **The model stops on 30 July.** Unless every course is laid and hard by then, the job's cost is only a floor, and reads "at least £…" wherever that total is given. A suggested change shows no "less", "more" or "the same" when either its cost or the plan's is a floor.
 2. **Covers are free to own, and stop any frost.** A suggested stock says how many more covers that is, and that buying them isn't in the price.
 3. **The last safe start is the latest safe day of all.** It reads as a deadline, so when any earlier day from 1 August isn't safe, the plan's card says how many.
 4. **A part-built course counts as a whole one,** for both its covers and its repair. But the wall isn't laid until that course is complete.
-5. **A repair that's frosted part-way starts over.**
+5. **A repair that's frosted part-way starts over,** as a whole one.
 6. **The curing's weather is shown, and mortar prices are estimates.** Beside the night temperature are the chosen day's mean, whether it's damp or dry, and the percentage of a curing day that it gives. Each mortar's price has a dial, from £1 to £20 a meter, and is charged alike for building and for rework, in both plans.
 
 The owner has also accepted all that's under "Where the brief was silent".
+
+## Light repairs
+
+**"A light repair from"** is one estimate for both plans, from 50% to 100% cured. At 100 it reads "Never", and it opens there, also for older saves.
+
+A course needs only a **light repair** if, on the night of its frost, it's at least that cured, as the rake-out list shows it. That takes half the days of a whole repair, rounded down, but at least one. She pays those days' wages and a course's mortar, and the list says "light" beside the days. It's otherwise like any repair: its course counts as frosted, it waits its turn, and the new pointing is tender.
+
+A course that's frosted part-way through either kind of repair then needs a whole one, however cured. It adds a whole repair's days, less those that were still to do. Once a repair is finished, a later frost is judged afresh. These must always hold:
+
+- At "Never", every repair is a whole one, and every figure is as it was before there were light ones.
+- A light repair never takes longer, or costs more, than a whole one.
+- This dial never changes a last safe start, a deadline, or the kind of any of the sixty years.
 
 ## The odds and the advice
 
@@ -43,8 +59,9 @@ The odds and the advice may follow a moment after a change. Until then they say 
 - "Take it on" appears exactly when the bad years are within her risk. Every suggestion but spring leads to it.
 - Which year is on show never changes the odds or the advice.
 
-The owner hasn't yet seen these choices:
+The owner has accepted these choices:
 
+- **Waiting for spring** counts as late at best, so all of its years are bad ones.
 - **Outdated odds and suggestions** stay in place, faded, under "Working out…", so that the page doesn't jump as a dial turns. The old answer isn't shown.
 - **A start after 31 December** is past the end of the chart of bad years, whose key says so.
 - **Mortars are compared by their amounts,** even if an average is only a floor.
@@ -52,11 +69,11 @@ The owner hasn't yet seen these choices:
 
 ## Using it
 
-1. Set each plan's start, size, crew, mortar and covers, and choose a season. A card's "begun" is the day of the first stone, which the cold can put long after the start.
+1. Set each plan's start, size, crew, mortar and covers, and choose a season. A card's "begun" is the day of the first stone, which the cold can put long after the start. Each card names the year that it's for, since that year's last safe start can be weeks after the deadline.
 2. Drag across the calendar or the charts, or press Play. Mortar glows while it's tender, and turns pink if it's frosted.
 3. Press a week's snowflake to drop a cold snap on it.
 4. Under **The odds**, set the bad years that you can stand, and read each plan's price, deadline and advice. Press a mark to put its year on show. By keyboard, Tab reaches a plan's marks, the arrows move among them, and Enter or Space presses one.
-5. Read on for each plan's last safe start in each season, and the courses to rake out. That list says how many repairs each plan has, counting a course each time that it's lost, and when more rows follow. From 1,000 px up, both tables show all their columns.
+5. Read on for each plan's last safe start in each season, and the courses to rake out. That list says how many repairs each plan has, counting a course each time that it's lost, and when more rows follow. From 1,000 px up, both tables show all their columns, and on a phone all of a repair shows without scrolling sideways.
 6. Put your own numbers in under **Rules and estimates**. The browser keeps your settings.
 
 ## The rules that it keeps
