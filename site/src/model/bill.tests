@@ -46,3 +46,14 @@ test "a cost is final if the top course hardens on 30 July, and a floor if it ne
     expect quote(Diary(small_job(), year)) == Quote { pounds: 696, is_final }
   }
 }
+
+test "a light repair costs its own days and a whole course's mortar, and is never free of days" {
+  // A whole repair takes eight days, three or one.
+  for (repair_pace, days) in [(1, 4), (3, 1), (8, 1)] {
+    var job = small_job()
+    job.estimates.repair_pace = repair_pace
+    job.estimates.light_repair_from = 50
+    bill = total(Diary(job, year_with_frosts([7])))
+    expect bill.rework_days == days and bill.rework == days * 100 + 32
+  }
+}

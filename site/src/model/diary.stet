@@ -105,7 +105,7 @@ spec fn Entry.follows_curing_rule(self, before: Entry, weather: Weather, job: Jo
     if @has_fresh_mortar(i, before, job) {
       course.stage.cure() == 0 and (course.stage == :tender(0) or before.courses[i].needs_raking())
     } else if before.courses[i].is_damaged {
-      course.stage == :frosted(job.days_a_repair())
+      course.stage == :frosted(job.days_to_mend(before.courses[i].stage))
     } else {
       before.courses[i].stage.cures_to(course.stage, gained, job.curing_days())
     }
@@ -140,7 +140,7 @@ spec fn rework_waiting(courses: [Course], job: Job) -> Int {
 }
 
 spec fn days_waiting(course: Course, job: Job) -> Int {
-  if course.is_damaged { job.days_a_repair() } else { course.stage.repair_days_left() }
+  if course.is_damaged { job.days_to_mend(course.stage) } else { course.stage.repair_days_left() }
 }
 
 // Each course that a night damages adds at least a day to the work that's waiting.
@@ -214,7 +214,7 @@ fn Entry.stages_next_day(self, weather: Weather, job: Job) -> List<Stage> {
   needed = job.curing_days()
   @courses.map(course => {
     if course.is_damaged {
-      Stage.frosted(job.days_a_repair())
+      Stage.frosted(job.days_to_mend(course.stage))
     } else {
       course.stage.cured(gained, needed)
     }
@@ -379,13 +379,14 @@ pub fn Diary.finished(self) -> Day? {
 }
 
 // One course, counted from 0 at the ground, that was damaged on one night.
-pub data Frosting { day: Day, course: Int, cure: Int, days_lost: Int }
+pub data Frosting { day: Day, course: Int, cure: Int, days_lost: Int, is_light: Bool = false }
 
 spec fn Diary.records(self, frosting: Frosting) -> Bool {
   course = @entries[frosting.day].courses.get(frosting.course) else return false
   course.is_damaged
     and course.stage.cure() == frosting.cure
     and course.days_lost(@job) == frosting.days_lost
+    and @job.is_repair_light(course.stage) == frosting.is_light
 }
 
 pub fn Diary.frostings(self) -> List<Frosting> {
@@ -419,7 +420,8 @@ pub fn Diary.frostings(self) -> List<Frosting> {
       invariant found.size == earlier + @entries[day].courses[..i].count(it => it.is_damaged)
 
       if course.is_damaged and course.stage.cure() is some(cure) {
-        found.push(Frosting { day, course: i, cure, days_lost: course.days_lost(@job) })
+        (days_lost, is_light) = (course.days_lost(@job), @job.is_repair_light(course.stage))
+        found.push(Frosting { day, course: i, cure, days_lost, is_light })
       }
     }
   }

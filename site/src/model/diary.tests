@@ -87,3 +87,32 @@ test "the largest stock can all be in use, and all of it is counted" {
   expect diary.frostings().map(frosting => frosting.course) == [0, 1, 2, 3, 4, 5, 6, 7]
   expect diary.entries[6].covers_in_use() == 120 and diary.totals().cover_nights == 240
 }
+
+// The top course is finished on day 5, and is 66% cured on day 7. A whole repair takes four days.
+fn light_job(repairs_at_once: Bool) -> Job {
+  var job = small_job(repairs_at_once: repairs_at_once)
+  job.estimates = Estimates { ..job.estimates, repair_pace: 2, light_repair_from: 66 }
+  job
+}
+
+fn Diary.repairs(self) -> List<(Int, Bool)> { @frostings().map(it => (it.days_lost, it.is_light)) }
+
+test "a light repair waits its turn, and leaves fresh mortar" {
+  diary = Diary(light_job(false), year_with_frosts([3, 7]))
+  expect diary.repairs() == [(2, true), (4, false), (2, true)]
+  expect diary.stages(may_day - 1) == [:frosted(2), :frosted(4), :frosted(2)]
+  expect diary.stages(may_day + 1) == [:tender(0), :frosted(4), :frosted(2)]
+  expect diary.finished() == may_day + 7
+}
+
+test "a light repair that's frosted part-way becomes a whole one, less the day still to do" {
+  diary = Diary(light_job(true), year_with_frosts([7, 8]))
+  expect diary.repairs() == [(2, true), (3, false)]
+  expect diary.totals().repair_days == 5 and diary.finished() == 12
+}
+
+test "once a repair is finished, a later frost is judged afresh" {
+  // The repairs are finished on days 9, 13 and 18.
+  diary = Diary(light_job(true), year_with_frosts([7, 11, 14, 20]))
+  expect diary.repairs() == [(2, true), (2, true), (4, false), (2, true)]
+}

@@ -12,9 +12,13 @@ pub type CoverLength = Int where 2 <= it <= 12
 pub type WorkTemperature = Int where 0 <= it <= 10
 pub type WorkWeek = Int where 1 <= it <= 7
 pub type Pace = Int where 1 <= it <= 12
+pub type LightRepairCure = Int where 50 <= it <= 100
 pub type Wage = Int where 50 <= it <= 500
 pub type CoverPrice = Int where 0 <= it <= 10
 pub type MortarPrice = Int where 1 <= it <= 20
+
+// Tender mortar is never fully cured, so no course gets a light repair from this percentage.
+pub const never_light: LightRepairCure = 100
 
 pub data Estimates {
   // Mortar doesn't cure at or below the first mean temperature, and cures fastest from the second.
@@ -40,6 +44,8 @@ pub data Estimates {
   // The meters of one course that a mason lays in a day, or rakes out and repoints.
   laying_pace: Pace = 4,
   repair_pace: Pace = 3,
+  // A course that's frosted at this percentage cured, or more, only has its face raked back.
+  light_repair_from: LightRepairCure = never_light,
 
   wage: Wage = 240,
   // The price of one cover for one night.

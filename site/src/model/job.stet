@@ -1,5 +1,5 @@
 // A plan together with the estimates that it's judged by, and the quantities that follow from them.
-import ./curing { RepairDays, full_day }
+import ./curing { RepairDays, Stage, full_day }
 import ./estimates { CuringDays, Estimates, MortarPrice }
 import ./plan { Plan }
 
@@ -70,6 +70,30 @@ pub fn Job.days_a_repair(self) -> RepairDays {
   claim result <= max_repair_days
 
   @plan.length.ceil_div(@plan.crew * @estimates.repair_pace)
+}
+
+// Half of a whole repair, rounded down. Rework always appears in the days, so it's never none.
+pub fn Job.days_a_light_repair(self) -> RepairDays {
+  spec whole = @days_a_repair()
+  claim if whole == 1 { result == 1 } else { result * 2 <= whole <= result * 2 + 1 }
+
+  max(@days_a_repair() / 2, 1)
+}
+
+// Whether a course that's frosted at this stage needs only a light repair. One that's part-way
+// through a repair never does.
+pub fn Job.is_repair_light(self, stage: Stage) -> Bool {
+  claim result == (stage is :tender(cure) and cure >= @estimates.light_repair_from * @curing_days())
+
+  stage is :tender(cure) and @percent_cured(cure) >= @estimates.light_repair_from
+}
+
+// All the days of repair that a course needs, once it has been frosted at this stage.
+pub fn Job.days_to_mend(self, stage: Stage) -> RepairDays {
+  claim result == if @is_repair_light(stage) { @days_a_light_repair() } else { @days_a_repair() }
+  claim result <= @days_a_repair()
+
+  if @is_repair_light(stage) { @days_a_light_repair() } else { @days_a_repair() }
 }
 
 // Cure is in hundredths of a day, so this is a percentage of what the mortar needs.

@@ -13,3 +13,17 @@ test "covers and days are rounded up to whole ones" {
   expect job.covers_a_course() == 4 and job.days_to_lay() == 9 and job.days_a_repair() == 3
   expect [0, 8, 9].map(days => job.meters_laid(days)) == [0, 64, 65]
 }
+
+test "a light repair takes half of a whole one's days, rounded down, but never none" {
+  jobs = [2, 6, 7, 12, 13, 24, 30].map(length => Job { plan: Plan { length } })
+  expect jobs.map(job => job.days_a_repair()) == [1, 1, 2, 2, 3, 4, 5]
+  expect jobs.map(job => job.days_a_light_repair()) == [1, 1, 1, 1, 1, 2, 2]
+}
+
+test "a repair is light from just the percentage that's shown, unless one is under way" {
+  job = Job { estimates: Estimates { light_repair_from: 75 } }
+  expect job.percent_cured(1049) == 74 and job.percent_cured(1050) == 75
+  stages: List<Stage> = [:tender(1049), :tender(1050), :tender(1399), :in_repair(1399, 1)]
+  expect stages.map(stage => job.days_to_mend(stage)) == [2, 1, 1, 2]
+  expect not stages.any(stage => Job {}.is_repair_light(stage))
+}

@@ -15,10 +15,10 @@ pub fn Course.cover_count(self) -> Int { @covers?.count() else 0 }
 
 pub fn Course.needs_raking(self) -> Bool { @is_damaged or @stage.needs_repair() }
 
-// The days of rework that the night added. After any damage a course needs one whole repair, so a
-// repair that was under way loses the days that it has had.
+// The days of rework that the night added. A repair that was under way starts over as a whole one,
+// so that adds all but the days that were still to do.
 pub fn Course.days_lost(self, job: Job) -> Int {
-  if @is_damaged { job.days_a_repair() - @stage.repair_days_left() } else { 0 }
+  if @is_damaged { job.days_to_mend(@stage) - @stage.repair_days_left() } else { 0 }
 }
 
 // A course is damaged exactly when frost finds it tender and uncovered.

@@ -27,10 +27,14 @@ data Site {
 
 fn Site.is_up(self) -> Bool { @meters == @plan.length * @plan.courses }
 
-fn Site.tender_cure(self, i: Int) -> Int? {
+fn Site.full_cure(self) -> Int {
   days = [@estimates.nhl5_days, @estimates.nhl35_days, @estimates.nhl2_days, @estimates.putty_days]
+  days[Int(@plan.mortar)] * 100
+}
+
+fn Site.tender_cure(self, i: Int) -> Int? {
   cure = try @layers[i].cure
-  if cure < days[Int(@plan.mortar)] * 100 { cure } else { none }
+  if cure < @full_cure() { cure } else { none }
 }
 
 fn Site.stage(self, i: Int) -> Stage {
@@ -47,6 +51,13 @@ fn Site.days_to_repoint(self, meters: Int) -> Int {
   var days = 0
   while days * @plan.crew * @estimates.repair_pace < meters { days += 1 }
   days
+}
+
+// A light repair is kept as the meters that the crew would repoint in its days.
+fn Site.light_meters(self) -> Int {
+  var days = 1
+  while (days + 1) * 2 <= @days_to_repoint(@plan.length) { days += 1 }
+  days * @plan.crew * @estimates.repair_pace
 }
 
 fn Site.pay(edit self, days: Int, meters: Int) {
@@ -103,9 +114,12 @@ fn Site.night(edit self, day: Int, weather: Weather) {
       @layers[i].covers = covers
       @pounds += covers * @estimates.cover_price
     } else if weather.low <= @estimates.frost * 10 {
-      days_lost = @days_to_repoint(@plan.length) - @days_to_repoint(@layers[i].to_repoint)
-      @layers[i] = Layer { to_repoint: @plan.length }
-      @lost.push(Frosting { day, course: i, cure, days_lost })
+      is_part_way = @layers[i].to_repoint > 0
+      is_light = not is_part_way and cure * 100 / @full_cure() >= @estimates.light_repair_from
+      to_repoint: Int = if is_light { @light_meters() } else { @plan.length }
+      days_lost = @days_to_repoint(to_repoint) - @days_to_repoint(@layers[i].to_repoint)
+      @layers[i] = Layer { to_repoint }
+      @lost.push(Frosting { day, course: i, cure, days_lost, is_light })
       @pay(days_lost, @plan.length)
     }
   }
@@ -192,6 +206,31 @@ test "so does a wall that's built into the cold" (seed: u32) {
   }
 
   estimates = Estimates { cover_length: 2 + dice.below(4), coldest_work: dice.below(6) }
+  climate = Climate { season: Season.all[dice.below(3)], pattern: 1 + dice.below(20) }
+  for light_repair_from in [100, 50 + dice.below(50)] {
+    job = Job { plan, estimates: Estimates { ..estimates, light_repair_from } }
+    expect_agreement(job, climate.year())
+  }
+}
+
+// With a day's work a week and quick mortar, new pointing is often well cured before its next day.
+test "and one whose repairs are frosted part-way" (seed: u32) {
+  var dice = random.new(seed)
+  plan = Plan {
+    length: 2 + dice.below(14),
+    courses: 2 + dice.below(3),
+    start: 60 + dice.below(40),
+    crew: 1,
+    stock: 0,
+    repairs_at_once: true,
+  }
+
+  estimates = Estimates {
+    nhl35_days: 1 + dice.below(3),
+    work_week: 1 + dice.below(2),
+    light_repair_from: 50 + dice.below(30),
+  }
+
   climate = Climate { season: Season.all[dice.below(3)], pattern: 1 + dice.below(20) }
   expect_agreement(Job { plan, estimates }, climate.year())
 }

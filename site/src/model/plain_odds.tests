@@ -87,7 +87,9 @@ fn autumn_scenario(seed: Int) -> Scenario {
 
 test "the odds and the advice agree with the plain model" {
   set_time_limit(120s)
-  scenario = autumn_scenario(each(0..24))
+  seed = each(0..32)
+  var scenario = autumn_scenario(seed)
+  if seed >= 24 { scenario.estimates.light_repair_from = 50 + (seed - 24) * 5 }
   given = Advice(Forecast(scenario.prospect(:a)), scenario.risk)
   trials = sixty(scenario.a, scenario)
   expect given.forecast.odds.trials == trials

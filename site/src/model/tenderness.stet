@@ -33,7 +33,13 @@ pub proof fn young_mortar_is_never_safe(diary: Diary, course: Int, worked: Day, 
 
   spec now = diary.entries[day].courses[course]
   spec is_frost = diary.year[day].low <= diary.job.estimates.frost * 10
+
+  // Nor does it get off with a light repair before the weather has cured it enough for one.
+  spec light_from = diary.job.estimates.light_repair_from
+  spec may_be_light =
+    light_from < 100 and collected(diary, worked, day) >= light_from * diary.job.curing_days()
   spec is_lost = now.stage == :frosted(diary.job.days_a_repair())
+    or (may_be_light and now.stage == :frosted(diary.job.days_a_light_repair()))
   claim is_lost or (now.stage.cure() is some(cure) and cure <= collected(diary, worked, day))
   claim if is_frost and now.covers is none { now.is_damaged or is_lost }
 

@@ -42,6 +42,9 @@ pub fn in_estimates(now: Estimates, before: Estimates, after: Estimates) -> Esti
     work_week: setting(now.work_week, before.work_week, after.work_week),
     laying_pace: setting(now.laying_pace, before.laying_pace, after.laying_pace),
     repair_pace: setting(now.repair_pace, before.repair_pace, after.repair_pace),
+    light_repair_from: setting(
+      now.light_repair_from, before.light_repair_from, after.light_repair_from,
+    ),
     wage: setting(now.wage, before.wage, after.wage),
     cover_price: setting(now.cover_price, before.cover_price, after.cover_price),
     nhl5_price: setting(now.nhl5_price, before.nhl5_price, after.nhl5_price),
