@@ -24,6 +24,7 @@ const own_settings = Scenario {
     work_week: 6,
     laying_pace: 5,
     repair_pace: 4,
+    light_repair_from: 80,
     wage: 200,
     cover_price: 2,
     nhl5_price: 9,

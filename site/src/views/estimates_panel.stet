@@ -1,7 +1,7 @@
 // The model's rules in words, each beside the estimates that it runs on.
 import ../desk
 import ../model/curing
-import ../model/estimates { Estimates }
+import ../model/estimates { Estimates, never_light }
 import ../model/plan { Mortar, course_height_cm }
 import ../model/weather { Weather }
 import ../words
@@ -216,5 +216,24 @@ view Labor() {
       reading="{@current.coldest_work} °C mean"
       on.turn={set(it => it.coldest_work = value)}
     />
+    <LightRepair/>
   </Rule>
+}
+
+view LightRepair() {
+  from = @current.light_repair_from
+
+  <Dial
+    label="A light repair from"
+    number={from}
+    least={50}
+    most={100}
+    reading={if from == never_light { "Never" } else { "{from}% cured" }}
+    on.turn={set(it => it.light_repair_from = value)}
+  />
+  <p class="hint">
+    "A course that's at least this cured when it's frosted only has its face raked back. That takes "
+    "half a whole repair's days, rounded down but at least one, and the same mortar. If either kind "
+    "is frosted part-way, the course needs a whole repair."
+  </p>
 }

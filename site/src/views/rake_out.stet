@@ -12,7 +12,16 @@ import ../words
 // A longer list scrolls, in a box that cuts the next row in half.
 const rows_in_sight = 9
 
-data Repair { side: Side, course: Int, night: Day, low: Int, cured: Int, days: Int, cost: Int }
+data Repair {
+  side: Side,
+  course: Int,
+  night: Day,
+  low: Int,
+  cured: Int,
+  days: Int,
+  is_light: Bool,
+  cost: Int,
+}
 
 pub Repair is fields.Fields
 
@@ -24,6 +33,7 @@ fn repairs(side: Side, diary: Diary) -> List<Repair> {
     low: diary.year[frosting.day].low,
     cured: diary.job.percent_cured(frosting.cure),
     days: frosting.days_lost,
+    is_light: frosting.is_light,
     cost: bill.rework_cost(frosting.days_lost, 1, diary.job),
   })
 }
@@ -82,6 +92,7 @@ pub view RakeOutList() {
           </button>
           "low" => "{words.degrees(row.low)}"
           "cured" => "{row.cured}%"
+          "days" => if row.is_light { "{row.days} light" } else { "{row.days}" }
           "cost" => "{words.pounds(row.cost)}"
           else => "{@table.cell_text(row, field)}"
         }

@@ -1,0 +1,154 @@
+// The owner's cases for light repairs, as the page shows them.
+import test_tabs { BrowserTab, css, open_tab }
+import ./reading { await_odds, figures, offers }
+
+with test_tabs
+
+const dial = "A light repair from"
+
+fn open_at(percent: Int) -> BrowserTab {
+  tab = open_tab("/")
+  tab.type(dial, "{percent}")
+  tab
+}
+
+// One column of a plan's rows in the rake-out list, counted from 1.
+fn column(tab: BrowserTab, side: Str, number: Int) -> List<Text> {
+  tab.texts(css(".rake-out tr:has(.plan-{side}) td:nth-child({number})"))
+}
+
+// Each repair's days and cost.
+fn repairs(tab: BrowserTab, side: Str) -> List<Text> {
+  (days, costs) = (column(tab, side, 6), column(tab, side, 7))
+  List.filled_by(days.size, i => "{days[i]}, {costs[i]}")
+}
+
+// A card's working days, cost and last day.
+fn totals(tab: BrowserTab, side: Str) -> List<Text> {
+  shown = figures(tab, side)
+  [shown[2], shown[4], shown[6]]
+}
+
+test "the dial runs from 50% to Never in whole steps, and opens at Never, also for an older save" {
+  tab = open_tab("/")
+  expect ["min", "max", "step"].map(name => tab.attribute(dial, name) else "") == ["50", "100", "1"]
+  expect tab.attribute(dial, "aria-valuetext") == "Never"
+  tab.store(:local, "scenario", `{"estimates":{"repair_pace":2,"wage":300},"risk":9}`)
+  tab.reload()
+  expect tab.value("A mason costs") == "300" and tab.attribute(dial, "aria-valuetext") == "Never"
+  expect repairs(tab, "a") == List.filled(7, "3, £1,848")
+  tab.click("{dial}: step down")
+  expect tab.attribute(dial, "aria-valuetext") == "99% cured"
+}
+
+test "at 75%, plan A's three hardest courses are light, in the list, card, table and chart" {
+  tab = open_at(75)
+  expect column(tab, "a", 2) == ["4", "5", "6", "7", "8", "9", "10"]
+  expect column(tab, "a", 3) == List.filled(7, "4 Nov")
+  expect column(tab, "a", 5)[..3] == ["96%", "86%", "82%"]
+  expect repairs(tab, "a")
+    == List<Text>.filled(3, "1 light, £528") + List<Text>.filled(4, "2, £1,008")
+  expect figures(tab, "a")[..7]
+    == ["14 Sep", "12 days too late", "29", "11 of rework", "£15,564", "£5,616 of rework", "15 May"]
+  expect tab.texts(css(".seasons tbody tr:nth-child(3) td"))[3..]
+    == ["14 Sep", "7", "29", "£15,564"]
+  for (day, cost) in [(94, "£9,246"), (95, "£14,868")] {
+    tab.type("Calendar", "{day}")
+    expect tab.texts(css(".costs b.plan-a")) == ["A: {cost}"]
+  }
+}
+
+test "a course is light up to just its own percentage, and the dial is saved, restored and undone" {
+  set_time_limit(120s)
+  tab = open_at(82)
+  expect totals(tab, "a") == ["29", "£15,564", "15 May"] and column(tab, "a", 6)[2] == "1 light"
+  tab.type(dial, "83")
+  expect totals(tab, "a") == ["30", "£16,044", "16 May"] and column(tab, "a", 6)[2] == "2"
+  tab.type(dial, "50")
+  tab.reload()
+  expect totals(tab, "a") == ["25", "£13,644", "9 May"]
+  expect column(tab, "a", 6) == List.filled(7, "1 light")
+  tab.click("Restore the estimates")
+  expect tab.attribute(dial, "aria-valuetext") == "Never"
+  expect totals(tab, "a")[..2] == ["32", "£17,004"]
+  tab.click("Undo")
+  expect tab.attribute(dial, "aria-valuetext") == "50% cured"
+  expect totals(tab, "a") == ["25", "£13,644", "9 May"]
+}
+
+test "plan B's repairs go by the same dial" {
+  tab = open_at(75)
+  tab.click("Harsh")
+  expect column(tab, "b", 2) == ["4", "5", "6", "7", "8"]
+  expect column(tab, "b", 3) == List.filled(5, "30 Oct")
+  expect column(tab, "b", 5)[..3] == ["89%", "78%", "75%"]
+  expect repairs(tab, "b")
+    == List<Text>.filled(3, "1 light, £540") + List<Text>.filled(2, "2, £1,020")
+  expect totals(tab, "b") == ["25", "£15,264", "11 May"]
+}
+
+test "half of three days is one" {
+  tab = open_at(75)
+  tab.type("Length", "14")
+  expect column(tab, "a", 2) == List.filled_by(9, i => "{i + 3}")
+  expect repairs(tab, "a")
+    == List<Text>.filled(3, "1 light, £536") + List<Text>.filled(6, "3, £1,496")
+  expect totals(tab, "a") == ["42", "£21,852", "29 May"]
+}
+
+test "half of one day is still one, since rework always appears in the days" {
+  tab = open_at(75)
+  tab.type("A mason repoints", "6")
+  expect repairs(tab, "a")
+    == List<Text>.filled(3, "1 light, £528") + List<Text>.filled(4, "1, £528")
+  expect figures(tab, "a")[2..4] == ["25", "7 of rework"]
+}
+
+// The percentage cured, days and cost that are listed for that course of plan A on that night.
+fn frosted_on(tab: BrowserTab, night: Str, course: Str) -> List<Text> {
+  rows = tab.texts(css(".rake-out tr:has(.plan-a) td")).chunks(7)
+  rows.filter(row => row[1] == course and row[2] == night).map(row => row[4..].join(", "))
+}
+
+test "a light repair that's frosted part-way starts over as a whole one" {
+  tab = open_at(75)
+  tab.type("Crew", "1")
+  tab.click("Leave repairs until 1 May")
+  expect frosted_on(tab, "4 Nov", "2") == ["96%, 2 light, £528"]
+  tab.type("Calendar", "120")
+  expect tab.has_text(css(".plan-a .tonight"), "29 Nov: raking out and repointing")
+  expect frosted_on(tab, "30 Nov", "2") == ["0%, 3, £768"]
+  expect tab.has_text(css(".rake-out .counts"), "Plan A has 17 repairs")
+  expect totals(tab, "a") == ["88", "£23,304", "16 May"]
+}
+
+test "a repair that's frosted part-way is never light, however cured" {
+  set_time_limit(120s)
+  tab = open_at(75)
+  tab.click("Leave repairs until 1 May")
+  for (name, number) in [
+    ("Crew", 1), ("Height", 2), ("Frost covers", 0), ("NHL 3.5 needs", 2), ("Working week", 1),
+  ] {
+    tab.type(name, "{number}")
+  }
+
+  for percent in [75, 100] {
+    tab.type(dial, "{percent}")
+    expect frosted_on(tab, "20 Mar", "2") == ["76%, 1, £288"]
+    expect totals(tab, "a")[..2] == ["15", "£3,936"]
+  }
+}
+
+test "the odds and the suggestions have the new days and costs, and the same years and deadlines" {
+  set_time_limit(120s)
+  tab = open_tab("/")
+  await_odds(tab)
+  tab.type(dial, "75")
+  expect offers(tab, "a")[0] == "Start on 25 Aug | 5 frosted, 55 good | £9,372 | £5,428 less"
+  expect tab.texts(css(".plan-a .summary dd"))[..5]
+    == ["£14,800", "28.0", "£22,314", "in harsh run 16", "25 Aug"]
+  expect tab.texts(css(".plan-b .summary dd"))[..5]
+    == ["£12,633", "22.9", "£19,608", "in harsh run 5", "7 Sep"]
+  expect tab.has_text(css(".decision.plan-a .reasons"), ": 41 frosted")
+  expect tab.has_text(css(".decision.plan-b .reasons"), ": 27 frosted")
+}
