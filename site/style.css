@@ -90,8 +90,8 @@ main { display: grid; grid-template-columns: minmax(0, 1fr); gap: 0.75rem; align
 .report { display: grid; grid-template-columns: minmax(0, 1fr); gap: 0.7rem; align-content: start }
 .report h2 small { margin-left: 0.4rem }
 
-/* Tables fit their panels, by closing up and wrapping their headings. On a phone there's no room. */
-@media (width > 700px) {
+/* Tables fit their panels, by closing up and wrapping their headings. On a phone they're cards. */
+@media print, (width > 768px) {
   .report table { table-layout: auto; min-width: 0 }
   .report :is(th, td) { min-width: 0; padding-inline: 0.45rem }
   .report th button { height: auto; white-space: normal; text-align: inherit }

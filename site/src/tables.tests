@@ -1,6 +1,8 @@
-// Both tables keep all their columns in sight, from 1,000 px up.
-import test_tabs { BrowserTab, css }
-import ./model/comparison { Scenario }
+// Both tables keep all their columns in sight, from 1,000 px up, and the rake-out list does on a
+// phone too.
+import test_tabs { BrowserTab, becomes_true, css }
+import ./model/calendar
+import ./model/comparison { Comparison, Scenario }
 import ./model/estimates { Estimates }
 import ./model/plan { Plan }
 import ./model/weather { Climate }
@@ -48,4 +50,32 @@ test "so is all of every column at any greater width, with short figures or the 
     tab.resize(width, 800)
     expect_columns_in_sight(tab)
   }
+}
+
+const list = ".rake-out div:has(> table)"
+
+test "on a phone or a tablet, all of each repair is in sight without scrolling sideways" {
+  set_time_limit(180s)
+  var scenario = each(Scenario {}, dearest)
+  scenario.estimates.light_repair_from = 50
+  tab = open_with(scenario)
+  for width in [360, 390, 768, 769] {
+    tab.resize(width, 800)
+    frame = tab.bounding_box(css(".rake-out"))
+    cells = tab.bounding_boxes(css(".rake-out tr:has(.plan-tag) td"))
+    expect cells.size >= 7 * 4 and cells.size % 7 == 0
+    expect cells.all(it => it.x >= frame.x and it.x + it.width <= frame.x + frame.width)
+    expect not tab.overflows_horizontally(css("html, {list}, .rake-out td"))
+  }
+}
+
+test "the last repair of a very long list can be reached on a phone" {
+  set_time_limit(120s)
+  tab = open_with(dearest)
+  tab.resize(390, 800)
+  last = Comparison(dearest).of(:b).diary.frostings().last() else panic("nothing is frosted")
+  tab.scroll_by(css(list), 0.0, 100_000.0)
+  expect becomes_true(1s, () => tab.is_visible("That's the end of the list."))
+  cells = tab.texts(css(".rake-out tr:has(.plan-tag) td"))
+  expect cells[cells.size - 7..][..3] == ["Plan B", "{last.course + 1}", calendar.label(last.day)]
 }

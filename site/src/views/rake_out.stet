@@ -80,7 +80,6 @@ pub view RakeOutList() {
       table={@table}
       label="Frosted courses"
       empty="Neither plan loses a course in this weather. Try a harsher season, or a cold snap."
-      cards={false}
       style.max-height={if @rows.size > rows_in_sight { "27rem" } else { "none" }}
       on.scroll={@rows_reached = if event.distance_to_bottom < 2.0 { @rows.size } else { 0 }}
     >
