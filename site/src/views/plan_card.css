@@ -3,11 +3,15 @@
 header { display: flex; flex-wrap: wrap; align-items: baseline; gap: 0.1rem 0.6rem }
 .verdict { margin: 0 auto 0 0; font-size: 1.05rem; font-weight: 600 }
 
+/* The year heads the figures, and stays with them. */
+.plan-card .year { margin: auto 0 -0.3rem }
+.year b { font-weight: 600; color: var(--foreground) }
+
 .figures {
   display: grid;
   grid-template-columns: repeat(4, auto);
   gap: 0.5rem;
-  margin: auto 0 0;
+  margin: 0;
   font-size: 0.75rem;
   color: var(--muted-foreground);
 }
@@ -17,7 +21,8 @@ header { display: flex; flex-wrap: wrap; align-items: baseline; gap: 0.1rem 0.6r
 
 /* This line wraps within its column, and leaves the two cards' figures level. */
 .earlier { contain: inline-size; color: var(--doubtful) }
-:global(#walls:has(.earlier)) .figures { margin: 0 0 auto }
+:global(#walls:has(.earlier)) .year { margin-top: 0 }
+:global(#walls:has(.earlier)) .figures { margin-bottom: auto }
 
 .site {
   margin: 0 -1rem -0.85rem;

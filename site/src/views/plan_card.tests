@@ -59,3 +59,12 @@ test "having no safe start isn't in the plan's color, on its card or in the scor
     }
   }
 }
+
+test "both cards name the year that they're for" {
+  tab = open_tab("/")
+  expect tab.texts(css(".plan-card .year")) == List.filled(2, "In ordinary run 1:")
+  tab.click("Harsh")
+  expect tab.texts(css(".plan-card .year")) == List.filled(2, "In harsh run 1:")
+  tab.type("Run of weather", "20")
+  expect tab.texts(css(".plan-card .year")) == List.filled(2, "In harsh run 20:")
+}
