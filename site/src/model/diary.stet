@@ -207,7 +207,7 @@ pub fn Entry.next(self, day: Day, weather: Weather, job: Job) -> Entry {
   Entry { work, courses, tally }
 }
 
-fn Entry.stages_next_day(self, weather: Weather, job: Job) -> List<Stage> {
+pub fn Entry.stages_next_day(self, weather: Weather, job: Job) -> List<Stage> {
   claim every i, course in @courses { result[i].needs_repair() == course.needs_raking() }
 
   gained = curing.gain(weather, job.estimates)
@@ -250,7 +250,8 @@ pub spec fn entry_before(entries: [Entry], day: Int, job: Job) -> Entry {
 
 spec fn are_consecutive(entries: [Entry], job: Job, year: Year) -> Bool {
   every day in job.plan.start..entries.size {
-    entries[day] == entry_before(entries, day, job).next(day, year[day], job)
+    before = entry_before(entries, day, job)
+    before.next(day, year[day], job) returns _ and entries[day] == before.next(day, year[day], job)
   }
 }
 

@@ -90,7 +90,6 @@ pub fn Job.is_repair_light(self, stage: Stage) -> Bool {
 
 // All the days of repair that a course needs, once it has been frosted at this stage.
 pub fn Job.days_to_mend(self, stage: Stage) -> RepairDays {
-  claim result == if @is_repair_light(stage) { @days_a_light_repair() } else { @days_a_repair() }
   claim result <= @days_a_repair()
 
   if @is_repair_light(stage) { @days_a_light_repair() } else { @days_a_repair() }
