@@ -55,13 +55,6 @@ spec fn differ_only_in_the_dial(one: Job, other: Job) -> Bool {
       == Estimates { ..one.estimates, light_repair_from: other.estimates.light_repair_from }
 }
 
-// The dial is only consulted for a damaged course.
-proof fn a_sound_night_adds_no_days(courses: [Course], job: Job) {
-  require courses.count(course => course.is_damaged) == 0
-
-  claim days_lost_on(courses, job) == 0 and every course in courses { not course.is_damaged }
-}
-
 proof fn a_sound_day_is_the_same(before: Entry, day: Day, weather: Weather, one: Job, other: Job) {
   require differ_only_in_the_dial(one, other)
   require before.fits(one) and before.tally.is_within(day)
@@ -88,14 +81,9 @@ proof fn the_same_until_a_frost(one: Diary, other: Diary, day: Day) {
   spec before = entry_before(one.entries, day, one.job)
   if day >= one.job.plan.start and before.tally.frostings == 0 {
     prove before == entry_before(other.entries, day, other.job)
-    prove a == before.next(day, one.year[day], one.job)
     prove b == before.next(day, one.year[day], other.job)
     a_sound_day_is_the_same(before, day, one.year[day], one.job, other.job)
     prove a.tally.frostings == a.damaged_count() and b.tally.frostings == a.damaged_count()
-    if a.tally.frostings == 0 {
-      a_sound_night_adds_no_days(a.courses, one.job)
-      a_sound_night_adds_no_days(b.courses, other.job)
-    }
   }
 }
 
@@ -175,7 +163,6 @@ pub proof fn the_dial_moves_no_deadline(one: Forecast, other: Forecast, risk: Ri
 
   spec (a, b, years) = (one.prospect.job, other.prospect.job, one.prospect.years())
   prove other.prospect.years() == years
-  prove starting_on(a, a.plan.start) == a and starting_on(b, a.plan.start) == b
   the_kinds_are_the_same(a, b, years)
   prove every start in 0..new_year { one.bad_by_start[start] == other.bad_by_start[start] } by {
     the_kinds_are_the_same(starting_on(a, start), starting_on(b, start), years)
