@@ -256,7 +256,7 @@ spec fn are_consecutive(entries: [Entry], job: Job, year: Year) -> Bool {
 }
 
 // Neither work nor damage is ever taken off the tally, and a settled wall takes no more.
-spec fn Entry.leads_to(self, later: Entry, job: Job) -> Bool {
+pub spec fn Entry.leads_to(self, later: Entry, job: Job) -> Bool {
   if later.tally.laying_days < @tally.laying_days or later.tally.repair_days < @tally.repair_days {
     return false
   }

@@ -101,6 +101,12 @@ pub fn ending(job: Job, year: Year) -> Ending {
     }
 
     entry = entry.next(day, year[day], job)
+
+    // The year's last entry follows from this one, which is why it's safe to stop early.
+    prove if Diary(job, year) returns whole {
+      entry == whole.entries[day] and entry.leads_to(whole.entries[last_day], job)
+    }
+
     if entry.tally.frostings > 0 { return :frosted }
     if day < new_year and entry.tally.laying_days >= job.days_to_lay() { is_up_in_time = true }
     if entry.is_settled(job) { return :spared(is_up_in_time, true) }

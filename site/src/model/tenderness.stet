@@ -43,7 +43,15 @@ pub proof fn young_mortar_is_never_safe(diary: Diary, course: Int, worked: Day, 
   claim is_lost or (now.stage.cure() is some(cure) and cure <= collected(diary, worked, day))
   claim if is_frost and now.covers is none { now.is_damaged or is_lost }
 
-  if day > worked { young_mortar_is_never_safe(diary, course, worked, day - 1) }
+  if day > worked {
+    young_mortar_is_never_safe(diary, course, worked, day - 1)
+
+    // What the weather has given only grows, so a light repair stays earned.
+    prove collected(diary, worked, day)
+      == collected(diary, worked, day - 1) + curing.gain(diary.year[day], diary.job.estimates)
+    prove diary.entries[day].follows_curing_rule(diary.entries[day - 1], diary.year[day], diary.job)
+      or day <= diary.job.plan.start
+  }
 }
 
 // Nor is she told to rake out sound work. Mortar that's left in peace until it has had its curing
