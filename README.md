@@ -35,6 +35,8 @@ A course that's frosted part-way through either kind of repair then needs a whol
 - A light repair never takes longer, or costs more, than a whole one.
 - This dial never changes a last safe start, a deadline, or the kind of any of the sixty years.
 
+A plan as a whole can still cost more with light repairs, since finishing one sooner can put new pointing in the way of another frost.
+
 ## The odds and the advice
 
 **The sixty years** are the 20 runs in each of the three seasons, all with her cold snaps and estimates. They're made up, and count equally. A plan's year is the first of these that fits: *frosted* if it loses a course, *not hard* if it isn't all laid and hard by 30 July, *late* if it isn't up by 31 December, and otherwise *good*. The first three are bad years.
@@ -73,7 +75,7 @@ The owner has accepted these choices:
 2. Drag across the calendar or the charts, or press Play. Mortar glows while it's tender, and turns pink if it's frosted.
 3. Press a week's snowflake to drop a cold snap on it.
 4. Under **The odds**, set the bad years that you can stand, and read each plan's price, deadline and advice. Press a mark to put its year on show. By keyboard, Tab reaches a plan's marks, the arrows move among them, and Enter or Space presses one.
-5. Read on for each plan's last safe start in each season, and the courses to rake out. That list says how many repairs each plan has, counting a course each time that it's lost, and when more rows follow. From 1,000 px up, both tables show all their columns, and on a phone all of a repair shows without scrolling sideways.
+5. Read on for each plan's last safe start in each season, and the courses to rake out. That list says how many repairs each plan has, counting a course each time that it's lost, and when more rows follow. From 1,000 px up, both tables show all their columns, and on a phone each repair is a card that needs no sideways scrolling.
 6. Put your own numbers in under **Rules and estimates**. The browser keeps your settings.
 
 ## The rules that it keeps
@@ -85,7 +87,10 @@ These are proved of the model, for any plan, estimates and weather. Working out 
 | A course is damaged exactly when frost finds it tender and uncovered. | That holds on every night. Nothing else leaves a course frosted, and it can only stop being so on a day of repairs. The list to rake out has each damaged course with its night, and no other. | night, diary |
 | A course hardens by collecting warm, damp days. | New stone on a sound course is tender and has collected nothing, and so is each day's repointing, even part-way through a repair. Unless frost takes it, it stays tender until it has collected its own mortar's days, and is then hard. A day's worth rises in a straight line between the two curing temperatures, and a dry day gets its share of that. | curing, job, diary, tenderness |
 | One cover never protects two places at once. | No two courses share a cover, a covered course has just enough to reach its whole length, and no more are used than are in stock. They only go on tender courses on cold nights, highest first, and no course is lost while enough spare ones for it lie unused. She pays for exactly the covers that lay on the wall each night. | night, diary, bill |
-| Rework always appears in both the days and the cost. | Each time a course is damaged, even again, it's left needing one whole repair. The days that this adds are billed with their wages and a course's mortar, and there's always at least one. That holds of the total, and of the running bill from that night on. A sound wall pays for none. Each day of rework has been worked, or is still waiting on the wall, and none is left after the day that the crew is said to be off site. | bill, job, diary |
+| Rework always appears in both the days and the cost. | Each time a course is damaged, even again, it's left needing one repair, light or whole. The days that this adds are billed with their wages and a course's mortar, and there's always at least one. That holds of the total, and of the running bill from that night on. A sound wall pays for none. Each day of rework has been worked, or is still waiting on the wall, and none is left after the day that the crew is said to be off site. | bill, job, diary |
+| A repair is light exactly when the course was cured enough, and wasn't part-way through another. | Each frost adds just the days that are given under "Light repairs", and the list to rake out marks the light ones. No course gets one before the weather has cured it that far. At "Never" none is light, and each frost adds a whole repair's days, less any that were still to do. | job, diary, tenderness, light_repair |
+| A light repair never takes longer, or costs more, than a whole one. | That holds of each repair. It doesn't of a plan's total, as "Light repairs" explains. | light_repair |
+| The dial for light repairs changes no last safe start, deadline or kind of year. | Wherever it's set, each starting day has the same outcome and the same number of bad years, and each of the sixty is of the same kind. The proof takes it that playing a year doesn't run out of memory. | light_repair |
 | Compared plans face identical weather. | Both plans are played through one year, which depends only on the weather's settings. Their bills and their starting days come from that same year. Both face the same sixty years too, and so does each suggested change. In all three seasons, every cold snap chills its own week by the chosen depth, and changes nothing else. | comparison, weather, prospect, advice |
 | Each plan has its last safe start. | Each starting day up to 31 December has the outcome that a whole year begun on that day would have, and the last safe start is the latest safe one. A plan that's called safe loses no course, and is up by 31 December. | starts, comparison |
 | A wall isn't cleared too soon. | A wall is in the clear exactly when it has lost no course, and every meter of every course is laid and hard at the year's end. | advice, diary |
@@ -100,9 +105,10 @@ It's also proved on which days the crew lays or repairs, how many days the wall 
 
 **Where the proofs stop.** They end at the values that the model hands to the page. They say that the estimates are followed, and not that they're good ones. These are only tested:
 
-- In the model: the made-up weather before any snap, the calendar's dates, the mortars' opening prices, which frosted course is repaired first, the reason given for a day without work, and the order of the rake-out list. plain.tests plays generated jobs through a second, plain model, and compares every day. plain_odds.tests works out 24 plans' odds and advice from that model.
+- In the model: the made-up weather before any snap, the calendar's dates, the mortars' opening prices, which frosted course is repaired first, the reason given for a day without work, and the order of the rake-out list. plain.tests plays generated jobs through a second, plain model, and compares every day. plain_odds.tests works out 32 plans' odds and advice from that model, 8 of them with light repairs.
+- That the figures at "Never" are those from before there were light repairs. The earlier tests still expect them.
 - That Undo keeps the settings that were changed since. It's only proved to restore a plan or the estimates exactly when none were.
-- Everything that's drawn, worded or saved, and that each control and view is joined to the right plan and season. That includes the words "at least" before each floor, that the answer is given her current risk, its color, and that outdated odds say so and outdated suggestions can't be taken. Page tests read the figures, lists and drawings back, and one follows a wall that was worked out by hand. hard_year.tests does so with the largest wall and stock, five snaps, and courses that are lost again and again.
+- Everything that's drawn, worded or saved, and that each control and view is joined to the right plan and season. That includes the words "at least" before each floor, that the answer is given her current risk, its color, and that outdated odds say so and outdated suggestions can't be taken. Page tests read the figures, lists and drawings back, and one follows a wall that was worked out by hand. hard_year.tests does so with the largest wall and stock, five snaps, and courses that are lost again and again. light_repairs.tests has the owner's cases for light repairs.
 
 **Only tried by hand:** the page's speed, and its real workers, which page tests simulate. With two of the largest walls, dials respond as they did without the odds, which follow with the advice in about 3 seconds. If no worker can be loaded, the page pauses to do the work itself.
 
@@ -114,7 +120,7 @@ It's also proved on which days the crew lays or repairs, how many days the wall 
 - **The year** is 52 weeks from 1 August, and spring work begins on 1 May. A working week counts from the plan's start. Work that's left at the year's end is still in the days and the cost. A wall that isn't all hard by then has "no damage yet", since the next autumn isn't played.
 - **A course** is tender from its first stone, and is as tender as its newest mortar.
 - **A cover** protects one stretch of one course from any frost, and doesn't speed its curing. Covers go to the highest tender courses first, on days off too. They cost money for each night in use, and nothing to own.
-- **Repairs** begin once the wall is up, and wait for 1 May unless the plan says otherwise. A course is tender from its first day of repointing, and can be frosted again. If that's part-way through, the repair starts over, so she loses the days that it has had and a whole course's mortar.
+- **Repairs** begin once the wall is up, and wait for 1 May unless the plan says otherwise. A course is tender from its first day of repointing, and can be frosted again. If that's part-way through, the repair starts over as a whole one, so she loses the days that it has had and a whole course's mortar.
 - **Undo** puts back what its own change replaced, and keeps any setting that has been changed since, in any tab.
 - **The walls** are drawn taller than life, but to the same scale as each other.
 
