@@ -82,23 +82,25 @@ The owner has accepted these choices:
 
 These are proved of the model, for any plan, estimates and weather. Working out the comparison, the bills, the odds and the suggested changes is also proved never to panic.
 
+**The rules on frost, curing, covers and light repairs share one gap.** If a part-built course is frosted, the stone that's laid on it afterwards doesn't count as tender. It gets no covers, and a later frost adds nothing, so a light repair stays light even if that frost finds fresh mortar. REVIEWS.md has a case.
+
 | Rule | What's proved | Where, in site/src/model |
 |-|-|-|
 | A course is damaged exactly when frost finds it tender and uncovered. | That holds on every night. Nothing else leaves a course frosted, and it can only stop being so on a day of repairs. The list to rake out has each damaged course with its night, and no other. | night, diary |
 | A course hardens by collecting warm, damp days. | New stone on a sound course is tender and has collected nothing, and so is each day's repointing, even part-way through a repair. Unless frost takes it, it stays tender until it has collected its own mortar's days, and is then hard. A day's worth rises in a straight line between the two curing temperatures, and a dry day gets its share of that. | curing, job, diary, tenderness |
 | One cover never protects two places at once. | No two courses share a cover, a covered course has just enough to reach its whole length, and no more are used than are in stock. They only go on tender courses on cold nights, highest first, and no course is lost while enough spare ones for it lie unused. She pays for exactly the covers that lay on the wall each night. | night, diary, bill |
-| Rework always appears in both the days and the cost. | Each time a course is damaged, even again, it's left needing one repair, light or whole. The days that this adds are billed with their wages and a course's mortar, and there's always at least one. That holds of the total, and of the running bill from that night on. A sound wall pays for none. Each day of rework has been worked, or is still waiting on the wall, and none is left after the day that the crew is said to be off site. | bill, job, diary |
-| A repair is light exactly when the course was cured enough, and wasn't part-way through another. | Each frost adds just the days that are given under "Light repairs", and the list to rake out marks the light ones. No course gets one before the weather has cured it that far. At "Never" none is light, and each frost adds a whole repair's days, less any that were still to do. | job, diary, tenderness, light_repair |
-| A light repair never takes longer, or costs more, than a whole one. | That holds of each repair. It doesn't of a plan's total, as "Light repairs" explains. | light_repair |
+| Rework always appears in both the days and the cost. | Each time a course is damaged, it's left needing one repair, light or whole. That adds at least one day. Those days' wages and a course's mortar go into the total, and into the running bill from that night on. A sound wall pays for none. Each day of rework has been worked, or is still waiting on the wall, and none is left after the day that the crew is said to be off site. | bill, job, diary |
+| A repair is light exactly when the course was cured enough, and wasn't part-way through another. | Each frost adds just the days that are given under "Light repairs", and the list to rake out marks the light ones. Only the weather's curing can bring a course up to the dial's percentage. At "Never" none is light, and each frost adds a whole repair's days, less any that were still to do. | job, diary, tenderness, light_repair |
+| A light repair never takes longer, or costs more, than a whole one. | That holds of each single repair. A plan's total can still rise, as "Light repairs" explains. | light_repair |
 | The dial for light repairs changes no last safe start, deadline or kind of year. | Wherever it's set, each starting day has the same outcome and the same number of bad years, and each of the sixty is of the same kind. The proof takes it that playing a year doesn't run out of memory. | light_repair |
 | Compared plans face identical weather. | Both plans are played through one year, which depends only on the weather's settings. Their bills and their starting days come from that same year. Both face the same sixty years too, and so does each suggested change. In all three seasons, every cold snap chills its own week by the chosen depth, and changes nothing else. | comparison, weather, prospect, advice |
-| Each plan has its last safe start. | Each starting day up to 31 December has the outcome that a whole year begun on that day would have, and the last safe start is the latest safe one. A plan that's called safe loses no course, and is up by 31 December. | starts, comparison |
+| Each plan has its last safe start. | Each starting day up to 31 December has the outcome that a whole year begun on that day would have, and the last safe start is the latest safe one. A plan that's called safe loses no course, and is up by 31 December. It may still be tender on 30 July. | starts, comparison |
 | A wall isn't cleared too soon. | A wall is in the clear exactly when it has lost no course, and every meter of every course is laid and hard at the year's end. | advice, diary |
-| A cost is final exactly when the whole wall is laid and hard by 30 July. | That holds even if the laid part of an unfinished course has hardened. A final cost has all been run up by then, and leaves nothing to lay or rake out. Two costs have a difference exactly when both are final. | bill, diary |
+| A cost is final exactly when the whole wall is laid and hard by 30 July. | A half-laid course doesn't count, even if it has hardened. A final cost has all been run up by then, and leaves nothing to lay or rake out. A saving is worked out exactly when both of the costs are final. | bill, diary |
 | Each of the sixty years agrees with the cards. | Each season and run is counted once. Its kind is the first that fits, and its kind, days and cost are those of the plan with that year on show. Which year is on show changes nothing that the odds are worked out from. | prospect, trial, comparison |
-| The odds add up. | The four counts make sixty. The averages are rounded with halves up, no year costs more than the highest, and none before it costs as much. Both costs are final exactly when all sixty are. | odds |
+| The odds add up. | The good and the bad years are counted rightly, and make sixty. The averages are rounded with halves up. No year costs more than the one that's named as highest, and a tie goes to the first. The average and the highest cost are final exactly when all sixty costs are. | odds |
 | The deadline can be trusted. | Each starting day up to 31 December has the bad years that the plan would have if moved there. The deadline is within her risk, and no later day is. Unless earlier days are counted, every one is within it too. | forecast |
-| "Take it on" appears exactly when the bad years are within her risk. | That holds at any risk, and each other answer is given just when it's the first that fits. | advice |
+| "Take it on" appears exactly when the bad years are within her risk. | That holds at any risk. Each other answer is the first that fits the counts of frosted, not hard and late years. | advice |
 | Every suggestion but spring leads to "Take it on". | Each changes one setting, and the changed plan has just the odds that it promised. They come in order, and none is left out. No smaller increase in the stock or the crew would do, nor any mortar with a lower average, nor one that ties and is listed first. | advice |
 
 It's also proved on which days the crew lays or repairs, how many days the wall and a repair take, and that wages and the plan's own mortar are charged at the estimates' prices, for building and rework alike. So are the day of the first stone, and the number of unsafe days before the last safe start, or too risky ones before the deadline.
@@ -106,13 +108,14 @@ It's also proved on which days the crew lays or repairs, how many days the wall 
 **Where the proofs stop.** They end at the values that the model hands to the page. They say that the estimates are followed, and not that they're good ones. These are only tested:
 
 - In the model: the made-up weather before any snap, the calendar's dates, the mortars' opening prices, which frosted course is repaired first, the reason given for a day without work, and the order of the rake-out list. plain.tests plays generated jobs through a second, plain model, and compares every day. plain_odds.tests works out 32 plans' odds and advice from that model, 8 of them with light repairs.
+- How the bad years are split into the counts of frosted, not hard and late. Those counts choose among the four answers other than "Take it on".
 - That the figures at "Never" are those from before there were light repairs. The earlier tests still expect them.
-- That Undo keeps the settings that were changed since. It's only proved to restore a plan or the estimates exactly when none were.
-- Everything that's drawn, worded or saved, and that each control and view is joined to the right plan and season. That includes the words "at least" before each floor, that the answer is given her current risk, its color, and that outdated odds say so and outdated suggestions can't be taken. Page tests read the figures, lists and drawings back, and one follows a wall that was worked out by hand. hard_year.tests does so with the largest wall and stock, five snaps, and courses that are lost again and again. light_repairs.tests has the owner's cases for light repairs.
+- That Undo keeps the settings that were changed since. What's proved is that it restores a plan, or the estimates, if she has changed nothing in them since.
+- Everything that's drawn, worded or saved, and that each control and view is joined to the right plan and season. That includes a card's days "to spare" or "too late", the words "at least" before each floor, that the answer is given her current risk, its color, and that outdated odds say so and outdated suggestions can't be taken. Page tests read the figures, lists and drawings back, and one follows a wall that was worked out by hand. hard_year.tests does so with the largest wall and stock, five snaps, and courses that are lost again and again. light_repairs.tests has the owner's cases for light repairs.
 
 **Only tried by hand:** the page's speed, and its real workers, which page tests simulate. With two of the largest walls, dials respond as they did without the odds, which follow with the advice in about 3 seconds. If no worker can be loaded, the page pauses to do the work itself.
 
-**Checked as it runs:** that a number from a dial or from the browser's storage is within its range. That the views never panic is only tested.
+**Checked as it runs:** that a number from a dial or from the browser's storage is within its range. If a saved one isn't, the page opens with the opening settings. That the views never panic is only tested.
 
 ## Where the brief was silent
 
