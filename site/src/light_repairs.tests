@@ -139,6 +139,25 @@ test "a repair that's frosted part-way is never light, however cured" {
   }
 }
 
+test "a course that's frosted while it's part-built needs a whole repair, however cured" {
+  set_time_limit(120s)
+  tab = open_at(75)
+  for (name, setting) in [
+    ("Run of weather", "10"), ("No work below", "10"), ("Start date", "42"), ("Crew", "1"),
+    ("Frost covers", "0"), ("Mortar", "nhl5"),
+  ] {
+    tab.type(name, setting)
+  }
+
+  // Course 9 has 4 of its 12 m that night. More is laid on 12 Apr, and there's a frost on 21 Apr.
+  expect column(tab, "a", 2) == ["8", "9"]
+  expect frosted_on(tab, "15 Nov", "8") == ["91%, 2 light, £540"]
+  expect frosted_on(tab, "15 Nov", "9") == ["78%, 4, £1,020"]
+  expect totals(tab, "a") == ["42", "£10,920", "30 May"]
+  tab.type(dial, "100")
+  expect totals(tab, "a")[..2] == ["44", "£11,400"]
+}
+
 test "the odds and the suggestions have the new days and costs, and the same years and deadlines" {
   set_time_limit(120s)
   tab = open_tab("/")
