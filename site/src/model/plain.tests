@@ -115,7 +115,9 @@ fn Site.night(edit self, day: Int, weather: Weather) {
       @pounds += covers * @estimates.cover_price
     } else if weather.low <= @estimates.frost * 10 {
       is_part_way = @layers[i].to_repoint > 0
-      is_light = not is_part_way and cure * 100 / @full_cure() >= @estimates.light_repair_from
+      is_complete = @meters / @plan.length > i
+      is_cured_enough = cure * 100 / @full_cure() >= @estimates.light_repair_from
+      is_light = is_complete and is_cured_enough and not is_part_way
       to_repoint: Int = if is_light { @light_meters() } else { @plan.length }
       days_lost = @days_to_repoint(to_repoint) - @days_to_repoint(@layers[i].to_repoint)
       @layers[i] = Layer { to_repoint }
@@ -228,6 +230,21 @@ test "and one whose repairs are frosted part-way" (seed: u32) {
   estimates = Estimates {
     nhl35_days: 1 + dice.below(3),
     work_week: 1 + dice.below(2),
+    light_repair_from: 50 + dice.below(30),
+  }
+
+  climate = Climate { season: Season.all[dice.below(3)], pattern: 1 + dice.below(20) }
+  expect_agreement(Job { plan, estimates }, climate.year())
+}
+
+// With a day's work a week and quick mortar, a part-built course is often well cured too.
+test "and one whose courses are frosted before they're complete" (seed: u32) {
+  var dice = random.new(seed)
+  plan = Plan { length: 2 + dice.below(29), start: 40 + dice.below(60), crew: 1, stock: 0 }
+  estimates = Estimates {
+    nhl35_days: 1 + dice.below(3),
+    work_week: 1,
+    laying_pace: 1 + dice.below(12),
     light_repair_from: 50 + dice.below(30),
   }
 

@@ -74,3 +74,13 @@ pub proof fn cured_mortar_is_never_lost(diary: Diary, course: Int, worked: Day, 
 
   if day > worked { cured_mortar_is_never_lost(diary, course, worked, day - 1) }
 }
+
+// A light repair is priced for mortar that was nearly hard, so no stone is ever laid on its course
+// afterwards, where frost could find it fresh.
+pub proof fn no_stone_follows_a_light_repair(diary: Diary, frosting: Frosting, later: Day) {
+  require diary.records(frosting) and frosting.is_light
+  require frosting.day < later and diary.entries[later].work == :laying
+
+  spec before = entry_before(diary.entries, later, diary.job)
+  claim not crew.gets_stone(frosting.course, before.tally.laying_days, diary.job)
+}
