@@ -8,10 +8,6 @@ It's written in Stet, whose pages are experimental, and has only been tried in C
     stet prove --thorough && stet test --thorough --scripts    # the page tests need Chromium
     stet release        # writes the site to site/dist
 
-## An open question
-
-**Should a light repair ever take no days?** Where a whole repair takes one day, half of it rounded down is none. But rework must always appear in both the days and the cost, so that light repair takes one day too. It's still listed as "light", and saves nothing.
-
 ## What the owner has settled
 
 1. **The model stops on 30 July.** Unless every course is laid and hard by then, the job's cost is only a floor, and reads "at least £…" wherever that total is given. A suggested change shows no "less", "more" or "the same" when either its cost or the plan's is a floor.
@@ -27,12 +23,15 @@ The owner has also accepted all that's under "Where the brief was silent".
 
 **"A light repair from"** is one estimate for both plans, from 50% to 100% cured. At 100 it reads "Never", and it opens there, also for older saves.
 
-A course needs only a **light repair** if, on the night of its frost, it's at least that cured, as the rake-out list shows it. That takes half the days of a whole repair, rounded down, but at least one. She pays those days' wages and a course's mortar, and the list says "light" beside the days. It's otherwise like any repair: its course counts as frosted, it waits its turn, and the new pointing is tender.
+A course needs only a **light repair** if, on the night of its frost, it's complete and at least that cured, as the rake-out list shows it. That takes half the days of a whole repair, rounded down, but at least one. She pays those days' wages and a course's mortar, and the list says "light" beside the days, even when that saves nothing. It's otherwise like any repair: its course counts as frosted, it waits its turn, and the new pointing is tender.
+
+A **part-built course** needs a whole repair, however cured. That repair takes in whatever is laid on the course meanwhile, so such stone needs no covers, and a later frost adds nothing.
 
 A course that's frosted part-way through either kind of repair then needs a whole one, however cured. It adds a whole repair's days, less those that were still to do. Once a repair is finished, a later frost is judged afresh. These must always hold:
 
 - At "Never", every repair is a whole one, and every figure is as it was before there were light ones.
 - A light repair never takes longer, or costs more, than a whole one.
+- No stone is ever laid on a course that awaits a light repair.
 - This dial never changes a last safe start, a deadline, or the kind of any of the sixty years.
 
 A plan as a whole can still cost more with light repairs, since finishing one sooner can put new pointing in the way of another frost.
@@ -82,7 +81,7 @@ The owner has accepted these choices:
 
 These are proved of the model, for any plan, estimates and weather. Working out the comparison, the bills, the odds and the suggested changes is also proved never to panic.
 
-**The rules on frost, curing, covers and light repairs share one gap.** If a part-built course is frosted, the stone that's laid on it afterwards doesn't count as tender. It gets no covers, and a later frost adds nothing, so a light repair stays light even if that frost finds fresh mortar. REVIEWS.md has a case.
+In these rules, stone that's laid on a frosted course doesn't count as tender, since that course's whole repair takes it in.
 
 | Rule | What's proved | Where, in site/src/model |
 |-|-|-|
@@ -90,7 +89,8 @@ These are proved of the model, for any plan, estimates and weather. Working out 
 | A course hardens by collecting warm, damp days. | New stone on a sound course is tender and has collected nothing, and so is each day's repointing, even part-way through a repair. Unless frost takes it, it stays tender until it has collected its own mortar's days, and is then hard. A day's worth rises in a straight line between the two curing temperatures, and a dry day gets its share of that. | curing, job, diary, tenderness |
 | One cover never protects two places at once. | No two courses share a cover, a covered course has just enough to reach its whole length, and no more are used than are in stock. They only go on tender courses on cold nights, highest first, and no course is lost while enough spare ones for it lie unused. She pays for exactly the covers that lay on the wall each night. | night, diary, bill |
 | Rework always appears in both the days and the cost. | Each time a course is damaged, it's left needing one repair, light or whole. That adds at least one day. Those days' wages and a course's mortar go into the total, and into the running bill from that night on. A sound wall pays for none. Each day of rework has been worked, or is still waiting on the wall, and none is left after the day that the crew is said to be off site. | bill, job, diary |
-| A repair is light exactly when the course was cured enough, and wasn't part-way through another. | Each frost adds just the days that are given under "Light repairs", and the list to rake out marks the light ones. Only the weather's curing can bring a course up to the dial's percentage. At "Never" none is light, and each frost adds a whole repair's days, less any that were still to do. | job, diary, tenderness, light_repair |
+| A repair is light exactly when the course was complete and cured enough, and wasn't part-way through another. | Each frost adds just the days that are given under "Light repairs", and the list to rake out marks the light ones. Only the weather's curing can bring a course up to the dial's percentage. At "Never" none is light, and each frost adds a whole repair's days, less any that were still to do. | job, diary, tenderness, light_repair |
+| No stone is ever laid on a course that awaits a light repair. | Once the list to rake out has a light repair for a course, no later day of laying puts stone on it. | tenderness |
 | A light repair never takes longer, or costs more, than a whole one. | That holds of each single repair. A plan's total can still rise, as "Light repairs" explains. | light_repair |
 | The dial for light repairs changes no last safe start, deadline or kind of year. | Wherever it's set, each starting day has the same outcome and the same number of bad years, and each of the sixty is of the same kind. The proof takes it that playing a year doesn't run out of memory. | light_repair |
 | Compared plans face identical weather. | Both plans are played through one year, which depends only on the weather's settings. Their bills and their starting days come from that same year. Both face the same sixty years too, and so does each suggested change. In all three seasons, every cold snap chills its own week by the chosen depth, and changes nothing else. | comparison, weather, prospect, advice |

@@ -156,6 +156,7 @@ test "a course that's frosted while it's part-built needs a whole repair, howeve
   expect totals(tab, "a") == ["42", "£10,920", "30 May"]
   tab.type(dial, "100")
   expect totals(tab, "a")[..2] == ["44", "£11,400"]
+  expect tab.has_text(css("#estimates"), "A part-built course needs a whole repair, however cured.")
 }
 
 test "the odds and the suggestions have the new days and costs, and the same years and deadlines" {

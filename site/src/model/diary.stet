@@ -70,13 +70,14 @@ pub fn Entry.is_settled(self, job: Job) -> Bool {
 }
 
 // Whether this could be a day of that job, with stone on just the courses that the crew has
-// reached.
+// reached, and just those complete that it has passed.
 pub spec fn Entry.fits(self, job: Job) -> Bool {
   reached = @tally.laying_days * (job.plan.crew * job.estimates.laying_pace)
   @courses.size == job.plan.courses
     and 0 <= @tally.laying_days <= job.days_to_lay()
     and every i, course in @courses {
       (course.stage is :unlaid) == (reached <= i * job.plan.length)
+        and course.is_complete == (reached >= (i + 1) * job.plan.length)
         and (if course.is_damaged { course.stage.is_tender() })
         and (if course.stage.cure() is some(cure) { 0 <= cure < job.curing_days() * full_day })
         and has_repair_in_range(course.stage, job)
@@ -105,7 +106,7 @@ spec fn Entry.follows_curing_rule(self, before: Entry, weather: Weather, job: Jo
     if @has_fresh_mortar(i, before, job) {
       course.stage.cure() == 0 and (course.stage == :tender(0) or before.courses[i].needs_raking())
     } else if before.courses[i].is_damaged {
-      course.stage == :frosted(job.days_to_mend(before.courses[i].stage))
+      course.stage == :frosted(job.days_to_mend(before.courses[i]))
     } else {
       before.courses[i].stage.cures_to(course.stage, gained, job.curing_days())
     }
@@ -140,7 +141,7 @@ spec fn rework_waiting(courses: [Course], job: Job) -> Int {
 }
 
 spec fn days_waiting(course: Course, job: Job) -> Int {
-  if course.is_damaged { job.days_to_mend(course.stage) } else { course.stage.repair_days_left() }
+  if course.is_damaged { job.days_to_mend(course) } else { course.stage.repair_days_left() }
 }
 
 // Each course that a night damages adds at least a day to the work that's waiting.
@@ -198,7 +199,7 @@ pub fn Entry.next(self, day: Day, weather: Weather, job: Job) -> Entry {
     tally.repair_days += 1
   }
 
-  courses = night.pass_night(stages, weather.low, job)
+  courses = night.pass_night(stages, job.meters_laid(tally.laying_days), weather.low, job)
   proof damage_adds_rework(stages, courses, job)
   tally.frostings += courses.count(course => course.is_damaged)
   prove every course in courses { 0 <= course.days_lost(job) <= max_repair_days }
@@ -214,7 +215,7 @@ pub fn Entry.stages_next_day(self, weather: Weather, job: Job) -> List<Stage> {
   needed = job.curing_days()
   @courses.map(course => {
     if course.is_damaged {
-      Stage.frosted(job.days_to_mend(course.stage))
+      Stage.frosted(job.days_to_mend(course))
     } else {
       course.stage.cured(gained, needed)
     }
@@ -387,7 +388,7 @@ spec fn Diary.records(self, frosting: Frosting) -> Bool {
   course.is_damaged
     and course.stage.cure() == frosting.cure
     and course.days_lost(@job) == frosting.days_lost
-    and @job.is_repair_light(course.stage) == frosting.is_light
+    and @job.is_repair_light(course) == frosting.is_light
 }
 
 pub fn Diary.frostings(self) -> List<Frosting> {
@@ -421,7 +422,7 @@ pub fn Diary.frostings(self) -> List<Frosting> {
       invariant found.size == earlier + @entries[day].courses[..i].count(it => it.is_damaged)
 
       if course.is_damaged and course.stage.cure() is some(cure) {
-        (days_lost, is_light) = (course.days_lost(@job), @job.is_repair_light(course.stage))
+        (days_lost, is_light) = (course.days_lost(@job), @job.is_repair_light(course))
         found.push(Frosting { day, course: i, cure, days_lost, is_light })
       }
     }

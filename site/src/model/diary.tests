@@ -116,3 +116,11 @@ test "once a repair is finished, a later frost is judged afresh" {
   diary = Diary(light_job(true), year_with_frosts([7, 11, 14, 20]))
   expect diary.repairs() == [(2, true), (2, true), (4, false), (2, true)]
 }
+
+test "a part-built course's whole repair takes in the stone that's laid on it meanwhile" {
+  // With one day's work a week, the first course is half laid on day 0, and complete on day 7.
+  var job = light_job(false)
+  job.estimates.work_week = 1
+  expect Diary(job, year_with_frosts([9])).repairs() == [(2, true)]
+  expect Diary(job, year_with_frosts([2, 8])).repairs() == [(4, false)]
+}

@@ -1,6 +1,7 @@
 // A plan together with the estimates that it's judged by, and the quantities that follow from them.
-import ./curing { RepairDays, Stage, full_day }
+import ./curing { RepairDays, full_day }
 import ./estimates { CuringDays, Estimates, MortarPrice }
+import ./night { Course }
 import ./plan { Plan }
 
 pub data Job { plan: Plan = Plan {}, estimates: Estimates = Estimates {} }
@@ -80,19 +81,22 @@ pub fn Job.days_a_light_repair(self) -> RepairDays {
   max(@days_a_repair() / 2, 1)
 }
 
-// Whether a course that's frosted at this stage needs only a light repair. One that's part-way
-// through a repair never does.
-pub fn Job.is_repair_light(self, stage: Stage) -> Bool {
-  claim result == (stage is :tender(cure) and cure >= @estimates.light_repair_from * @curing_days())
+// Whether a course that's frosted as it stands needs only a light repair. One that's part-built, or
+// part-way through a repair, never does.
+pub fn Job.is_repair_light(self, course: Course) -> Bool {
+  spec enough = @estimates.light_repair_from * @curing_days()
+  claim result == (course.is_complete and course.stage is :tender(cure) and cure >= enough)
 
-  stage is :tender(cure) and @percent_cured(cure) >= @estimates.light_repair_from
+  course.is_complete
+    and course.stage is :tender(cure)
+    and @percent_cured(cure) >= @estimates.light_repair_from
 }
 
-// All the days of repair that a course needs, once it has been frosted at this stage.
-pub fn Job.days_to_mend(self, stage: Stage) -> RepairDays {
+// All the days of repair that a course needs, once it has been frosted as it stands.
+pub fn Job.days_to_mend(self, course: Course) -> RepairDays {
   claim result <= @days_a_repair()
 
-  if @is_repair_light(stage) { @days_a_light_repair() } else { @days_a_repair() }
+  if @is_repair_light(course) { @days_a_light_repair() } else { @days_a_repair() }
 }
 
 // Cure is in hundredths of a day, so this is a percentage of what the mortar needs.

@@ -1,3 +1,4 @@
+import ./curing { Stage }
 import ./plan { Mortar }
 
 test "each mortar needs its own curing days" {
@@ -24,6 +25,8 @@ test "a repair is light from just the percentage that's shown, unless one is und
   job = Job { estimates: Estimates { light_repair_from: 75 } }
   expect job.percent_cured(1049) == 74 and job.percent_cured(1050) == 75
   stages: List<Stage> = [:tender(1049), :tender(1050), :tender(1399), :in_repair(1399, 1)]
-  expect stages.map(stage => job.days_to_mend(stage)) == [2, 1, 1, 2]
-  expect not stages.any(stage => Job {}.is_repair_light(stage))
+  courses = stages.map(stage => Course { stage, is_complete: true })
+  expect courses.map(course => job.days_to_mend(course)) == [2, 1, 1, 2]
+  expect not courses.any(course => Job {}.is_repair_light(course))
+  expect not stages.any(stage => job.is_repair_light(Course { stage, is_complete: false }))
 }

@@ -21,7 +21,8 @@ pub proof fn each_frost_adds_its_own_days(course: Course, job: Job) {
   spec whole = job.days_a_repair()
   spec added = course.days_lost(job)
   claim match course.stage {
-    :tender(cure) if job.percent_cured(cure) >= job.estimates.light_repair_from => {
+    :tender(cure)
+        if course.is_complete and job.percent_cured(cure) >= job.estimates.light_repair_from => {
       added == max(whole / 2, 1)
     }
     :in_repair(_, still_to_do) => added == whole - still_to_do
@@ -35,8 +36,8 @@ pub proof fn never_means_never(diary: Diary, day: Day, course: Course) {
   require diary.job.estimates.light_repair_from == 100
   require diary.entries[day].courses.has(course) and course.is_damaged
 
-  claim not diary.job.is_repair_light(course.stage)
-  claim diary.job.days_to_mend(course.stage) == diary.job.days_a_repair()
+  claim not diary.job.is_repair_light(course)
+  claim diary.job.days_to_mend(course) == diary.job.days_a_repair()
   claim course.days_lost(diary.job) == diary.job.days_a_repair() - course.stage.repair_days_left()
 }
 

@@ -8,8 +8,14 @@ pub data Covers { first: Int, last: Int } where 1 <= first <= last <= max_stock
 
 pub fn Covers.count(self) -> Int { @last - @first + 1 }
 
-// `stage` is how the course stood at dusk, and `is_damaged` is what that night did to it.
-pub data Course { stage: Stage = :unlaid, covers: Covers? = none, is_damaged: Bool = false }
+// `stage` is how the course stood at dusk, and `is_complete` is whether all its stone was laid by
+// then. `is_damaged` is what that night did to it.
+pub data Course {
+  stage: Stage = :unlaid,
+  is_complete: Bool = false,
+  covers: Covers? = none,
+  is_damaged: Bool = false,
+}
 
 pub fn Course.cover_count(self) -> Int { @covers?.count() else 0 }
 
@@ -18,7 +24,7 @@ pub fn Course.needs_raking(self) -> Bool { @is_damaged or @stage.needs_repair() 
 // The days of rework that the night added. A repair that was under way starts over as a whole one,
 // so that adds all but the days that were still to do.
 pub fn Course.days_lost(self, job: Job) -> Int {
-  if @is_damaged { job.days_to_mend(@stage) - @stage.repair_days_left() } else { 0 }
+  if @is_damaged { job.days_to_mend(self) - @stage.repair_days_left() } else { 0 }
 }
 
 // A course is damaged exactly when frost finds it tender and uncovered.
@@ -76,8 +82,12 @@ pub spec fn uses_covers_well(courses: [Course], low: Int, job: Job) -> Bool {
 
 // The top courses are the newest work, so they're covered first. Half a covered course would still
 // have to be raked out, so a course gets all that it needs or none.
-pub fn pass_night(stages: [Stage], low: Int, job: Job) -> List<Course> {
+pub fn pass_night(stages: [Stage], meters_laid: Int, low: Int, job: Job) -> List<Course> {
   claim result.size == stages.size and every i, course in result { course.stage == stages[i] }
+  claim every i, course in result {
+    course.is_complete == ((i + 1) * job.plan.length <= meters_laid)
+  }
+
   claim follows_frost_rule(result, low, job)
   claim follows_cover_rule(result, job)
   claim uses_covers_well(result, low, job)
@@ -94,7 +104,11 @@ pub fn pass_night(stages: [Stage], low: Int, job: Job) -> List<Course> {
   is_cold = low <= (job.estimates.frost + job.estimates.cover_margin) * 10
   needed = job.covers_a_course()
 
-  var courses = stages.map(stage => Course { stage }), used = 0
+  var used = 0
+  var courses = List.filled_by(stages.size, i => {
+    Course { stage: stages[i], is_complete: (i + 1) * job.plan.length <= meters_laid }
+  })
+
   for i in reverse 0..stages.size {
     invariant used == courses.sum(Course.cover_count) and 0 <= used <= job.plan.stock
     invariant every done in i..stages.size {

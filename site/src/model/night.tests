@@ -4,7 +4,7 @@ const wall: List<Stage> = [:hard, :tender(900), :frosted(1), :tender(300), :tend
 
 // A 10 m course needs three of the 4 m covers.
 fn night(low: Int, stock: Stock) -> List<Course> {
-  pass_night(wall, low, Job { plan: Plan { length: 10, stock } })
+  pass_night(wall, 45, low, Job { plan: Plan { length: 10, stock } })
 }
 
 fn damaged(courses: [Course]) -> List<Int> { [0, 1, 2, 3, 4, 5].filter(i => courses[i].is_damaged) }

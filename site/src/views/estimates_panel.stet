@@ -232,8 +232,12 @@ view LightRepair() {
     on.turn={set(it => it.light_repair_from = value)}
   />
   <p class="hint">
-    "A course that's at least this cured when it's frosted only has its face raked back. That takes "
-    "half a whole repair's days, rounded down but at least one, and the same mortar. If either kind "
-    "is frosted part-way, the course needs a whole repair."
+    "A course that's complete, and at least this cured, on the night of its frost only has its face "
+    "raked back. That takes half a whole repair's days, rounded down but at least one, and the same "
+    "mortar. If either kind is frosted part-way, the course needs a whole repair."
+  </p>
+  <p class="hint">
+    "A part-built course needs a whole repair, however cured. That takes in whatever is laid on it "
+    "meanwhile, so such stone needs no covers, and a later frost adds nothing."
   </p>
 }
