@@ -1,4 +1,4 @@
-// A cost that's only a floor, in each place where the page gives a job's total.
+// A cost and working days that are only floors, in each place where the page gives a job's total.
 import test_tabs { BrowserTab, css, open_tab }
 import ./reading { answer, await_odds, figures, open_long_walls }
 
@@ -84,4 +84,34 @@ test "a wall isn't finished just because the laid part of its top course has har
   expect figures(tab, "a")[4..7] == ["at least £7,152", "£0 of rework", "After July"]
   expect tab.texts(css(".plan-a .verdict")) == ["No damage yet, but not hard by 30 Jul"]
   expect answer(tab, "a")[0] == "Too soon to say."
+}
+
+test "the working days of a wall that's unfinished on 30 July are a floor too" {
+  set_time_limit(120s)
+  tab = open_tab("/")
+  for (name, setting) in [("Length", "30"), ("Height", "16"), ("Crew", "1"), ("Mortar", "putty")] {
+    tab.type(name, setting)
+  }
+
+  await_odds(tab)
+  expect figures(tab, "a")[2] == "at least 190" and figures(tab, "a")[4] == "at least £47,670"
+  expect tab.texts(css(".seasons tr:has(.plan-a) td:nth-child(6)"))
+    == ["at least 240", "at least 190", "at least 180"]
+  expect tab.texts(css(".plan-a .on-show"))
+    == ["On show is ordinary run 1: frosted, at least 190 days, at least £47,670."]
+  expect tab.texts(css(".summary div:nth-child(2) dd")) == ["at least 209.7", "23.7"]
+  expect figures(tab, "b")[2] == "18"
+}
+
+test "one year's floor makes the average working days one, and leaves the other years plain" {
+  set_time_limit(120s)
+  tab = open_tab("/")
+  tab.type("Mortar", "putty")
+  await_odds(tab)
+  expect figures(tab, "a")[2] == "38" and figures(tab, "a")[4] == "£19,824"
+  floors = css(".plan-a .mark[aria-label*='at least']")
+  expect tab.count(floors) == 1
+  expect tab.name_of(floors)
+    .starts_with("Plan A, harsh run 9: frosted, at least 41 days, at least £")
+  expect tab.texts(css(".plan-a .summary dd"))[1] == "at least 38.0"
 }
