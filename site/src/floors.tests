@@ -1,6 +1,8 @@
 // A cost and working days that are only floors, in each place where the page gives a job's total.
 import test_tabs { BrowserTab, css, open_tab }
-import ./reading { answer, await_odds, figures, open_long_walls }
+import ./model/comparison { Scenario, Side }
+import ./model/plan { Plan }
+import ./reading { answer, await_odds, figures, open_long_walls, open_with }
 
 with test_tabs
 
@@ -114,4 +116,44 @@ test "one year's floor makes the average working days one, and leaves the other 
   expect tab.name_of(floors)
     .starts_with("Plan A, harsh run 9: frosted, at least 41 days, at least £")
   expect tab.texts(css(".plan-a .summary dd"))[1] == "at least 38.0"
+}
+
+// Every total of working days that the page gives for a plan, each with the cost that it goes with.
+fn days_and_costs(tab: BrowserTab, side: Str) -> List<(Text, Text)> {
+  (card, summary) = (figures(tab, side), tab.texts(css(".plan-{side} .summary dd")))
+  var found: List<(Text, Text)> = [(card[2], card[4]), (summary[1], summary[0])]
+  for row in tab.texts(css(".seasons tr:has(.plan-{side}) td")).chunks(7) {
+    found.push((row[5], row[6]))
+  }
+
+  var years = tab.texts(css(".plan-{side} .on-show"))
+  for number in 0..60 { years.push(tab.name_of(css("#year-{side}-{number}"))) }
+  for year in years {
+    parts = year.split_text(", ").list()
+    found.push((parts[parts.size - 2], parts[parts.size - 1]))
+  }
+
+  found
+}
+
+test "wherever working days are given, they read at least exactly when their cost does" {
+  set_time_limit(180s)
+
+  // These are hard by 30 July in all of the sixty years, in some of them, and in none.
+  plans = [
+    Plan {},
+    Plan { length: 17, crew: 1, start: 273 },
+    Plan { length: 30, crew: 1, start: 273 },
+  ]
+  first = each(0..3)
+  var scenario = Scenario { a: plans[first], b: plans[(first + 1) % 3] }
+  scenario.climate.season = if first == 0 { :ordinary } else { :harsh }
+  tab = open_with(scenario)
+  await_odds(tab)
+  totals = Side.all.flat_map(side => days_and_costs(tab, side.name))
+  for (days, cost) in totals {
+    expect days.starts_with("at least ") == cost.starts_with("at least ")
+  }
+
+  expect totals.size == 2 * 66 and totals.any(it => it.1.starts_with("at least "))
 }
