@@ -10,7 +10,7 @@ It's written in Stet, whose pages are experimental, and has only been tried in C
 
 ## What the owner has settled
 
-1. **The model stops on 30 July.** Unless every course is laid and hard by then, the job's cost is only a floor, and reads "at least £…" wherever that total is given. A suggested change shows no "less", "more" or "the same" when either its cost or the plan's is a floor.
+1. **The model stops on 30 July.** Unless every course is laid and hard by then, the job's cost and working days are only floors, and read "at least" wherever those totals are given. A suggested change shows no "less", "more" or "the same" when either its cost or the plan's is a floor.
 2. **Covers are free to own, and stop any frost.** A suggested stock says how many more covers that is, and that buying them isn't in the price.
 3. **The last safe start is the latest safe day of all.** It reads as a deadline, so when any earlier day from 1 August isn't safe, the plan's card says how many.
 4. **A part-built course counts as a whole one,** for both its covers and its repair. But the wall isn't laid until that course is complete.
@@ -42,7 +42,7 @@ A plan as a whole can still cost more with light repairs, since finishing one so
 
 **Her risk** is the bad years that she can stand, from 0 to 30, for both plans. It opens at 6, also for older saves, and is saved. "Start over" resets it, and "Restore the estimates" doesn't.
 
-**The odds** give each plan's average cost to the pound and working days to a tenth, with halves rounded up, and its highest cost. A tie for that goes to the milder season, and then the lower run. If any year's cost is a floor, both costs read "at least". The **deadline** is the latest start up to 31 December with no more bad years than her risk, and any earlier days that exceed it are counted.
+**The odds** give each plan's average cost to the pound and working days to a tenth, with halves rounded up, and its highest cost. A tie for that goes to the milder season, and then the lower run. If any year's cost is a floor, both costs and the average working days read "at least". The **deadline** is the latest start up to 31 December with no more bad years than her risk, and any earlier days that exceed it are counted.
 
 **"Take it on, or wait?"** is the first of these that fits:
 

@@ -156,9 +156,10 @@ test "every season's row has all of the snaps" {
       last_safe = starts.last_safe(starts.outcomes(diary.job, diary.year))
       cells = tab.texts(css(".seasons tbody tr:nth-child({i * 2 + j + 1}) td"))
       expect cells[3] == if last_safe is some(day) { calendar.label(day) } else { "None" }
-      expect cells[4..6].map(number) == [diary.totals().frostings, total.days()]
+      expect number(cells[4]) == diary.totals().frostings
       is_hard = diary.entries[calendar.last_day].courses.all(it => it.stage is :hard)
-      expect cells[6] == "{if is_hard { "" } else { "at least " }}£{total.cost().with_commas()}"
+      floor = if is_hard { "" } else { "at least " }
+      expect cells[5..] == ["{floor}{total.days()}", "{floor}£{total.cost().with_commas()}"]
     }
   }
 }

@@ -12,9 +12,12 @@ pub const year_end = calendar.label(calendar.last_day)
 
 pub fn pounds(amount: Int) -> Text { "£{amount.with_commas()}" }
 
-pub fn cost(quote: Quote) -> Text {
-  if quote.is_final { pounds(quote.pounds) } else { "at least {pounds(quote.pounds)}" }
+// A job's total, of pounds or of working days. If its cost is only a floor, then so are its days.
+pub fn total(amount: Str, quote: Quote) -> Text {
+  if quote.is_final { amount } else { "at least {amount}" }
 }
+
+pub fn cost(quote: Quote) -> Text { total(pounds(quote.pounds), quote) }
 
 pub fn year(number: YearNumber) -> Text { "{season_of(number).name} run {run_of(number)}" }
 

@@ -60,7 +60,7 @@ pub view Marks(side: Side, odds: Odds) {
 }
 
 fn describe(number: YearNumber, tried: Trial) -> Text {
-  days = tried.days.with_noun("day", "days")
+  days = words.total(tried.days.with_noun("day", "days"), tried.cost)
   "{words.year(number)}: {tried.kind.label}, {days}, {words.cost(tried.cost)}"
 }
 

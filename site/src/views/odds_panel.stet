@@ -61,12 +61,14 @@ view PlanOdds(side: Side) {
 
 view Summary(forecast: Forecast, risk: Risk) {
   odds = forecast.odds
-  tenths = odds.average_tenths()
+  (cost, tenths) = (odds.average_cost(), odds.average_tenths())
   (deadline, too_risky) = (forecast.deadline(risk), forecast.earlier_too_risky(risk))
 
   <dl class="summary">
-    <div><dt>"Average cost"</dt><dd>{words.cost(odds.average_cost())}</dd></div>
-    <div><dt>"Average working days"</dt><dd>"{tenths / 10}.{tenths % 10}"</dd></div>
+    <div><dt>"Average cost"</dt><dd>{words.cost(cost)}</dd></div>
+    <div>
+      <dt>"Average working days"</dt><dd>{words.total("{tenths / 10}.{tenths % 10}", cost)}</dd>
+    </div>
     <div>
       <dt>"Highest cost"</dt>
       <dd>{words.cost(odds.highest_cost())}</dd>

@@ -56,7 +56,7 @@ header { display: flex; flex-wrap: wrap; align-items: baseline; gap: 0.1rem 0.6r
 
 /* "At least" needs the room of two columns, and both cards keep the same layout. */
 @container (15rem < width <= 29rem) {
-  :global(#walls:has(.floor)) .figures { grid-template-columns: 3fr 2fr }
+  :global(#walls:has(.floor)) .figures { grid-template-columns: 4fr 3fr }
 }
 
 @container (max-width: 15rem) {

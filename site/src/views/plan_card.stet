@@ -54,7 +54,7 @@ view Figures(outlook: Outlook) {
     </div>
     <div>
       <dt>"Working days"</dt>
-      <dd>"{bill.days()}"</dd>
+      <dd>{words.total("{bill.days()}", cost)}</dd>
       <dd class.bad={bill.rework_days > 0}>"{bill.rework_days} of rework"</dd>
     </div>
     <div>

@@ -34,7 +34,7 @@ pub view SeasonTable() {
     data_table.column("strip", "Each starting day", has_data: false),
     data_table.column("last_safe", "Last safe start"),
     data_table.column("repairs", "Repairs"),
-    data_table.column("days", "Days"),
+    data_table.column("days", "Days", cell_class: "wrap"),
     data_table.column("cost.pounds", "Cost", cell_class: "wrap"),
   ]
   live table = data_table.table(@rows, row => "{row.season.name} {row.side.name}", @columns)
@@ -52,6 +52,7 @@ pub view SeasonTable() {
           "strip" => <Strip outcomes={outcomes} start={desk.scenario.plan(row.side).start}/>
           "last_safe" => <b>{words.last_safe(outcomes)}</b>
           "repairs" => <span class.bad={row.repairs > 0}>"{row.repairs}"</span>
+          "days" => "{words.total("{row.days}", row.cost)}"
           "cost.pounds" => "{words.cost(row.cost)}"
           else => "{@table.cell_text(row, field)}"
         }
