@@ -1,6 +1,6 @@
 // Ways for the page tests to open the page, and to read what's shown.
 import json
-import test_tabs { BrowserTab, becomes_true, css, open_tab }
+import test_tabs { BrowserTab, becomes_true, css, open_blank_tab, open_tab }
 import ./model/comparison { Scenario }
 import ./model/plan { Plan }
 
@@ -9,6 +9,20 @@ pub fn open_with(scenario: Scenario) -> BrowserTab {
   tab.store(:local, "scenario", json.encode(scenario))
   tab.reload()
   tab
+}
+
+pub fn open_touch_screen(width: Int, height: Int) -> BrowserTab {
+  tab = open_blank_tab()
+  tab.add_touch_screen()
+  tab.resize(width, height)
+  tab.visit("/")
+  tab
+}
+
+// Scrolls the page until the target is that far from the top of the window, if it can.
+pub fn bring_to(tab: BrowserTab, target: Str, y: F64) {
+  tab.hover(target)
+  tab.scroll_by(target, 0.0, tab.bounding_box(target).y - y)
 }
 
 // One mason can't get either of these walls hard by 30 July, and they lose 16 courses between them.
