@@ -54,3 +54,28 @@ test "a sideways drag turns a dial, and takes the day on show across the charts"
   tab.finger_up()
   expect date(tab) == "1 Nov"
 }
+
+// Straight, at the flattest slope that still scrolls, after a sideways wobble, and turning sideways
+// once the page is moving.
+const scrolls: List<List<(F64, F64)>> = [
+  [(0.0, 90.0)],
+  [(-60.0, 60.0)],
+  [(13.0, 0.0), (13.0, 90.0)],
+  [(0.0, 40.0), (-90.0, 50.0)],
+]
+
+test "no scroll changes a setting or the day, whichever slider or chart it begins on" {
+  set_time_limit(300s)
+  tab = open_touch_screen(390, 844)
+  names = tab.texts(css(".dial .name")) + ["Calendar"]
+  expect names.size == tab.count(css("input[type=range]"))
+  before = names.map(name => tab.value(name))
+  for i, target in names + [css(charts)] {
+    // The dials are all alike, so they take turns with the paths.
+    paths = if i >= names.size - 2 { scrolls } else { [scrolls[i % scrolls.size]] }
+    for path in paths { expect swipe(tab, target, 0.6, path) < -10.0 }
+    expect tab.stored(:local, "scenario") is none and date(tab) == "19 Oct"
+  }
+
+  expect names.map(name => tab.value(name)) == before
+}
