@@ -77,6 +77,8 @@ The owner has accepted these choices:
 5. Read on for each plan's last safe start in each season, and the courses to rake out. That list says how many repairs each plan has, counting a course each time that it's lost, and when more rows follow. From 1,000 px up, both tables show all their columns, and on a phone each repair is a card that needs no sideways scrolling.
 6. Put your own numbers in under **Rules and estimates**. The browser keeps your settings.
 
+**Scrolling never changes a setting, or the day on show,** wherever the swipe begins. So a finger turns a dial or the calendar only once it has moved 16 px, and more sideways than up or down. A still tap on a track does nothing, and one on the charts picks that day.
+
 ## The rules that it keeps
 
 These are proved of the model, for any plan, estimates and weather. Working out the comparison, the bills, the odds and the suggested changes is also proved never to panic.

@@ -10,9 +10,13 @@ const charts = ".scrubber"
 // Returns how far the page has scrolled.
 fn swipe(tab: BrowserTab, target: Str, across: F64, path: [(F64, F64)]) -> F64 {
   bring_to(tab, target, 420.0)
-  (box, page) = (tab.bounding_box(target), tab.bounding_box(css(".desk")))
-  (x, y) = (box.width * across, min(box.height / 2.0, 20.0))
+  box = tab.bounding_box(target)
+
+  // On a whole pixel, so that rounding can't tip a diagonal toward sideways.
+  x = (box.x + box.width * across).round() - box.x
+  y = (box.y + min(box.height / 2.0, 20.0)).round() - box.y
   tab.finger_down(target, x, y)
+  page = tab.bounding_box(css(".desk"))
   for (right, down) in path { tab.finger_move(target, x + right, y + down) }
   tab.finger_up()
   page.y - tab.bounding_box(css(".desk")).y
@@ -56,12 +60,12 @@ test "a sideways drag turns a dial, and takes the day on show across the charts"
 }
 
 // Straight, at the flattest slope that still scrolls, after a sideways wobble, and turning sideways
-// once the page is moving.
+// once the page is moving. They're short, since the last dial is near the bottom of the screen.
 const scrolls: List<List<(F64, F64)>> = [
-  [(0.0, 90.0)],
-  [(-60.0, 60.0)],
-  [(13.0, 0.0), (13.0, 90.0)],
-  [(0.0, 40.0), (-90.0, 50.0)],
+  [(0.0, 32.0)],
+  [(-32.0, 32.0)],
+  [(7.0, 0.0), (7.0, 32.0)],
+  [(0.0, 24.0), (-90.0, 32.0)],
 ]
 
 test "no scroll changes a setting or the day, whichever slider or chart it begins on" {
@@ -78,4 +82,21 @@ test "no scroll changes a setting or the day, whichever slider or chart it begin
   }
 
   expect names.map(name => tab.value(name)) == before
+}
+
+test "after a scroll, the keyboard, the mouse and taps all still work" {
+  set_time_limit(120s)
+  tab = open_touch_screen(390, 844)
+  expect swipe(tab, "Crew", 0.6, [(0.0, -90.0)]) > 10.0
+  tab.press_in("Crew", "right")
+  expect tab.value("Crew") == "3"
+  tab.tap("Crew: step up")
+  expect tab.value("Crew") == "4"
+  tab.point_at("Crew", 3.0, 8.0)
+  tab.pointer_down()
+  tab.pointer_up()
+  expect tab.value("Crew") == "1"
+
+  _ = swipe(tab, css(charts), 31.5 / 182.0, [])
+  expect date(tab) == "1 Sep"
 }

@@ -1,5 +1,7 @@
 // A slider for a whole number, with a button at each end for a single step.
+import browser
 import icons { Icon }
+import ../fingers
 
 // `reading` is the number as a person would say it, with its unit.
 pub view Dial(
@@ -31,7 +33,8 @@ pub view Dial(
       max={most}
       step={step}
       value={number}
-      on.input={on.turn(value)}
+      on.mount={fingers.watch(element)}
+      on.input={if not fingers.may_be_scrolling() { on.turn(value) }}
     />
     <button
       class="ghost icon"

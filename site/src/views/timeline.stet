@@ -1,6 +1,8 @@
 // The calendar and the charts under it, which share one axis and one cursor.
+import browser
 import icons { Icon }
 import ../cursor { Span }
+import ../fingers
 import ../model/calendar
 import ../model/comparison { Side }
 import ./charts { CostChart, CoverChart, NightChart }
@@ -60,7 +62,8 @@ view Ruler() {
       max={cursor.days_shown - 1}
       style.--half-day="{cursor.across(0.5)}%"
       value={cursor.day}
-      on.input={cursor.go_to(value)}
+      on.mount={fingers.watch(element)}
+      on.input={if not fingers.may_be_scrolling() { cursor.go_to(value) }}
     />
   </div>
 }
@@ -69,6 +72,9 @@ view Ruler() {
 view Scrubber() {
   var is_held = false
 
+  // A finger or a pen may be about to scroll, so it has to drag or tap before the day moves.
+  var can_scroll = false
+
   fn follow(event: PointerEvent) {
     days = event.x / event.width * F64(cursor.days_shown)
     cursor.go_to(days.floor().to_int_clamped(0, cursor.days_shown - 1))
@@ -76,11 +82,15 @@ view Scrubber() {
 
   <div
     class="scrubber"
+    role="presentation"
+    on.mount={fingers.watch(element)}
     on.pointerdown={
       @is_held = event.button == 0
-      if @is_held { follow(event) }
+      @can_scroll = event.touch or event.pen
+      if @is_held and not @can_scroll { follow(event) }
     }
-    on.pointermove={if @is_held { follow(event) }}
+    on.pointermove={if @is_held and not fingers.may_be_scrolling() { follow(event) }}
+    on.click={if @can_scroll { follow(event) }}
     on.pointerup={@is_held = false}
     on.pointercancel={@is_held = false}
   >

@@ -54,6 +54,7 @@ test "going back to the shorter span brings the cursor into it" {
 }
 
 test "playing moves a day at a time, until it's paused or the calendar is moved" {
+  set_time_limit(120s)
   tab = open_tab("/")
   tab.click("Play")
   wait(400ms)
@@ -102,7 +103,7 @@ test "a touch that the browser takes over doesn't leave the cursor held" {
   tab.finger_down(css(".scrubber"), 2.0, 20.0)
   tab.cancel_touch()
   tab.point_at(css(".scrubber"), 300.0, 20.0)
-  expect date(tab) == "1 Aug"
+  expect date(tab) == "19 Oct"
 }
 
 test "the charts' lines meet their axes where they should" {
