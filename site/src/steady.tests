@@ -1,6 +1,8 @@
 // A dial stays where it is on the screen while she uses it, and while the odds follow.
 import test_tabs { BoundingBox, BrowserTab, css, open_tab }
-import ./reading { await_odds, bring_to, figures, open_touch_screen }
+import ./model/comparison { Scenario }
+import ./model/plan { Plan }
+import ./reading { await_odds, bring_to, figures, open_touch_screen, open_with }
 
 with test_tabs
 
@@ -50,4 +52,64 @@ test "and six taps on a tablet all shorten the same mortar's days" {
   press_in_place(tab, "NHL 3.5 needs: step down", 6, true)
   expect tab.value("NHL 3.5 needs") == "8" and tab.value("Lime putty needs") == "35"
   expect figures(tab, "a")[2] == "20" and figures(tab, "a")[4] == "£10,428"
+}
+
+test "no dial moves as it's turned to either end and back, in any layout" {
+  set_time_limit(300s)
+  tab = open_tab("/")
+  tab.resize(each(390, 820, 1440), 900)
+  await_odds(tab)
+  for dial in tab.texts(css(".dial .name")) {
+    bring_to(tab, dial, 400.0)
+    place = tab.bounding_box(dial)
+    for setting in [
+      tab.attribute(dial, "min") else "",
+      tab.attribute(dial, "max") else "",
+      tab.value(dial),
+    ] {
+      tab.type(dial, setting)
+      expect_at(tab, dial, place)
+    }
+  }
+}
+
+// Its cost is a floor, which makes its card and the scoreboard taller than a shorter wall's.
+const late = Plan { length: 30, crew: 1, courses: 8, start: 273, stock: 120 }
+
+// Each is a window's size, how far the page is scrolled from the dial, and the dial.
+const tight_spots: List<(Int, Int, F64, Text)> = [
+  // The page is at its top, so it can't scroll up when the cards shrink.
+  (820, 1500, -9000.0, "Length"),
+  // The settings' own box is at its end, and so is the page.
+  (1366, 650, 9000.0, "Length"),
+  // The whole page is in sight, so it can't scroll at all.
+  (1920, 4400, 0.0, "A mason lays"),
+]
+
+test "nor where there's no room to scroll, at once or when the odds arrive" {
+  set_time_limit(300s)
+  (width, height, scrolled, dial) = tight_spots[each(0..tight_spots.size)]
+  tab = open_with(Scenario { a: late })
+  tab.resize(width, height)
+  await_odds(tab)
+  for _ in 0..2 { tab.scroll_by(dial, 0.0, scrolled) }
+  place = tab.bounding_box(dial)
+  for setting in ["2", "12", tab.value(dial)] {
+    tab.type(dial, setting)
+    expect_at(tab, dial, place)
+    await_odds(tab)
+    expect_at(tab, dial, place)
+  }
+}
+
+test "the odds don't pull the page after a dial that she has scrolled away from" {
+  set_time_limit(120s)
+  tab = open_tab("/")
+  await_odds(tab)
+  tab.type("NHL 3.5 needs", "1")
+  tab.scroll_by("NHL 3.5 needs", 0.0, -9000.0)
+  place = tab.bounding_box(css("#walls"))
+  expect tab.count(css(".working")) > 0
+  await_odds(tab)
+  expect_at(tab, css("#walls"), place)
 }
