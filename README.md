@@ -79,6 +79,8 @@ The owner has accepted these choices:
 
 **Scrolling never changes a setting, or the day on show,** wherever the swipe begins. So a finger turns a dial or the calendar only once it has moved 16 px, and more sideways than up or down. A still tap on a track does nothing, and one on the charts picks that day.
 
+**A dial that she's using stays where it is on the screen,** within 2 px, both at once and when the odds arrive. The page scrolls by as much as what's above the dial has grown or shrunk, and if it can't, it gains blank room at that end. This lasts until she presses something else, or scrolls the dial out of sight.
+
 ## The rules that it keeps
 
 These are proved of the model, for any plan, estimates and weather. Working out the comparison, the bills, the odds and the suggested changes is also proved never to panic.

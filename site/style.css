@@ -142,6 +142,11 @@ html, aside { scroll-padding-bottom: 7.5rem }
     align-self: start;
     max-height: calc(100dvh - 1.5rem);
     overflow-y: auto;
+
+    /* Its dials would move if the scoreboard's wrapping changed its height, or if the end of the
+       page pushed it up. So the last row has room for four lines, and it may overhang the padding. */
+    grid-template-rows: auto auto minmax(6rem, auto);
+    margin-bottom: -1.25rem;
   }
 }
 

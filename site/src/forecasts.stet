@@ -4,6 +4,7 @@ import ./desk
 import ./model/advice { Advice }
 import ./model/comparison { Side }
 import ./model/forecast { Forecast }
+import ./steady
 
 // Stopping a job ends its worker, so none is begun while a dial is still on the move.
 const settling_time = 150ms
@@ -39,6 +40,7 @@ pub view Forecaster(side: Side) {
     asked = copy @prospect
     await sleep(settling_time)
     forecast = await worker.run(() => Forecast(asked)) else Forecast(asked)
+    steady.hold_dial()
     @forecasts[side] = forecast
   }
 
@@ -48,6 +50,7 @@ pub view Forecaster(side: Side) {
     (forecast, limit) = (copy @ready else return, @risk)
     await sleep(settling_time)
     given = await worker.run(() => Advice(forecast, limit)) else Advice(forecast, limit)
+    steady.hold_dial()
     @advised[side] = given
   }
 }
