@@ -46,3 +46,38 @@ console.log("No request is answered until the odds have come twice.")
     }
   })
 }
+
+const faults = {
+  "is cut off": response => response.destroy(),
+  "stops part-way": response => response.write("// "),
+  "comes in 2 seconds": (_, answer) => setTimeout(answer, 2000),
+  "comes in 5 seconds": (_, answer) => setTimeout(answer, 5000),
+}
+
+for (const [name, fault] of Object.entries(faults)) {
+  console.log(`Every reply ${name}, and a change overtakes the first.`)
+  await withPage(fault, async page => {
+    await editPlanB(page)
+    await sleep(1000)
+    await turn(page, "Frost covers", 36)
+    await expect36Covers(page)
+  })
+}
+
+console.log("The signal goes once the odds have come, and she goes on turning a dial.")
+{
+  let hasSignal = true
+  await withPage((_, answer) => hasSignal && answer(), async page => {
+    await expectOpeningOdds(page)
+    hasSignal = false
+    await editPlanB(page)
+
+    // Each turn stops the last one's job, which uses up any worker that was already loaded.
+    for (const covers of [20, 24, 28, 32, 36]) {
+      await sleep(250)
+      await turn(page, "Frost covers", covers)
+    }
+
+    await expect36Covers(page)
+  })
+}
