@@ -54,7 +54,7 @@ A plan as a whole can still cost more with light repairs, since finishing one so
 
 Unless it's "Take it on", she's offered each single change that would make it so, in this order: starting on the deadline, the smallest larger stock, the smallest larger crew, and the mortar with the lowest average as shown, with a tie going to the first listed. "Wait until 1 May" always comes last, unless that's her start.
 
-The odds and the advice may follow a moment after a change. Until then they say so, and no outdated suggestion can be taken. These must always hold:
+The odds and the advice may follow a moment after a change. Until then they say so, and no outdated suggestion can be taken. Each is worked out in a worker. If that can't be loaded, or hasn't loaded after 3 seconds, the page pauses to do the work itself, and a late reply changes nothing. These must always hold:
 
 - Both plans face the same sixty years. Each year's kind, days and cost are exactly what the page gives with that year on show.
 - "Take it on" appears exactly when the bad years are within her risk. Every suggestion but spring leads to it.
@@ -116,8 +116,9 @@ It's also proved on which days the crew lays or repairs, how many days the wall 
 - That the figures at "Never" are those from before there were light repairs. The earlier tests still expect them.
 - That Undo keeps the settings that were changed since. What's proved is that it restores a plan, or the estimates, if she has changed nothing in them since.
 - Everything that's drawn, worded or saved, and that each control and view is joined to the right plan and season. That includes a card's days "to spare" or "too late", the words "at least" before each floor, that the answer is given her current risk, its color, and that outdated odds say so and outdated suggestions can't be taken. Page tests read the figures, lists and drawings back, and one follows a wall that was worked out by hand. hard_year.tests does so with the largest wall and stock, five snaps, and courses that are lost again and again. light_repairs.tests has the owner's cases for light repairs.
+- That the odds come on a weak signal. Page tests simulate workers, so test/weak_signal.mjs opens the built site with real ones, whose requests hang, break or come late.
 
-**Only tried by hand:** the page's speed, and its real workers, which page tests simulate. With two of the largest walls, dials respond as they did without the odds, which follow with the advice in about 3 seconds. If no worker can be loaded, the page pauses to do the work itself.
+**Only tried by hand:** the page's speed. With two of the largest walls, dials respond as they did without the odds, which follow with the advice in about 3 seconds, or 9 if every request hangs.
 
 **Checked as it runs:** that a number from a dial or from the browser's storage is within its range. If a saved one isn't, the page opens with the opening settings. That the views never panic is only tested.
 

@@ -9,6 +9,9 @@ import ./steady
 // Stopping a job ends its worker, so none is begun while a dial is still on the move.
 const settling_time = 150ms
 
+// The odds and then the advice may each wait this long for a worker, and are due within 15 seconds.
+const loading_time = 3s
+
 var forecasts = Map<Side, Forecast>()
 var advised = Map<Side, Advice>()
 
@@ -27,8 +30,20 @@ pub fn is_advice_current(side: Side) -> Bool {
   given.forecast.prospect == desk.scenario.prospect(side) and given.risk == desk.scenario.risk
 }
 
-// This draws nothing. It keeps one plan's forecast and advice up to date. If no worker can be
-// loaded, as when the signal has gone, the page pauses to do the work itself.
+// If no worker can be loaded in time, as on a weak signal, the page pauses to do the work itself.
+// Only the loading is timed, so that a long job on a slow phone still leaves the dials free.
+fn work_out<R: Owned + Copy>(job: pure fn() -> R uses nothing) -> R {
+  var loaded = await race(
+    () => await worker.keep(() => true),
+    () => {
+      await sleep(loading_time)
+      none
+    },
+  ) else return job()
+  await loaded.run(_ => job())
+}
+
+// This draws nothing. It keeps one plan's forecast and advice up to date.
 pub view Forecaster(side: Side) {
   live prospect = desk.scenario.prospect(side)
   live risk = desk.scenario.risk
@@ -39,7 +54,7 @@ pub view Forecaster(side: Side) {
 
     asked = copy @prospect
     await sleep(settling_time)
-    forecast = await worker.run(() => Forecast(asked)) else Forecast(asked)
+    forecast = await work_out(() => Forecast(asked))
     steady.hold_dial()
     @forecasts[side] = forecast
   }
@@ -49,7 +64,7 @@ pub view Forecaster(side: Side) {
 
     (forecast, limit) = (copy @ready else return, @risk)
     await sleep(settling_time)
-    given = await worker.run(() => Advice(forecast, limit)) else Advice(forecast, limit)
+    given = await work_out(() => Advice(forecast, limit))
     steady.hold_dial()
     @advised[side] = given
   }
