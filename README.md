@@ -2,7 +2,7 @@
 
 One more lime-mortared wall this autumn, or leave it until spring? This page plays two plans through the same made-up year, and shows which courses will still be tender when the frost comes. It then gives each plan's odds over all sixty years that it can make, and advises by them. Every number in it is an invented estimate, so it's for thinking with, and not a forecast or a specification.
 
-It's written in Stet, whose pages are experimental, and has only been tried in Chromium. It needs no server.
+It's written in Stet, whose pages are experimental, and has only been tried in Chromium, where touch was emulated. "No server" means that it's plain files, to put at the top of any web host. It doesn't open from a file, or from a folder within a site.
 
     stet run --watch    # serves the page, and prints its address
     stet prove --thorough && stet test --thorough --scripts    # the page tests need Chromium
@@ -16,6 +16,9 @@ It's written in Stet, whose pages are experimental, and has only been tried in C
 4. **A part-built course counts as a whole one,** for both its covers and its repair. But the wall isn't laid until that course is complete.
 5. **A repair that's frosted part-way starts over,** as a whole one.
 6. **The curing's weather is shown, and mortar prices are estimates.** Beside the night temperature are the chosen day's mean, whether it's damp or dry, and the percentage of a curing day that it gives. Each mortar's price has a dial, from £1 to £20 a meter, and is charged alike for building and for rework, in both plans.
+7. **A safe start needn't be hard by 30 July.**
+8. **A light repair takes at least one day,** and is called light even when it saves nothing.
+9. **These stay as they are:** the page gives no warning that light repairs can raise a total, or that a save was unreadable. Some marks print blank without background graphics, and clearing the snaps has no Undo.
 
 The owner has also accepted all that's under "Where the brief was silent".
 
@@ -23,7 +26,7 @@ The owner has also accepted all that's under "Where the brief was silent".
 
 **"A light repair from"** is one estimate for both plans, from 50% to 100% cured. At 100 it reads "Never", and it opens there, also for older saves.
 
-A course needs only a **light repair** if, on the night of its frost, it's complete and at least that cured, as the rake-out list shows it. That takes half the days of a whole repair, rounded down, but at least one. She pays those days' wages and a course's mortar, and the list says "light" beside the days, even when that saves nothing. It's otherwise like any repair: its course counts as frosted, it waits its turn, and the new pointing is tender.
+A course needs only a **light repair** if, on the night of its frost, it's complete and at least that cured, as the rake-out list shows it. That takes half the days of a whole repair, rounded down, but at least one. She pays those days' wages and a course's mortar, and the list says "light" beside the days. It's otherwise like any repair: its course counts as frosted, it waits its turn, and the new pointing is tender.
 
 A **part-built course** needs a whole repair, however cured. That repair takes in whatever is laid on the course meanwhile, so such stone needs no covers, and a later frost adds nothing.
 
@@ -116,6 +119,7 @@ It's also proved on which days the crew lays or repairs, how many days the wall 
 - That the figures at "Never" are those from before there were light repairs. The earlier tests still expect them.
 - That Undo keeps the settings that were changed since. What's proved is that it restores a plan, or the estimates, if she has changed nothing in them since.
 - Everything that's drawn, worded or saved, and that each control and view is joined to the right plan and season. That includes a card's days "to spare" or "too late", the words "at least" before each floor, that the answer is given her current risk, its color, and that outdated odds say so and outdated suggestions can't be taken. Page tests read the figures, lists and drawings back, and one follows a wall that was worked out by hand. hard_year.tests does so with the largest wall and stock, five snaps, and courses that are lost again and again. light_repairs.tests has the owner's cases for light repairs.
+- That scrolling changes nothing, and that the dial in use stays still. touch.tests swipes from every slider and the charts, and steady.tests turns every dial at three widths.
 - That the odds come on a weak signal. Page tests simulate workers, so test/weak_signal.mjs opens the built site with real ones, whose requests hang, break or come late.
 
 **Only tried by hand:** the page's speed. With two of the largest walls, dials respond as they did without the odds, which follow with the advice in about 3 seconds, or 9 if every request hangs.
@@ -134,6 +138,6 @@ It's also proved on which days the crew lays or repairs, how many days the wall 
 
 ## The code
 
-site/src/model has the rules, with no vars or views. Begin with diary.stet, and for the odds with forecast.stet. The page's state is in desk.stet, cursor.stet and forecasts.stet, and site/src/views draws it.
+site/src/model has the rules, with no vars or views. Begin with diary.stet, and for the odds with forecast.stet. The page's state is in desk.stet, cursor.stet and forecasts.stet, and site/src/views draws it. fingers.stet tells a drag from a scroll, and steady.stet holds the dial in use still.
 
 It uses Stet's look, data_table, tabs, dialog, toasts, tooltips, list_keys and icons. It leaves out panes, since the panels reflow to fit a phone; zoomable, since a drag on the charts already moves the calendar; and shortcuts, since the sliders and buttons have their own keys.

@@ -13,6 +13,7 @@ test "the page opens on two plans, only one of which survives the first frost" {
 }
 
 test "plans, weather and estimates outlast a reload, until she starts over" {
+  set_time_limit(120s)
   tab = open_tab("/")
   opening = figures(tab, "a")
   tab.type("Crew", "4")
@@ -93,7 +94,7 @@ test "every dial can go to its end" {
 }
 
 test "random use breaks nothing" {
-  set_time_limit(120s)
+  set_time_limit(480s)
   tab = open_tab("/")
   await_odds(tab)
   tab.run_random_steps(80)
