@@ -89,8 +89,8 @@ test "every dial can go to its end" {
     expect tab.value(dial) == end
   }
 
-  // At the least, 4 m at 1 m a day. At the most, 480 m at 72 m a day.
-  expect figures(tab, "a")[2] == (if limit == "min" { "4" } else { "7" })
+  // At the least, 4 m at 1 m a day. At the most, 480 m at 72 m a day, which isn't hard by 30 July.
+  expect figures(tab, "a")[2] == (if limit == "min" { "4" } else { "at least 7" })
 }
 
 test "random use breaks nothing" {
