@@ -65,6 +65,9 @@ proof fn a_sound_day_is_the_same(before: Entry, day: Day, weather: Weather, one:
   claim a.courses == b.courses and a.work == b.work
 
   prove identical(before.stages_next_day(weather, one), before.stages_next_day(weather, other))
+  prove a.work == b.work and a.tally.laying_days == b.tally.laying_days
+  prove every i, course in a.courses { course.is_complete == b.courses[i].is_complete }
+  prove every i, course in a.courses { course.stage == b.courses[i].stage }
 }
 
 // Until the first frost there's nothing to repair, so two such diaries are the same up to it.
