@@ -120,7 +120,7 @@ It's also proved on which days the crew lays or repairs, how many days the wall 
 - That Undo keeps the settings that were changed since. What's proved is that it restores a plan, or the estimates, if she has changed nothing in them since.
 - Everything that's drawn, worded or saved, and that each control and view is joined to the right plan and season. That includes a card's days "to spare" or "too late", the words "at least" before each floor, that the answer is given her current risk, its color, and that outdated odds say so and outdated suggestions can't be taken. Page tests read the figures, lists and drawings back, and one follows a wall that was worked out by hand. hard_year.tests does so with the largest wall and stock, five snaps, and courses that are lost again and again. light_repairs.tests has the owner's cases for light repairs.
 - That scrolling changes nothing, and that the dial in use stays still. touch.tests swipes from every slider and the charts, and steady.tests turns every dial at three widths.
-- That the odds come on a weak signal. Page tests simulate workers, so test/weak_signal.mjs opens the built site with real ones, whose requests hang, break or come late.
+- That the odds come on a weak signal. Page tests simulate workers, so the scripts in test/ open the built site with real ones, whose requests hang, break or come late.
 
 **Only tried by hand:** the page's speed. With two of the largest walls, dials respond as they did without the odds, which follow with the advice in about 3 seconds, or 9 if every request hangs.
 
