@@ -8,6 +8,9 @@ const charts = ".scrubber"
 
 // Puts a finger on the target, `across` of the way along it, and moves it to each offset in turn.
 // Returns how far the page has scrolled.
+//
+// Chromium scrolls to where it guesses the finger to be, by its speed. On a busy machine that can
+// fall short by half of the last stretch, so a path has to go well past the scroll that's expected.
 fn swipe(tab: BrowserTab, target: Str, across: F64, path: [(F64, F64)]) -> F64 {
   bring_to(tab, target, 420.0)
   box = tab.bounding_box(target)
@@ -16,8 +19,13 @@ fn swipe(tab: BrowserTab, target: Str, across: F64, path: [(F64, F64)]) -> F64 {
   x = (box.x + box.width * across).round() - box.x
   y = (box.y + min(box.height / 2.0, 20.0)).round() - box.y
   tab.finger_down(target, x, y)
-  page = tab.bounding_box(css(".desk"))
-  for (right, down) in path { tab.finger_move(target, x + right, y + down) }
+  (page, landed) = (tab.bounding_box(css(".desk")), tab.bounding_box(target))
+  for (right, down) in path {
+    // The offsets are on the screen, but the target moves with the page.
+    carried = tab.bounding_box(target).y - landed.y
+    tab.finger_move(target, x + right, y + down - carried)
+  }
+
   tab.finger_up()
   page.y - tab.bounding_box(css(".desk")).y
 }
@@ -29,14 +37,14 @@ test "a swipe up from a dial's track, its knob or the charts only scrolls" {
   set_time_limit(120s)
   tab = open_touch_screen(390, 844)
   tab.type("A mason costs", "180")
-  expect swipe(tab, "A mason costs", 0.87, [(0.0, -250.0)]) > 200.0
+  expect swipe(tab, "A mason costs", 0.87, [(0.0, -200.0), (0.0, -290.0)]) > 200.0
   expect tab.value("A mason costs") == "180" and figures(tab, "a")[4] == "£13,164"
   tab.reload()
   expect tab.value("A mason costs") == "180" and figures(tab, "a")[4] == "£13,164"
 
-  expect swipe(tab, "Start date", knob, [(6.0, -250.0)]) > 200.0
+  expect swipe(tab, "Start date", knob, [(6.0, -200.0), (6.0, -290.0)]) > 200.0
   expect tab.attribute("Start date", "aria-valuetext") == "26 Sep"
-  expect swipe(tab, css(charts), 0.8, [(0.0, -250.0)]) > 200.0
+  expect swipe(tab, css(charts), 0.8, [(0.0, -200.0), (0.0, -290.0)]) > 200.0
   expect date(tab) == "19 Oct"
 }
 
@@ -60,12 +68,12 @@ test "a sideways drag turns a dial, and takes the day on show across the charts"
 }
 
 // Straight, at the flattest slope that still scrolls, after a sideways wobble, and turning sideways
-// once the page is moving. They're short, since the last dial is near the bottom of the screen.
+// once the page is moving. Each goes as far down as the screen allows from the last dial.
 const scrolls: List<List<(F64, F64)>> = [
-  [(0.0, 32.0)],
-  [(-32.0, 32.0)],
-  [(7.0, 0.0), (7.0, 32.0)],
-  [(0.0, 24.0), (-90.0, 32.0)],
+  [(0.0, 32.0), (0.0, 60.0)],
+  [(-32.0, 32.0), (-60.0, 60.0)],
+  [(7.0, 0.0), (7.0, 32.0), (7.0, 60.0)],
+  [(0.0, 24.0), (-90.0, 42.0), (-90.0, 60.0)],
 ]
 
 test "no scroll changes a setting or the day, whichever slider or chart it begins on" {
