@@ -1,5 +1,6 @@
 import test_tabs { becomes_true, css, open_tab }
-import ./reading { await_odds, figures }
+import ./driving { await_odds, open_with_save }
+import ./reading { figures }
 
 with test_tabs
 
@@ -15,19 +16,19 @@ test "the page opens on two plans, only one of which survives the first frost" {
 test "plans, weather and estimates outlast a reload, until she starts over" {
   set_time_limit(120s)
   tab = open_tab("/")
-  opening = figures(tab, "a")
+  opening = figures(tab, :a)
   tab.type("Crew", "4")
   tab.type("A mason costs", "300")
   tab.click("Snap this week")
-  changed = figures(tab, "a")
+  changed = figures(tab, :a)
   tab.reload()
   tab.click("Start over")
   tab.press("escape")
-  expect figures(tab, "a") == changed and changed != opening
+  expect figures(tab, :a) == changed and changed != opening
 
   tab.click("Start over")
   tab.click("Reset everything")
-  expect figures(tab, "a") == opening
+  expect figures(tab, :a) == opening
 }
 
 test "two tabs keep each other's changes" {
@@ -38,9 +39,7 @@ test "two tabs keep each other's changes" {
 }
 
 test "a saved plan that's out of range is set aside" {
-  tab = open_tab("/")
-  tab.store(:local, "scenario", `{"a":{"crew":5}}`)
-  tab.reload()
+  tab = open_with_save(`{"a":{"crew":5}}`)
   expect tab.value("Crew") == "5"
   tab.store(:local, "scenario", `{"a":{"crew":0}}`)
   tab.reload()
@@ -48,7 +47,6 @@ test "a saved plan that's out of range is set aside" {
 }
 
 test "settings that were saved before mortar had price dials still open, at the old prices" {
-  tab = open_tab("/")
   plan = `{"length":12,"courses":12,"start":273,"crew":2,"mortar":"putty","stock":40,`
     + `"repairs_at_once":false}`
   climate = `{"season":"mild","pattern":1,"snaps":[3],"snap_depth":8}`
@@ -57,11 +55,10 @@ test "settings that were saved before mortar had price dials still open, at the 
     + `"work_week":5,"laying_pace":4,"repair_pace":3,"wage":300,"cover_price":1}`
   saved =
     `{"a":` + plan + `,"b":` + plan + `,"climate":` + climate + `,"estimates":` + estimates + "}"
-  tab.store(:local, "scenario", saved)
-  tab.reload()
+  tab = open_with_save(saved)
 
   // The wall is 18 × £600 + 144 × £3.
-  expect figures(tab, "a")[4] == "£11,232" and tab.value("Lime putty needs") == "30"
+  expect figures(tab, :a)[4] == "£11,232" and tab.value("Lime putty needs") == "30"
 }
 
 test "the model still works when nothing can be saved" {
@@ -69,7 +66,7 @@ test "the model still works when nothing can be saved" {
   tab.set_storage_full(true)
   tab.type("Start date", "0")
   tab.type("Crew", "4")
-  expect figures(tab, "a")[2] == "9"
+  expect figures(tab, :a)[2] == "9"
 }
 
 test "the page fits a phone, a tablet and a small laptop" {
@@ -90,7 +87,7 @@ test "every dial can go to its end" {
   }
 
   // At the least, 4 m at 1 m a day. At the most, 480 m at 72 m a day, which isn't hard by 30 July.
-  expect figures(tab, "a")[2] == (if limit == "min" { "4" } else { "at least 7" })
+  expect figures(tab, :a)[2] == (if limit == "min" { "4" } else { "at least 7" })
 }
 
 test "random use breaks nothing" {

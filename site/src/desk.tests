@@ -1,6 +1,5 @@
-import json
 import test_tabs { becomes_true, css, open_tab }
-import ./reading { await_odds }
+import ./driving { await_odds, open_with }
 
 with test_tabs
 
@@ -48,9 +47,7 @@ test "any Undo puts back what it changed, and keeps each dial that either tab ha
   set_time_limit(240s)
   offer = each("Wait until 1 May", "Copy Plan B here", "Restore the estimates")
   half = each(0, 1)
-  tab = open_tab("/")
-  tab.store(:local, "scenario", json.encode(own_settings))
-  tab.reload()
+  tab = open_with(own_settings)
   dials = tab.texts(css(".dial .name"))
   var expected = dials.map(dial => tab.value(dial))
   if offer == "Wait until 1 May" { await_odds(tab) }

@@ -1,8 +1,9 @@
 // A cost and working days that are only floors, in each place where the page gives a job's total.
 import test_tabs { BrowserTab, css, open_tab }
+import ./driving { await_odds, open_long_walls, open_with, set_dials }
 import ./model/comparison { Scenario, Side }
 import ./model/plan { Plan }
-import ./reading { answer, await_odds, figures, open_long_walls, open_with }
+import ./reading { answer, figures }
 
 with test_tabs
 
@@ -15,8 +16,8 @@ fn prices(tab: BrowserTab, label: Str) -> List<Text> {
 
 test "a wall that's unfinished or still tender on 30 July costs at least its total" {
   tab = open_long_walls()
-  expect figures(tab, "a")[4] == "at least £48,360"
-  expect figures(tab, "b")[4..7] == ["at least £31,860", "£15,840 of rework", "26 Jul"]
+  expect figures(tab, :a)[4] == "at least £48,360"
+  expect figures(tab, :b)[4..7] == ["at least £31,860", "£15,840 of rework", "26 Jul"]
   expect tab.texts(css(".scoreboard span"))
     == ["7 repairs, at least £48,360 in all", "9 repairs, at least £31,860 in all"]
   expect tab.texts(css(".seasons td:last-child"))[2..4] == ["at least £48,360", "at least £31,860"]
@@ -47,7 +48,7 @@ test "a plan whose cost is final is compared with just the changes that are fina
   tab.type("Length", "20")
   tab.type("Crew", "1")
   tab.type("Start date", "0")
-  expect figures(tab, "a")[4] == "£19,505"
+  expect figures(tab, :a)[4] == "£19,505"
   expect prices(tab, "Stock 30 covers") == ["£17,131", "£2,653 less"]
   expect prices(tab, "Wait until 1 May") == ["at least £15,365"]
 }
@@ -77,32 +78,26 @@ test "a wall isn't finished just because the laid part of its top course has har
   tab = open_tab("/")
 
   // At 8 m a week from 1 May, 104 m of the 108 are laid by 24 July, and are hard by the 30th.
-  for (dial, number) in [
-    ("Height", 9), ("Start date", 273), ("Working week", 1), ("NHL 3.5 needs", 2),
-  ] {
-    tab.type(dial, "{number}")
-  }
+  set_dials(tab, [("Height", 9), ("Start date", 273), ("Working week", 1), ("NHL 3.5 needs", 2)])
 
-  expect figures(tab, "a")[4..7] == ["at least £7,152", "£0 of rework", "After July"]
+  expect figures(tab, :a)[4..7] == ["at least £7,152", "£0 of rework", "After July"]
   expect tab.texts(css(".plan-a .verdict")) == ["No damage yet, but not hard by 30 Jul"]
-  expect answer(tab, "a")[0] == "Too soon to say."
+  expect answer(tab, :a)[0] == "Too soon to say."
 }
 
 test "the working days of a wall that's unfinished on 30 July are a floor too" {
   set_time_limit(120s)
   tab = open_tab("/")
-  for (name, setting) in [("Length", "30"), ("Height", "16"), ("Crew", "1"), ("Mortar", "putty")] {
-    tab.type(name, setting)
-  }
-
+  set_dials(tab, [("Length", 30), ("Height", 16), ("Crew", 1)])
+  tab.type("Mortar", "putty")
   await_odds(tab)
-  expect figures(tab, "a")[2] == "at least 190" and figures(tab, "a")[4] == "at least £47,670"
+  expect figures(tab, :a)[2] == "at least 190" and figures(tab, :a)[4] == "at least £47,670"
   expect tab.texts(css(".seasons tr:has(.plan-a) td:nth-child(6)"))
     == ["at least 240", "at least 190", "at least 180"]
   expect tab.texts(css(".plan-a .on-show"))
     == ["On show is ordinary run 1: frosted, at least 190 days, at least £47,670."]
   expect tab.texts(css(".summary div:nth-child(2) dd")) == ["at least 209.7", "23.7"]
-  expect figures(tab, "b")[2] == "18"
+  expect figures(tab, :b)[2] == "18"
 }
 
 test "one year's floor makes the average working days one, and leaves the other years plain" {
@@ -110,7 +105,7 @@ test "one year's floor makes the average working days one, and leaves the other 
   tab = open_tab("/")
   tab.type("Mortar", "putty")
   await_odds(tab)
-  expect figures(tab, "a")[2] == "38" and figures(tab, "a")[4] == "£19,824"
+  expect figures(tab, :a)[2] == "38" and figures(tab, :a)[4] == "£19,824"
   floors = css(".plan-a .mark[aria-label*='at least']")
   expect tab.count(floors) == 1
   expect tab.name_of(floors)
@@ -119,15 +114,15 @@ test "one year's floor makes the average working days one, and leaves the other 
 }
 
 // Every total of working days that the page gives for a plan, each with the cost that it goes with.
-fn days_and_costs(tab: BrowserTab, side: Str) -> List<(Text, Text)> {
-  (card, summary) = (figures(tab, side), tab.texts(css(".plan-{side} .summary dd")))
+fn days_and_costs(tab: BrowserTab, side: Side) -> List<(Text, Text)> {
+  (card, summary) = (figures(tab, side), tab.texts(css(".plan-{side.name} .summary dd")))
   var found: List<(Text, Text)> = [(card[2], card[4]), (summary[1], summary[0])]
-  for row in tab.texts(css(".seasons tr:has(.plan-{side}) td")).chunks(7) {
+  for row in tab.texts(css(".seasons tr:has(.plan-{side.name}) td")).chunks(7) {
     found.push((row[5], row[6]))
   }
 
-  var years = tab.texts(css(".plan-{side} .on-show"))
-  for number in 0..60 { years.push(tab.name_of(css("#year-{side}-{number}"))) }
+  var years = tab.texts(css(".plan-{side.name} .on-show"))
+  for number in 0..60 { years.push(tab.name_of(css("#year-{side.name}-{number}"))) }
   for year in years {
     parts = year.split_text(", ").list()
     found.push((parts[parts.size - 2], parts[parts.size - 1]))
@@ -150,7 +145,7 @@ test "wherever working days are given, they read at least exactly when their cos
   scenario.climate.season = if first == 0 { :ordinary } else { :harsh }
   tab = open_with(scenario)
   await_odds(tab)
-  totals = Side.all.flat_map(side => days_and_costs(tab, side.name))
+  totals = Side.all.flat_map(side => days_and_costs(tab, side))
   for (days, cost) in totals {
     expect days.starts_with("at least ") == cost.starts_with("at least ")
   }

@@ -1,6 +1,7 @@
 // The other page tests stay near the opening plans. These take two plans that differ in everything,
 // in a year with many snaps, and check that the views pass on all that the model says.
 import test_tabs { BrowserTab, css }
+import ./driving { open_with }
 import ./model/bill
 import ./model/calendar { year_days }
 import ./model/comparison { Scenario, Side }
@@ -10,7 +11,7 @@ import ./model/job { Job }
 import ./model/plan { Plan }
 import ./model/starts
 import ./model/weather { Climate, Season }
-import ./reading { figures, open_with, states }
+import ./reading { figures, states }
 
 with test_tabs
 
@@ -82,7 +83,7 @@ test "a course that's lost again is listed, counted and priced again" {
     expect tab.texts(css("{cells}:nth-child(3)")) == lost.map(it => calendar.label(it.day))
     expect tab.texts(css("{cells}:nth-child(6)")).sum(number) == total.rework_days
     expect tab.texts(css("{cells}:nth-child(7)")).sum(number) == total.rework
-    expect figures(tab, side.name)[2..6].map(number)
+    expect figures(tab, side)[2..6].map(number)
       == [total.days(), total.rework_days, total.cost(), total.rework]
     expect tab.texts(css(".scoreboard .plan-{side.name} span"))
       == ["{lost.size} repairs, £{total.cost().with_commas()} in all"]
@@ -104,7 +105,7 @@ test "each wall shows its own damage and covers, with no cover in two places" {
     for day in [lost[0].day, lost[0].day + 1, lost[lost.size - 1].day, 250] {
       tab.type("Calendar", "{day}")
       entry = diary.entries[day]
-      shown = states(tab, side.name)
+      shown = states(tab, side)
       expect shown.map(state => state == "frosted tonight")
         == entry.courses.map(it => it.is_damaged)
       expect shown.map(state => state == "rake out")

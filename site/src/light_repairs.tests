@@ -1,6 +1,8 @@
 // The owner's cases for light repairs, as the page shows them.
 import test_tabs { BrowserTab, css, open_tab }
-import ./reading { await_odds, figures, offers }
+import ./driving { await_odds, set_dials }
+import ./model/comparison { Side }
+import ./reading { figures, offers }
 
 with test_tabs
 
@@ -13,18 +15,18 @@ fn open_at(percent: Int) -> BrowserTab {
 }
 
 // One column of a plan's rows in the rake-out list, counted from 1.
-fn column(tab: BrowserTab, side: Str, number: Int) -> List<Text> {
-  tab.texts(css(".rake-out tr:has(.plan-{side}) td:nth-child({number})"))
+fn column(tab: BrowserTab, side: Side, number: Int) -> List<Text> {
+  tab.texts(css(".rake-out tr:has(.plan-{side.name}) td:nth-child({number})"))
 }
 
 // Each repair's days and cost.
-fn repairs(tab: BrowserTab, side: Str) -> List<Text> {
+fn repairs(tab: BrowserTab, side: Side) -> List<Text> {
   (days, costs) = (column(tab, side, 6), column(tab, side, 7))
   List.filled_by(days.size, i => "{days[i]}, {costs[i]}")
 }
 
 // A card's working days, cost and last day.
-fn totals(tab: BrowserTab, side: Str) -> List<Text> {
+fn totals(tab: BrowserTab, side: Side) -> List<Text> {
   shown = figures(tab, side)
   [shown[2], shown[4], shown[6]]
 }
@@ -36,19 +38,19 @@ test "the dial runs from 50% to Never in whole steps, and opens at Never, also f
   tab.store(:local, "scenario", `{"estimates":{"repair_pace":2,"wage":300},"risk":9}`)
   tab.reload()
   expect tab.value("A mason costs") == "300" and tab.attribute(dial, "aria-valuetext") == "Never"
-  expect repairs(tab, "a") == List.filled(7, "3, £1,848")
+  expect repairs(tab, :a) == List.filled(7, "3, £1,848")
   tab.click("{dial}: step down")
   expect tab.attribute(dial, "aria-valuetext") == "99% cured"
 }
 
 test "at 75%, plan A's three hardest courses are light, in the list, card, table and chart" {
   tab = open_at(75)
-  expect column(tab, "a", 2) == ["4", "5", "6", "7", "8", "9", "10"]
-  expect column(tab, "a", 3) == List.filled(7, "4 Nov")
-  expect column(tab, "a", 5)[..3] == ["96%", "86%", "82%"]
-  expect repairs(tab, "a")
+  expect column(tab, :a, 2) == ["4", "5", "6", "7", "8", "9", "10"]
+  expect column(tab, :a, 3) == List.filled(7, "4 Nov")
+  expect column(tab, :a, 5)[..3] == ["96%", "86%", "82%"]
+  expect repairs(tab, :a)
     == List<Text>.filled(3, "1 light, £528") + List<Text>.filled(4, "2, £1,008")
-  expect figures(tab, "a")[..7]
+  expect figures(tab, :a)[..7]
     == ["14 Sep", "12 days too late", "29", "11 of rework", "£15,564", "£5,616 of rework", "15 May"]
   expect tab.texts(css(".seasons tbody tr:nth-child(3) td"))[3..]
     == ["14 Sep", "7", "29", "£15,564"]
@@ -61,47 +63,46 @@ test "at 75%, plan A's three hardest courses are light, in the list, card, table
 test "a course is light up to just its own percentage, and the dial is saved, restored and undone" {
   set_time_limit(120s)
   tab = open_at(82)
-  expect totals(tab, "a") == ["29", "£15,564", "15 May"] and column(tab, "a", 6)[2] == "1 light"
+  expect totals(tab, :a) == ["29", "£15,564", "15 May"] and column(tab, :a, 6)[2] == "1 light"
   tab.type(dial, "83")
-  expect totals(tab, "a") == ["30", "£16,044", "16 May"] and column(tab, "a", 6)[2] == "2"
+  expect totals(tab, :a) == ["30", "£16,044", "16 May"] and column(tab, :a, 6)[2] == "2"
   tab.type(dial, "50")
   tab.reload()
-  expect totals(tab, "a") == ["25", "£13,644", "9 May"]
-  expect column(tab, "a", 6) == List.filled(7, "1 light")
+  expect totals(tab, :a) == ["25", "£13,644", "9 May"]
+  expect column(tab, :a, 6) == List.filled(7, "1 light")
   tab.click("Restore the estimates")
   expect tab.attribute(dial, "aria-valuetext") == "Never"
-  expect totals(tab, "a")[..2] == ["32", "£17,004"]
+  expect totals(tab, :a)[..2] == ["32", "£17,004"]
   tab.click("Undo")
   expect tab.attribute(dial, "aria-valuetext") == "50% cured"
-  expect totals(tab, "a") == ["25", "£13,644", "9 May"]
+  expect totals(tab, :a) == ["25", "£13,644", "9 May"]
 }
 
 test "plan B's repairs go by the same dial" {
   tab = open_at(75)
   tab.click("Harsh")
-  expect column(tab, "b", 2) == ["4", "5", "6", "7", "8"]
-  expect column(tab, "b", 3) == List.filled(5, "30 Oct")
-  expect column(tab, "b", 5)[..3] == ["89%", "78%", "75%"]
-  expect repairs(tab, "b")
+  expect column(tab, :b, 2) == ["4", "5", "6", "7", "8"]
+  expect column(tab, :b, 3) == List.filled(5, "30 Oct")
+  expect column(tab, :b, 5)[..3] == ["89%", "78%", "75%"]
+  expect repairs(tab, :b)
     == List<Text>.filled(3, "1 light, £540") + List<Text>.filled(2, "2, £1,020")
-  expect totals(tab, "b") == ["25", "£15,264", "11 May"]
+  expect totals(tab, :b) == ["25", "£15,264", "11 May"]
 }
 
 test "half of three days is one" {
   tab = open_at(75)
   tab.type("Length", "14")
-  expect column(tab, "a", 2) == List.filled_by(9, i => "{i + 3}")
-  expect repairs(tab, "a")
+  expect column(tab, :a, 2) == List.filled_by(9, i => "{i + 3}")
+  expect repairs(tab, :a)
     == List<Text>.filled(3, "1 light, £536") + List<Text>.filled(6, "3, £1,496")
-  expect totals(tab, "a") == ["42", "£21,852", "29 May"]
+  expect totals(tab, :a) == ["42", "£21,852", "29 May"]
 }
 
 test "half of one day is still one, since rework always appears in the days" {
   tab = open_at(75)
   tab.type("A mason repoints", "6")
-  expect repairs(tab, "a")
-    == List<Text>.filled(3, "1 light, £528") + List<Text>.filled(4, "1, £528")
-  expect figures(tab, "a")[2..4] == ["25", "7 of rework"]
+  expect repairs(tab, :a) == List<Text>.filled(3, "1 light, £528") + List<Text>.filled(4, "1, £528")
+  expect figures(tab, :a)[2..4] == ["25", "7 of rework"]
 }
 
 // The percentage cured, days and cost that are listed for that course of plan A on that night.
@@ -119,43 +120,40 @@ test "a light repair that's frosted part-way starts over as a whole one" {
   expect tab.has_text(css(".plan-a .tonight"), "29 Nov: raking out and repointing")
   expect frosted_on(tab, "30 Nov", "2") == ["0%, 3, £768"]
   expect tab.has_text(css(".rake-out .counts"), "Plan A has 17 repairs")
-  expect totals(tab, "a") == ["88", "£23,304", "16 May"]
+  expect totals(tab, :a) == ["88", "£23,304", "16 May"]
 }
 
 test "a repair that's frosted part-way is never light, however cured" {
   set_time_limit(120s)
   tab = open_at(75)
   tab.click("Leave repairs until 1 May")
-  for (name, number) in [
+  set_dials(tab, [
     ("Crew", 1), ("Height", 2), ("Frost covers", 0), ("NHL 3.5 needs", 2), ("Working week", 1),
-  ] {
-    tab.type(name, "{number}")
-  }
+  ])
 
   for percent in [75, 100] {
     tab.type(dial, "{percent}")
     expect frosted_on(tab, "20 Mar", "2") == ["76%, 1, £288"]
-    expect totals(tab, "a")[..2] == ["15", "£3,936"]
+    expect totals(tab, :a)[..2] == ["15", "£3,936"]
   }
 }
 
 test "a course that's frosted while it's part-built needs a whole repair, however cured" {
   set_time_limit(120s)
   tab = open_at(75)
-  for (name, setting) in [
-    ("Run of weather", "10"), ("No work below", "10"), ("Start date", "42"), ("Crew", "1"),
-    ("Frost covers", "0"), ("Mortar", "nhl5"),
-  ] {
-    tab.type(name, setting)
-  }
+  set_dials(tab, [
+    ("Run of weather", 10), ("No work below", 10), ("Start date", 42), ("Crew", 1),
+    ("Frost covers", 0),
+  ])
+  tab.type("Mortar", "nhl5")
 
   // Course 9 has 4 of its 12 m that night. More is laid on 12 Apr, and there's a frost on 21 Apr.
-  expect column(tab, "a", 2) == ["8", "9"]
+  expect column(tab, :a, 2) == ["8", "9"]
   expect frosted_on(tab, "15 Nov", "8") == ["91%, 2 light, £540"]
   expect frosted_on(tab, "15 Nov", "9") == ["78%, 4, £1,020"]
-  expect totals(tab, "a") == ["42", "£10,920", "30 May"]
+  expect totals(tab, :a) == ["42", "£10,920", "30 May"]
   tab.type(dial, "100")
-  expect totals(tab, "a")[..2] == ["44", "£11,400"]
+  expect totals(tab, :a)[..2] == ["44", "£11,400"]
   expect tab.has_text(css("#estimates"), "A part-built course needs a whole repair, however cured.")
 }
 
@@ -164,7 +162,7 @@ test "the odds and the suggestions have the new days and costs, and the same yea
   tab = open_tab("/")
   await_odds(tab)
   tab.type(dial, "75")
-  expect offers(tab, "a")[0] == "Start on 25 Aug | 5 frosted, 55 good | £9,372 | £5,428 less"
+  expect offers(tab, :a)[0] == "Start on 25 Aug | 5 frosted, 55 good | £9,372 | £5,428 less"
   expect tab.texts(css(".plan-a .summary dd"))[..5]
     == ["£14,800", "28.0", "£22,314", "in harsh run 16", "25 Aug"]
   expect tab.texts(css(".plan-b .summary dd"))[..5]

@@ -1,8 +1,9 @@
 // A dial stays where it is on the screen while she uses it, and while the odds follow.
 import test_tabs { BoundingBox, BrowserTab, css, open_tab }
-import ./model/comparison { Scenario }
+import ./driving { await_odds, bring_to, open_touch_screen, open_with }
+import ./model/comparison { Scenario, Side }
 import ./model/plan { Plan }
-import ./reading { await_odds, bring_to, figures, open_touch_screen, open_with }
+import ./reading { figures }
 
 with test_tabs
 
@@ -40,8 +41,8 @@ test "two presses at one spot both raise the same estimate" {
   tab.click("All figures are estimates. See the rules")
   press_in_place(tab, "Full speed from: step up", 2, is_phone)
   expect tab.value("Full speed from") == "17" and tab.value("Curing stops at") == "4"
-  expect ["a", "b"].map(side => figures(tab, side)[4]) == ["£18,054", "£12,186"]
-  expect ["a", "b"].map(side => figures(tab, side)[0]) == ["11 Sep", "23 Sep"]
+  expect Side.all.map(side => figures(tab, side)[4]) == ["£18,054", "£12,186"]
+  expect Side.all.map(side => figures(tab, side)[0]) == ["11 Sep", "23 Sep"]
 }
 
 test "and six taps on a tablet all shorten the same mortar's days" {
@@ -51,7 +52,7 @@ test "and six taps on a tablet all shorten the same mortar's days" {
   bring_to(tab, "NHL 3.5 needs", 590.0)
   press_in_place(tab, "NHL 3.5 needs: step down", 6, true)
   expect tab.value("NHL 3.5 needs") == "8" and tab.value("Lime putty needs") == "35"
-  expect figures(tab, "a")[2] == "20" and figures(tab, "a")[4] == "£10,428"
+  expect figures(tab, :a)[2] == "20" and figures(tab, :a)[4] == "£10,428"
 }
 
 test "no dial moves as it's turned to either end and back, in any layout" {

@@ -1,12 +1,12 @@
 // Both tables keep all their columns in sight, from 1,000 px up, and the rake-out list does on a
 // phone too.
 import test_tabs { BrowserTab, becomes_true, css }
+import ./driving { open_long_walls, open_with }
 import ./model/calendar
 import ./model/comparison { Comparison, Scenario }
 import ./model/estimates { Estimates }
 import ./model/plan { Plan }
 import ./model/weather { Climate }
-import ./reading { open_long_walls, open_with }
 
 with test_tabs
 

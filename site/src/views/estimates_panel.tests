@@ -1,5 +1,6 @@
 import test_tabs { css, open_tab }
-import ../reading { await_odds, figures, states }
+import ../driving { await_odds, set_dials }
+import ../reading { figures, states }
 
 with test_tabs
 
@@ -16,16 +17,14 @@ test "a wall worked out by hand from the mason's own estimates" {
   tab = open_tab("/")
 
   // Each day of early August is now a whole curing day, and the crew lays one course a day.
-  for (dial, number) in [
+  set_dials(tab, [
     ("Start date", 0), ("Height", 7), ("Full speed from", 10), ("A dry day is worth", 100),
     ("NHL 3.5 needs", 5), ("A mason lays", 6), ("Working week", 7), ("A mason repoints", 2),
     ("A mason costs", 100), ("A cover's length", 6), ("Using a cover", 3), ("Cold snap", 20),
-  ] {
-    tab.type(dial, "{number}")
-  }
+  ])
 
   tab.type("Calendar", "6")
-  expect states(tab, "a")
+  expect states(tab, :a)
     == ["hard", "hard", "80% cured", "60% cured", "40% cured", "20% cured", "0% cured"]
   expect tab.attribute(css(".plan-a .course:first-child"), "style")?.contains("--glow: 100%")
     == true
@@ -34,15 +33,15 @@ test "a wall worked out by hand from the mason's own estimates" {
 
   tab.click("Cold snap, 8 Aug to 14 Aug")
   tab.type("Calendar", "8")
-  expect states(tab, "a")[1..]
+  expect states(tab, :a)[1..]
     == ["hard", "rake out", "rake out", "40%, covered", "20%, covered", "0%, covered"]
 
   // Building is 7 × £200 + 84 × £4, covers are 7 × 6 × £3, and rework is 2 × (3 × £200 + 12 × £4).
-  expect figures(tab, "a")[2..7] == ["13", "6 of rework", "£3,158", "£1,296 of rework", "6 May"]
+  expect figures(tab, :a)[2..7] == ["13", "6 of rework", "£3,158", "£1,296 of rework", "6 May"]
   expect tab.texts(css(".scoreboard .plan-a > *"))
-    == ["A: last safe {figures(tab, "a")[0]}", "2 repairs, £3,158 in all"]
+    == ["A: last safe {figures(tab, :a)[0]}", "2 repairs, £3,158 in all"]
   tab.click("Leave repairs until 1 May")
-  expect figures(tab, "a")[2..7] == ["13", "6 of rework", "£3,158", "£1,296 of rework", "20 Aug"]
+  expect figures(tab, :a)[2..7] == ["13", "6 of rework", "£3,158", "£1,296 of rework", "20 Aug"]
 }
 
 test "the temperature dials decide what counts as frost, cover weather and working weather" {
@@ -74,16 +73,14 @@ test "each mortar hardens by its own dial" {
   tab = open_tab("/")
 
   // The first course is finished on 2 August, and has collected five whole days by the 7th.
-  for (dial, number) in [
+  set_dials(tab, [
     ("Start date", 0), ("Full speed from", 10), ("A dry day is worth", 100), ("Calendar", 6),
     ("NHL 5 needs", 10), ("NHL 3.5 needs", 20), ("NHL 2 needs", 25), ("Lime putty needs", 50),
-  ] {
-    tab.type(dial, "{number}")
-  }
+  ])
 
   for (mortar, percent) in [("nhl5", 50), ("nhl35", 25), ("nhl2", 20), ("putty", 10)] {
     tab.type("Mortar", mortar)
-    expect states(tab, "a")[0] == "{percent}% cured"
+    expect states(tab, :a)[0] == "{percent}% cured"
   }
 }
 
@@ -92,16 +89,16 @@ test "a mortar's price is charged for building and rework, and is saved, restore
   tab = open_tab("/")
   tab.type("NHL 3.5 costs", "10")
   tab.reload()
-  expect figures(tab, "a")[2..6] == ["32", "14 of rework", "£18,372", "£7,560 of rework"]
+  expect figures(tab, :a)[2..6] == ["32", "14 of rework", "£18,372", "£7,560 of rework"]
   expect tab.texts(css(".rake-out td:last-child")) == List.filled(7, "£1,080")
   await_odds(tab)
   expect tab.texts(css(".decision.plan-a li:last-child :is(button, b)"))
     == ["Wait until 1 May", "£10,103"]
-  expect figures(tab, "b")[4] == "£9,858"
+  expect figures(tab, :b)[4] == "£9,858"
   tab.click("Restore the estimates")
-  expect figures(tab, "a")[4] == "£17,004"
+  expect figures(tab, :a)[4] == "£17,004"
   tab.click("Undo")
-  expect figures(tab, "a")[4] == "£18,372"
+  expect figures(tab, :a)[4] == "£18,372"
 }
 
 test "each mortar is priced by its own dial, from £1 to £20, in both plans" {

@@ -1,8 +1,9 @@
 import test_tabs { BrowserTab, css, open_tab }
+import ../driving { await_odds, open_with }
 import ../model/comparison { Scenario }
 import ../model/plan { Plan }
 import ../model/weather { Climate }
-import ../reading { await_odds, figures, open_with }
+import ../reading { figures }
 
 with test_tabs
 
@@ -37,8 +38,8 @@ test "pressing a mark puts its year on show, and changes neither the odds nor th
   tab.click(mark(:a, "harsh run 16"))
   expect tab.attribute("Harsh", "aria-pressed") == "true"
   expect tab.attribute("Run of weather", "aria-valuetext") == "16 of 20"
-  expect figures(tab, "a")[2] == "42" and figures(tab, "a")[4] == "£22,314"
-  expect figures(tab, "b")[2] == "32" and figures(tab, "b")[4] == "£18,441"
+  expect figures(tab, :a)[2] == "42" and figures(tab, :a)[4] == "£22,314"
+  expect figures(tab, :b)[2] == "32" and figures(tab, :b)[4] == "£18,441"
   expect tab.texts(css(".on-show")) == [
     "On show is harsh run 16: frosted, 42 days, £22,314.",
     "On show is harsh run 16: frosted, 32 days, £18,441.",
@@ -66,7 +67,7 @@ test "the arrows move among the marks, Enter or Space presses one, and Tab leave
 // The kind, days and cost of the year on show, as the rest of the page gives them.
 fn shown(tab: BrowserTab, side: Side) -> Text {
   verdict = tab.texts(css(".plan-{side.name} .verdict"))[0]
-  card = figures(tab, side.name)
+  card = figures(tab, side)
   kind = if verdict.starts_with("Rake out") {
     "frosted"
   } else if verdict.starts_with("No damage yet") {

@@ -1,7 +1,7 @@
 import test_tabs { BrowserTab, css, open_tab, role, wait }
+import ../driving { await_odds, open_with, open_with_save }
 import ../model/comparison { Scenario }
 import ../model/plan { Plan }
-import ../reading { await_odds, open_with }
 
 with test_tabs
 
@@ -76,9 +76,7 @@ test "her risk is saved, and moves both deadlines" {
 }
 
 test "an older save opens at a risk of 6, to which only starting over goes back" {
-  tab = open_tab("/")
-  tab.store(:local, "scenario", `{"a":{"crew":5},"estimates":{"wage":300}}`)
-  tab.reload()
+  tab = open_with_save(`{"a":{"crew":5},"estimates":{"wage":300}}`)
   expect tab.value(risk_dial) == "6" and tab.value("Crew") == "5"
   tab.type(risk_dial, "11")
   tab.click("Restore the estimates")

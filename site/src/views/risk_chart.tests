@@ -1,7 +1,7 @@
 import test_tabs { BrowserTab, css, open_tab }
+import ../driving { await_odds, open_with }
 import ../model/comparison { Scenario, Side }
 import ../model/plan { Plan }
-import ../reading { await_odds, open_with }
 
 with test_tabs
 

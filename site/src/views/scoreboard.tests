@@ -1,7 +1,7 @@
 import test_tabs { BrowserTab, css, open_tab, role }
+import ../driving { open_with }
 import ../model/comparison { Scenario }
 import ../model/plan { Plan }
-import ../reading { open_with }
 
 with test_tabs
 

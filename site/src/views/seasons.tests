@@ -12,7 +12,7 @@ test "each row agrees with the plan's card in that season" {
   for i, season in Season.all {
     tab.click(season.label)
     for j, side in Side.all {
-      (cells, card) = (rows[i * 2 + j], figures(tab, side.name))
+      (cells, card) = (rows[i * 2 + j], figures(tab, side))
       repairs = tab.count(css(".plan-card.plan-{side.name} .doomed"))
       expect cells[0] == season.label and cells[1] == side.label
       expect cells[3..] == [card[0], "{repairs}", card[2], card[4]]
@@ -22,7 +22,7 @@ test "each row agrees with the plan's card in that season" {
 
 test "starting on the last safe day loses nothing, and a day later loses a course" {
   tab = open_tab("/")
-  expect figures(tab, "a")[..2] == ["14 Sep", "12 days too late"]
+  expect figures(tab, :a)[..2] == ["14 Sep", "12 days too late"]
   expect tab.attribute(css("{row(3)} .safe"), "width") == "45"
 
   tab.type("Start date", "44")

@@ -5,7 +5,7 @@ with test_tabs
 
 test "a snap hits both plans, and a second press lifts it" {
   tab = open_tab("/")
-  before = figures(tab, "b")
+  before = figures(tab, :b)
   tab.type("Cold snap", "20")
 
   // By 3 October, five days at 8 m have laid three 12 m courses and begun the fourth. Plan A's
@@ -18,7 +18,7 @@ test "a snap hits both plans, and a second press lifts it" {
   expect tab.count(css(".tonight span", text: "3 Oct: too cold to work")) == 2
 
   tab.click("Cold snap, 3 Oct to 9 Oct")
-  expect tab.count(css(".course.frosted")) == 0 and figures(tab, "b") == before
+  expect tab.count(css(".course.frosted")) == 0 and figures(tab, :b) == before
 }
 
 test "a snap can be dropped on the cursor's week, and all of them cleared" {

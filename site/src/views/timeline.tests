@@ -1,6 +1,7 @@
-import test_tabs { BrowserTab, css, open_blank_tab, open_tab, wait }
+import test_tabs { BrowserTab, css, open_tab, wait }
+import ../driving { open_touch_screen }
 import ../model/weather { Climate }
-import ../reading { date, states }
+import ../reading { date, figures, states }
 
 with test_tabs
 
@@ -13,7 +14,7 @@ test "the calendar moves the walls and every chart's reading together" {
 
   // The first day's work is £480 of wages, and 8 m of mortar at £4 or £5.
   tab.type("Calendar", "56")
-  expect date(tab) == "26 Sep" and states(tab, "a")[..2] == ["0% cured", "not laid"]
+  expect date(tab) == "26 Sep" and states(tab, :a)[..2] == ["0% cured", "not laid"]
   expect readings(tab)[1..] == ["A: 0 of 6", "B: 0 of 12", "A: £512", "B: £520"]
 
   tab.type("Calendar", "95")
@@ -46,9 +47,8 @@ test "going back to the shorter span brings the cursor into it" {
   tab = open_tab("/")
   tab.click("Whole year")
   tab.type("Calendar", "363")
-  expect date(tab) == "30 Jul" and states(tab, "a") == List.filled(12, "hard")
-  expect tab.texts(css(".costs b"))
-    == ["A: {reading.figures(tab, "a")[4]}", "B: {reading.figures(tab, "b")[4]}"]
+  expect date(tab) == "30 Jul" and states(tab, :a) == List.filled(12, "hard")
+  expect tab.texts(css(".costs b")) == ["A: {figures(tab, :a)[4]}", "B: {figures(tab, :b)[4]}"]
   tab.click("To January")
   expect date(tab) == "29 Jan" and tab.value("Calendar") == "181"
 }
@@ -96,10 +96,7 @@ test "dragging on the charts follows the pointer, stops at the edge, and ends wh
 }
 
 test "a touch that the browser takes over doesn't leave the cursor held" {
-  tab = open_blank_tab()
-  tab.add_touch_screen()
-  tab.resize(1440, 1100)
-  tab.visit("/")
+  tab = open_touch_screen(1440, 1100)
   tab.finger_down(css(".scrubber"), 2.0, 20.0)
   tab.cancel_touch()
   tab.point_at(css(".scrubber"), 300.0, 20.0)

@@ -1,5 +1,5 @@
 import test_tabs { css, open_tab }
-import ../reading { states }
+import ../reading { figures, states }
 
 with test_tabs
 
@@ -18,7 +18,7 @@ test "a half-repointed course glows, and is lost to the next frost if it's uncov
   tab = open_tab("/")
   tab.click("Whole year")
   tab.type("Calendar", "273")
-  expect states(tab, "a")[3..5] == ["0%, in repair", "rake out"]
+  expect states(tab, :a)[3..5] == ["0%, in repair", "rake out"]
   expect tab.texts(css(".plan-a .tender .course-number")) == ["4"]
 
   // The first week of May repoints two courses and a half.
@@ -26,11 +26,11 @@ test "a half-repointed course glows, and is lost to the next frost if it's uncov
   tab.type("Cold snap", "20")
   tab.click("Cold snap, 8 May to 14 May")
   tab.type("Calendar", "280")
-  expect states(tab, "a")[3..7]
+  expect states(tab, :a)[3..7]
     == ["frosted tonight", "frosted tonight", "frosted tonight", "rake out"]
 
   // Nine courses were lost in autumn, at two days each, and now the first five days' repairs are.
-  expect reading.figures(tab, "a")[3] == "23 of rework"
+  expect figures(tab, :a)[3] == "23 of rework"
 }
 
 test "the key says that its pink 7 is a course's number" {
