@@ -1,6 +1,6 @@
 import test_tabs { becomes_true, css, open_tab }
 import ./driving { await_odds, open_with_save }
-import ./reading { figures }
+import ./reading { card, verdict }
 
 with test_tabs
 
@@ -8,7 +8,7 @@ test "the page opens on two plans, only one of which survives the first frost" {
   tab = open_tab("/")
   tab.type("Calendar", "95")
   expect tab.texts(css(".plan-a .state")).has("frosted tonight")
-  expect tab.texts(css(".plan-b .verdict")) == ["No frost damage"]
+  expect verdict(tab, :b) == "No frost damage"
   tab.type("Calendar", "0")
   expect tab.texts(css(".state")) == List.filled(24, "not laid")
 }
@@ -16,19 +16,19 @@ test "the page opens on two plans, only one of which survives the first frost" {
 test "plans, weather and estimates outlast a reload, until she starts over" {
   set_time_limit(120s)
   tab = open_tab("/")
-  opening = figures(tab, :a)
+  opening = card(tab, :a)
   tab.type("Crew", "4")
   tab.type("A mason costs", "300")
   tab.click("Snap this week")
-  changed = figures(tab, :a)
+  changed = card(tab, :a)
   tab.reload()
   tab.click("Start over")
   tab.press("escape")
-  expect figures(tab, :a) == changed and changed != opening
+  expect card(tab, :a) == changed and changed != opening
 
   tab.click("Start over")
   tab.click("Reset everything")
-  expect figures(tab, :a) == opening
+  expect card(tab, :a) == opening
 }
 
 test "two tabs keep each other's changes" {
@@ -58,7 +58,7 @@ test "settings that were saved before mortar had price dials still open, at the 
   tab = open_with_save(saved)
 
   // The wall is 18 × £600 + 144 × £3.
-  expect figures(tab, :a)[4] == "£11,232" and tab.value("Lime putty needs") == "30"
+  expect card(tab, :a).cost == "£11,232" and tab.value("Lime putty needs") == "30"
 }
 
 test "the model still works when nothing can be saved" {
@@ -66,7 +66,7 @@ test "the model still works when nothing can be saved" {
   tab.set_storage_full(true)
   tab.type("Start date", "0")
   tab.type("Crew", "4")
-  expect figures(tab, :a)[2] == "9"
+  expect card(tab, :a).days == "9"
 }
 
 test "the page fits a phone, a tablet and a small laptop" {
@@ -87,7 +87,7 @@ test "every dial can go to its end" {
   }
 
   // At the least, 4 m at 1 m a day. At the most, 480 m at 72 m a day, which isn't hard by 30 July.
-  expect figures(tab, :a)[2] == (if limit == "min" { "4" } else { "at least 7" })
+  expect card(tab, :a).days == (if limit == "min" { "4" } else { "at least 7" })
 }
 
 test "random use breaks nothing" {

@@ -3,7 +3,7 @@ import test_tabs { BrowserTab, css, open_tab }
 import ./driving { await_odds, open_long_walls, open_with, set_dials }
 import ./model/comparison { Scenario, Side }
 import ./model/plan { Plan }
-import ./reading { answer, figures }
+import ./reading { Card, answer, card, verdict }
 
 with test_tabs
 
@@ -16,8 +16,9 @@ fn prices(tab: BrowserTab, label: Str) -> List<Text> {
 
 test "a wall that's unfinished or still tender on 30 July costs at least its total" {
   tab = open_long_walls()
-  expect figures(tab, :a)[4] == "at least £48,360"
-  expect figures(tab, :b)[4..7] == ["at least £31,860", "£15,840 of rework", "26 Jul"]
+  expect card(tab, :a).cost == "at least £48,360"
+  expect card(tab, :b)
+    is Card { cost: "at least £31,860", rework_cost: "£15,840 of rework", off_site: "26 Jul", .. }
   expect tab.texts(css(".scoreboard span"))
     == ["7 repairs, at least £48,360 in all", "9 repairs, at least £31,860 in all"]
   expect tab.texts(css(".seasons td:last-child"))[2..4] == ["at least £48,360", "at least £31,860"]
@@ -48,7 +49,7 @@ test "a plan whose cost is final is compared with just the changes that are fina
   tab.type("Length", "20")
   tab.type("Crew", "1")
   tab.type("Start date", "0")
-  expect figures(tab, :a)[4] == "£19,505"
+  expect card(tab, :a).cost == "£19,505"
   expect prices(tab, "Stock 30 covers") == ["£17,131", "£2,653 less"]
   expect prices(tab, "Wait until 1 May") == ["at least £15,365"]
 }
@@ -80,8 +81,9 @@ test "a wall isn't finished just because the laid part of its top course has har
   // At 8 m a week from 1 May, 104 m of the 108 are laid by 24 July, and are hard by the 30th.
   set_dials(tab, [("Height", 9), ("Start date", 273), ("Working week", 1), ("NHL 3.5 needs", 2)])
 
-  expect figures(tab, :a)[4..7] == ["at least £7,152", "£0 of rework", "After July"]
-  expect tab.texts(css(".plan-a .verdict")) == ["No damage yet, but not hard by 30 Jul"]
+  expect card(tab, :a)
+    is Card { cost: "at least £7,152", rework_cost: "£0 of rework", off_site: "After July", .. }
+  expect verdict(tab, :a) == "No damage yet, but not hard by 30 Jul"
   expect answer(tab, :a)[0] == "Too soon to say."
 }
 
@@ -91,13 +93,13 @@ test "the working days of a wall that's unfinished on 30 July are a floor too" {
   set_dials(tab, [("Length", 30), ("Height", 16), ("Crew", 1)])
   tab.type("Mortar", "putty")
   await_odds(tab)
-  expect figures(tab, :a)[2] == "at least 190" and figures(tab, :a)[4] == "at least £47,670"
+  expect card(tab, :a) is Card { days: "at least 190", cost: "at least £47,670", .. }
   expect tab.texts(css(".seasons tr:has(.plan-a) td:nth-child(6)"))
     == ["at least 240", "at least 190", "at least 180"]
   expect tab.texts(css(".plan-a .on-show"))
     == ["On show is ordinary run 1: frosted, at least 190 days, at least £47,670."]
   expect tab.texts(css(".summary div:nth-child(2) dd")) == ["at least 209.7", "23.7"]
-  expect figures(tab, :b)[2] == "18"
+  expect card(tab, :b).days == "18"
 }
 
 test "one year's floor makes the average working days one, and leaves the other years plain" {
@@ -105,7 +107,7 @@ test "one year's floor makes the average working days one, and leaves the other 
   tab = open_tab("/")
   tab.type("Mortar", "putty")
   await_odds(tab)
-  expect figures(tab, :a)[2] == "38" and figures(tab, :a)[4] == "£19,824"
+  expect card(tab, :a) is Card { days: "38", cost: "£19,824", .. }
   floors = css(".plan-a .mark[aria-label*='at least']")
   expect tab.count(floors) == 1
   expect tab.name_of(floors)
@@ -115,8 +117,8 @@ test "one year's floor makes the average working days one, and leaves the other 
 
 // Every total of working days that the page gives for a plan, each with the cost that it goes with.
 fn days_and_costs(tab: BrowserTab, side: Side) -> List<(Text, Text)> {
-  (card, summary) = (figures(tab, side), tab.texts(css(".plan-{side.name} .summary dd")))
-  var found: List<(Text, Text)> = [(card[2], card[4]), (summary[1], summary[0])]
+  (shown, summary) = (card(tab, side), tab.texts(css(".plan-{side.name} .summary dd")))
+  var found: List<(Text, Text)> = [(shown.days, shown.cost), (summary[1], summary[0])]
   for row in tab.texts(css(".seasons tr:has(.plan-{side.name}) td")).chunks(7) {
     found.push((row[5], row[6]))
   }

@@ -11,7 +11,7 @@ import ./model/job { Job }
 import ./model/plan { Plan }
 import ./model/starts
 import ./model/weather { Climate, Season }
-import ./reading { figures, states }
+import ./reading { card, states }
 
 with test_tabs
 
@@ -83,8 +83,9 @@ test "a course that's lost again is listed, counted and priced again" {
     expect tab.texts(css("{cells}:nth-child(3)")) == lost.map(it => calendar.label(it.day))
     expect tab.texts(css("{cells}:nth-child(6)")).sum(number) == total.rework_days
     expect tab.texts(css("{cells}:nth-child(7)")).sum(number) == total.rework
-    expect figures(tab, side)[2..6].map(number)
-      == [total.days(), total.rework_days, total.cost(), total.rework]
+    shown = card(tab, side)
+    expect number(shown.days) == total.days() and number(shown.rework_days) == total.rework_days
+    expect number(shown.cost) == total.cost() and number(shown.rework_cost) == total.rework
     expect tab.texts(css(".scoreboard .plan-{side.name} span"))
       == ["{lost.size} repairs, £{total.cost().with_commas()} in all"]
   }

@@ -2,7 +2,7 @@
 import test_tabs { BrowserTab, css, open_tab }
 import ./driving { await_odds, set_dials }
 import ./model/comparison { Side }
-import ./reading { figures, offers }
+import ./reading { Card, card, offers }
 
 with test_tabs
 
@@ -25,12 +25,6 @@ fn repairs(tab: BrowserTab, side: Side) -> List<Text> {
   List.filled_by(days.size, i => "{days[i]}, {costs[i]}")
 }
 
-// A card's working days, cost and last day.
-fn totals(tab: BrowserTab, side: Side) -> List<Text> {
-  shown = figures(tab, side)
-  [shown[2], shown[4], shown[6]]
-}
-
 test "the dial runs from 50% to Never in whole steps, and opens at Never, also for an older save" {
   tab = open_tab("/")
   expect ["min", "max", "step"].map(name => tab.attribute(dial, name) else "") == ["50", "100", "1"]
@@ -50,8 +44,17 @@ test "at 75%, plan A's three hardest courses are light, in the list, card, table
   expect column(tab, :a, 5)[..3] == ["96%", "86%", "82%"]
   expect repairs(tab, :a)
     == List<Text>.filled(3, "1 light, £528") + List<Text>.filled(4, "2, £1,008")
-  expect figures(tab, :a)[..7]
-    == ["14 Sep", "12 days too late", "29", "11 of rework", "£15,564", "£5,616 of rework", "15 May"]
+  expect card(tab, :a) is Card {
+    last_safe: "14 Sep",
+    margin: "12 days too late",
+    days: "29",
+    rework_days: "11 of rework",
+    cost: "£15,564",
+    rework_cost: "£5,616 of rework",
+    off_site: "15 May",
+    ..,
+  }
+
   expect tab.texts(css(".seasons tbody tr:nth-child(3) td"))[3..]
     == ["14 Sep", "7", "29", "£15,564"]
   for (day, cost) in [(94, "£9,246"), (95, "£14,868")] {
@@ -63,19 +66,21 @@ test "at 75%, plan A's three hardest courses are light, in the list, card, table
 test "a course is light up to just its own percentage, and the dial is saved, restored and undone" {
   set_time_limit(120s)
   tab = open_at(82)
-  expect totals(tab, :a) == ["29", "£15,564", "15 May"] and column(tab, :a, 6)[2] == "1 light"
+  expect card(tab, :a) is Card { days: "29", cost: "£15,564", off_site: "15 May", .. }
+  expect column(tab, :a, 6)[2] == "1 light"
   tab.type(dial, "83")
-  expect totals(tab, :a) == ["30", "£16,044", "16 May"] and column(tab, :a, 6)[2] == "2"
+  expect card(tab, :a) is Card { days: "30", cost: "£16,044", off_site: "16 May", .. }
+  expect column(tab, :a, 6)[2] == "2"
   tab.type(dial, "50")
   tab.reload()
-  expect totals(tab, :a) == ["25", "£13,644", "9 May"]
+  expect card(tab, :a) is Card { days: "25", cost: "£13,644", off_site: "9 May", .. }
   expect column(tab, :a, 6) == List.filled(7, "1 light")
   tab.click("Restore the estimates")
   expect tab.attribute(dial, "aria-valuetext") == "Never"
-  expect totals(tab, :a)[..2] == ["32", "£17,004"]
+  expect card(tab, :a) is Card { days: "32", cost: "£17,004", .. }
   tab.click("Undo")
   expect tab.attribute(dial, "aria-valuetext") == "50% cured"
-  expect totals(tab, :a) == ["25", "£13,644", "9 May"]
+  expect card(tab, :a) is Card { days: "25", cost: "£13,644", off_site: "9 May", .. }
 }
 
 test "plan B's repairs go by the same dial" {
@@ -86,7 +91,7 @@ test "plan B's repairs go by the same dial" {
   expect column(tab, :b, 5)[..3] == ["89%", "78%", "75%"]
   expect repairs(tab, :b)
     == List<Text>.filled(3, "1 light, £540") + List<Text>.filled(2, "2, £1,020")
-  expect totals(tab, :b) == ["25", "£15,264", "11 May"]
+  expect card(tab, :b) is Card { days: "25", cost: "£15,264", off_site: "11 May", .. }
 }
 
 test "half of three days is one" {
@@ -95,14 +100,14 @@ test "half of three days is one" {
   expect column(tab, :a, 2) == List.filled_by(9, i => "{i + 3}")
   expect repairs(tab, :a)
     == List<Text>.filled(3, "1 light, £536") + List<Text>.filled(6, "3, £1,496")
-  expect totals(tab, :a) == ["42", "£21,852", "29 May"]
+  expect card(tab, :a) is Card { days: "42", cost: "£21,852", off_site: "29 May", .. }
 }
 
 test "half of one day is still one, since rework always appears in the days" {
   tab = open_at(75)
   tab.type("A mason repoints", "6")
   expect repairs(tab, :a) == List<Text>.filled(3, "1 light, £528") + List<Text>.filled(4, "1, £528")
-  expect figures(tab, :a)[2..4] == ["25", "7 of rework"]
+  expect card(tab, :a) is Card { days: "25", rework_days: "7 of rework", .. }
 }
 
 // The percentage cured, days and cost that are listed for that course of plan A on that night.
@@ -120,7 +125,7 @@ test "a light repair that's frosted part-way starts over as a whole one" {
   expect tab.has_text(css(".plan-a .tonight"), "29 Nov: raking out and repointing")
   expect frosted_on(tab, "30 Nov", "2") == ["0%, 3, £768"]
   expect tab.has_text(css(".rake-out .counts"), "Plan A has 17 repairs")
-  expect totals(tab, :a) == ["88", "£23,304", "16 May"]
+  expect card(tab, :a) is Card { days: "88", cost: "£23,304", off_site: "16 May", .. }
 }
 
 test "a repair that's frosted part-way is never light, however cured" {
@@ -134,7 +139,7 @@ test "a repair that's frosted part-way is never light, however cured" {
   for percent in [75, 100] {
     tab.type(dial, "{percent}")
     expect frosted_on(tab, "20 Mar", "2") == ["76%, 1, £288"]
-    expect totals(tab, :a)[..2] == ["15", "£3,936"]
+    expect card(tab, :a) is Card { days: "15", cost: "£3,936", .. }
   }
 }
 
@@ -151,9 +156,9 @@ test "a course that's frosted while it's part-built needs a whole repair, howeve
   expect column(tab, :a, 2) == ["8", "9"]
   expect frosted_on(tab, "15 Nov", "8") == ["91%, 2 light, £540"]
   expect frosted_on(tab, "15 Nov", "9") == ["78%, 4, £1,020"]
-  expect totals(tab, :a) == ["42", "£10,920", "30 May"]
+  expect card(tab, :a) is Card { days: "42", cost: "£10,920", off_site: "30 May", .. }
   tab.type(dial, "100")
-  expect totals(tab, :a)[..2] == ["44", "£11,400"]
+  expect card(tab, :a) is Card { days: "44", cost: "£11,400", .. }
   expect tab.has_text(css("#estimates"), "A part-built course needs a whole repair, however cured.")
 }
 

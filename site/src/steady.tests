@@ -3,7 +3,7 @@ import test_tabs { BoundingBox, BrowserTab, css, open_tab }
 import ./driving { await_odds, bring_to, open_touch_screen, open_with }
 import ./model/comparison { Scenario, Side }
 import ./model/plan { Plan }
-import ./reading { figures }
+import ./reading { Card, card }
 
 with test_tabs
 
@@ -41,8 +41,8 @@ test "two presses at one spot both raise the same estimate" {
   tab.click("All figures are estimates. See the rules")
   press_in_place(tab, "Full speed from: step up", 2, is_phone)
   expect tab.value("Full speed from") == "17" and tab.value("Curing stops at") == "4"
-  expect Side.all.map(side => figures(tab, side)[4]) == ["£18,054", "£12,186"]
-  expect Side.all.map(side => figures(tab, side)[0]) == ["11 Sep", "23 Sep"]
+  expect Side.all.map(side => card(tab, side).cost) == ["£18,054", "£12,186"]
+  expect Side.all.map(side => card(tab, side).last_safe) == ["11 Sep", "23 Sep"]
 }
 
 test "and six taps on a tablet all shorten the same mortar's days" {
@@ -52,7 +52,7 @@ test "and six taps on a tablet all shorten the same mortar's days" {
   bring_to(tab, "NHL 3.5 needs", 590.0)
   press_in_place(tab, "NHL 3.5 needs: step down", 6, true)
   expect tab.value("NHL 3.5 needs") == "8" and tab.value("Lime putty needs") == "35"
-  expect figures(tab, :a)[2] == "20" and figures(tab, :a)[4] == "£10,428"
+  expect card(tab, :a) is Card { days: "20", cost: "£10,428", .. }
 }
 
 test "no dial moves as it's turned to either end and back, in any layout" {

@@ -1,7 +1,7 @@
 // A finger that scrolls the page changes nothing, and one that drags sideways does.
 import test_tabs { BrowserTab, css }
 import ./driving { bring_to, open_touch_screen }
-import ./reading { date, figures }
+import ./reading { card, date }
 
 with test_tabs
 
@@ -39,9 +39,9 @@ test "a swipe up from a dial's track, its knob or the charts only scrolls" {
   tab = open_touch_screen(390, 844)
   tab.type("A mason costs", "180")
   expect swipe(tab, "A mason costs", 0.87, [(0.0, -200.0), (0.0, -290.0)]) > 200.0
-  expect tab.value("A mason costs") == "180" and figures(tab, :a)[4] == "£13,164"
+  expect tab.value("A mason costs") == "180" and card(tab, :a).cost == "£13,164"
   tab.reload()
-  expect tab.value("A mason costs") == "180" and figures(tab, :a)[4] == "£13,164"
+  expect tab.value("A mason costs") == "180" and card(tab, :a).cost == "£13,164"
 
   expect swipe(tab, "Start date", knob, [(6.0, -200.0), (6.0, -290.0)]) > 200.0
   expect tab.attribute("Start date", "aria-valuetext") == "26 Sep"

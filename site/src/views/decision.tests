@@ -1,6 +1,6 @@
 import test_tabs { BrowserTab, css, open_tab, role, wait }
 import ../driving { await_odds }
-import ../reading { answer, figures, offers }
+import ../reading { answer, card, offers, verdict }
 
 with test_tabs
 
@@ -11,7 +11,7 @@ test "each alternative comes out as it said it would, and can be undone" {
   choice = each(0..5)
   tab = open_tab("/")
   tab.type("Start date", "32")
-  before = answer(tab, :a) + figures(tab, :a)
+  (advised, figures) = (answer(tab, :a), card(tab, :a))
   label = tab.texts(css(".decision.plan-a button"))[choice]
   counts = tab.texts(css(".decision.plan-a .tally"))[choice]
   cost = tab.texts(css(".decision.plan-a .price b"))[choice]
@@ -23,7 +23,8 @@ test "each alternative comes out as it said it would, and can be undone" {
     == [if choice < 4 { "Wait until 1 May" } else { "Start on 25 Aug" }]
 
   tab.click("Undo")
-  expect answer(tab, :a) + figures(tab, :a) == before and before[0] == "It's a gamble."
+  expect answer(tab, :a) == advised and advised[0] == "It's a gamble."
+  expect card(tab, :a) == figures
 }
 
 test "the opening suggestions are the same whichever year is on show" {
@@ -142,7 +143,7 @@ test "a wall that's half built when the year ends isn't promised to be free of d
   tab.type("Crew", "1")
   expect offers(tab, :a).last() == "Wait until 1 May | 4 frosted, 56 not hard | at least £30,888"
   tab.click(css(".decision.plan-a button", text: "Wait until 1 May"))
-  expect tab.texts(css(".plan-a .verdict")) == ["No damage yet, but not hard by 30 Jul"]
+  expect verdict(tab, :a) == "No damage yet, but not hard by 30 Jul"
   expect answer(tab, :a)[0] == "Too soon to say."
 }
 
@@ -163,8 +164,8 @@ test "she isn't told to take on a wall that a harsh season leaves unbuilt until 
   tab.type("Start date", "80")
   for (season, up_on) in [("Mild", "12 Nov"), ("Ordinary", "19 Nov"), ("Harsh", "23 Apr")] {
     tab.click(season)
-    expect tab.texts(css(".plan-a .verdict")) == ["No frost damage"]
-    expect figures(tab, :a)[6] == up_on
+    expect verdict(tab, :a) == "No frost damage"
+    expect card(tab, :a).off_site == up_on
     expect answer(tab, :a) == [
       "Don't count on a wall before the new year.",
       "Of the 60 years: 16 late, 44 good. That's 16 bad, and you can stand 6.",

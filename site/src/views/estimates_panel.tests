@@ -1,6 +1,6 @@
 import test_tabs { css, open_tab }
 import ../driving { await_odds, set_dials }
-import ../reading { figures, states }
+import ../reading { Card, card, states }
 
 with test_tabs
 
@@ -37,11 +37,26 @@ test "a wall worked out by hand from the mason's own estimates" {
     == ["hard", "rake out", "rake out", "40%, covered", "20%, covered", "0%, covered"]
 
   // Building is 7 × £200 + 84 × £4, covers are 7 × 6 × £3, and rework is 2 × (3 × £200 + 12 × £4).
-  expect figures(tab, :a)[2..7] == ["13", "6 of rework", "£3,158", "£1,296 of rework", "6 May"]
+  expect card(tab, :a) is Card {
+    days: "13",
+    rework_days: "6 of rework",
+    cost: "£3,158",
+    rework_cost: "£1,296 of rework",
+    off_site: "6 May",
+    ..,
+  }
+
   expect tab.texts(css(".scoreboard .plan-a > *"))
-    == ["A: last safe {figures(tab, :a)[0]}", "2 repairs, £3,158 in all"]
+    == ["A: last safe {card(tab, :a).last_safe}", "2 repairs, £3,158 in all"]
   tab.click("Leave repairs until 1 May")
-  expect figures(tab, :a)[2..7] == ["13", "6 of rework", "£3,158", "£1,296 of rework", "20 Aug"]
+  expect card(tab, :a) is Card {
+    days: "13",
+    rework_days: "6 of rework",
+    cost: "£3,158",
+    rework_cost: "£1,296 of rework",
+    off_site: "20 Aug",
+    ..,
+  }
 }
 
 test "the temperature dials decide what counts as frost, cover weather and working weather" {
@@ -89,16 +104,23 @@ test "a mortar's price is charged for building and rework, and is saved, restore
   tab = open_tab("/")
   tab.type("NHL 3.5 costs", "10")
   tab.reload()
-  expect figures(tab, :a)[2..6] == ["32", "14 of rework", "£18,372", "£7,560 of rework"]
+  expect card(tab, :a) is Card {
+    days: "32",
+    rework_days: "14 of rework",
+    cost: "£18,372",
+    rework_cost: "£7,560 of rework",
+    ..,
+  }
+
   expect tab.texts(css(".rake-out td:last-child")) == List.filled(7, "£1,080")
   await_odds(tab)
   expect tab.texts(css(".decision.plan-a li:last-child :is(button, b)"))
     == ["Wait until 1 May", "£10,103"]
-  expect figures(tab, :b)[4] == "£9,858"
+  expect card(tab, :b).cost == "£9,858"
   tab.click("Restore the estimates")
-  expect figures(tab, :a)[4] == "£17,004"
+  expect card(tab, :a).cost == "£17,004"
   tab.click("Undo")
-  expect figures(tab, :a)[4] == "£18,372"
+  expect card(tab, :a).cost == "£18,372"
 }
 
 test "each mortar is priced by its own dial, from £1 to £20, in both plans" {

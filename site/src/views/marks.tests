@@ -3,7 +3,7 @@ import ../driving { await_odds, open_with }
 import ../model/comparison { Scenario }
 import ../model/plan { Plan }
 import ../model/weather { Climate }
-import ../reading { figures }
+import ../reading { Card, card, verdict }
 
 with test_tabs
 
@@ -38,8 +38,8 @@ test "pressing a mark puts its year on show, and changes neither the odds nor th
   tab.click(mark(:a, "harsh run 16"))
   expect tab.attribute("Harsh", "aria-pressed") == "true"
   expect tab.attribute("Run of weather", "aria-valuetext") == "16 of 20"
-  expect figures(tab, :a)[2] == "42" and figures(tab, :a)[4] == "£22,314"
-  expect figures(tab, :b)[2] == "32" and figures(tab, :b)[4] == "£18,441"
+  expect card(tab, :a) is Card { days: "42", cost: "£22,314", .. }
+  expect card(tab, :b) is Card { days: "32", cost: "£18,441", .. }
   expect tab.texts(css(".on-show")) == [
     "On show is harsh run 16: frosted, 42 days, £22,314.",
     "On show is harsh run 16: frosted, 32 days, £18,441.",
@@ -66,19 +66,18 @@ test "the arrows move among the marks, Enter or Space presses one, and Tab leave
 
 // The kind, days and cost of the year on show, as the rest of the page gives them.
 fn shown(tab: BrowserTab, side: Side) -> Text {
-  verdict = tab.texts(css(".plan-{side.name} .verdict"))[0]
-  card = figures(tab, side)
-  kind = if verdict.starts_with("Rake out") {
+  (said, figures) = (verdict(tab, side), card(tab, side))
+  kind = if said.starts_with("Rake out") {
     "frosted"
-  } else if verdict.starts_with("No damage yet") {
+  } else if said.starts_with("No damage yet") {
     "not hard"
-  } else if ["Aug", "Sep", "Oct", "Nov", "Dec"].any(month => card[6].ends_with(month)) {
+  } else if ["Aug", "Sep", "Oct", "Nov", "Dec"].any(month => figures.off_site.ends_with(month)) {
     "good"
   } else {
     "late"
   }
 
-  "{kind}, {card[2]} days, {card[4]}"
+  "{kind}, {figures.days} days, {figures.cost}"
 }
 
 test "a mark has the kind, days and cost that its card gives with that year on show" {
@@ -97,9 +96,9 @@ test "a mark has the kind, days and cost that its card gives with that year on s
     year = words.year(number)
     tab.click(mark(:b, year))
     for side in Side.all {
-      card = shown(tab, side)
-      expect tab.name_of(mark(side, year)) == "{side.label}, {year}: {card}"
-      _ = kinds.add(card.cut(',').0)
+      on_card = shown(tab, side)
+      expect tab.name_of(mark(side, year)) == "{side.label}, {year}: {on_card}"
+      _ = kinds.add(on_card.cut(',').0)
     }
   }
 

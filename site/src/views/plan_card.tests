@@ -2,7 +2,7 @@ import test_tabs { css, open_tab, role }
 import ../driving { open_with }
 import ../model/comparison { Scenario }
 import ../model/weather { Climate }
-import ../reading { figures }
+import ../reading { Card, card }
 
 with test_tabs
 
@@ -11,14 +11,14 @@ test "a wall that the cold holds up is begun on the day of its first stone" {
   tab.click("Harsh")
   tab.type("Start date", "140")
   expect tab.attribute("Start date", "aria-valuetext") == "19 Dec"
-  expect figures(tab, :a)[1] == "108 days too late"
-  expect figures(tab, :a)[7] == "begun 9 Mar"
+  expect card(tab, :a).margin == "108 days too late"
+  expect card(tab, :a).begun == "begun 9 Mar"
 }
 
 test "one that never gets a day warm enough to work on is not begun" {
   climate = Climate { snaps: List.filled_by(13, i => 39 + i), snap_depth: 20 }
   tab = open_with(Scenario { a: Plan { start: calendar.may_day }, climate })
-  expect figures(tab, :a)[6..] == ["After July", "not begun"]
+  expect card(tab, :a) is Card { off_site: "After July", begun: "not begun", .. }
 }
 
 test "whatever the start, a card's wall is begun on the day that its ground course gets stone" {
@@ -31,7 +31,7 @@ test "whatever the start, a card's wall is begun on the day that its ground cour
     for side in Side.all {
       bare = tab.attribute(css(".lane.plan-{side.name} .unlaid:first-of-type"), "width")
       day = bare?.to_int() else panic("the ground course is never bare")
-      expect figures(tab, side)[7] == "begun {calendar.label(day)}"
+      expect card(tab, side).begun == "begun {calendar.label(day)}"
     }
   }
 }
@@ -43,7 +43,7 @@ test "a card says how many days before its last safe start aren't safe, if there
   tab.type("Frost covers", "27")
   tab.click("Mild")
   tab.type("Run of weather", "7")
-  expect figures(tab, :b)[..2] == ["15 Nov", "22 days to spare"]
+  expect card(tab, :b) is Card { last_safe: "15 Nov", margin: "22 days to spare", .. }
   expect tab.texts(css(".plan-b .earlier")) == ["13 earlier days aren't safe"]
 
   // They're counted from 1 August, wherever the plan itself starts.
@@ -53,7 +53,7 @@ test "a card says how many days before its last safe start aren't safe, if there
 
 test "having no safe start isn't in the plan's color, on its card or in the scoreboard" {
   tab = open_with(Scenario { a: Plan { length: 30, courses: 16, crew: 1 } })
-  expect figures(tab, :a)[0] == "None" and figures(tab, :b)[0] != "None"
+  expect card(tab, :a).last_safe == "None" and card(tab, :b).last_safe != "None"
   for (side, color) in [(Side.a, "frosted"), (Side.b, "plan")] {
     for place in [
       ".plan-{side.name} .figures div:first-child dt + dd",

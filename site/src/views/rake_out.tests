@@ -2,7 +2,7 @@ import test_tabs { BrowserTab, becomes_true, css, in_row, open_tab }
 import ../driving { open_long_walls, open_with }
 import ../model/comparison { Scenario }
 import ../model/plan { Plan }
-import ../reading { date, figures, states }
+import ../reading { Card, card, date, states }
 
 with test_tabs
 
@@ -13,8 +13,8 @@ test "each frosted course is listed, and its rework is in the plan's days and co
   // Two masons repoint 6 m a day, so a 12 m course is 2 × £480 of wages and 12 × £4 of mortar.
   expect tab.texts(css(".rake-out td"))[..7]
     == ["Plan A", "4", "4 Nov", "−0.7 °C", "96%", "2", "£1,008"]
-  expect figures(tab, :a)[2..4] == ["32", "14 of rework"]
-  expect figures(tab, :a)[5] == "£7,056 of rework"
+  expect card(tab, :a) is Card { days: "32", rework_days: "14 of rework", .. }
+  expect card(tab, :a).rework_cost == "£7,056 of rework"
 
   tab.click(in_row("96%", "4 Nov"))
   expect date(tab) == "4 Nov" and states(tab, :a)[2..4] == ["hard", "frosted tonight"]

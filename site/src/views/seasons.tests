@@ -1,5 +1,5 @@
 import test_tabs { css, open_tab }
-import ../reading { figures }
+import ../reading { Card, card, verdict }
 
 with test_tabs
 
@@ -12,21 +12,21 @@ test "each row agrees with the plan's card in that season" {
   for i, season in Season.all {
     tab.click(season.label)
     for j, side in Side.all {
-      (cells, card) = (rows[i * 2 + j], figures(tab, side))
+      (cells, shown) = (rows[i * 2 + j], card(tab, side))
       repairs = tab.count(css(".plan-card.plan-{side.name} .doomed"))
       expect cells[0] == season.label and cells[1] == side.label
-      expect cells[3..] == [card[0], "{repairs}", card[2], card[4]]
+      expect cells[3..] == [shown.last_safe, "{repairs}", shown.days, shown.cost]
     }
   }
 }
 
 test "starting on the last safe day loses nothing, and a day later loses a course" {
   tab = open_tab("/")
-  expect figures(tab, :a)[..2] == ["14 Sep", "12 days too late"]
+  expect card(tab, :a) is Card { last_safe: "14 Sep", margin: "12 days too late", .. }
   expect tab.attribute(css("{row(3)} .safe"), "width") == "45"
 
   tab.type("Start date", "44")
-  expect tab.texts(css(".plan-a .verdict")) == ["No frost damage"]
+  expect verdict(tab, :a) == "No frost damage"
   expect tab.attribute(css("{row(3)} .start"), "x") == "44"
   expect tab.attribute(css("{row(4)} .start"), "x") == "56"
   tab.click("Start date: step up")

@@ -1,11 +1,11 @@
 import test_tabs { css, open_tab }
-import ../reading { figures }
+import ../reading { card, verdict }
 
 with test_tabs
 
 test "a snap hits both plans, and a second press lifts it" {
   tab = open_tab("/")
-  before = figures(tab, :b)
+  before = card(tab, :b)
   tab.type("Cold snap", "20")
 
   // By 3 October, five days at 8 m have laid three 12 m courses and begun the fourth. Plan A's
@@ -18,7 +18,7 @@ test "a snap hits both plans, and a second press lifts it" {
   expect tab.count(css(".tonight span", text: "3 Oct: too cold to work")) == 2
 
   tab.click("Cold snap, 3 Oct to 9 Oct")
-  expect tab.count(css(".course.frosted")) == 0 and figures(tab, :b) == before
+  expect tab.count(css(".course.frosted")) == 0 and card(tab, :b) == before
 }
 
 test "a snap can be dropped on the cursor's week, and all of them cleared" {
@@ -43,11 +43,11 @@ test "a fifth snap, in May, can spoil a wall that waited for spring" {
     tab.click("Cold snap, {week}")
   }
 
-  expect tab.texts(css(".plan-a .verdict")) == ["No frost damage"]
+  expect verdict(tab, :a) == "No frost damage"
 
   // The first week's work reaches the fourth course, and the covers reach the top two.
   tab.click("Cold snap, 8 May to 14 May")
-  expect tab.texts(css(".plan-a .verdict")) == ["Rake out courses 1–2"]
+  expect verdict(tab, :a) == "Rake out courses 1–2"
   expect tab.texts(css(".plan-a .wall .doomed")) == ["2", "1"]
   expect tab.count(css(`.weeks [aria-pressed="true"]`)) == 5
 }

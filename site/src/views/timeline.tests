@@ -1,7 +1,7 @@
 import test_tabs { BrowserTab, css, open_tab, wait }
 import ../driving { open_touch_screen }
 import ../model/weather { Climate }
-import ../reading { date, figures, states }
+import ../reading { card, date, states }
 
 with test_tabs
 
@@ -48,7 +48,7 @@ test "going back to the shorter span brings the cursor into it" {
   tab.click("Whole year")
   tab.type("Calendar", "363")
   expect date(tab) == "30 Jul" and states(tab, :a) == List.filled(12, "hard")
-  expect tab.texts(css(".costs b")) == ["A: {figures(tab, :a)[4]}", "B: {figures(tab, :b)[4]}"]
+  expect tab.texts(css(".costs b")) == ["A: {card(tab, :a).cost}", "B: {card(tab, :b).cost}"]
   tab.click("To January")
   expect date(tab) == "29 Jan" and tab.value("Calendar") == "181"
 }

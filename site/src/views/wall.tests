@@ -1,5 +1,5 @@
 import test_tabs { css, open_tab }
-import ../reading { figures, states }
+import ../reading { card, states }
 
 with test_tabs
 
@@ -30,7 +30,7 @@ test "a half-repointed course glows, and is lost to the next frost if it's uncov
     == ["frosted tonight", "frosted tonight", "frosted tonight", "rake out"]
 
   // Nine courses were lost in autumn, at two days each, and now the first five days' repairs are.
-  expect figures(tab, :a)[3] == "23 of rework"
+  expect card(tab, :a).rework_days == "23 of rework"
 }
 
 test "the key says that its pink 7 is a course's number" {
