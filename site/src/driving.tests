@@ -35,6 +35,8 @@ pub fn set_dials(tab: BrowserTab, settings: [(Text, Int)]) {
   for (dial, number) in settings { tab.type(dial, "{number}") }
 }
 
+pub fn sort_by(tab: BrowserTab, heading: Str) { tab.click(css("th button", text: heading)) }
+
 // Scrolls the page until the target is that far from the top of the window, if it can.
 pub fn bring_to(tab: BrowserTab, target: Str, y: F64) {
   tab.hover(target)

@@ -1,9 +1,9 @@
 // A cost and working days that are only floors, in each place where the page gives a job's total.
 import test_tabs { BrowserTab, css, open_tab }
-import ./driving { await_odds, open_long_walls, open_with, set_dials }
+import ./driving { await_odds, open_long_walls, open_with, set_dials, sort_by }
 import ./model/comparison { Scenario, Side }
 import ./model/plan { Plan }
-import ./reading { Card, answer, card, verdict }
+import ./reading { Card, answer, card, season_row, season_rows, verdict }
 
 with test_tabs
 
@@ -21,7 +21,8 @@ test "a wall that's unfinished or still tender on 30 July costs at least its tot
     is Card { cost: "at least £31,860", rework_cost: "£15,840 of rework", off_site: "26 Jul", .. }
   expect tab.texts(css(".scoreboard span"))
     == ["7 repairs, at least £48,360 in all", "9 repairs, at least £31,860 in all"]
-  expect tab.texts(css(".seasons td:last-child"))[2..4] == ["at least £48,360", "at least £31,860"]
+  expect Side.all.map(side => season_row(tab, side, :ordinary).cost)
+    == ["at least £48,360", "at least £31,860"]
 
   tab.click("Whole year")
   tab.type("Calendar", "363")
@@ -61,15 +62,15 @@ test "a cost is a floor in just the seasons that leave the wall tender" {
   tab.type("Start date", "273")
 
   // The bare wall is 51 × £240 + 204 × £4, and a harsh May adds £15 for covers.
-  expect tab.texts(css(".seasons tr:has(.plan-a) td:last-child"))
+  expect season_rows(tab, side: :a).map(row => row.cost)
     == ["£13,056", "£13,056", "at least £13,071"]
 }
 
 test "floors and final costs sort together, by their amounts" {
   tab = open_long_walls()
   tab.type("Frost covers", "40")
-  tab.click(css(".seasons th button", text: "Cost"))
-  costs = tab.texts(css(".seasons td:last-child"))
+  sort_by(tab, "Cost")
+  costs = season_rows(tab).map(row => row.cost)
   amounts = costs.map(cost => cost.replace("at least ", ""))
   expect amounts == amounts.sorted() and 0 < costs.count(cost => amounts.has(cost)) < 6
 }
@@ -94,7 +95,7 @@ test "the working days of a wall that's unfinished on 30 July are a floor too" {
   tab.type("Mortar", "putty")
   await_odds(tab)
   expect card(tab, :a) is Card { days: "at least 190", cost: "at least £47,670", .. }
-  expect tab.texts(css(".seasons tr:has(.plan-a) td:nth-child(6)"))
+  expect season_rows(tab, side: :a).map(row => row.days)
     == ["at least 240", "at least 190", "at least 180"]
   expect tab.texts(css(".plan-a .on-show"))
     == ["On show is ordinary run 1: frosted, at least 190 days, at least £47,670."]
@@ -119,15 +120,13 @@ test "one year's floor makes the average working days one, and leaves the other 
 fn days_and_costs(tab: BrowserTab, side: Side) -> List<(Text, Text)> {
   (shown, summary) = (card(tab, side), tab.texts(css(".plan-{side.name} .summary dd")))
   var found: List<(Text, Text)> = [(shown.days, shown.cost), (summary[1], summary[0])]
-  for row in tab.texts(css(".seasons tr:has(.plan-{side.name}) td")).chunks(7) {
-    found.push((row[5], row[6]))
-  }
+  for row in season_rows(tab, side: side) { found.push((row.days, row.cost)) }
 
   var years = tab.texts(css(".plan-{side.name} .on-show"))
   for number in 0..60 { years.push(tab.name_of(css("#year-{side.name}-{number}"))) }
   for year in years {
-    parts = year.split_text(", ").list()
-    found.push((parts[parts.size - 2], parts[parts.size - 1]))
+    [.., days, cost] = year.split_text(", ").list() else panic("{year} has no days and cost")
+    found.push((days, cost))
   }
 
   found

@@ -11,7 +11,7 @@ import ./model/job { Job }
 import ./model/plan { Plan }
 import ./model/starts
 import ./model/weather { Climate, Season }
-import ./reading { card, states }
+import ./reading { card, repair_rows, season_row, states }
 
 with test_tabs
 
@@ -78,11 +78,11 @@ test "a course that's lost again is listed, counted and priced again" {
   for side in Side.all {
     diary = diary_of(side)
     (lost, total) = (diary.frostings(), bill.total(diary))
-    cells = ".rake-out tr:has(.plan-{side.name}) td"
-    expect tab.texts(css("{cells}:nth-child(2)")) == lost.map(it => "{it.course + 1}")
-    expect tab.texts(css("{cells}:nth-child(3)")) == lost.map(it => calendar.label(it.day))
-    expect tab.texts(css("{cells}:nth-child(6)")).sum(number) == total.rework_days
-    expect tab.texts(css("{cells}:nth-child(7)")).sum(number) == total.rework
+    rows = repair_rows(tab, side: side)
+    expect rows.map(row => row.course) == lost.map(it => "{it.course + 1}")
+    expect rows.map(row => row.night) == lost.map(it => calendar.label(it.day))
+    expect rows.sum(row => number(row.days)) == total.rework_days
+    expect rows.sum(row => number(row.cost)) == total.rework
     shown = card(tab, side)
     expect number(shown.days) == total.days() and number(shown.rework_days) == total.rework_days
     expect number(shown.cost) == total.cost() and number(shown.rework_cost) == total.rework
@@ -151,17 +151,18 @@ test "each loss begins a frosted stretch on its own course's thread" {
 
 test "every season's row has all of the snaps" {
   tab = open_hard_year()
-  for i, season in Season.all {
-    for j, side in Side.all {
+  for season in Season.all {
+    for side in Side.all {
       diary = diary_of(side, season: season)
       total = bill.total(diary)
       last_safe = starts.last_safe(starts.outcomes(diary.job, diary.year))
-      cells = tab.texts(css(".seasons tbody tr:nth-child({i * 2 + j + 1}) td"))
-      expect cells[3] == if last_safe is some(day) { calendar.label(day) } else { "None" }
-      expect number(cells[4]) == diary.totals().frostings
+      row = season_row(tab, side, season)
+      expect row.last_safe == if last_safe is some(day) { calendar.label(day) } else { "None" }
+      expect number(row.repairs) == diary.totals().frostings
       is_hard = diary.entries[calendar.last_day].courses.all(it => it.stage is :hard)
       floor = if is_hard { "" } else { "at least " }
-      expect cells[5..] == ["{floor}{total.days()}", "{floor}£{total.cost().with_commas()}"]
+      expect row.days == "{floor}{total.days()}"
+      expect row.cost == "{floor}£{total.cost().with_commas()}"
     }
   }
 }

@@ -2,7 +2,7 @@
 import test_tabs { BrowserTab, css, open_tab }
 import ./driving { await_odds, set_dials }
 import ./model/comparison { Side }
-import ./reading { Card, card, offers }
+import ./reading { Card, SeasonRow, card, offers, repair_rows, season_row }
 
 with test_tabs
 
@@ -14,15 +14,20 @@ fn open_at(percent: Int) -> BrowserTab {
   tab
 }
 
-// One column of a plan's rows in the rake-out list, counted from 1.
-fn column(tab: BrowserTab, side: Side, number: Int) -> List<Text> {
-  tab.texts(css(".rake-out tr:has(.plan-{side.name}) td:nth-child({number})"))
+fn courses(tab: BrowserTab, side: Side) -> List<Text> {
+  repair_rows(tab, side: side).map(row => row.course)
 }
 
 // Each repair's days and cost.
-fn repairs(tab: BrowserTab, side: Side) -> List<Text> {
-  (days, costs) = (column(tab, side, 6), column(tab, side, 7))
-  List.filled_by(days.size, i => "{days[i]}, {costs[i]}")
+fn charges(tab: BrowserTab, side: Side) -> List<Text> {
+  repair_rows(tab, side: side).map(row => "{row.days}, {row.cost}")
+}
+
+// The percentage cured, days and cost that are listed for that course of plan A on that night.
+fn frosted_on(tab: BrowserTab, night: Str, course: Str) -> List<Text> {
+  repair_rows(tab, side: :a)
+    .filter(row => row.course == course and row.night == night)
+    .map(row => "{row.cured}, {row.days}, {row.cost}")
 }
 
 test "the dial runs from 50% to Never in whole steps, and opens at Never, also for an older save" {
@@ -32,17 +37,17 @@ test "the dial runs from 50% to Never in whole steps, and opens at Never, also f
   tab.store(:local, "scenario", `{"estimates":{"repair_pace":2,"wage":300},"risk":9}`)
   tab.reload()
   expect tab.value("A mason costs") == "300" and tab.attribute(dial, "aria-valuetext") == "Never"
-  expect repairs(tab, :a) == List.filled(7, "3, £1,848")
+  expect charges(tab, :a) == List.filled(7, "3, £1,848")
   tab.click("{dial}: step down")
   expect tab.attribute(dial, "aria-valuetext") == "99% cured"
 }
 
 test "at 75%, plan A's three hardest courses are light, in the list, card, table and chart" {
   tab = open_at(75)
-  expect column(tab, :a, 2) == ["4", "5", "6", "7", "8", "9", "10"]
-  expect column(tab, :a, 3) == List.filled(7, "4 Nov")
-  expect column(tab, :a, 5)[..3] == ["96%", "86%", "82%"]
-  expect repairs(tab, :a)
+  expect courses(tab, :a) == ["4", "5", "6", "7", "8", "9", "10"]
+  expect repair_rows(tab, side: :a).map(row => row.night) == List.filled(7, "4 Nov")
+  expect repair_rows(tab, side: :a).map(row => row.cured)[..3] == ["96%", "86%", "82%"]
+  expect charges(tab, :a)
     == List<Text>.filled(3, "1 light, £528") + List<Text>.filled(4, "2, £1,008")
   expect card(tab, :a) is Card {
     last_safe: "14 Sep",
@@ -55,8 +60,8 @@ test "at 75%, plan A's three hardest courses are light, in the list, card, table
     ..,
   }
 
-  expect tab.texts(css(".seasons tbody tr:nth-child(3) td"))[3..]
-    == ["14 Sep", "7", "29", "£15,564"]
+  expect season_row(tab, :a, :ordinary)
+    is SeasonRow { last_safe: "14 Sep", repairs: "7", days: "29", cost: "£15,564", .. }
   for (day, cost) in [(94, "£9,246"), (95, "£14,868")] {
     tab.type("Calendar", "{day}")
     expect tab.texts(css(".costs b.plan-a")) == ["A: {cost}"]
@@ -67,14 +72,14 @@ test "a course is light up to just its own percentage, and the dial is saved, re
   set_time_limit(120s)
   tab = open_at(82)
   expect card(tab, :a) is Card { days: "29", cost: "£15,564", off_site: "15 May", .. }
-  expect column(tab, :a, 6)[2] == "1 light"
+  expect frosted_on(tab, "4 Nov", "6") == ["82%, 1 light, £528"]
   tab.type(dial, "83")
   expect card(tab, :a) is Card { days: "30", cost: "£16,044", off_site: "16 May", .. }
-  expect column(tab, :a, 6)[2] == "2"
+  expect frosted_on(tab, "4 Nov", "6") == ["82%, 2, £1,008"]
   tab.type(dial, "50")
   tab.reload()
   expect card(tab, :a) is Card { days: "25", cost: "£13,644", off_site: "9 May", .. }
-  expect column(tab, :a, 6) == List.filled(7, "1 light")
+  expect repair_rows(tab, side: :a).map(row => row.days) == List.filled(7, "1 light")
   tab.click("Restore the estimates")
   expect tab.attribute(dial, "aria-valuetext") == "Never"
   expect card(tab, :a) is Card { days: "32", cost: "£17,004", .. }
@@ -86,10 +91,10 @@ test "a course is light up to just its own percentage, and the dial is saved, re
 test "plan B's repairs go by the same dial" {
   tab = open_at(75)
   tab.click("Harsh")
-  expect column(tab, :b, 2) == ["4", "5", "6", "7", "8"]
-  expect column(tab, :b, 3) == List.filled(5, "30 Oct")
-  expect column(tab, :b, 5)[..3] == ["89%", "78%", "75%"]
-  expect repairs(tab, :b)
+  expect courses(tab, :b) == ["4", "5", "6", "7", "8"]
+  expect repair_rows(tab, side: :b).map(row => row.night) == List.filled(5, "30 Oct")
+  expect repair_rows(tab, side: :b).map(row => row.cured)[..3] == ["89%", "78%", "75%"]
+  expect charges(tab, :b)
     == List<Text>.filled(3, "1 light, £540") + List<Text>.filled(2, "2, £1,020")
   expect card(tab, :b) is Card { days: "25", cost: "£15,264", off_site: "11 May", .. }
 }
@@ -97,8 +102,8 @@ test "plan B's repairs go by the same dial" {
 test "half of three days is one" {
   tab = open_at(75)
   tab.type("Length", "14")
-  expect column(tab, :a, 2) == List.filled_by(9, i => "{i + 3}")
-  expect repairs(tab, :a)
+  expect courses(tab, :a) == List.filled_by(9, i => "{i + 3}")
+  expect charges(tab, :a)
     == List<Text>.filled(3, "1 light, £536") + List<Text>.filled(6, "3, £1,496")
   expect card(tab, :a) is Card { days: "42", cost: "£21,852", off_site: "29 May", .. }
 }
@@ -106,14 +111,8 @@ test "half of three days is one" {
 test "half of one day is still one, since rework always appears in the days" {
   tab = open_at(75)
   tab.type("A mason repoints", "6")
-  expect repairs(tab, :a) == List<Text>.filled(3, "1 light, £528") + List<Text>.filled(4, "1, £528")
+  expect charges(tab, :a) == List<Text>.filled(3, "1 light, £528") + List<Text>.filled(4, "1, £528")
   expect card(tab, :a) is Card { days: "25", rework_days: "7 of rework", .. }
-}
-
-// The percentage cured, days and cost that are listed for that course of plan A on that night.
-fn frosted_on(tab: BrowserTab, night: Str, course: Str) -> List<Text> {
-  rows = tab.texts(css(".rake-out tr:has(.plan-a) td")).chunks(7)
-  rows.filter(row => row[1] == course and row[2] == night).map(row => row[4..].join(", "))
 }
 
 test "a light repair that's frosted part-way starts over as a whole one" {
@@ -153,7 +152,7 @@ test "a course that's frosted while it's part-built needs a whole repair, howeve
   tab.type("Mortar", "nhl5")
 
   // Course 9 has 4 of its 12 m that night. More is laid on 12 Apr, and there's a frost on 21 Apr.
-  expect column(tab, :a, 2) == ["8", "9"]
+  expect courses(tab, :a) == ["8", "9"]
   expect frosted_on(tab, "15 Nov", "8") == ["91%, 2 light, £540"]
   expect frosted_on(tab, "15 Nov", "9") == ["78%, 4, £1,020"]
   expect card(tab, :a) is Card { days: "42", cost: "£10,920", off_site: "30 May", .. }

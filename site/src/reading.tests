@@ -2,6 +2,7 @@
 import test_tabs { BrowserTab, css }
 import ./driving { await_odds }
 import ./model/comparison { Side }
+import ./model/weather { Season }
 
 // The text of the one element that matches.
 fn only(tab: BrowserTab, selector: Str) -> Text {
@@ -51,3 +52,50 @@ pub fn states(tab: BrowserTab, side: Side) -> List<Text> {
 }
 
 pub fn date(tab: BrowserTab) -> Text { only(tab, ".timeline h2") }
+
+// The box that the rake-out list scrolls in.
+pub const rake_out_list = ".rake-out div:has(> table)"
+
+pub data RepairRow {
+  plan: Text,
+  course: Text,
+  night: Text,
+  low: Text,
+  cured: Text,
+  days: Text,
+  cost: Text,
+}
+
+// The rows of the rake-out list, from the top, for one plan or for both.
+pub fn repair_rows(tab: BrowserTab, side: Side? = none) -> List<RepairRow> {
+  cells(tab, ".rake-out", side).chunks(7).map(row => {
+    [plan, course, night, low, cured, days, cost] = row else panic("a row is cut short")
+    RepairRow { plan, course, night, low, cured, days, cost }
+  })
+}
+
+pub data SeasonRow {
+  season: Text,
+  plan: Text,
+  last_safe: Text,
+  repairs: Text,
+  days: Text,
+  cost: Text,
+}
+
+// The rows of the table of seasons, from the top, for one plan or for both.
+pub fn season_rows(tab: BrowserTab, side: Side? = none) -> List<SeasonRow> {
+  cells(tab, ".seasons", side).chunks(7).map(row => {
+    [season, plan, _, last_safe, repairs, days, cost] = row else panic("a row is cut short")
+    SeasonRow { season, plan, last_safe, repairs, days, cost }
+  })
+}
+
+pub fn season_row(tab: BrowserTab, side: Side, season: Season) -> SeasonRow {
+  season_rows(tab, side: side).first_where(row => row.season == season.label)
+    else panic("{side.label} has no {season.name} row")
+}
+
+fn cells(tab: BrowserTab, panel: Str, side: Side?) -> List<Text> {
+  tab.texts(css("{panel} tr:has(.plan-{side?.name else "tag"}) td"))
+}

@@ -7,6 +7,7 @@ import ./model/comparison { Comparison, Scenario }
 import ./model/estimates { Estimates }
 import ./model/plan { Plan }
 import ./model/weather { Climate }
+import ./reading { rake_out_list, repair_rows }
 
 with test_tabs
 
@@ -52,8 +53,6 @@ test "so is all of every column at any greater width, with short figures or the 
   }
 }
 
-const list = ".rake-out div:has(> table)"
-
 test "on a phone or a tablet, all of each repair is in sight without scrolling sideways" {
   set_time_limit(180s)
   var scenario = each(Scenario {}, dearest)
@@ -65,7 +64,7 @@ test "on a phone or a tablet, all of each repair is in sight without scrolling s
     cells = tab.bounding_boxes(css(".rake-out tr:has(.plan-tag) td"))
     expect cells.size >= 7 * 4 and cells.size % 7 == 0
     expect cells.all(it => it.x >= frame.x and it.x + it.width <= frame.x + frame.width)
-    expect not tab.overflows_horizontally(css("html, {list}, .rake-out td"))
+    expect not tab.overflows_horizontally(css("html, {rake_out_list}, .rake-out td"))
   }
 }
 
@@ -74,8 +73,9 @@ test "the last repair of a very long list can be reached on a phone" {
   tab = open_with(dearest)
   tab.resize(390, 800)
   last = Comparison(dearest).of(:b).diary.frostings().last() else panic("nothing is frosted")
-  tab.scroll_by(css(list), 0.0, 100_000.0)
+  tab.scroll_by(css(rake_out_list), 0.0, 100_000.0)
   expect becomes_true(1s, () => tab.is_visible("That's the end of the list."))
-  cells = tab.texts(css(".rake-out tr:has(.plan-tag) td"))
-  expect cells[cells.size - 7..][..3] == ["Plan B", "{last.course + 1}", calendar.label(last.day)]
+  row = repair_rows(tab).last() else panic("the list is empty")
+  expect row.plan == "Plan B" and row.course == "{last.course + 1}"
+  expect row.night == calendar.label(last.day)
 }

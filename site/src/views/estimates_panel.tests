@@ -1,6 +1,6 @@
 import test_tabs { css, open_tab }
 import ../driving { await_odds, set_dials }
-import ../reading { Card, card, states }
+import ../reading { Card, card, repair_rows, states }
 
 with test_tabs
 
@@ -112,7 +112,7 @@ test "a mortar's price is charged for building and rework, and is saved, restore
     ..,
   }
 
-  expect tab.texts(css(".rake-out td:last-child")) == List.filled(7, "£1,080")
+  expect repair_rows(tab).map(row => row.cost) == List.filled(7, "£1,080")
   await_odds(tab)
   expect tab.texts(css(".decision.plan-a li:last-child :is(button, b)"))
     == ["Wait until 1 May", "£10,103"]

@@ -2,19 +2,27 @@ import test_tabs { BrowserTab, becomes_true, css, in_row, open_tab }
 import ../driving { open_long_walls, open_with }
 import ../model/comparison { Scenario }
 import ../model/plan { Plan }
-import ../reading { Card, card, date, states }
+import ../reading { Card, RepairRow, card, date, rake_out_list, repair_rows, states }
 
 with test_tabs
 
 test "each frosted course is listed, and its rework is in the plan's days and cost" {
   tab = open_tab("/")
-  expect tab.texts(css(".rake-out td:nth-child(2)")) == ["4", "5", "6", "7", "8", "9", "10"]
+  expect repair_rows(tab).map(row => row.course) == ["4", "5", "6", "7", "8", "9", "10"]
 
   // Two masons repoint 6 m a day, so a 12 m course is 2 × £480 of wages and 12 × £4 of mortar.
-  expect tab.texts(css(".rake-out td"))[..7]
-    == ["Plan A", "4", "4 Nov", "−0.7 °C", "96%", "2", "£1,008"]
-  expect card(tab, :a) is Card { days: "32", rework_days: "14 of rework", .. }
-  expect card(tab, :a).rework_cost == "£7,056 of rework"
+  expect repair_rows(tab).first() == RepairRow {
+    plan: "Plan A",
+    course: "4",
+    night: "4 Nov",
+    low: "−0.7 °C",
+    cured: "96%",
+    days: "2",
+    cost: "£1,008",
+  }
+
+  expect card(tab, :a)
+    is Card { days: "32", rework_days: "14 of rework", rework_cost: "£7,056 of rework", .. }
 
   tab.click(in_row("96%", "4 Nov"))
   expect date(tab) == "4 Nov" and states(tab, :a)[2..4] == ["hard", "frosted tonight"]
@@ -30,7 +38,7 @@ test "each course is listed under its own plan" {
   tab = open_tab("/")
   tab.click("Harsh")
   expect tab.texts(css(".verdict")) == ["Rake out courses 1–10", "Rake out courses 4–8"]
-  expect tab.texts(css(".rake-out tr:has(.plan-b) td:nth-child(2)")) == ["4", "5", "6", "7", "8"]
+  expect repair_rows(tab, side: :b).map(row => row.course) == ["4", "5", "6", "7", "8"]
 }
 
 const more_follow = "More follow. Scroll down the list."
@@ -41,10 +49,8 @@ test "a long list says how many each plan has, and that more follow" {
   expect tab.is_visible(more_follow)
 }
 
-const list = ".rake-out div:has(> table)"
-
 fn has_rows_below(tab: BrowserTab) -> Bool {
-  (frame, rows) = (tab.bounding_box(css(list)), tab.bounding_box(css(".rake-out table")))
+  (frame, rows) = (tab.bounding_box(css(rake_out_list)), tab.bounding_box(css(".rake-out table")))
   rows.y + rows.height > frame.y + frame.height + 1.0
 }
 
@@ -59,7 +65,7 @@ test "at any length, and wherever it's scrolled to, it says that more follow jus
     tab.type("Height", "{courses}")
     expect tab.is_visible(more_follow) == has_rows_below(tab)
     for distance in [2000.0, -30.0, 2000.0] {
-      tab.scroll_by(css(list), 0.0, distance)
+      tab.scroll_by(css(rake_out_list), 0.0, distance)
       expect has_rows_below(tab) == (courses > 3 and distance < 0.0)
       expect becomes_true(1s, () => tab.is_visible(more_follow) == has_rows_below(tab))
     }
