@@ -3,16 +3,11 @@ import test_tabs { BrowserTab, css, open_tab }
 import ./driving { await_odds, open_long_walls, open_with, set_dials, sort_by }
 import ./model/comparison { Scenario, Side }
 import ./model/plan { Plan }
-import ./reading { Card, answer, card, season_row, season_rows, verdict }
+import ./reading {
+  Card, Offer, answer, card, odds_summary, offer, offers, season_row, season_rows, verdict,
+}
 
 with test_tabs
-
-// The cost of one of plan A's suggested changes, followed by any difference.
-fn prices(tab: BrowserTab, label: Str) -> List<Text> {
-  await_odds(tab)
-  row = tab.texts(css(".decision.plan-a button")).find(label) else panic("{label} isn't offered")
-  tab.texts(css(".decision.plan-a li:nth-child({row + 1}) .price > *"))
-}
 
 test "a wall that's unfinished or still tender on 30 July costs at least its total" {
   tab = open_long_walls()
@@ -34,14 +29,15 @@ test "no change is compared with a plan whose cost is a floor" {
   tab = open_tab("/")
   tab.type("Mortar", "putty")
   tab.type("Start date", "10")
-  labels: List<Text> = ["Stock 36 covers", "Use NHL 3.5", "Wait until 1 May"]
-  expect labels.flat_map(label => prices(tab, label)) == ["£10,680", "£9,216", "£9,094"]
-  expect tab.texts(css(".decision.plan-a button")) == labels
+  expect offers(tab, :a).map(it => (it.label, it.cost))
+    == [("Stock 36 covers", "£10,680"), ("Use NHL 3.5", "£9,216"), ("Wait until 1 May", "£9,094")]
+  expect offers(tab, :a).all(it => it.difference is none)
 }
 
 test "nor is one that's a floor itself" {
   set_time_limit(120s)
-  expect prices(open_long_walls(), "Wait until 1 May") == ["at least £30,888"]
+  expect offer(open_long_walls(), :a, "Wait until 1 May")
+    is Offer { cost: "at least £30,888", difference: none, .. }
 }
 
 test "a plan whose cost is final is compared with just the changes that are final too" {
@@ -51,8 +47,10 @@ test "a plan whose cost is final is compared with just the changes that are fina
   tab.type("Crew", "1")
   tab.type("Start date", "0")
   expect card(tab, :a).cost == "£19,505"
-  expect prices(tab, "Stock 30 covers") == ["£17,131", "£2,653 less"]
-  expect prices(tab, "Wait until 1 May") == ["at least £15,365"]
+  expect offer(tab, :a, "Stock 30 covers")
+    is Offer { cost: "£17,131", difference: some("£2,653 less"), .. }
+  expect offer(tab, :a, "Wait until 1 May")
+    is Offer { cost: "at least £15,365", difference: none, .. }
 }
 
 test "a cost is a floor in just the seasons that leave the wall tender" {
@@ -85,7 +83,7 @@ test "a wall isn't finished just because the laid part of its top course has har
   expect card(tab, :a)
     is Card { cost: "at least £7,152", rework_cost: "£0 of rework", off_site: "After July", .. }
   expect verdict(tab, :a) == "No damage yet, but not hard by 30 Jul"
-  expect answer(tab, :a)[0] == "Too soon to say."
+  expect answer(tab, :a) == "Too soon to say."
 }
 
 test "the working days of a wall that's unfinished on 30 July are a floor too" {
@@ -99,7 +97,7 @@ test "the working days of a wall that's unfinished on 30 July are a floor too" {
     == ["at least 240", "at least 190", "at least 180"]
   expect tab.texts(css(".plan-a .on-show"))
     == ["On show is ordinary run 1: frosted, at least 190 days, at least £47,670."]
-  expect tab.texts(css(".summary div:nth-child(2) dd")) == ["at least 209.7", "23.7"]
+  expect Side.all.map(side => odds_summary(tab, side).average_days) == ["at least 209.7", "23.7"]
   expect card(tab, :b).days == "18"
 }
 
@@ -113,13 +111,16 @@ test "one year's floor makes the average working days one, and leaves the other 
   expect tab.count(floors) == 1
   expect tab.name_of(floors)
     .starts_with("Plan A, harsh run 9: frosted, at least 41 days, at least £")
-  expect tab.texts(css(".plan-a .summary dd"))[1] == "at least 38.0"
+  expect odds_summary(tab, :a).average_days == "at least 38.0"
 }
 
 // Every total of working days that the page gives for a plan, each with the cost that it goes with.
 fn days_and_costs(tab: BrowserTab, side: Side) -> List<(Text, Text)> {
-  (shown, summary) = (card(tab, side), tab.texts(css(".plan-{side.name} .summary dd")))
-  var found: List<(Text, Text)> = [(shown.days, shown.cost), (summary[1], summary[0])]
+  (shown, summary) = (card(tab, side), odds_summary(tab, side))
+  var found: List<(Text, Text)> = [
+    (shown.days, shown.cost),
+    (summary.average_days, summary.average_cost),
+  ]
   for row in season_rows(tab, side: side) { found.push((row.days, row.cost)) }
 
   var years = tab.texts(css(".plan-{side.name} .on-show"))

@@ -11,7 +11,7 @@ import ./model/job { Job }
 import ./model/plan { Plan }
 import ./model/starts
 import ./model/weather { Climate, Season }
-import ./reading { card, repair_rows, season_row, states }
+import ./reading { card, path, repair_rows, season_row, states }
 
 with test_tabs
 
@@ -45,9 +45,9 @@ fn diary_of(side: Side, season: Season = :mild) -> Diary {
 
 // Reads a path such as "M0 0H2V-6H4" back into a value for each day.
 fn charted(tab: BrowserTab, chart: Str, side: Side) -> List<Int> {
-  path = tab.attribute(css(".{chart} .plan-{side.name} .series"), "d") else panic("no line")
+  line = path(tab, ".{chart} .plan-{side.name} .series")
   var values = List<Int>()
-  for step in path.replace("M0 ", "").split('V') {
+  for step in line.replace("M0 ", "").split('V') {
     (height, until) = step.cut('H')
     value = -(height.to_int() else panic("no height"))
     values.grow_by((until?.to_int() else panic("no end")) - values.size, value)
@@ -68,7 +68,7 @@ test "the charts draw every cover and every repair" {
   expect charted(tab, "covers-used", :a).max() == 120
   year = hard_year.climate.year()
   points = List.filled_by(year_days, day => "{day}.5 {-year[day].low}")
-  expect tab.attribute(css(".nights .series"), "d") == "M{points.join("L")}"
+  expect path(tab, ".nights .series") == "M{points.join("L")}"
   expect tab.count(css(".nights .frost")) == year.count(weather => weather.low <= 10)
 }
 

@@ -2,7 +2,9 @@
 import test_tabs { BrowserTab, css, open_tab }
 import ./driving { await_odds, set_dials }
 import ./model/comparison { Side }
-import ./reading { Card, SeasonRow, card, offers, repair_rows, season_row }
+import ./reading {
+  Card, OddsSummary, SeasonRow, card, odds_summary, offers, repair_rows, season_row,
+}
 
 with test_tabs
 
@@ -166,11 +168,25 @@ test "the odds and the suggestions have the new days and costs, and the same yea
   tab = open_tab("/")
   await_odds(tab)
   tab.type(dial, "75")
-  expect offers(tab, :a)[0] == "Start on 25 Aug | 5 frosted, 55 good | £9,372 | £5,428 less"
-  expect tab.texts(css(".plan-a .summary dd"))[..5]
-    == ["£14,800", "28.0", "£22,314", "in harsh run 16", "25 Aug"]
-  expect tab.texts(css(".plan-b .summary dd"))[..5]
-    == ["£12,633", "22.9", "£19,608", "in harsh run 5", "7 Sep"]
+  expect offers(tab, :a)[0].line() == "Start on 25 Aug | 5 frosted, 55 good | £9,372 | £5,428 less"
+  expect odds_summary(tab, :a) is OddsSummary {
+    average_cost: "£14,800",
+    average_days: "28.0",
+    highest_cost: "£22,314",
+    dearest_year: "in harsh run 16",
+    deadline: "25 Aug",
+    ..,
+  }
+
+  expect odds_summary(tab, :b) is OddsSummary {
+    average_cost: "£12,633",
+    average_days: "22.9",
+    highest_cost: "£19,608",
+    dearest_year: "in harsh run 5",
+    deadline: "7 Sep",
+    ..,
+  }
+
   expect tab.has_text(css(".decision.plan-a .reasons"), ": 41 frosted")
   expect tab.has_text(css(".decision.plan-b .reasons"), ": 27 frosted")
 }

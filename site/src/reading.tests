@@ -10,21 +10,6 @@ fn only(tab: BrowserTab, selector: Str) -> Text {
   text
 }
 
-// A plan's answer and the counts behind it, once they've been worked out.
-pub fn answer(tab: BrowserTab, side: Side) -> List<Text> {
-  await_odds(tab)
-  tab.texts(css(".plan-{side.name} :is(.answer, .reasons)"))
-}
-
-// Each suggestion's label, counts, cost and any difference, once they've been worked out.
-pub fn offers(tab: BrowserTab, side: Side) -> List<Text> {
-  await_odds(tab)
-  rows = ".decision.plan-{side.name} li"
-  List.filled_by(tab.count(css(rows)), i => {
-    tab.texts(css("{rows}:nth-child({i + 1}) :is(button, .tally, .price > *)")).join(" | ")
-  })
-}
-
 // The four figures on a plan's card, each followed by its small print.
 pub data Card {
   last_safe: Text,
@@ -52,6 +37,66 @@ pub fn states(tab: BrowserTab, side: Side) -> List<Text> {
 }
 
 pub fn date(tab: BrowserTab) -> Text { only(tab, ".timeline h2") }
+
+// What's drawn by the one SVG path that matches.
+pub fn path(tab: BrowserTab, selector: Str) -> Text {
+  tab.attribute(css(selector), "d") else panic("{selector} draws nothing")
+}
+
+// The figures under a plan's marks, as they stand, even if they're outdated.
+pub data OddsSummary {
+  average_cost: Text,
+  average_days: Text,
+  highest_cost: Text,
+  dearest_year: Text,
+  deadline: Text,
+  deadline_note: Text,
+}
+
+pub fn odds_summary(tab: BrowserTab, side: Side) -> OddsSummary {
+  shown = tab.texts(css(".plan-{side.name} .summary dd:not(.too-risky)"))
+  [average_cost, average_days, highest_cost, dearest_year, deadline, deadline_note] =
+    shown else panic("the summary has {shown.size} figures")
+  OddsSummary { average_cost, average_days, highest_cost, dearest_year, deadline, deadline_note }
+}
+
+// The answer to "Take it on, or wait?", once it has been worked out.
+pub fn answer(tab: BrowserTab, side: Side) -> Text {
+  await_odds(tab)
+  only(tab, ".plan-{side.name} .answer")
+}
+
+// The counts behind that answer.
+pub fn reasons(tab: BrowserTab, side: Side) -> Text {
+  await_odds(tab)
+  only(tab, ".plan-{side.name} .reasons")
+}
+
+// A suggested change. `difference` is none if its cost isn't compared with the plan's.
+pub data Offer { label: Text, counts: Text, cost: Text, difference: Text? }
+
+// All of it in a line, so that a test can list several.
+pub fn Offer.line(self) -> Text {
+  line = "{@label} | {@counts} | {@cost}"
+  "{line} | {@difference else return line}"
+}
+
+// A plan's suggested changes, once they've been worked out.
+pub fn offers(tab: BrowserTab, side: Side) -> List<Offer> {
+  await_odds(tab)
+  rows = ".decision.plan-{side.name} li"
+  List.filled_by(tab.count(css(rows)), i => {
+    match tab.texts(css("{rows}:nth-child({i + 1}) :is(button, .tally, .price > *)")) {
+      [label, counts, cost] => Offer { label, counts, cost, difference: none }
+      [label, counts, cost, difference] => Offer { label, counts, cost, difference }
+      else => panic("a suggestion has the wrong parts")
+    }
+  })
+}
+
+pub fn offer(tab: BrowserTab, side: Side, label: Str) -> Offer {
+  offers(tab, side).first_where(it => it.label == label) else panic("{label} isn't offered")
+}
 
 // The box that the rake-out list scrolls in.
 pub const rake_out_list = ".rake-out div:has(> table)"

@@ -1,36 +1,37 @@
 import test_tabs { BrowserTab, css, open_tab, role, wait }
 import ../driving { await_odds }
-import ../reading { answer, card, offers, verdict }
+import ../reading { Offer, answer, card, odds_summary, offer, offers, reasons, verdict }
 
 with test_tabs
 
-fn offer(label: Str) -> Text { css(".decision.plan-a button", text: label) }
+fn take_offer(tab: BrowserTab, label: Str) {
+  tab.click(css(".decision.plan-a button", text: label))
+}
+
+fn labels(tab: BrowserTab, side: Side) -> List<Text> { offers(tab, side).map(it => it.label) }
 
 test "each alternative comes out as it said it would, and can be undone" {
   set_time_limit(120s)
   choice = each(0..5)
   tab = open_tab("/")
   tab.type("Start date", "32")
-  (advised, figures) = (answer(tab, :a), card(tab, :a))
-  label = tab.texts(css(".decision.plan-a button"))[choice]
-  counts = tab.texts(css(".decision.plan-a .tally"))[choice]
-  cost = tab.texts(css(".decision.plan-a .price b"))[choice]
-  tab.click(offer(label))
-  after = answer(tab, :a)
-  expect (after[0] == "Take it on.") == (choice < 4) and after[1].contains(": {counts}.")
-  expect tab.texts(css(".plan-a .summary dd"))[0] == cost
-  expect tab.texts(css(".decision.plan-a button"))
-    == [if choice < 4 { "Wait until 1 May" } else { "Start on 25 Aug" }]
+  expect answer(tab, :a) == "It's a gamble."
+  before = (reasons(tab, :a), card(tab, :a))
+  promised = offers(tab, :a)[choice]
+  take_offer(tab, promised.label)
+  expect (answer(tab, :a) == "Take it on.") == (choice < 4)
+  expect reasons(tab, :a).contains(": {promised.counts}.")
+  expect odds_summary(tab, :a).average_cost == promised.cost
+  expect labels(tab, :a) == [if choice < 4 { "Wait until 1 May" } else { "Start on 25 Aug" }]
 
   tab.click("Undo")
-  expect answer(tab, :a) == advised and advised[0] == "It's a gamble."
-  expect card(tab, :a) == figures
+  expect answer(tab, :a) == "It's a gamble." and (reasons(tab, :a), card(tab, :a)) == before
 }
 
 test "the opening suggestions are the same whichever year is on show" {
   set_time_limit(120s)
   tab = open_tab("/")
-  expect offers(tab, :a) == [
+  expect offers(tab, :a).map(Offer.line) == [
     "Start on 25 Aug | 5 frosted, 55 good | £9,436 | £5,876 less",
     "Stock 36 covers | 60 good | £11,716 | £3,596 less",
     "Wait until 1 May | 1 frosted, 59 late | £9,238 | £6,074 less",
@@ -47,8 +48,8 @@ test "a start on 2 September is offered every kind of change" {
   set_time_limit(120s)
   tab = open_tab("/")
   tab.type("Start date", "32")
-  expect answer(tab, :a)[1].contains(": 18 frosted, 42 good.")
-  expect offers(tab, :a) == [
+  expect reasons(tab, :a).contains(": 18 frosted, 42 good.")
+  expect offers(tab, :a).map(Offer.line) == [
     "Start on 25 Aug | 5 frosted, 55 good | £9,436 | £1,215 less",
     "Stock 18 covers | 5 frosted, 55 good | £9,911 | £740 less",
     "Use 4 masons | 3 frosted, 57 good | £9,293 | £1,358 less",
@@ -63,10 +64,11 @@ test "plan B's suggestions follow her risk" {
   tab.type("Bad years I can stand", "27")
   expect offers(tab, :b).size == 1
   tab.type("Bad years I can stand", "26")
-  expect answer(tab, :b)[0] == "It's a gamble."
-  expect tab.texts(css(".decision.plan-b button"))
+  expect answer(tab, :b) == "It's a gamble."
+  expect labels(tab, :b)
     == ["Start on 25 Sep", "Stock 15 covers", "Use 3 masons", "Wait until 1 May"]
-  expect offers(tab, :b)[2].ends_with("| £13,665 | £682 more")
+  expect offer(tab, :b, "Use 3 masons")
+    is Offer { cost: "£13,665", difference: some("£682 more"), .. }
 }
 
 test "no outdated suggestion can be taken, whatever has changed, and in whichever tab" {
@@ -103,26 +105,24 @@ test "a suggestion that's taken by keyboard leaves the focus in its panel" {
 test "the answer goes by the sixty years and her risk, and gives its counts" {
   set_time_limit(120s)
   tab = open_tab("/")
-  expect answer(tab, :a) == [
-    "Not like this.",
-    "Of the 60 years: 41 frosted, 19 good. That's 41 bad, and you can stand 6.",
-  ]
-  expect answer(tab, :b) == [
-    "It's a gamble.",
-    "Of the 60 years: 27 frosted, 33 good. That's 27 bad, and you can stand 6.",
-  ]
+  expect answer(tab, :a) == "Not like this."
+  expect reasons(tab, :a)
+    == "Of the 60 years: 41 frosted, 19 good. That's 41 bad, and you can stand 6."
+  expect answer(tab, :b) == "It's a gamble."
+  expect reasons(tab, :b)
+    == "Of the 60 years: 27 frosted, 33 good. That's 27 bad, and you can stand 6."
   tab.type("Bad years I can stand", "27")
   tab.reload()
-  expect answer(tab, :b)
-    == ["Take it on.", "Of the 60 years: 27 frosted, 33 good. That's 27 bad, and you can stand 27."]
+  expect answer(tab, :b) == "Take it on."
+  expect reasons(tab, :b)
+    == "Of the 60 years: 27 frosted, 33 good. That's 27 bad, and you can stand 27."
 
   // Nor does "Take it on" linger while a change is worked out.
   tab.click("Cold snap, 26 Sep to 2 Oct")
   expect tab.texts(css(".answer")) == List.filled(2, "Working out the advice…")
-  expect answer(tab, :b) == [
-    "It's a gamble.",
-    "Of the 60 years: 30 frosted, 30 good. That's 30 bad, and you can stand 27.",
-  ]
+  expect answer(tab, :b) == "It's a gamble."
+  expect reasons(tab, :b)
+    == "Of the 60 years: 30 frosted, 30 good. That's 30 bad, and you can stand 27."
 }
 
 test "a double click adopts only the remedy that was under the pointer" {
@@ -141,20 +141,21 @@ test "a wall that's half built when the year ends isn't promised to be free of d
   tab.type("Length", "30")
   tab.type("Height", "16")
   tab.type("Crew", "1")
-  expect offers(tab, :a).last() == "Wait until 1 May | 4 frosted, 56 not hard | at least £30,888"
-  tab.click(css(".decision.plan-a button", text: "Wait until 1 May"))
+  expect offers(tab, :a).last()?.line()
+    == "Wait until 1 May | 4 frosted, 56 not hard | at least £30,888"
+  take_offer(tab, "Wait until 1 May")
   expect verdict(tab, :a) == "No damage yet, but not hard by 30 Jul"
-  expect answer(tab, :a)[0] == "Too soon to say."
+  expect answer(tab, :a) == "Too soon to say."
 }
 
 test "nor is one that comes through the winter under covers, but never hardens" {
   set_time_limit(120s)
   tab = open_tab("/")
   tab.type("Frost covers", "36")
-  expect answer(tab, :a)[0] == "Take it on."
+  expect answer(tab, :a) == "Take it on."
   tab.type("NHL 3.5 needs", "60")
   tab.type("A dry day is worth", "0")
-  expect answer(tab, :a)[0] == "Too soon to say."
+  expect answer(tab, :a) == "Too soon to say."
 }
 
 test "she isn't told to take on a wall that a harsh season leaves unbuilt until April" {
@@ -166,17 +167,16 @@ test "she isn't told to take on a wall that a harsh season leaves unbuilt until 
     tab.click(season)
     expect verdict(tab, :a) == "No frost damage"
     expect card(tab, :a).off_site == up_on
-    expect answer(tab, :a) == [
-      "Don't count on a wall before the new year.",
-      "Of the 60 years: 16 late, 44 good. That's 16 bad, and you can stand 6.",
-    ]
+    expect answer(tab, :a) == "Don't count on a wall before the new year."
+    expect reasons(tab, :a)
+      == "Of the 60 years: 16 late, 44 good. That's 16 bad, and you can stand 6."
   }
 
-  expect offers(tab, :a)[..2] == [
+  expect offers(tab, :a)[..2].map(Offer.line) == [
     "Start on 9 Oct | 4 late, 56 good | £12,377 | £45 less",
     "Use 3 masons | 6 late, 54 good | £12,578 | £156 more",
   ]
-  expect tab.texts(css(".decision.plan-a button"))[2..] == ["Wait until 1 May"]
+  expect labels(tab, :a)[2..] == ["Wait until 1 May"]
 }
 
 test "nor promised no damage, if only a harsh season leaves it tender on 30 July" {
@@ -192,10 +192,9 @@ test "nor promised no damage, if only a harsh season leaves it tender on 30 July
   ] {
     tab.click(season)
     expect tab.texts(css(".lane.plan-a small")) == [courses]
-    expect answer(tab, :a) == [
-      "Too soon to say.",
-      "Of the 60 years: 13 not hard, 47 late. That's 60 bad, and you can stand 6.",
-    ]
+    expect answer(tab, :a) == "Too soon to say."
+    expect reasons(tab, :a)
+      == "Of the 60 years: 13 not hard, 47 late. That's 60 bad, and you can stand 6."
   }
 
   expect offers(tab, :a) == [] and tab.has_text(css(".decision.plan-a"), "No autumn start")
@@ -208,7 +207,7 @@ fn answer_style(tab: BrowserTab, side: Side) -> Text? {
 test "bad news is in the color of a frosted course, and not in plan A's green" {
   tab = open_tab("/")
   tab.type("Start date", "85")
-  expect answer(tab, :a)[0] == "Not like this."
+  expect answer(tab, :a) == "Not like this."
   expect answer_style(tab, :a) == "color: var(--frosted);"
 }
 

@@ -1,6 +1,6 @@
 import test_tabs { css, open_tab }
-import ../driving { await_odds, set_dials }
-import ../reading { Card, card, repair_rows, states }
+import ../driving { set_dials }
+import ../reading { Card, Offer, card, offers, repair_rows, states }
 
 with test_tabs
 
@@ -113,9 +113,7 @@ test "a mortar's price is charged for building and rework, and is saved, restore
   }
 
   expect repair_rows(tab).map(row => row.cost) == List.filled(7, "£1,080")
-  await_odds(tab)
-  expect tab.texts(css(".decision.plan-a li:last-child :is(button, b)"))
-    == ["Wait until 1 May", "£10,103"]
+  expect offers(tab, :a).last() is some(Offer { label: "Wait until 1 May", cost: "£10,103", .. })
   expect card(tab, :b).cost == "£9,858"
   tab.click("Restore the estimates")
   expect card(tab, :a).cost == "£17,004"

@@ -3,7 +3,7 @@ import ../driving { await_odds, open_with }
 import ../model/comparison { Scenario }
 import ../model/plan { Plan }
 import ../model/weather { Climate }
-import ../reading { Card, card, verdict }
+import ../reading { Card, card, path, verdict }
 
 with test_tabs
 
@@ -24,8 +24,7 @@ test "each kind has a symbol of its own" {
   set_time_limit(120s)
   tab = open_tab("/")
   await_odds(tab)
-  shapes =
-    Kind.all.map(kind => tab.attribute(css(".plan-a .kinds .{kind.name} path:first-child"), "d"))
+  shapes = Kind.all.map(kind => path(tab, ".plan-a .kinds .{kind.name} path:first-child"))
   expect Set.of(shapes).size == 4 and tab.count(css(".runs .mark svg")) == 120
 }
 

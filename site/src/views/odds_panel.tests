@@ -2,20 +2,30 @@ import test_tabs { BrowserTab, css, open_tab, role, wait }
 import ../driving { await_odds, open_with, open_with_save }
 import ../model/comparison { Scenario }
 import ../model/plan { Plan }
+import ../reading { OddsSummary, odds_summary }
 
 with test_tabs
-
-fn summary(tab: BrowserTab, side: Side) -> List<Text> {
-  tab.texts(css(".plan-{side.name} .summary dd"))
-}
 
 test "the page opens on each plan's averages and highest cost, over years that it says are made up" {
   set_time_limit(120s)
   tab = open_tab("/")
   await_odds(tab)
   expect tab.has_text(css(".odds"), "They're made up, and they count equally.")
-  expect summary(tab, :a)[..4] == ["£15,312", "29.0", "£22,314", "in harsh run 16"]
-  expect summary(tab, :b)[..4] == ["£12,983", "23.7", "£19,680", "in harsh run 13"]
+  expect odds_summary(tab, :a) is OddsSummary {
+    average_cost: "£15,312",
+    average_days: "29.0",
+    highest_cost: "£22,314",
+    dearest_year: "in harsh run 16",
+    ..,
+  }
+
+  expect odds_summary(tab, :b) is OddsSummary {
+    average_cost: "£12,983",
+    average_days: "23.7",
+    highest_cost: "£19,680",
+    dearest_year: "in harsh run 13",
+    ..,
+  }
 }
 
 test "a floor in any year makes both costs read at least" {
@@ -24,8 +34,12 @@ test "a floor in any year makes both costs read at least" {
   tab.type("Mortar", "putty")
   tab.type("Start date", "10")
   await_odds(tab)
-  shown = summary(tab, :a)
-  expect shown[0] == "at least £12,649" and shown[2..4] == ["at least £21,048", "in harsh run 16"]
+  expect odds_summary(tab, :a) is OddsSummary {
+    average_cost: "at least £12,649",
+    highest_cost: "at least £21,048",
+    dearest_year: "in harsh run 16",
+    ..,
+  }
 }
 
 test "odds that are still to follow say so, for just the plans that have changed" {
@@ -38,7 +52,7 @@ test "odds that are still to follow say so, for just the plans that have changed
   expect tab.count(css(".odds .plan-b :is(.working, .outdated)")) == 2
   expect tab.count(css(".odds .plan-a :is(.working, .outdated)")) == 0
   await_odds(tab)
-  expect summary(tab, :b)[0] == "£13,665" and tab.count(css(".outdated")) == 0
+  expect odds_summary(tab, :b).average_cost == "£13,665" and tab.count(css(".outdated")) == 0
 
   tab.type("A mason costs", "250")
   expect tab.count(css(".odds .working")) == 2
@@ -53,12 +67,14 @@ test "a change overtakes the odds that were being worked out, even from another 
   expect tab.count(css(".odds .plan-a .working")) == 1
   turner.type("Start date", "32")
   await_odds(tab)
-  expect summary(tab, :a)[0] == "£10,651"
+  expect odds_summary(tab, :a).average_cost == "£10,651"
 }
 
 const risk_dial = "Bad years I can stand"
 
-fn deadlines(tab: BrowserTab) -> List<Text> { tab.texts(css(".summary .deadline dt + dd")) }
+fn deadlines(tab: BrowserTab) -> List<Text> {
+  Side.all.map(side => odds_summary(tab, side).deadline)
+}
 
 test "her risk is saved, and moves both deadlines" {
   set_time_limit(120s)
@@ -70,7 +86,7 @@ test "her risk is saved, and moves both deadlines" {
   tab.type(risk_dial, "27")
   tab.reload()
   await_odds(tab)
-  expect tab.value(risk_dial) == "27" and deadlines(tab)[1] == "26 Sep"
+  expect tab.value(risk_dial) == "27" and odds_summary(tab, :b).deadline == "26 Sep"
   tab.type(risk_dial, "0")
   expect deadlines(tab) == ["22 Aug", "1 Sep"]
 }
@@ -98,7 +114,7 @@ test "snaps reach the odds, and the earlier days that exceed her risk are counte
   tab.click("Cold snap, 8 Aug to 14 Aug")
   tab.type("Cold snap", "15")
   await_odds(tab)
-  expect deadlines(tab)[0] == "25 Aug"
+  expect odds_summary(tab, :a).deadline == "25 Aug"
   expect tab.texts(css(".plan-a .too-risky")) == ["5 earlier days exceed your risk"]
 }
 
@@ -106,10 +122,16 @@ test "having no deadline isn't in the plan's color" {
   set_time_limit(120s)
   tab = open_with(Scenario { a: Plan { length: 17, crew: 1, start: 273 } })
   await_odds(tab)
-  shown = summary(tab, :a)
-  expect shown[0] == "at least £13,061"
-  expect shown[2..]
-    == ["at least £13,086", "in harsh run 9", "None", "no start is within your risk"]
+  expect odds_summary(tab, :a) is OddsSummary {
+    average_cost: "at least £13,061",
+    highest_cost: "at least £13,086",
+    dearest_year: "in harsh run 9",
+    deadline: "None",
+    deadline_note: "no start is within your risk",
+    ..,
+  }
+
+  expect tab.count(css(".plan-a .too-risky")) == 0
   expect tab.attribute(css(".plan-a .deadline dt + dd"), "style") == "color: var(--frosted);"
   expect tab.attribute(css(".plan-b .deadline dt + dd"), "style") == "color: var(--plan);"
 }

@@ -1,13 +1,12 @@
 import test_tabs { BrowserTab, css, open_tab, wait }
 import ../driving { open_touch_screen }
 import ../model/weather { Climate }
-import ../reading { card, date, states }
+import ../reading { card, date, path, states }
 
 with test_tabs
 
-fn path(tab: BrowserTab, selector: Str) -> Text { tab.attribute(css(selector), "d") else "" }
-
-fn readings(tab: BrowserTab) -> List<Text> { tab.texts(css(".nights b, .covers-used b, .costs b")) }
+// What the chart with this class reads on the day on show.
+fn readings(tab: BrowserTab, chart: Str) -> List<Text> { tab.texts(css(".{chart} b")) }
 
 test "the calendar moves the walls and every chart's reading together" {
   tab = open_tab("/")
@@ -15,10 +14,12 @@ test "the calendar moves the walls and every chart's reading together" {
   // The first day's work is £480 of wages, and 8 m of mortar at £4 or £5.
   tab.type("Calendar", "56")
   expect date(tab) == "26 Sep" and states(tab, :a)[..2] == ["0% cured", "not laid"]
-  expect readings(tab)[1..] == ["A: 0 of 6", "B: 0 of 12", "A: £512", "B: £520"]
+  expect readings(tab, "covers-used") == ["A: 0 of 6", "B: 0 of 12"]
+  expect readings(tab, "costs") == ["A: £512", "B: £520"]
 
   tab.type("Calendar", "95")
-  expect readings(tab)[..3] == ["−0.7 °C", "A: 6 of 6", "B: 12 of 12"]
+  expect readings(tab, "nights") == ["−0.7 °C"]
+  expect readings(tab, "covers-used") == ["A: 6 of 6", "B: 12 of 12"]
   expect tab.texts(css(".tonight .low")) == ["Frost, −0.7 °C", "Frost, −0.7 °C"]
   expect tab.texts(css(".plan-a .covers .cover")) == ["1", "2", "3", "4", "5", "6"]
 }
@@ -48,7 +49,7 @@ test "going back to the shorter span brings the cursor into it" {
   tab.click("Whole year")
   tab.type("Calendar", "363")
   expect date(tab) == "30 Jul" and states(tab, :a) == List.filled(12, "hard")
-  expect tab.texts(css(".costs b")) == ["A: {card(tab, :a).cost}", "B: {card(tab, :b).cost}"]
+  expect readings(tab, "costs") == ["A: {card(tab, :a).cost}", "B: {card(tab, :b).cost}"]
   tab.click("To January")
   expect date(tab) == "29 Jan" and tab.value("Calendar") == "181"
 }
