@@ -34,7 +34,7 @@ test "no change is compared with a plan whose cost is a floor" {
   expect offers(tab, :a).all(it => it.difference is none)
 }
 
-test "nor is one that's a floor itself" {
+test "a change whose own cost is a floor isn't compared with the plan" {
   set_time_limit(120s)
   expect offer(open_long_walls(), :a, "Wait until 1 May")
     is Offer { cost: "at least £30,888", difference: none, .. }

@@ -101,7 +101,7 @@ test "plan B's repairs go by the same dial" {
   expect card(tab, :b) is Card { days: "25", cost: "£15,264", off_site: "11 May", .. }
 }
 
-test "half of three days is one" {
+test "a light repair takes one day where a whole one takes three" {
   tab = open_at(75)
   tab.type("Length", "14")
   expect courses(tab, :a) == List.filled_by(9, i => "{i + 3}")
@@ -110,7 +110,7 @@ test "half of three days is one" {
   expect card(tab, :a) is Card { days: "42", cost: "£21,852", off_site: "29 May", .. }
 }
 
-test "half of one day is still one, since rework always appears in the days" {
+test "a light repair still takes a day where a whole one takes just one" {
   tab = open_at(75)
   tab.type("A mason repoints", "6")
   expect charges(tab, :a) == List<Text>.filled(3, "1 light, £528") + List<Text>.filled(4, "1, £528")
@@ -163,7 +163,7 @@ test "a course that's frosted while it's part-built needs a whole repair, howeve
   expect tab.has_text(css("#estimates"), "A part-built course needs a whole repair, however cured.")
 }
 
-test "the odds and the suggestions have the new days and costs, and the same years and deadlines" {
+test "light repairs change the odds' days and costs, but not their years or deadlines" {
   set_time_limit(120s)
   tab = open_tab("/")
   await_odds(tab)

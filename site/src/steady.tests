@@ -45,7 +45,7 @@ test "two presses at one spot both raise the same estimate" {
   expect Side.all.map(side => card(tab, side).last_safe) == ["11 Sep", "23 Sep"]
 }
 
-test "and six taps on a tablet all shorten the same mortar's days" {
+test "six taps at one spot on a tablet all shorten the same mortar's days" {
   set_time_limit(240s)
   tab = open_touch_screen(820, 1180)
   await_odds(tab)
@@ -87,7 +87,7 @@ const tight_spots: List<(Int, Int, F64, Text)> = [
   (1920, 4400, 0.0, "A mason lays"),
 ]
 
-test "nor where there's no room to scroll, at once or when the odds arrive" {
+test "a dial stays still where there's no room to scroll, at once and when the odds arrive" {
   set_time_limit(300s)
   (width, height, scrolled, dial) = tight_spots[each(0..tight_spots.size)]
   tab = open_with(Scenario { a: late })

@@ -21,7 +21,7 @@ fn expect_columns_in_sight(tab: BrowserTab) {
   }
 }
 
-test "the days and the cost are in sight in a window that's just wide enough for two columns" {
+test "both tables' days and costs are in sight in a window just wide enough for two columns" {
   tab = open_long_walls()
   tab.resize(each(1000, 1050, 1100), 800)
   expect_columns_in_sight(tab)
@@ -44,7 +44,7 @@ const dearest = Scenario {
   },
 }
 
-test "so is all of every column at any greater width, with short figures or the longest" {
+test "from 1,000 px up, every column of both tables is in sight, with short figures or the longest" {
   set_time_limit(180s)
   tab = open_with(each(Scenario {}, dearest))
   for width in List.filled_by(17, i => 1000 + i * 25) + [1600, 1920, 2560] {

@@ -195,7 +195,7 @@ test "a diary agrees with the plain model on every day" (job: Job, climate: Clim
 }
 
 // Generated values lean to the ends of their ranges, where few walls meet a frost half cured.
-test "so does a wall that's built into the cold" (seed: u32) {
+test "a wall that's built into the cold agrees with the plain model" (seed: u32) {
   var dice = random.new(seed)
   plan = Plan {
     length: 2 + dice.below(29),
@@ -216,7 +216,7 @@ test "so does a wall that's built into the cold" (seed: u32) {
 }
 
 // With a day's work a week and quick mortar, new pointing is often well cured before its next day.
-test "and one whose repairs are frosted part-way" (seed: u32) {
+test "a wall whose repairs are frosted part-way agrees with the plain model" (seed: u32) {
   var dice = random.new(seed)
   plan = Plan {
     length: 2 + dice.below(14),
@@ -238,7 +238,7 @@ test "and one whose repairs are frosted part-way" (seed: u32) {
 }
 
 // With a day's work a week and quick mortar, a part-built course is often well cured too.
-test "and one whose courses are frosted before they're complete" (seed: u32) {
+test "a wall whose part-built courses are frosted agrees with the plain model" (seed: u32) {
   var dice = random.new(seed)
   plan = Plan { length: 2 + dice.below(29), start: 40 + dice.below(60), crew: 1, stock: 0 }
   estimates = Estimates {

@@ -13,7 +13,7 @@ test "stopping early gives the same outcome as a whole diary" (job: Job, climate
   expect outcome(job, year) == outcome_by_diary(job, year)
 }
 
-test "so it does for every start of a usual wall" {
+test "every start of a usual wall has the same outcome as its whole diary" {
   job = Job { plan: Plan { stock: each(0, 12, 36) } }
   year = Climate { season: each(Season.mild, Season.harsh), snaps: [8] }.year()
   for start, found in outcomes(job, year) {

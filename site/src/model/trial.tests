@@ -15,7 +15,7 @@ test "a late wall is not hard if its top course needs a day beyond 30 July" {
   }
 }
 
-test "so is one that's up in time but never cures, unless a frost finds it" {
+test "a wall that's up in time but never cures is not hard, unless a frost finds it" {
   var job = small_job(), year = year_with_frosts([])
   job.estimates.dry_share = 0
   for day in 0..year_days { year[day].is_damp = false }

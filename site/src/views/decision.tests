@@ -148,7 +148,7 @@ test "a wall that's half built when the year ends isn't promised to be free of d
   expect answer(tab, :a) == "Too soon to say."
 }
 
-test "nor is one that comes through the winter under covers, but never hardens" {
+test "it's too soon to say of a wall that winters under covers, but never hardens" {
   set_time_limit(120s)
   tab = open_tab("/")
   tab.type("Frost covers", "36")
@@ -179,7 +179,7 @@ test "she isn't told to take on a wall that a harsh season leaves unbuilt until 
   expect labels(tab, :a)[2..] == ["Wait until 1 May"]
 }
 
-test "nor promised no damage, if only a harsh season leaves it tender on 30 July" {
+test "it's too soon to say of a wall that only a harsh season leaves tender on 30 July" {
   set_time_limit(120s)
   tab = open_tab("/")
   tab.type("Length", "17")

@@ -147,7 +147,7 @@ test "the odds and the advice fit a phone, a tablet and a laptop" {
   }
 }
 
-test "an estimate's dial stays under her finger while the odds are outdated" {
+test "the panels of odds and advice keep their heights while they're outdated" {
   set_time_limit(120s)
   tab = open_tab("/")
   tab.resize(390, 800)

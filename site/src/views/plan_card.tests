@@ -15,7 +15,7 @@ test "a wall that the cold holds up is begun on the day of its first stone" {
   expect card(tab, :a).begun == "begun 9 Mar"
 }
 
-test "one that never gets a day warm enough to work on is not begun" {
+test "a wall that never gets a day warm enough to work on is not begun" {
   climate = Climate { snaps: List.filled_by(13, i => 39 + i), snap_depth: 20 }
   tab = open_with(Scenario { a: Plan { start: calendar.may_day }, climate })
   expect card(tab, :a) is Card { off_site: "After July", begun: "not begun", .. }

@@ -54,7 +54,7 @@ fn has_rows_below(tab: BrowserTab) -> Bool {
   rows.y + rows.height > frame.y + frame.height + 1.0
 }
 
-test "at any length, and wherever it's scrolled to, it says that more follow just when they do" {
+test "a list of any length, scrolled anywhere, says that more follow just when they do" {
   set_time_limit(180s)
 
   // These walls lose every course, so their heights set the list's length.

@@ -18,7 +18,7 @@ test "on a small laptop, the scoreboard doesn't hide the switch that she has tab
   expect tab.is_focused("Leave repairs until 1 May") and is_focus_in_sight(tab)
 }
 
-test "nor any other setting, in either layout" {
+test "the scoreboard hides no setting that she has tabbed to, in either layout" {
   set_time_limit(120s)
 
   // This wall's cost is a floor, which takes the scoreboard from two lines to four.

@@ -145,7 +145,7 @@ test "the day's mean, dampness and curing follow the calendar, the snaps and the
   expect tab.texts(curing) == ["Mean 1.7 °C, damp", "Gives 11% of a curing day"]
 }
 
-test "they aren't cut off on a phone, and keep clear of the chart's scale" {
+test "the day's mean and curing aren't cut off on a phone, and keep clear of the chart's scale" {
   tab = open_tab("/")
   tab.type("Full speed from", "10")
   tab.type("A dry day is worth", "100")
