@@ -4,7 +4,8 @@ import ./driving { await_odds, open_long_walls, open_with, set_dials, sort_by }
 import ./model/comparison { Scenario, Side }
 import ./model/plan { Plan }
 import ./reading {
-  Card, Offer, answer, card, odds_summary, offer, offers, season_row, season_rows, verdict,
+  Card, Offer, SeasonRow, answer, card, odds_summary, offer, offers, season_row, season_rows,
+  verdict,
 }
 
 with test_tabs
@@ -71,6 +72,15 @@ test "floors and final costs sort together, by their amounts" {
   costs = season_rows(tab).map(row => row.cost)
   amounts = costs.map(cost => cost.replace("at least ", ""))
   expect amounts == amounts.sorted() and 0 < costs.count(cost => amounts.has(cost)) < 6
+}
+
+test "floors and final working days sort together, by their numbers" {
+  tab = open_tab("/")
+  set_dials(tab, [("Length", 17), ("Crew", 1), ("Start date", 273)])
+  sort_by(tab, "Days")
+  rows = season_rows(tab)
+  expect rows.map(row => row.days) == ["18", "18", "28", "51", "51", "at least 51"]
+  expect rows.last() is some(SeasonRow { plan: "Plan A", season: "Harsh", .. })
 }
 
 test "a wall isn't finished just because the laid part of its top course has hardened" {

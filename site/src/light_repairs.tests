@@ -1,6 +1,6 @@
 // The owner's cases for light repairs, as the page shows them.
 import test_tabs { BrowserTab, css, open_tab }
-import ./driving { await_odds, set_dials }
+import ./driving { await_odds, set_dials, sort_by }
 import ./model/comparison { Side }
 import ./reading {
   Card, OddsSummary, SeasonRow, card, odds_summary, offers, repair_rows, season_row,
@@ -99,6 +99,20 @@ test "plan B's repairs go by the same dial" {
   expect charges(tab, :b)
     == List<Text>.filled(3, "1 light, £540") + List<Text>.filled(2, "2, £1,020")
   expect card(tab, :b) is Card { days: "25", cost: "£15,264", off_site: "11 May", .. }
+}
+
+test "sorted by cost, both plans' light repairs come before their whole ones" {
+  tab = open_at(75)
+  tab.click("Harsh")
+  sort_by(tab, "Rework cost")
+  var expected = List<(Text, Text)>()
+  for (rows, days, cost) in [
+    (2, "1 light", "£528"), (3, "1 light", "£540"), (8, "2", "£1,008"), (2, "2", "£1,020"),
+  ] {
+    expected.grow_by(rows, (days, cost))
+  }
+
+  expect repair_rows(tab).map(row => (row.days, row.cost)) == expected
 }
 
 test "a light repair takes one day where a whole one takes three" {

@@ -68,6 +68,27 @@ test "a sideways drag turns a dial, and takes the day on show across the charts"
   expect date(tab) == "1 Nov"
 }
 
+test "a tap on a dial's track or a nudge of its knob changes nothing, and a drag goes to its end" {
+  set_time_limit(120s)
+  tab = open_touch_screen(390, 844)
+  knob_at_12_m = 10.0 / 28.0
+  _ = swipe(tab, "Length", 0.95, [])
+  _ = swipe(tab, "Length", knob_at_12_m, [(12.0, 0.0)])
+  expect tab.attribute("Length", "aria-valuetext") == "12 m" and tab.value("Length") == "12"
+  expect tab.stored(:local, "scenario") is none
+  _ = swipe(tab, "Length", knob_at_12_m, [(200.0, 0.0)])
+  expect tab.attribute("Length", "aria-valuetext") == "30 m"
+}
+
+test "a tap on the calendar's track changes nothing, and a drag goes to its end" {
+  set_time_limit(120s)
+  tab = open_touch_screen(390, 844)
+  _ = swipe(tab, "Calendar", 0.95, [])
+  expect date(tab) == "19 Oct"
+  _ = swipe(tab, "Calendar", 79.0 / 181.0, [(-170.0, 0.0)])
+  expect date(tab) == "1 Aug"
+}
+
 // Straight, at the flattest slope that still scrolls, after a sideways wobble, and turning sideways
 // once the page is moving. Each goes as far down as the screen allows from the last dial.
 const scrolls: List<List<(F64, F64)>> = [

@@ -2,7 +2,7 @@ import test_tabs { BrowserTab, becomes_true, css, in_row, open_tab }
 import ../driving { open_long_walls, open_with }
 import ../model/comparison { Scenario }
 import ../model/plan { Plan }
-import ../reading { Card, RepairRow, card, date, rake_out_list, repair_rows, states }
+import ../reading { Card, RepairRow, card, date, rake_out_list, repair_rows, states, verdict }
 
 with test_tabs
 
@@ -39,6 +39,19 @@ test "each course is listed under its own plan" {
   tab.click("Harsh")
   expect tab.texts(css(".verdict")) == ["Rake out courses 1–10", "Rake out courses 4–8"]
   expect repair_rows(tab, side: :b).map(row => row.course) == ["4", "5", "6", "7", "8"]
+}
+
+test "picking a night in spring widens the calendar to the whole year" {
+  tab = open_tab("/")
+  tab.click("Harsh")
+  tab.type("Start date", "140")
+  expect verdict(tab, :a) == "Rake out courses 1–8"
+  expect card(tab, :a) is Card { days: "34", cost: "£17,583", off_site: "30 May", .. }
+  expect tab.attribute("To January", "aria-pressed") == "true"
+
+  tab.click("18 Mar")
+  expect tab.attribute("Whole year", "aria-pressed") == "true" and date(tab) == "18 Mar"
+  expect states(tab, :a)[..3] == ["frosted tonight", "2%, covered", "0%, covered"]
 }
 
 const more_follow = "More follow. Scroll down the list."
