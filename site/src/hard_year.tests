@@ -5,7 +5,8 @@ import ./driving { open_with }
 import ./model/bill
 import ./model/calendar { year_days }
 import ./model/comparison { Scenario, Side }
-import ./model/diary { Diary, Entry }
+import ./model/diary { Diary }
+import ./model/entry { Entry }
 import ./model/estimates { Estimates }
 import ./model/job { Job }
 import ./model/plan { Plan }

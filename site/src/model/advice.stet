@@ -1,6 +1,7 @@
 // Whether to take the wall on, and the single changes that might save it.
 import ./calendar { may_day }
-import ./diary { Diary, Entry }
+import ./diary { Diary }
+import ./entry { Entry }
 import ./forecast { Forecast, Risk }
 import ./job { Job }
 import ./odds { Odds, bad_years_of, count_bad_years }

@@ -1,8 +1,10 @@
 // What a job takes, in the crew's days and in pounds.
 import ./calendar { Day, last_day }
-import ./diary { Diary, Entry, Tally, days_lost_on }
+import ./diary { Diary }
+import ./entry { Entry, days_lost_on }
 import ./job { Job }
 import ./night { covers_on }
+import ./tally { Tally }
 
 pub data Bill { laying_days: Int, rework_days: Int, building: Int, covers: Int, rework: Int }
 

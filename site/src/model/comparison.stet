@@ -2,7 +2,8 @@
 import json { Json }
 import ./bill { Bill }
 import ./calendar { new_year }
-import ./diary { Diary, Entry }
+import ./diary { Diary }
+import ./entry { Entry }
 import ./estimates { Estimates }
 import ./forecast { Forecast, Risk }
 import ./job { Job }

@@ -1,4 +1,5 @@
 import ./calendar { may_day }
+import ./curing { Stage }
 import ./estimates { Estimates }
 import ./plan { Plan }
 import ./samples { small_job, year_with_frosts }

@@ -2,7 +2,8 @@
 import ./bill { rework_cost }
 import ./calendar { Day, last_day, new_year }
 import ./comparison { Outlook }
-import ./diary { Diary, Entry, days_lost_on, entry_before }
+import ./diary { Diary, entry_before }
+import ./entry { Entry }
 import ./estimates { Estimates }
 import ./forecast { Forecast, Risk }
 import ./job { Job }

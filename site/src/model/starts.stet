@@ -1,6 +1,7 @@
 // The same job tried on every starting day from 1 August to 31 December.
 import ./calendar { last_day, new_year, year_days }
-import ./diary { Diary, Entry, bare_site, entry_before }
+import ./diary { Diary, entry_before }
+import ./entry { bare_site }
 import ./job { Job }
 import ./plan { Plan, StartDay }
 import ./weather { Year }

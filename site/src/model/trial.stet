@@ -1,7 +1,8 @@
 // What one year makes of a plan, as the odds count it.
 import ./bill { Quote }
 import ./calendar { last_day, new_year }
-import ./diary { Diary, Entry }
+import ./diary { Diary }
+import ./entry { Entry }
 import ./job { Job }
 import ./starts
 import ./weather { Year }

@@ -4,7 +4,7 @@ import ../desk
 import ../model/bill
 import ../model/comparison { Side }
 import ../model/curing
-import ../model/diary { Entry }
+import ../model/entry { Entry }
 import ../words
 import ./plot { Scale }
 
