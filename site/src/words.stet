@@ -1,5 +1,4 @@
 // The model's numbers and verdicts, as the page says them.
-import ./model/advice
 import ./model/bill { Quote }
 import ./model/calendar { new_year }
 import ./model/diary { Diary }
@@ -34,7 +33,7 @@ pub fn degrees(tenths: Int) -> Text {
 expect [-35, -4, 0, 120].map(degrees) == ["−3.5 °C", "−0.4 °C", "0.0 °C", "12.0 °C"]
 
 pub fn verdict(diary: Diary) -> Text {
-  if advice.is_in_the_clear(diary) { return "No frost damage" }
+  if diary.is_in_the_clear() { return "No frost damage" }
   numbers = diary.frostings().map(frosting => frosting.course + 1).sorted()
   if numbers.is_empty() { return "No damage yet, but not hard by {year_end}" }
   noun = if numbers.first() == numbers.last() { "course" } else { "courses" }

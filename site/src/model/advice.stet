@@ -1,7 +1,5 @@
 // Whether to take the wall on, and the single changes that might save it.
 import ./calendar { may_day }
-import ./diary { Diary }
-import ./entry { Entry }
 import ./forecast { Forecast, Risk }
 import ./job { Job }
 import ./odds { Odds, bad_years_of, count_bad_years }
@@ -33,14 +31,6 @@ pub fn Remedy.applied_to(self, job: Job) -> Job {
   }
 
   Job { ..job, plan: changed }
-}
-
-// She's only told that a wall takes no damage if it has had none, and if the year's end leaves
-// nothing for a later frost to find.
-pub fn is_in_the_clear(diary: Diary) -> Bool {
-  claim result == (diary.entries.sum(Entry.damaged_count) == 0 and diary.ends_hard())
-
-  diary.totals().frostings == 0 and diary.ends_hard()
 }
 
 // The answers to "Take it on, or wait?", from the worst to the best.

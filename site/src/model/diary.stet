@@ -8,7 +8,7 @@ import ./night { follows_cover_rule, follows_frost_rule, uses_covers_well }
 import ./tally { Tally }
 import ./weather { Year }
 
-part tenderness
+part dates, frostings, tenderness
 
 // Everything that the page says about a plan is read from a Diary, so the rules are stated here.
 pub type Diary { pub readonly job: Job, pub readonly year: Year, pub readonly entries: List<Entry> }
@@ -73,24 +73,6 @@ pub fn Diary.totals(self) -> Tally {
   @entries[last_day].tally
 }
 
-// The day that the first stone goes on, which the cold can make far later than the plan's start.
-// It's none if the site is bare all year.
-pub fn Diary.begun(self) -> Day? {
-  claim never panics
-  claim every day in 0..(result else year_days) {
-    every course in @entries[day].courses { course.stage is :unlaid }
-  }
-
-  claim if result is some(first) { @entries[first].courses[0].stage is not :unlaid }
-
-  Day.of(try @entries.find_where(entry => entry.tally.laying_days > 0))
-}
-
-// The day that the last stone goes on, or none if that isn't within the year.
-pub fn Diary.topped_out(self) -> Day? {
-  Day.of(try @entries.find_where(entry => entry.tally.laying_days >= @job.days_to_lay()))
-}
-
 // Whether every meter has been laid. The stages can't tell, since a part-built course can be hard.
 pub spec fn Diary.is_built_by(self, day: Day) -> Bool {
   @job.meters_laid(@entries[day].tally.laying_days) == @job.plan.length * @job.plan.courses
@@ -104,87 +86,10 @@ pub fn Diary.ends_hard(self) -> Bool {
   @entries[last_day].is_settled(@job)
 }
 
-// The crew's last day on site, rework included, or none if work is left at the year's end.
-pub fn Diary.finished(self) -> Day? {
-  claim never panics
+// She's only told that a wall takes no damage if it has had none, and if the year's end leaves
+// nothing for a later frost to find.
+pub fn Diary.is_in_the_clear(self) -> Bool {
+  claim result == (@entries.sum(Entry.damaged_count) == 0 and @ends_hard())
 
-  // She's never told that the crew has left while there's a course to lay or to rake out, even one
-  // that a later frost will damage.
-  claim (result is not none) == @entries[last_day].is_sound(@job)
-  claim if result is some(last) {
-    @entries[last].work is :laying | :repairing
-      and every day in last..year_days { @entries[day].is_sound(@job) }
-  }
-
-  days = @job.days_to_lay() + @totals().days_lost
-  prove every entry in @entries {
-    worked = entry.tally.laying_days + entry.tally.repair_days
-    worked <= days
-      and (worked == days)
-        == (entry.is_sound(@job) and entry.tally.days_lost == @totals().days_lost)
-  } by {
-    work_ends_when_sound(entry, @totals().days_lost, @job)
-  }
-
-  prove every day, entry in @entries {
-    before = entry_before(@entries, day, @job).tally
-    entry.work is :laying | :repairing
-      or entry.tally.laying_days + entry.tally.repair_days
-        == before.laying_days + before.repair_days
-  }
-
-  Day.of(
-    try @entries.find_where(entry => entry.tally.laying_days + entry.tally.repair_days == days)
-  )
-}
-
-// One course, counted from 0 at the ground, that was damaged on one night.
-pub data Frosting { day: Day, course: Int, cure: Int, days_lost: Int, is_light: Bool = false }
-
-spec fn Diary.records(self, frosting: Frosting) -> Bool {
-  course = @entries[frosting.day].courses.get(frosting.course) else return false
-  course.is_damaged
-    and course.stage.cure() == frosting.cure
-    and course.days_lost(@job) == frosting.days_lost
-    and @job.is_repair_light(course) == frosting.is_light
-}
-
-pub fn Diary.frostings(self) -> List<Frosting> {
-  claim never panics
-
-  // The list has every damaged course and no other, with one line for each repair that's charged.
-  claim every frosting in result { @records(frosting) }
-  claim every frosting: Frosting {
-    if @records(frosting) { result.has(frosting) }
-  }
-
-  claim result.size == @totals().frostings
-
-  var found = List<Frosting>()
-  for day in 0..year_days {
-    invariant every frosting in found { @records(frosting) }
-    invariant every frosting: Frosting {
-      if @records(frosting) and frosting.day < day { found.has(frosting) }
-    }
-
-    invariant found.size == @entries[..day].sum(Entry.damaged_count)
-
-    spec earlier = found.size
-    for i, course in @entries[day].courses {
-      invariant every frosting in found { @records(frosting) }
-      invariant every frosting: Frosting {
-        is_passed = frosting.day < day or (frosting.day == day and frosting.course < i)
-        if @records(frosting) and is_passed { found.has(frosting) }
-      }
-
-      invariant found.size == earlier + @entries[day].courses[..i].count(it => it.is_damaged)
-
-      if course.is_damaged and course.stage.cure() is some(cure) {
-        (days_lost, is_light) = (course.days_lost(@job), @job.is_repair_light(course))
-        found.push(Frosting { day, course: i, cure, days_lost, is_light })
-      }
-    }
-  }
-
-  found
+  @totals().frostings == 0 and @ends_hard()
 }

@@ -2,7 +2,7 @@ import ./calendar { may_day }
 import ./curing { Stage }
 import ./estimates { Estimates }
 import ./plan { Plan }
-import ./samples { small_job, year_with_frosts }
+import ./samples { small_job, topped_out, year_with_frosts }
 
 fn Diary.stages(self, day: Day) -> List<Stage> { @entries[day].courses.map(course => course.stage) }
 
@@ -12,7 +12,7 @@ test "courses are laid from the ground up, and cure from their last day of layin
   expect diary.stages(11) == [:tender(0), :unlaid, :unlaid]
   expect diary.stages(13) == [:tender(200), :tender(0), :unlaid]
   expect diary.stages(14) == [:hard, :tender(100), :tender(0)]
-  expect diary.topped_out() == 15 and diary.finished() == 15
+  expect topped_out(diary) == 15 and diary.finished() == 15
 }
 
 test "the crew stays home on days off and in the cold" {
@@ -36,7 +36,7 @@ test "frost damages a half-laid course, and finishing it doesn't mend it" {
 test "repairs wait for May, and leave fresh mortar" {
   diary = Diary(small_job(), year_with_frosts([4, 5, 6]))
   expect diary.stages(may_day + 2) == [:hard, :tender(0), :frosted(3)]
-  expect diary.topped_out() == 5 and diary.finished() == may_day + 5
+  expect topped_out(diary) == 5 and diary.finished() == may_day + 5
   expect diary.totals() == Tally { laying_days: 6, repair_days: 6, frostings: 2, days_lost: 6 }
 }
 

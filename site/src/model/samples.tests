@@ -1,5 +1,6 @@
-// A job and a year that are small and plain enough to work out by hand.
+// What the model's tests share, chiefly a job and a year that can be worked out by hand.
 import ./calendar { year_days }
+import ./diary { Diary }
 import ./estimates { Estimates }
 import ./job { Job }
 import ./plan { Plan, StartDay, Stock }
@@ -19,4 +20,9 @@ pub fn year_with_frosts(nights: [Int]) -> Year {
   List.filled_by(year_days, day => {
     Weather { low: if nights.has(day) { -10 } else { 100 }, mean: 150, is_damp: true }
   })
+}
+
+// The day that the last stone goes on, or none if that isn't within the year.
+pub fn topped_out(diary: Diary) -> Int? {
+  diary.entries.find_where(entry => entry.tally.laying_days >= diary.job.days_to_lay())
 }

@@ -1,11 +1,11 @@
-import ./samples { small_job, year_with_frosts }
+import ./samples { small_job, topped_out, year_with_frosts }
 import ./weather { Climate, Season }
 
 // The slow way, from a whole year's diary.
 fn outcome_by_diary(job: Job, year: Year) -> Outcome {
   diary = Diary(job, year)
   if not diary.frostings().is_empty() { return :frosted }
-  if diary.topped_out() is some(day) and day < new_year { :safe } else { :unfinished }
+  if topped_out(diary) is some(day) and day < new_year { :safe } else { :unfinished }
 }
 
 test "stopping early gives the same outcome as a whole diary" (job: Job, climate: Climate) {
