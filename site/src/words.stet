@@ -2,10 +2,10 @@
 import ./model/bill { Quote }
 import ./model/calendar { new_year }
 import ./model/diary { Diary }
+import ./model/ending { Kind, Outcome }
 import ./model/odds { Odds }
 import ./model/prospect { YearNumber, run_of, season_of }
-import ./model/starts { Outcome }
-import ./model/trial { Kind }
+import ./model/starts
 
 pub const year_end = calendar.label(calendar.last_day)
 

@@ -1,7 +1,8 @@
 import ./bill { Quote }
 import ./comparison { Scenario }
+import ./ending { Kind }
 import ./estimates { Estimates }
-import ./trial { Kind, Trial }
+import ./trial { Trial }
 
 fn offered(plan: Plan, risk: Risk = 6, estimates: Estimates = Estimates {}) -> List<Remedy> {
   remedies(Forecast(Scenario { a: plan, estimates }.prospect(:a)), risk)

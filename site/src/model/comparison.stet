@@ -3,13 +3,14 @@ import json { Json }
 import ./bill { Bill }
 import ./calendar { new_year }
 import ./diary { Diary }
+import ./ending { Outcome, outcome_of }
 import ./entry { Entry }
 import ./estimates { Estimates }
 import ./forecast { Forecast, Risk }
 import ./job { Job }
 import ./plan { Plan }
 import ./prospect { Prospect, YearNumber, number_of, run_of, season_of }
-import ./starts { Outcome, are_outcomes_of, outcome_of }
+import ./starts { are_outcomes_of }
 import ./trial { Trial }
 import ./weather { Climate, Season, Year }
 

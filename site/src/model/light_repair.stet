@@ -3,6 +3,7 @@ import ./bill { rework_cost }
 import ./calendar { Day, last_day, new_year }
 import ./comparison { Outlook }
 import ./diary { Diary, entry_before }
+import ./ending { kind_of, outcome_of }
 import ./entry { Entry }
 import ./estimates { Estimates }
 import ./forecast { Forecast, Risk }
@@ -11,8 +12,7 @@ import ./night { Course }
 import ./odds { bad_years_of }
 import ./plan { StartDay }
 import ./prospect { Prospect, Years }
-import ./starts { outcome_of, starting_on }
-import ./trial { kind_of }
+import ./starts { starting_on }
 import ./weather { Weather, Year }
 
 // Each frost adds just the days that the rule gives, by the percentage that the list shows.
@@ -104,7 +104,7 @@ pub proof fn the_dial_changes_no_year(one: Diary, other: Diary) {
 
 // Playing a year never panics, but a proof has to be told that it doesn't run out of memory.
 spec fn can_be_played(job: Job, year: Year) -> Bool {
-  Diary(job, year) returns _ and trial.kind(job, year) returns _
+  Diary(job, year) returns _ and ending.kind(job, year) returns _
 }
 
 // So every starting day fares the same, and the last safe one can't move.
@@ -133,7 +133,7 @@ proof fn the_kind_is_the_same(one: Job, other: Job, year: Year) {
   require differ_only_in_the_dial(one, other)
   require can_be_played(one, year) and can_be_played(other, year)
 
-  claim trial.kind(one, year) == trial.kind(other, year)
+  claim ending.kind(one, year) == ending.kind(other, year)
 
   the_same_until_a_frost(Diary(one, year), Diary(other, year), new_year - 1)
   the_same_until_a_frost(Diary(one, year), Diary(other, year), last_day)
@@ -142,10 +142,10 @@ proof fn the_kind_is_the_same(one: Job, other: Job, year: Year) {
 proof fn the_kinds_are_the_same(one: Job, other: Job, years: Years) {
   require differ_only_in_the_dial(one, other) and both_can_be_played(one, other, years)
 
-  claim every year in years { trial.kind(one, year) == trial.kind(other, year) }
+  claim every year in years { ending.kind(one, year) == ending.kind(other, year) }
   claim bad_years_of(one, years) == bad_years_of(other, years)
 
-  prove every year in years { trial.kind(one, year) == trial.kind(other, year) } by {
+  prove every year in years { ending.kind(one, year) == ending.kind(other, year) } by {
     the_kind_is_the_same(one, other, year)
   }
 }

@@ -1,8 +1,9 @@
 // One plan over all sixty years.
 import ./bill { Quote }
+import ./ending { Kind }
 import ./job { Job }
 import ./prospect { YearNumber, Years, year_count }
-import ./trial { Kind, Trial }
+import ./trial { Trial }
 import ./weather { Year }
 
 pub data Odds { trials: List<Trial> } where trials.size == year_count
@@ -20,7 +21,7 @@ pub spec fn bad_years_of(job: Job, years: Years) -> Int {
 }
 
 spec fn is_bad(job: Job, year: Year) -> Bool {
-  if trial.kind(job, year) returns found { found != :good }
+  if ending.kind(job, year) returns found { found != :good }
 }
 
 pub fn Odds.new(job: Job, years: Years) -> Odds {
@@ -36,7 +37,7 @@ pub fn count_bad_years(job: Job, years: Years) -> Int {
   claim never panics
   claim result == bad_years_of(job, years)
 
-  years.count(year => trial.kind(job, year) != :good)
+  years.count(year => ending.kind(job, year) != :good)
 }
 
 pub fn Odds.count(self, kind: Kind) -> Int { @trials.count(it => it.kind == kind) }

@@ -6,10 +6,11 @@ import ./calendar { year_days }
 import ./crew { Work }
 import ./curing { Stage }
 import ./diary { Diary, Frosting }
+import ./ending { Kind }
 import ./estimates { Estimates }
 import ./job { Job }
 import ./plan { Mortar, Plan }
-import ./trial { Kind, Trial }
+import ./trial { Trial }
 import ./weather { Climate, Season, Weather, Year }
 
 // `cure` is that of the newest sound mortar, if there's any, and `to_repoint` is in meters.

@@ -1,3 +1,4 @@
+import ./calendar { year_days }
 import ./samples { small_job, topped_out, year_with_frosts }
 import ./weather { Climate, Season }
 
@@ -10,7 +11,7 @@ fn outcome_by_diary(job: Job, year: Year) -> Outcome {
 
 test "stopping early gives the same outcome as a whole diary" (job: Job, climate: Climate) {
   year = climate.year()
-  expect outcome(job, year) == outcome_by_diary(job, year)
+  expect ending.outcome(job, year) == outcome_by_diary(job, year)
 }
 
 test "every start of a usual wall has the same outcome as its whole diary" {

@@ -1,38 +1,10 @@
 // What one year makes of a plan, as the odds count it.
 import ./bill { Quote }
-import ./calendar { last_day, new_year }
+import ./calendar { last_day }
 import ./diary { Diary }
-import ./entry { Entry }
+import ./ending { Kind, kind_of }
 import ./job { Job }
-import ./starts
 import ./weather { Year }
-
-// A year is the first of these that fits. All but the last are bad years.
-pub table Kind | label: Str {
-  frosted      | "frosted"
-  not_hard     | "not hard"
-  late         | "late"
-  good         | "good"
-}
-
-pub spec fn kind_of(diary: Diary) -> Kind {
-  if diary.entries.sum(Entry.damaged_count) > 0 { return :frosted }
-  is_hard = every course in diary.entries[last_day].courses { course.stage is :hard }
-  if not (diary.is_built_by(last_day) and is_hard) { return :not_hard }
-  if diary.is_built_by(new_year - 1) { :good } else { :late }
-}
-
-pub fn kind(job: Job, year: Year) -> Kind {
-  claim never panics
-  claim if Diary(job, year) returns whole { result == kind_of(whole) }
-
-  match starts.ending(job, year) {
-    :frosted => :frosted
-    :spared(_, false) => :not_hard
-    :spared(false, true) => :late
-    :spared(true, true) => :good
-  }
-}
 
 // The bounds are more than the dials can reach, and show that no total of sixty overflows.
 pub data Trial { kind: Kind, days: Int, cost: Quote }
@@ -46,11 +18,11 @@ pub spec fn Trial.sums_up(self, diary: Diary) -> Bool {
 pub fn Trial.new(job: Job, year: Year) -> Trial {
   claim never panics
   claim if Diary(job, year) returns whole { result.sums_up(whole) }
-  claim result.kind == kind(job, year)
+  claim result.kind == ending.kind(job, year)
 
   diary = Diary(job, year)
   proof no_bill_is_out_of_bounds(diary)
-  Trial { kind: kind(job, year), days: bill.total(diary).days(), cost: bill.quote(diary) }
+  Trial { kind: ending.kind(job, year), days: bill.total(diary).days(), cost: bill.quote(diary) }
 }
 
 proof fn no_bill_is_out_of_bounds(diary: Diary) {

@@ -3,9 +3,10 @@ import icons { Icon }
 import widgets/list_keys
 import ../desk
 import ../model/comparison { Side }
+import ../model/ending { Kind }
 import ../model/odds { Odds }
 import ../model/prospect { YearNumber, number_of, run_of, season_of, year_count }
-import ../model/trial { Kind, Trial }
+import ../model/trial { Trial }
 import ../model/weather { Season, pattern_count }
 import ../words
 

@@ -5,18 +5,19 @@ import ../desk
 import ../model/bill { Quote }
 import ../model/calendar { new_year }
 import ../model/comparison { Side }
-import ../model/starts { Outcome }
+import ../model/ending { Outcome }
+import ../model/starts
 import ../model/weather { Season }
 import ../words
 import ./plot
 
-data Trial { season: Season, side: Side, last_safe: Int?, repairs: Int, days: Int, cost: Quote }
+data Row { season: Season, side: Side, last_safe: Int?, repairs: Int, days: Int, cost: Quote }
 
-pub Trial is fields.Fields
+pub Row is fields.Fields
 
-fn trial(season: Season, side: Side) -> Trial {
+fn row_for(season: Season, side: Side) -> Row {
   outlook = desk.seasons[Int(season)].of(side)
-  Trial {
+  Row {
     season,
     side,
     last_safe: starts.last_safe(outlook.starts),
@@ -27,7 +28,7 @@ fn trial(season: Season, side: Side) -> Trial {
 }
 
 pub view SeasonTable() {
-  live rows = Season.all.flat_map(season => Side.all.map(side => trial(season, side)))
+  live rows = Season.all.flat_map(season => Side.all.map(side => row_for(season, side)))
   live columns = [
     data_table.column("season", "Season"),
     data_table.column("side", "Plan"),

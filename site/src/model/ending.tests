@@ -1,5 +1,6 @@
-import ./calendar { year_days }
+import ./bill { Quote }
 import ./samples { small_job, year_with_frosts }
+import ./trial { Trial }
 
 test "a wall that's up on 31 December is good, and one that takes a day longer is late" {
   // It takes six days to lay.
