@@ -8,7 +8,7 @@ import ./night { follows_cover_rule, follows_frost_rule, uses_covers_well }
 import ./tally { Tally }
 import ./weather { Year }
 
-part dates, frostings, tenderness
+part dates, frostings, tenderness_proofs
 
 // Everything that the page says about a plan is read from a Diary, so the rules are stated here.
 pub type Diary { pub readonly job: Job, pub readonly year: Year, pub readonly entries: List<Entry> }

@@ -1,4 +1,5 @@
-// What the estimate for light repairs may change, and what it never does.
+// Proofs of what the estimate for light repairs may change, and what it never does. The rule itself
+// is `Job.is_repair_light`, in job.stet.
 import ./bill { rework_cost }
 import ./calendar { Day, last_day, new_year }
 import ./comparison { Outlook }
