@@ -11,12 +11,19 @@ pub const year_end = calendar.label(calendar.last_day)
 
 pub fn pounds(amount: Int) -> Text { "£{amount.with_commas()}" }
 
-// A job's total, of pounds or of working days. If its cost is only a floor, then so are its days.
-pub fn total(amount: Str, quote: Quote) -> Text {
-  if quote.is_final { amount } else { "at least {amount}" }
+pub fn cost<Days>(quote: Quote<Days>) -> Text { qualified(pounds(quote.pounds), quote.is_final) }
+
+// Such as "34", "at least 115" or "29.0".
+pub fn days<Days: Shown>(quote: Quote<Days>) -> Text { qualified("{quote.days}", quote.is_final) }
+
+// Such as "1 day" or "at least 115 days".
+pub fn days_with_noun(quote: Quote<Int>) -> Text {
+  qualified(quote.days.with_noun("day", "days"), quote.is_final)
 }
 
-pub fn cost(quote: Quote) -> Text { total(pounds(quote.pounds), quote) }
+fn qualified(amount: Str, is_final: Bool) -> Text {
+  if is_final { amount } else { "at least {amount}" }
+}
 
 pub fn year(number: YearNumber) -> Text { "{season_of(number).name} run {run_of(number)}" }
 

@@ -213,8 +213,7 @@ fn cheapest_mortar(job: Job, years: Years, risk: Risk) -> Mortar? {
 
 fn average_with(mortar: Mortar, job: Job, years: Years) -> Int {
   claim never panics
-  claim result
-    == Odds(Job { ..job, plan: Plan { ..job.plan, mortar } }, years).average_cost().pounds
+  claim result == Odds(Job { ..job, plan: Plan { ..job.plan, mortar } }, years).average().pounds
 
-  Odds(Remedy.mortar(mortar).applied_to(job), years).average_cost().pounds
+  Odds(Remedy.mortar(mortar).applied_to(job), years).average().pounds
 }

@@ -42,8 +42,7 @@ fn answer_for(frosted: Int, not_hard: Int, late: Int, risk: Risk) -> Answer {
   for i, years in [frosted, not_hard, late, year_count - frosted - not_hard - late] {
     trials.grow_by(years, Trial {
       kind: Kind.all[i],
-      days: 1,
-      cost: Quote { pounds: 1, is_final: true },
+      quote: Quote { days: 1, pounds: 1, is_final: true },
     })
   }
 

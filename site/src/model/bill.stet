@@ -57,13 +57,15 @@ pub fn total(diary: Diary) -> Bill {
   price(Tally { ..diary.totals(), laying_days: diary.job.days_to_lay() }, diary.job)
 }
 
-// The whole job's cost, as she's given it. The model stops on 30 July, so a wall that isn't hard by
-// then may yet need covers and repairs, and its cost is only a floor.
-pub data Quote { pounds: Int, is_final: Bool }
+// A whole job's working days and cost, as she's given them. The model stops on 30 July, so a wall
+// that isn't hard by then may yet need covers and repairs, and both are only floors.
+//
+// One year's days are an Int, and an average's have a decimal place.
+pub data Quote<Days> { days: Days, pounds: Int, is_final: Bool }
 
-pub fn quote(diary: Diary) -> Quote {
+pub fn quote(diary: Diary) -> Quote<Int> {
   claim never panics
-  claim result.pounds == total(diary).cost()
+  claim result.days == total(diary).days() and result.pounds == total(diary).cost()
   claim result.is_final == diary.ends_hard()
 
   // A final cost has all been run up by 30 July, and leaves no stone to lay and nothing to rake
@@ -72,11 +74,12 @@ pub fn quote(diary: Diary) -> Quote {
     result.pounds == up_to(diary, last_day).cost() and diary.finished() is not none
   }
 
-  Quote { pounds: total(diary).cost(), is_final: diary.ends_hard() }
+  whole = total(diary)
+  Quote { days: whole.days(), pounds: whole.cost(), is_final: diary.ends_hard() }
 }
 
-// How much less this is than the other. That can't be known if either is only a floor.
-pub fn Quote.saving_on(self, other: Quote) -> Int? {
+// How much less this costs than the other. That can't be known if either is only a floor.
+pub fn Quote.saving_on(self, other: Quote<Days>) -> Int? {
   claim (result is not none) == (@is_final and other.is_final)
   claim if result is some(saving) { @pounds + saving == other.pounds }
 

@@ -43,7 +43,7 @@ test "a cost is final if the top course hardens on 30 July, and a floor if it ne
   for (warm_days, is_final) in [(9, true), (8, false), (0, false)] {
     var year = year_with_frosts([])
     for day in 0..year_days - warm_days { year[day].mean = 0 }
-    expect quote(Diary(small_job(), year)) == Quote { pounds: 696, is_final }
+    expect quote(Diary(small_job(), year)) == Quote { days: 6, pounds: 696, is_final }
   }
 }
 

@@ -1,6 +1,6 @@
 // Two plans, put through one year of weather.
 import json { Json }
-import ./bill { Bill }
+import ./bill { Bill, Quote }
 import ./calendar { new_year }
 import ./diary { Diary }
 import ./ending { Outcome, outcome_of }
@@ -69,16 +69,23 @@ pub fn Scenario.showing(take self, number: YearNumber) -> Scenario {
 pub type Outlook {
   pub readonly diary: Diary,
   pub readonly bill: Bill,
+  pub readonly quote: Quote<Int>,
   pub readonly starts: List<Outcome>,
 }
-  // The bill and the starting days are about the diary's own job, in the diary's own weather.
+  // The bill, the quote and the starting days are about the diary's own job, in its own weather.
   claim @bill.charges_for(@diary.job.days_to_lay(), @diary.entries, @diary.job)
+  claim bill.quote(@diary) returns _ and @quote == bill.quote(@diary)
   claim are_outcomes_of(@starts, @diary.job, @diary.year)
   claim if @diary.job.plan.start < new_year { @starts[@diary.job.plan.start] == outcome_of(@diary) }
 
 fn outlook(job: Job, year: Year) -> Outlook {
   diary = Diary(job, year)
-  Outlook { bill: bill.total(diary), starts: starts.outcomes(job, year), diary }
+  Outlook {
+    bill: bill.total(diary),
+    quote: bill.quote(diary),
+    starts: starts.outcomes(job, year),
+    diary,
+  }
 }
 
 // A start is never called safe if the wall loses a course, or still lacks one on 31 December.

@@ -21,7 +21,7 @@ test "a wall that's up in time but never cures is not hard, unless a frost finds
   job.estimates.dry_share = 0
   for day in 0..year_days { year[day].is_damp = false }
   expect Trial(job, year)
-    == Trial { kind: :not_hard, days: 6, cost: Quote { pounds: 696, is_final: false } }
+    == Trial { kind: :not_hard, quote: Quote { days: 6, pounds: 696, is_final: false } }
   year[last_day].low = 0
   expect kind(job, year) == :frosted
 }

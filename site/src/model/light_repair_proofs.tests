@@ -7,7 +7,7 @@ test "the dial changes what the sixty years cost, but not their kinds or any sta
   whole = Forecast(scenario.prospect(:a))
   scenario.estimates.light_repair_from = each(50, 90)
   light = Forecast(scenario.prospect(:a))
-  expect light.odds.average_cost() != whole.odds.average_cost()
+  expect light.odds.average().pounds != whole.odds.average().pounds
   expect light.odds.trials.map(it => it.kind) == whole.odds.trials.map(it => it.kind)
   expect light.bad_by_start == whole.bad_by_start
 }

@@ -49,7 +49,7 @@ pub fn Odds.bad_years(self) -> Int {
   @trials.count(it => it.kind != :good)
 }
 
-fn Odds.has_no_floor(self) -> Bool { @trials.all(it => it.cost.is_final) }
+fn Odds.has_no_floor(self) -> Bool { @trials.all(it => it.quote.is_final) }
 
 // Whether this is the nearest whole number to a sixtieth of the total, with a half rounded up.
 spec fn is_average(average: Int, total: Int) -> Bool {
@@ -58,41 +58,40 @@ spec fn is_average(average: Int, total: Int) -> Bool {
 
 fn average(total: Int) -> Int { (total + year_count / 2) / year_count }
 
-pub fn Odds.average_cost(self) -> Quote {
+pub type Tenths = Decimal(1)
+
+pub fn Odds.average(self) -> Quote<Tenths> {
   claim never panics
-  claim is_average(result.pounds, @trials.sum(it => it.cost.pounds))
-  claim result.is_final == every it in @trials { it.cost.is_final }
+  claim is_average(result.days.units, @trials.sum(it => it.quote.days) * 10)
+  claim is_average(result.pounds, @trials.sum(it => it.quote.pounds))
+  claim result.is_final == every it in @trials { it.quote.is_final }
 
-  Quote { pounds: average(@trials.sum(it => it.cost.pounds)), is_final: @has_no_floor() }
-}
-
-// The average working days, in tenths of a day.
-pub fn Odds.average_tenths(self) -> Int {
-  claim never panics
-  claim is_average(result, @trials.sum(it => it.days) * 10)
-
-  average(@trials.sum(it => it.days) * 10)
+  Quote {
+    days: Tenths.units(average(@trials.sum(it => it.quote.days) * 10)),
+    pounds: average(@trials.sum(it => it.quote.pounds)),
+    is_final: @has_no_floor(),
+  }
 }
 
 // The year with the highest cost. A tie goes to the milder season, and then to the lower run.
 pub fn Odds.dearest_year(self) -> YearNumber {
   claim never panics
-  claim every it in @trials { it.cost.pounds <= @trials[result].cost.pounds }
-  claim every earlier in 0..result { @trials[earlier].cost.pounds < @trials[result].cost.pounds }
+  claim every it in @trials { it.quote.pounds <= @trials[result].quote.pounds }
+  claim every earlier in 0..result { @trials[earlier].quote.pounds < @trials[result].quote.pounds }
 
   var dearest: YearNumber = 0
   for number, it in @trials {
-    if it.cost.pounds > @trials[dearest].cost.pounds { dearest = number }
+    if it.quote.pounds > @trials[dearest].quote.pounds { dearest = number }
   }
 
   dearest
 }
 
-// Any year whose cost is a floor might yet overtake the dearest.
-pub fn Odds.highest_cost(self) -> Quote {
+// The dearest year's quote. Any year whose cost is a floor might yet overtake it.
+pub fn Odds.highest(self) -> Quote<Int> {
   claim never panics
-  claim result.pounds == @trials[@dearest_year()].cost.pounds
-  claim result.is_final == every it in @trials { it.cost.is_final }
+  claim result.pounds == @trials[@dearest_year()].quote.pounds
+  claim result.is_final == every it in @trials { it.quote.is_final }
 
-  Quote { pounds: @trials[@dearest_year()].cost.pounds, is_final: @has_no_floor() }
+  Quote { ..@trials[@dearest_year()].quote, is_final: @has_no_floor() }
 }

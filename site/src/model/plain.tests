@@ -157,7 +157,7 @@ pub fn plain_trial(job: Job, year: Year) -> Trial {
     _ = site.work(job.plan.start, Weather { low: 200, mean: 250, is_damp: true })
   }
 
-  Trial { kind, days: site.days, cost: Quote { pounds: site.pounds, is_final } }
+  Trial { kind, quote: Quote { days: site.days, pounds: site.pounds, is_final } }
 }
 
 fn expect_agreement(job: Job, year: Year) {

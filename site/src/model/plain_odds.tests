@@ -6,6 +6,7 @@ import ./comparison { Scenario }
 import ./estimates { Estimates }
 import ./forecast { Forecast }
 import ./job { Job }
+import ./odds { Tenths }
 import ./plain { plain_trial }
 import ./plan { Mortar, Plan }
 import ./trial { Trial }
@@ -25,10 +26,16 @@ fn sixty(plan: Plan, scenario: Scenario) -> List<Trial> {
 
 fn bad(trials: [Trial]) -> Int { trials.count(it => it.kind != :good) }
 
-fn average(trials: [Trial]) -> Quote {
-  total = trials.sum(it => it.cost.pounds)
-  pounds = total / 60 + (if total % 60 >= 30 { 1 } else { 0 })
-  Quote { pounds, is_final: not trials.any(it => not it.cost.is_final) }
+fn a_sixtieth(total: Int) -> Int {
+  total / 60 + (if total % 60 >= 30 { 1 } else { 0 })
+}
+
+fn average(trials: [Trial]) -> Quote<Tenths> {
+  Quote {
+    days: Tenths.units(a_sixtieth(trials.sum(it => it.quote.days * 10))),
+    pounds: a_sixtieth(trials.sum(it => it.quote.pounds)),
+    is_final: not trials.any(it => not it.quote.is_final),
+  }
 }
 
 fn plain_answer(trials: [Trial], risk: Int) -> Answer {
@@ -93,7 +100,7 @@ test "the odds and the advice agree with the plain model" {
   given = Advice(Forecast(scenario.prospect(:a)), scenario.risk)
   trials = sixty(scenario.a, scenario)
   expect given.forecast.odds.trials == trials
-  expect given.forecast.odds.average_cost() == average(trials)
+  expect given.forecast.odds.average() == average(trials)
   expect advice.answer(given.forecast.odds, scenario.risk) == plain_answer(trials, scenario.risk)
   for start in 0..153 by 19 {
     expect given.forecast.bad_by_start[start] == bad(sixty(Plan { ..scenario.a, start }, scenario))

@@ -7,12 +7,12 @@ import ./job { Job }
 import ./weather { Year }
 
 // The bounds are more than the dials can reach, and show that no total of sixty overflows.
-pub data Trial { kind: Kind, days: Int, cost: Quote }
-  where 0 <= days <= 1_000_000 and 0 <= cost.pounds <= 1_000_000_000
+pub data Trial { kind: Kind, quote: Quote<Int> }
+  where 0 <= quote.days <= 1_000_000 and 0 <= quote.pounds <= 1_000_000_000
 
 // Whether these are the kind, days and cost that a card would give from that diary.
 pub spec fn Trial.sums_up(self, diary: Diary) -> Bool {
-  @kind == kind_of(diary) and @days == bill.total(diary).days() and @cost == bill.quote(diary)
+  @kind == kind_of(diary) and @quote == bill.quote(diary)
 }
 
 pub fn Trial.new(job: Job, year: Year) -> Trial {
@@ -22,7 +22,7 @@ pub fn Trial.new(job: Job, year: Year) -> Trial {
 
   diary = Diary(job, year)
   proof no_bill_is_out_of_bounds(diary)
-  Trial { kind: ending.kind(job, year), days: bill.total(diary).days(), cost: bill.quote(diary) }
+  Trial { kind: ending.kind(job, year), quote: bill.quote(diary) }
 }
 
 proof fn no_bill_is_out_of_bounds(diary: Diary) {

@@ -93,8 +93,8 @@ view Suggestions(side: Side) {
 }
 
 view Alternative(side: Side, suggestion: Suggestion, forecast: Forecast, is_current: Bool) {
-  live quote = suggestion.odds.average_cost()
-  live saving = @quote.saving_on(forecast.odds.average_cost())
+  live quote = suggestion.odds.average()
+  live saving = @quote.saving_on(forecast.odds.average())
 
   fn adopt(click: PointerEvent) {
     // The list may change before the second half of a double click, which lands on another remedy.

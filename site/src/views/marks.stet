@@ -61,8 +61,8 @@ pub view Marks(side: Side, odds: Odds) {
 }
 
 fn describe(number: YearNumber, tried: Trial) -> Text {
-  days = words.total(tried.days.with_noun("day", "days"), tried.cost)
-  "{words.year(number)}: {tried.kind.label}, {days}, {words.cost(tried.cost)}"
+  (days, cost) = (words.days_with_noun(tried.quote), words.cost(tried.quote))
+  "{words.year(number)}: {tried.kind.label}, {days}, {cost}"
 }
 
 // Left and right go through the runs, and up and down through the seasons.

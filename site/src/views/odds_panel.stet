@@ -61,17 +61,15 @@ view PlanOdds(side: Side) {
 
 view Summary(forecast: Forecast, risk: Risk) {
   odds = forecast.odds
-  (cost, tenths) = (odds.average_cost(), odds.average_tenths())
+  average = odds.average()
   (deadline, too_risky) = (forecast.deadline(risk), forecast.earlier_too_risky(risk))
 
   <dl class="summary">
-    <div><dt>"Average cost"</dt><dd>{words.cost(cost)}</dd></div>
-    <div>
-      <dt>"Average working days"</dt><dd>{words.total("{tenths / 10}.{tenths % 10}", cost)}</dd>
-    </div>
+    <div><dt>"Average cost"</dt><dd>{words.cost(average)}</dd></div>
+    <div><dt>"Average working days"</dt><dd>{words.days(average)}</dd></div>
     <div>
       <dt>"Highest cost"</dt>
-      <dd>{words.cost(odds.highest_cost())}</dd>
+      <dd>{words.cost(odds.highest())}</dd>
       <dd>"in {words.year(odds.dearest_year())}"</dd>
     </div>
     <div class="deadline">

@@ -1,7 +1,6 @@
 // One plan's verdict for the year, above its wall as that stands on the chosen day.
 import ../cursor
 import ../desk
-import ../model/bill { quote }
 import ../model/calendar
 import ../model/comparison { Outlook, Side }
 import ../model/crew { Work }
@@ -36,7 +35,7 @@ fn recipe(plan: Plan) -> Text {
 }
 
 view Figures(outlook: Outlook) {
-  (bill, cost) = (outlook.bill, quote(outlook.diary))
+  (bill, quote) = (outlook.bill, outlook.quote)
   unsafe_days = starts.earlier_unsafe(outlook.starts)
 
   <dl class="figures">
@@ -54,12 +53,12 @@ view Figures(outlook: Outlook) {
     </div>
     <div>
       <dt>"Working days"</dt>
-      <dd>{words.total("{bill.days()}", cost)}</dd>
+      <dd>{words.days(quote)}</dd>
       <dd class.bad={bill.rework_days > 0}>"{bill.rework_days} of rework"</dd>
     </div>
     <div>
       <dt>"Cost"</dt>
-      <dd class.floor={not cost.is_final}>{words.cost(cost)}</dd>
+      <dd class.floor={not quote.is_final}>{words.cost(quote)}</dd>
       <dd class.bad={bill.rework > 0}>"{words.pounds(bill.rework)} of rework"</dd>
     </div>
     <div>

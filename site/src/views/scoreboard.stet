@@ -1,6 +1,5 @@
 // This stays in sight while she scrolls down to change an estimate, so that she sees what it does.
 import ../desk
-import ../model/bill
 import ../model/comparison { Side }
 import ../model/starts
 import ../words
@@ -20,7 +19,7 @@ pub view Scoreboard() {
           }
         </b>
         <span class.bad={repairs > 0}>
-          "{repairs.with_noun("repair", "repairs")}, {words.cost(bill.quote(outlook.diary))} in all"
+          "{repairs.with_noun("repair", "repairs")}, {words.cost(outlook.quote)} in all"
         </span>
       </p>
     }

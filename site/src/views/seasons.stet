@@ -11,7 +11,7 @@ import ../model/weather { Season }
 import ../words
 import ./plot
 
-data Row { season: Season, side: Side, last_safe: Int?, repairs: Int, days: Int, cost: Quote }
+data Row { season: Season, side: Side, last_safe: Int?, repairs: Int, quote: Quote<Int> }
 
 pub Row is fields.Fields
 
@@ -22,8 +22,7 @@ fn row_for(season: Season, side: Side) -> Row {
     side,
     last_safe: starts.last_safe(outlook.starts),
     repairs: outlook.diary.totals().frostings,
-    days: outlook.bill.days(),
-    cost: bill.quote(outlook.diary),
+    quote: outlook.quote,
   }
 }
 
@@ -35,8 +34,8 @@ pub view SeasonTable() {
     data_table.column("strip", "Each starting day", has_data: false),
     data_table.column("last_safe", "Last safe start"),
     data_table.column("repairs", "Repairs"),
-    data_table.column("days", "Days", cell_class: "wrap"),
-    data_table.column("cost.pounds", "Cost", cell_class: "wrap"),
+    data_table.column("quote.days", "Days", cell_class: "wrap"),
+    data_table.column("quote.pounds", "Cost", cell_class: "wrap"),
   ]
   live table = data_table.table(@rows, row => "{row.season.name} {row.side.name}", @columns)
 
@@ -53,8 +52,8 @@ pub view SeasonTable() {
           "strip" => <Strip outcomes={outcomes} start={desk.scenario.plan(row.side).start}/>
           "last_safe" => <b>{words.last_safe(outcomes)}</b>
           "repairs" => <span class.bad={row.repairs > 0}>"{row.repairs}"</span>
-          "days" => "{words.total("{row.days}", row.cost)}"
-          "cost.pounds" => "{words.cost(row.cost)}"
+          "quote.days" => "{words.days(row.quote)}"
+          "quote.pounds" => "{words.cost(row.quote)}"
           else => "{@table.cell_text(row, field)}"
         }
       }
