@@ -4,7 +4,7 @@
 .name { color: var(--muted-foreground) }
 .reading { justify-self: end; font-weight: 600 }
 
-input { width: 100%; min-width: 0; margin: 0 }
+.slider { width: 100%; min-width: 0; margin: 0 }
 
 button { width: 1.5rem; height: 1.5rem; min-width: 0; min-height: 0; padding: 0; color: var(--muted-foreground) }
 

@@ -1,7 +1,6 @@
 // A slider for a whole number, with a button at each end for a single step.
-import browser
 import icons { Icon }
-import ../fingers
+import ./slider { Slider }
 
 // `reading` is the number as a person would say it, with its unit.
 pub view Dial(
@@ -25,16 +24,15 @@ pub view Dial(
     >
       <Icon name={icons.minus}/>
     </button>
-    <input
-      type="range"
-      aria-label={label}
-      aria-valuetext={reading}
-      min={least}
-      max={most}
+    <Slider
+      class="slider"
+      label={label}
+      number={number}
+      least={least}
+      most={most}
       step={step}
-      value={number}
-      on.mount={fingers.watch(element)}
-      on.input={if not fingers.may_be_scrolling() { on.turn(value) }}
+      reading={reading}
+      on.turn={on.turn(value)}
     />
     <button
       class="ghost icon"

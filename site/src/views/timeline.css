@@ -16,7 +16,7 @@ header .hint { flex: 1 1 14rem; margin-left: 0.3rem }
 }
 
 /* The slider overhangs by half its thumb, so that the thumb is centered on the needle. */
-.ruler input {
+.ruler .slider {
   --inset: calc(var(--half-day) - 8px);
   position: absolute;
   top: 1rem;

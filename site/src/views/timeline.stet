@@ -1,12 +1,11 @@
 // The calendar and the charts under it, which share one axis and one cursor.
-import browser
 import icons { Icon }
 import ../cursor { Span }
-import ../fingers
 import ../model/calendar
 import ../model/comparison { Side }
 import ./charts { CostChart, CoverChart, NightChart }
 import ./lanes { Lane }
+import ./slider { DragArea, Slider }
 import ./snaps { SnapTrack }
 
 pub view Timeline() {
@@ -54,46 +53,27 @@ view Ruler() {
         </span>
       }
     }
-    <input
-      type="range"
-      aria-label="Calendar"
-      aria-valuetext={calendar.label(cursor.day)}
-      min="0"
-      max={cursor.days_shown - 1}
+    <Slider
+      class="slider"
+      label="Calendar"
+      number={cursor.day}
+      least={0}
+      most={cursor.days_shown - 1}
+      reading={calendar.label(cursor.day)}
       style.--half-day="{cursor.across(0.5)}%"
-      value={cursor.day}
-      on.mount={fingers.watch(element)}
-      on.input={if not fingers.may_be_scrolling() { cursor.go_to(value) }}
+      on.turn={cursor.go_to(value)}
     />
   </div>
 }
 
 // This lies over all the charts. The ruler's slider does the same job for the keyboard.
 view Scrubber() {
-  var is_held = false
-
-  // A finger or a pen may be about to scroll, so it has to drag or tap before the day moves.
-  var can_scroll = false
-
-  fn follow(event: PointerEvent) {
-    days = event.x / event.width * F64(cursor.days_shown)
+  fn follow(across: F64) {
+    days = across * F64(cursor.days_shown)
     cursor.go_to(days.floor().to_int_clamped(0, cursor.days_shown - 1))
   }
 
-  <div
-    class="scrubber"
-    role="presentation"
-    on.mount={fingers.watch(element)}
-    on.pointerdown={
-      @is_held = event.button == 0
-      @can_scroll = event.touch or event.pen
-      if @is_held and not @can_scroll { follow(event) }
-    }
-    on.pointermove={if @is_held and not fingers.may_be_scrolling() { follow(event) }}
-    on.click={if @can_scroll { follow(event) }}
-    on.pointerup={@is_held = false}
-    on.pointercancel={@is_held = false}
-  >
+  <DragArea class="scrubber" on.point={follow(value)}>
     <div class="needle" style.left="{cursor.across(F64(cursor.day) + 0.5)}%"></div>
-  </div>
+  </DragArea>
 }
