@@ -4,6 +4,7 @@ import widgets/tooltips
 import ./desk
 import ./forecasts { Forecaster }
 import ./model/comparison { Side }
+import ./steady  // Importing it starts its tasks.
 import ./views/decision { Decision }
 import ./views/estimates_panel { EstimatesPanel }
 import ./views/odds_panel { OddsPanel }

@@ -1,6 +1,5 @@
 // The one day that the walls and all the charts are showing, and the stretch of the year around it.
 import ./model/calendar { Day }
-import ./steady
 
 // The page opens on 19 October, when the last stone goes on the walls that it opens with.
 const opening_day = 79
@@ -18,7 +17,6 @@ pub var is_playing = false
 pub live days_shown = @span.weeks * 7
 
 pub fn go_to(chosen: Day) {
-  steady.hold_dial()
   @is_playing = false
   @day = chosen
   if chosen >= @days_shown { @span = :whole }
@@ -40,7 +38,6 @@ task play {
 
   while @day < @days_shown - 1 {
     await sleep(120ms)
-    steady.hold_dial()
     @day = min(@day + 1, @days_shown - 1)
   }
 

@@ -7,7 +7,6 @@ import ./model/estimates { Estimates }
 import ./model/plan { Plan }
 import ./model/undo
 import ./model/weather { Season }
-import ./steady
 
 live saved = storage.slot("scenario", Scenario {})
 
@@ -15,10 +14,7 @@ pub live scenario = @saved.value
 pub live seasons = Season.all.map(season => Comparison(@scenario.in_season(season)))
 pub live compared = @seasons[Int(@scenario.climate.season)]
 
-pub fn change(make_change: pure fn(edit Scenario)) {
-  steady.hold_dial()
-  @saved.change(make_change)
-}
+pub fn change(make_change: pure fn(edit Scenario)) { @saved.change(make_change) }
 
 pub fn change_plan(side: Side, make_change: pure fn(edit Plan)) {
   change(it => make_change(edit it.plan(side)))

@@ -4,7 +4,6 @@ import ./desk
 import ./model/advice { Advice }
 import ./model/comparison { Side }
 import ./model/forecast { Forecast }
-import ./steady
 
 // Stopping a job ends its worker, so none is begun while a dial is still on the move.
 const settling_time = 150ms
@@ -12,18 +11,20 @@ const settling_time = 150ms
 // The odds and then the advice may each wait this long for a worker, and are due within 15 seconds.
 const loading_time = 3s
 
-var forecasts = Map<Side, Forecast>()
-var advised = Map<Side, Advice>()
+// All that arrives late for one plan. Add any new result here, where steady.stet watches for it.
+pub data Results { forecast: Forecast? = none, advice: Advice? = none }
+
+pub var results = Map<Side, Results>()
 
 // The last one to be worked out, which may be for settings that she has changed since.
-pub fn latest(side: Side) -> Forecast? { @forecasts.get(side) }
+pub fn latest(side: Side) -> Forecast? { @results.get(side)?.forecast }
 
 pub fn current(side: Side) -> Forecast? {
   forecast = try latest(side)
   if forecast.prospect == desk.scenario.prospect(side) { forecast } else { none }
 }
 
-pub fn latest_advice(side: Side) -> Advice? { @advised.get(side) }
+pub fn latest_advice(side: Side) -> Advice? { @results.get(side)?.advice }
 
 pub fn is_advice_current(side: Side) -> Bool {
   given = latest_advice(side) else return false
@@ -55,8 +56,7 @@ pub view Forecaster(side: Side) {
     asked = copy @prospect
     await sleep(settling_time)
     forecast = await work_out(() => Forecast(asked))
-    steady.hold_dial()
-    @forecasts[side] = forecast
+    @results.get_or_insert(side, Results {}).forecast = forecast
   }
 
   task work_out_advice {
@@ -65,7 +65,6 @@ pub view Forecaster(side: Side) {
     (forecast, limit) = (copy @ready else return, @risk)
     await sleep(settling_time)
     given = await work_out(() => Advice(forecast, limit))
-    steady.hold_dial()
-    @advised[side] = given
+    @results.get_or_insert(side, Results {}).advice = given
   }
 }

@@ -1,8 +1,14 @@
 // Keeps the dial that she's using where it is on the screen, while what's above it grows or
-// shrinks.
+// shrinks. Nothing has to call this. It finds any slider by itself, and watches the page's state.
 import browser
+import ./cursor
+import ./desk
+import ./forecasts
 
-// The dial, or the calendar, that she last pressed or turned. Pressing anything else lets go of it.
+// A dial is whatever has a slider directly in it, so the calendar is one too.
+const any_dial = ":has(> input[type=range])"
+
+// The dial that she last pressed or turned. Pressing anything else lets go of it.
 var in_use: Element? = none
 
 // How far from the top of the window it was last kept.
@@ -15,12 +21,16 @@ task follow_presses {
   await until false
 }
 
-fn note_use(event: Event) {
-  @in_use = event.target?.as<Element>()?.closest(".dial, .timeline .ruler")
+fn note_use(event: Event) { @in_use = event.target?.as<Element>()?.closest(any_dial) }
+
+// A file's tasks start before the page is redrawn, so this finds the dial where it was.
+task follow_changes {
+  restart on desk.scenario, cursor.day, forecasts.results
+
+  hold_dial()
 }
 
-// Call this just before a change that may alter the page's layout.
-pub action hold_dial() {
+action hold_dial() {
   skip if running
 
   dial = @in_use else return

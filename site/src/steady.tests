@@ -74,6 +74,18 @@ test "no dial moves as it's turned to either end and back, in any layout" {
   }
 }
 
+test "the calendar stays still when the day's work takes a second line on the cards above it" {
+  set_time_limit(120s)
+  tab = open_tab("/")
+  tab.resize(590, 1100)
+  tab.click("Whole year")
+  tab.scroll_by("Calendar", 0.0, -9000.0)
+  (place, walls) = (tab.bounding_box("Calendar"), tab.bounding_box(css("#walls")))
+  tab.type("Calendar", "273")
+  expect tab.bounding_box(css("#walls")).height > walls.height + 10.0
+  expect_at(tab, "Calendar", place)
+}
+
 // Its cost is a floor, which makes its card and the scoreboard taller than a shorter wall's.
 const late = Plan { length: 30, crew: 1, courses: 8, start: 273, stock: 120 }
 

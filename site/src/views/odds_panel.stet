@@ -40,6 +40,7 @@ pub view OddsPanel() {
 
 view PlanOdds(side: Side) {
   live is_current = forecasts.current(side) is not none
+  live latest = forecasts.latest(side)
 
   <section class="side plan-{side.name}" aria-label="Odds for {side.label}">
     <div class="heading">
@@ -48,8 +49,8 @@ view PlanOdds(side: Side) {
         if not @is_current { <span class="working">"Working out the odds…"</span> }
       </span>
     </div>
-    // The last odds stay, faded, so that the dials below them don't move as she turns one.
-    if forecasts.latest(side) is some(forecast) {
+    // The last odds stay, faded, so that the panel doesn't empty and fill again at each change.
+    if @latest is some(forecast) {
       <div class="results" class.outdated={not @is_current} aria-busy={not @is_current}>
         <Marks side={side} odds={forecast.odds}/>
         <Summary forecast={forecast} risk={desk.scenario.risk}/>
