@@ -5,7 +5,7 @@ import ../model/estimates { Estimates, never_light }
 import ../model/plan { Mortar, course_height_cm }
 import ../model/weather { Weather }
 import ../words
-import ./dial { Dial }
+import ./dial { Dial, range_of }
 
 live current = desk.scenario.estimates
 
@@ -44,24 +44,21 @@ view Curing() {
     <Dial
       label="Curing stops at"
       number={@current.stall}
-      least={0}
-      most={8}
+      range={range_of<estimates.StallTemperature>}
       reading="{@current.stall} °C mean"
       on.turn={set(it => it.stall = value)}
     />
     <Dial
       label="Full speed from"
       number={@current.ideal}
-      least={10}
-      most={25}
+      range={range_of<estimates.IdealTemperature>}
       reading="{@current.ideal} °C mean"
       on.turn={set(it => it.ideal = value)}
     />
     <Dial
       label="A dry day is worth"
       number={@current.dry_share}
-      least={0}
-      most={100}
+      range={range_of<estimates.DryShare>}
       step={5}
       reading="{@current.dry_share}%"
       on.turn={set(it => it.dry_share = value)}
@@ -91,8 +88,7 @@ view Hardening() {
       <Dial
         label="{mortar.label} needs"
         number={days}
-        least={1}
-        most={60}
+        range={range_of<estimates.CuringDays>}
         reading={days.with_noun("day", "days")}
         on.turn={set_curing_days(mortar, value)}
       />
@@ -113,8 +109,7 @@ view MortarPrices() {
       <Dial
         label="{mortar.label} costs"
         number={price}
-        least={1}
-        most={20}
+        range={range_of<estimates.MortarPrice>}
         reading="{words.pounds(price)} a meter"
         on.turn={set_mortar_price(mortar, value)}
       />
@@ -133,32 +128,28 @@ view Frost() {
     <Dial
       label="Frost at or below"
       number={@current.frost}
-      least={-4}
-      most={3}
+      range={range_of<estimates.FrostTemperature>}
       reading={words.degrees(@current.frost * 10)}
       on.turn={set(it => it.frost = value)}
     />
     <Dial
       label="Cover up within"
       number={@current.cover_margin}
-      least={0}
-      most={5}
+      range={range_of<estimates.CoverMargin>}
       reading="{@current.cover_margin} °C of frost"
       on.turn={set(it => it.cover_margin = value)}
     />
     <Dial
       label="A cover's length"
       number={@current.cover_length}
-      least={2}
-      most={12}
+      range={range_of<estimates.CoverLength>}
       reading="{@current.cover_length} m"
       on.turn={set(it => it.cover_length = value)}
     />
     <Dial
       label="Using a cover"
       number={@current.cover_price}
-      least={0}
-      most={10}
+      range={range_of<estimates.CoverPrice>}
       reading="{words.pounds(@current.cover_price)} a night"
       on.turn={set(it => it.cover_price = value)}
     />
@@ -178,24 +169,21 @@ view Labor() {
     <Dial
       label="A mason lays"
       number={@current.laying_pace}
-      least={1}
-      most={12}
+      range={range_of<estimates.Pace>}
       reading="{@current.laying_pace} m a day"
       on.turn={set(it => it.laying_pace = value)}
     />
     <Dial
       label="A mason repoints"
       number={@current.repair_pace}
-      least={1}
-      most={12}
+      range={range_of<estimates.Pace>}
       reading="{@current.repair_pace} m a day"
       on.turn={set(it => it.repair_pace = value)}
     />
     <Dial
       label="A mason costs"
       number={@current.wage}
-      least={50}
-      most={500}
+      range={range_of<estimates.Wage>}
       step={10}
       reading="{words.pounds(@current.wage)} a day"
       on.turn={set(it => it.wage = value)}
@@ -203,16 +191,14 @@ view Labor() {
     <Dial
       label="Working week"
       number={@current.work_week}
-      least={1}
-      most={7}
+      range={range_of<estimates.WorkWeek>}
       reading={@current.work_week.with_noun("day", "days")}
       on.turn={set(it => it.work_week = value)}
     />
     <Dial
       label="No work below"
       number={@current.coldest_work}
-      least={0}
-      most={10}
+      range={range_of<estimates.WorkTemperature>}
       reading="{@current.coldest_work} °C mean"
       on.turn={set(it => it.coldest_work = value)}
     />
@@ -226,8 +212,7 @@ view LightRepair() {
   <Dial
     label="A light repair from"
     number={from}
-    least={50}
-    most={100}
+    range={range_of<estimates.LightRepairCure>}
     reading={if from == never_light { "Never" } else { "{from}% cured" }}
     on.turn={set(it => it.light_repair_from = value)}
   />

@@ -3,10 +3,10 @@ import ../desk
 import ../forecasts
 import ../model/calendar
 import ../model/comparison { Side }
-import ../model/forecast { Forecast, Risk, max_risk }
+import ../model/forecast { Forecast, Risk }
 import ../model/prospect { year_count }
 import ../words
-import ./dial { Dial }
+import ./dial { Dial, range_of }
 import ./marks { Marks }
 import ./risk_chart { RiskChart }
 
@@ -24,8 +24,7 @@ pub view OddsPanel() {
         <Dial
           label="Bad years I can stand"
           number={desk.scenario.risk}
-          least={0}
-          most={max_risk}
+          range={range_of<Risk>}
           reading="{desk.scenario.risk} of {year_count}"
           on.turn={desk.change(it => it.risk = value)}
         />

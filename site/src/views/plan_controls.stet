@@ -1,10 +1,10 @@
 // The settings of whichever plan is being edited.
 import widgets/tabs
 import ../desk
-import ../model/calendar { may_day }
+import ../model/calendar
 import ../model/comparison { Side }
-import ../model/plan { Mortar, Plan, course_height_cm, max_stock }
-import ./dial { Dial }
+import ../model/plan { CourseCount, Crew, Meters, Mortar, Plan, StartDay, Stock, course_height_cm }
+import ./dial { Dial, range_of }
 
 var editing = Side.a
 
@@ -31,32 +31,28 @@ view Settings(side: Side) {
   <Dial
     label="Start date"
     number={@plan.start}
-    least={0}
-    most={may_day}
+    range={range_of<StartDay>}
     reading={calendar.label(@plan.start)}
     on.turn={desk.change_plan(side, it => it.start = value)}
   />
   <Dial
     label="Length"
     number={@plan.length}
-    least={2}
-    most={30}
+    range={range_of<Meters>}
     reading="{@plan.length} m"
     on.turn={desk.change_plan(side, it => it.length = value)}
   />
   <Dial
     label="Height"
     number={@plan.courses}
-    least={2}
-    most={16}
+    range={range_of<CourseCount>}
     reading="{@height.to_fixed(2)} m, {@plan.courses} courses"
     on.turn={desk.change_plan(side, it => it.courses = value)}
   />
   <Dial
     label="Crew"
     number={@plan.crew}
-    least={1}
-    most={6}
+    range={range_of<Crew>}
     reading={@plan.crew.with_noun("mason", "masons")}
     on.turn={desk.change_plan(side, it => it.crew = value)}
   />
@@ -64,8 +60,7 @@ view Settings(side: Side) {
     <Dial
       label="Frost covers"
       number={@plan.stock}
-      least={0}
-      most={max_stock}
+      range={range_of<Stock>}
       reading="{@plan.stock} in stock"
       on.turn={desk.change_plan(side, it => it.stock = value)}
     />

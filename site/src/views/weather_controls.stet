@@ -1,6 +1,6 @@
 import ../desk
-import ../model/weather { Season }
-import ./dial { Dial }
+import ../model/weather { Pattern, Season, SnapDepth, pattern_count }
+import ./dial { Dial, range_of }
 import ./snaps { SnapButtons }
 
 pub view WeatherControls() {
@@ -21,16 +21,14 @@ pub view WeatherControls() {
     <Dial
       label="Run of weather"
       number={climate.pattern}
-      least={1}
-      most={20}
-      reading="{climate.pattern} of 20"
+      range={range_of<Pattern>}
+      reading="{climate.pattern} of {pattern_count}"
       on.turn={desk.change(it => it.climate.pattern = value)}
     />
     <Dial
       label="Cold snap"
       number={climate.snap_depth}
-      least={2}
-      most={20}
+      range={range_of<SnapDepth>}
       reading="{climate.snap_depth} °C colder"
       on.turn={desk.change(it => it.climate.snap_depth = value)}
     />
