@@ -5,6 +5,7 @@ import widgets/toasts
 import ./model/comparison { Comparison, Scenario, Side }
 import ./model/estimates { Estimates }
 import ./model/plan { Plan }
+import ./model/prospect { number_of }
 import ./model/undo
 import ./model/weather { Season }
 
@@ -13,6 +14,7 @@ live saved = storage.slot("scenario", Scenario {})
 pub live scenario = @saved.value
 pub live seasons = Season.all.map(season => Comparison(@scenario.in_season(season)))
 pub live compared = @seasons[Int(@scenario.climate.season)]
+pub live year_on_show = number_of(@scenario.climate.season, @scenario.climate.pattern)
 
 pub fn change(make_change: pure fn(edit Scenario)) { @saved.change(make_change) }
 

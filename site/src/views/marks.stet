@@ -10,8 +10,6 @@ import ../model/trial { Trial }
 import ../model/weather { Season, pattern_count }
 import ../words
 
-live on_show = number_of(desk.scenario.climate.season, desk.scenario.climate.pattern)
-
 pub view Marks(side: Side, odds: Odds) {
   // Tab stops at just one of the sixty: the one that has the focus, or else the year on show.
   var focused: YearNumber? = none
@@ -25,9 +23,9 @@ pub view Marks(side: Side, odds: Odds) {
           <button
             id="year-{side.name}-{number}"
             class="plain mark {odds.trials[number].kind.name}"
-            tabindex={if number == (@focused else @on_show) { 0 } else { -1 }}
+            tabindex={if number == (@focused else desk.year_on_show) { 0 } else { -1 }}
             aria-label="{side.label}, {describe(number, odds.trials[number])}"
-            aria-pressed={number == @on_show}
+            aria-pressed={number == desk.year_on_show}
             data-run={run}
             data-tip={describe(number, odds.trials[number])}
             on.click={desk.change(it => it = it.showing(number))}
@@ -57,7 +55,9 @@ pub view Marks(side: Side, odds: Odds) {
       </li>
     }
   </ul>
-  <p class="hint on-show">"On show is {describe(@on_show, odds.trials[@on_show])}."</p>
+  <p class="hint on-show">
+    "On show is {describe(desk.year_on_show, odds.trials[desk.year_on_show])}."
+  </p>
 }
 
 fn describe(number: YearNumber, tried: Trial) -> Text {

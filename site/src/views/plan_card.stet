@@ -6,14 +6,12 @@ import ../model/comparison { Outlook, Side }
 import ../model/crew { Work }
 import ../model/diary { Diary }
 import ../model/plan { Plan }
-import ../model/prospect { number_of }
 import ../model/starts
 import ../words
 import ./wall { Wall }
 
 pub view PlanCard(side: Side) {
   live outlook = desk.compared.of(side)
-  live year = number_of(desk.scenario.climate.season, desk.scenario.climate.pattern)
 
   <section class="panel plan-card plan-{side.name}" aria-label="How {side.label} fares">
     <header>
@@ -23,7 +21,7 @@ pub view PlanCard(side: Side) {
       </p>
       <p class="hint recipe">{recipe(@outlook.diary.job.plan)}</p>
     </header>
-    <p class="hint year">"In " <b>{words.year(@year)}</b> ":"</p>
+    <p class="hint year">"In " <b>{words.year(desk.year_on_show)}</b> ":"</p>
     <Figures outlook={@outlook}/>
     <Site diary={@outlook.diary}/>
   </section>

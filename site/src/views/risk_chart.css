@@ -3,7 +3,7 @@ figure { margin: 0 }
 .frame { position: relative; height: 6rem; margin: 0.7rem 0 1.5rem 1.4rem; font-size: 0.66rem; color: var(--muted-foreground) }
 .level { position: absolute; inset-inline: 0; border-top: 1px solid #ffffff12 }
 .level span { position: absolute; right: calc(100% + 0.35rem); translate: 0 -55%; white-space: nowrap }
-.first-day { position: absolute; top: 100%; padding-left: 0.25rem; border-left: 1px solid #ffffff30 }
+.frame :global(.month) { position: absolute; top: 100%; padding-left: 0.25rem; border-left: 1px solid #ffffff30 }
 
 svg { position: absolute; width: 100%; height: 100%; overflow: visible }
 path { fill: none; stroke: currentColor; stroke-width: 1.5; vector-effect: non-scaling-stroke }

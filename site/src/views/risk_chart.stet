@@ -2,6 +2,7 @@
 import ../model/calendar { new_year }
 import ../model/forecast { Forecast, Risk }
 import ../model/prospect { year_count }
+import ./months { MonthLabels }
 import ./plot
 
 pub view RiskChart(forecast: Forecast, risk: Risk) {
@@ -22,13 +23,7 @@ pub view RiskChart(forecast: Forecast, risk: Risk) {
           <span>"{years}"</span>
         </div>
       }
-      for day in calendar.month_starts {
-        if day < new_year {
-          <span class="first-day" style.left="{F64(day * 100) / F64(new_year)}%">
-            {calendar.month_name(day)}
-          </span>
-        }
-      }
+      <MonthLabels days={new_year}/>
       <svg
         viewBox="0 {-year_count} {new_year} {year_count}"
         preserveAspectRatio="none"

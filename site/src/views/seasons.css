@@ -6,7 +6,7 @@
   .strip { max-width: max(9rem, 100vw - 55rem) }
 }
 
-.strip span {
+.strip :global(.month) {
   position: absolute;
   top: 10%;
   padding-left: 0.25rem;

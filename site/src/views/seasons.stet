@@ -9,6 +9,7 @@ import ../model/ending { Outcome }
 import ../model/starts
 import ../model/weather { Season }
 import ../words
+import ./months { MonthLabels }
 import ./plot
 
 data Row { season: Season, side: Side, last_safe: Int?, repairs: Int, quote: Quote<Int> }
@@ -77,10 +78,6 @@ view Strip(outcomes: [Outcome], start: Int) {
       }
       <rect class="start" x={start} width="1" height="10"/>
     </svg>
-    for day in calendar.month_starts {
-      if day < new_year {
-        <span style.left="{F64(day * 100) / F64(new_year)}%">{calendar.month_name(day)}</span>
-      }
-    }
+    <MonthLabels days={new_year}/>
   </div>
 }

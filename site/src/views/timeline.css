@@ -6,7 +6,7 @@ header .hint { flex: 1 1 14rem; margin-left: 0.3rem }
 
 .ruler { position: relative; height: 2.3rem; margin: 0.25rem 0 0 var(--gutter) }
 
-.month {
+.ruler :global(.month) {
   position: absolute;
   height: 1.6rem;
   padding-left: 0.3rem;
@@ -70,5 +70,5 @@ header .hint { flex: 1 1 14rem; margin-left: 0.3rem }
   }
 
   .timeline :global(.legend + *) { grid-column: 2 }
-  .crowded .month:nth-child(even) { display: none }
+  .crowded :global(.month:nth-child(even)) { display: none }
 }

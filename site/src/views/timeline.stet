@@ -5,6 +5,7 @@ import ../model/calendar
 import ../model/comparison { Side }
 import ./charts { CostChart, CoverChart, NightChart }
 import ./lanes { Lane }
+import ./months { MonthLabels }
 import ./slider { DragArea, Slider }
 import ./snaps { SnapTrack }
 
@@ -46,13 +47,7 @@ pub view Timeline() {
 
 view Ruler() {
   <div class="ruler" class.crowded={cursor.span == :whole}>
-    for day in calendar.month_starts {
-      if day < cursor.days_shown {
-        <span class="month" style.left="{cursor.across(F64(day))}%" aria-hidden="true">
-          {calendar.month_name(day)}
-        </span>
-      }
-    }
+    <MonthLabels days={cursor.days_shown}/>
     <Slider
       class="slider"
       label="Calendar"

@@ -115,7 +115,7 @@ test "the charts' lines meet their axes where they should" {
   expect (stock.y - ten.y).abs() < 2.0
 
   tab.type("Calendar", "92")
-  november = tab.bounding_box(css(".month", text: "Nov"))
+  november = tab.bounding_box(css(".ruler .month", text: "Nov"))
   half_day = tab.bounding_box(css(".scrubber")).width / 364.0
   expect (tab.bounding_box(css(".needle")).x - november.x - half_day).abs() < 1.0
 
