@@ -11,6 +11,10 @@
   --cold: #84c5ff;
   --safe: #4fd39c;
   --doubtful: var(--tender);
+  /* These fill a whole year's mark or starting day, under white symbols and words. */
+  --good-fill: #23775a;
+  --frosted-fill: #a8364f;
+  --late-fill: #3a4554;
   --panel: light-dark(#fff, #121821);
   --line: #252f3d;
   --font-size: 14px;
@@ -109,6 +113,11 @@ main { display: grid; grid-template-columns: minmax(0, 1fr); gap: 0.75rem; align
 
 .key li { display: flex; align-items: center; gap: 0.4rem; margin: 0 }
 .key i { width: 1.4rem; height: 0.65rem; border-radius: 2px }
+
+/* Named figures, each large and over its small print, on the cards and in the odds. */
+.readout { display: grid; gap: 0.5rem; margin: 0; font-size: 0.75rem; color: var(--muted-foreground) }
+.readout :is(dt, dd) { margin: 0; font-weight: 400; line-height: 1.35 }
+.readout dt + dd { font-size: 1.3rem; font-weight: 600; color: var(--foreground) }
 
 .bad { color: var(--frosted) }
 .working { color: var(--cold) }

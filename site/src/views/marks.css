@@ -8,10 +8,10 @@
 button.mark { height: 1.6rem }
 .mark :global(svg) { width: 0.8rem; height: 0.8rem; stroke-width: 2.75 }
 
-.mark.frosted { background: #a8364f; color: #fff }
+.mark.frosted { background: var(--frosted-fill); color: #fff }
 .mark.not_hard { background: var(--tender); color: #10141a }
-.mark.late { background: #3a4554; color: #fff }
-.mark.good { background: #23775a; color: #fff }
+.mark.late { background: var(--late-fill); color: #fff }
+.mark.good { background: var(--good-fill); color: #fff }
 
 button.mark:hover { filter: brightness(1.25) }
 .mark[aria-pressed="true"] { z-index: 1; box-shadow: 0 0 0 1px var(--panel), 0 0 0 3px var(--foreground) }

@@ -10,7 +10,5 @@ header, .sides {
 .heading { display: flex; align-items: center; gap: 0.6rem; height: 1.6rem }
 h3 { margin: 0 }
 
-.summary { display: grid; grid-template-columns: 1fr 1fr; gap: 0.5rem; margin: 0; font-size: 0.75rem; color: var(--muted-foreground) }
-.summary :is(dt, dd) { margin: 0; font-weight: 400; line-height: 1.35 }
-.summary dt + dd { font-size: 1.3rem; font-weight: 600; color: var(--foreground) }
+.summary { grid-template-columns: 1fr 1fr }
 .too-risky { color: var(--doubtful) }

@@ -64,7 +64,7 @@ view Summary(forecast: Forecast, risk: Risk) {
   average = odds.average()
   (deadline, too_risky) = (forecast.deadline(risk), forecast.earlier_too_risky(risk))
 
-  <dl class="summary">
+  <dl class="readout summary">
     <div><dt>"Average cost"</dt><dd>{words.cost(average)}</dd></div>
     <div><dt>"Average working days"</dt><dd>{words.days(average)}</dd></div>
     <div>

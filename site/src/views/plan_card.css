@@ -7,17 +7,7 @@ header { display: flex; flex-wrap: wrap; align-items: baseline; gap: 0.1rem 0.6r
 .plan-card .year { margin: auto 0 -0.3rem }
 .year b { font-weight: 600; color: var(--foreground) }
 
-.figures {
-  display: grid;
-  grid-template-columns: repeat(4, auto);
-  gap: 0.5rem;
-  margin: 0;
-  font-size: 0.75rem;
-  color: var(--muted-foreground);
-}
-
-.figures :is(dt, dd) { margin: 0; font-weight: 400; line-height: 1.35 }
-.figures dt + dd { font-size: 1.3rem; font-weight: 600; color: var(--foreground) }
+.figures { grid-template-columns: repeat(4, auto) }
 
 /* This line wraps within its column, and leaves the two cards' figures level. */
 .earlier { contain: inline-size; color: var(--doubtful) }

@@ -36,7 +36,7 @@ view Figures(outlook: Outlook) {
   (bill, quote) = (outlook.bill, outlook.quote)
   unsafe_days = starts.earlier_unsafe(outlook.starts)
 
-  <dl class="figures">
+  <dl class="readout figures">
     <div>
       <dt>"Last safe start"</dt>
       <dd style.color={words.deadline_color(starts.last_safe(outlook.starts))}>

@@ -16,8 +16,8 @@
   color: #fff;
 }
 
-.safe { fill: #23775a; background: #23775a }
-.frosted { fill: #a8364f; background: #a8364f }
-.unfinished { fill: #3a4554; background: #3a4554 }
+.safe { fill: var(--good-fill); background: var(--good-fill) }
+.frosted { fill: var(--frosted-fill); background: var(--frosted-fill) }
+.unfinished { fill: var(--late-fill); background: var(--late-fill) }
 .start { fill: #fff; background: #fff }
 .key i.start { width: 3px; height: 0.9rem }
