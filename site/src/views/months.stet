@@ -5,7 +5,9 @@ import ../model/calendar
 pub view MonthLabels(days: Int) {
   for day in calendar.month_starts {
     if day < days {
-      <span class="month" style.left="{F64(day * 100) / F64(days)}%" aria-hidden="true">{calendar.month_name(day)}</span>
+      <span class="month" style.left="{F64(day * 100) / F64(days)}%" aria-hidden="true">
+        {calendar.month_name(day)}
+      </span>
     }
   }
 }
