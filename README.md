@@ -1,143 +1,170 @@
 # Lime Work Before Frost
 
-One more lime-mortared wall this autumn, or leave it until spring? This page plays two plans through the same made-up year, and shows which courses will still be tender when the frost comes. It then gives each plan's odds over all sixty years that it can make, and advises by them. Every number in it is an invented estimate, so it's for thinking with, and not a forecast or a specification.
+Should a mason take on one more lime-mortared wall this autumn, or leave it until spring? This page plays two plans through the same made-up year, and shows which courses will still be tender when the frost comes. It then tries each plan in all sixty years that it can make, and advises by the odds.
 
-It's written in Stet, whose pages are experimental, and has only been tried in Chromium, where touch was emulated. "No server" means that it's plain files, to put at the top of any web host. It doesn't open from a file, or from a folder within a site.
+Every number in it is an invented estimate. It's for thinking with, and isn't a forecast or a specification.
 
-    stet run --watch    # serves the page, and prints its address
-    stet prove --thorough && stet test --thorough --scripts    # the page tests need Chromium
-    stet release        # writes the site to site/dist
+## Run it
 
-## What the owner has settled
+With Stet installed, run this in the project's folder, and open the address that it prints.
 
-1. **The model stops on 30 July.** Unless every course is laid and hard by then, the job's cost and working days are only floors, and read "at least" wherever those totals are given. A suggested change shows no "less", "more" or "the same" when either its cost or the plan's is a floor.
-2. **Covers are free to own, and stop any frost.** A suggested stock says how many more covers that is, and that buying them isn't in the price.
-3. **The last safe start is the latest safe day of all.** It reads as a deadline, so when any earlier day from 1 August isn't safe, the plan's card says how many.
-4. **A part-built course counts as a whole one,** for both its covers and its repair. But the wall isn't laid until that course is complete.
-5. **A repair that's frosted part-way starts over,** as a whole one.
-6. **The curing's weather is shown, and mortar prices are estimates.** Beside the night temperature are the chosen day's mean, whether it's damp or dry, and the percentage of a curing day that it gives. Each mortar's price has a dial, from £1 to £20 a meter, and is charged alike for building and for rework, in both plans.
-7. **A safe start needn't be hard by 30 July.**
-8. **A light repair takes at least one day,** and is called light even when it saves nothing.
-9. **These stay as they are:** the page gives no warning that light repairs can raise a total, or that a save was unreadable. Some marks print blank without background graphics, and clearing the snaps has no Undo.
+    stet run --watch
 
-The owner has also accepted all that's under "Where the brief was silent".
+To publish it, run `stet release`, and put the files from site/dist at the top of any web host. It needs no server of its own, but it doesn't open from a file, or from a folder within a site.
 
-## Light repairs
+## From the opening settings to a decision
 
-**"A light repair from"** is one estimate for both plans, from 50% to 100% cured. At 100 it reads "Never", and it opens there, also for older saves.
+The page opens on two plans for the same 12 m wall, both starting on 26 September. Plan A has NHL 3.5 mortar and 6 frost covers, and Plan B has the quicker NHL 5 and 12 covers. If you've used the page before, press "Start over" and then "Reset everything".
 
-A course needs only a **light repair** if, on the night of its frost, it's complete and at least that cured, as the rake-out list shows it. That takes half the days of a whole repair, rounded down, but at least one. She pays those days' wages and a course's mortar, and the list says "light" beside the days. It's otherwise like any repair: its course counts as frosted, it waits its turn, and the new pointing is tender.
+1. Read the two cards. Plan A says "Rake out courses 4–10", and takes 32 days and £17,004. Plan B has "No frost damage", and takes 18 days and £9,858.
+2. Drag the calendar to 4 Nov. Mortar glows while it's tender, and seven of Plan A's courses turn pink in that night's frost. The charts give the day's weather and curing, the covers in use and the cost so far.
+3. Press "Harsh". Now Plan B loses courses 4–8 too, so one year isn't enough to go by.
+4. Scroll to "The odds". Plan A is frosted in 41 of the sixty years, and Plan B in 27, while "Bad years I can stand" is 6. So the answers below are "Not like this" and "It's a gamble".
+5. Under Plan A's answer, press "Start on 25 Aug". It's now frosted in just 5 years, at an average cost of £9,436, and the answer is "Take it on".
 
-A **part-built course** needs a whole repair, however cured. That repair takes in whatever is laid on the course meanwhile, so such stone needs no covers, and a later frost adds nothing.
+For a wall of your own, set each plan's start, size, crew, mortar and covers, and put your own numbers in under "Rules and estimates". Press a week's snowflake to drop a cold snap on it, or a mark in the odds to put that year on show. Further down are both plans in every season, and the list of courses to rake out.
 
-A course that's frosted part-way through either kind of repair then needs a whole one, however cured. It adds a whole repair's days, less those that were still to do. Once a repair is finished, a later frost is judged afresh. These must always hold:
+## The rules
 
-- At "Never", every repair is a whole one, and every figure is as it was before there were light ones.
-- A light repair never takes longer, or costs more, than a whole one.
-- No stone is ever laid on a course that awaits a light repair.
-- This dial never changes a last safe start, a deadline, or the kind of any of the sixty years.
+### The weather
 
-A plan as a whole can still cost more with light repairs, since finishing one sooner can put new pointing in the way of another frost.
+- A year is 52 weeks, from 1 August to 30 July. There are 20 runs of weather in each of three seasons, and these **sixty years** count equally.
+- A cold snap chills its own week by the chosen depth, in all sixty years, and changes nothing else.
+- Both plans, and every suggested change, face identical weather and share the estimates.
 
-## The odds and the advice
+### Laying and curing
 
-**The sixty years** are the 20 runs in each of the three seasons, all with her cold snaps and estimates. They're made up, and count equally. A plan's year is the first of these that fits: *frosted* if it loses a course, *not hard* if it isn't all laid and hard by 30 July, *late* if it isn't up by 31 December, and otherwise *good*. The first three are bad years.
+- The crew lays from the ground up, on working days that aren't too cold. A working week counts from the plan's start. A card's "begun" is the day of the first stone, which the cold can put long after the start.
+- A course is **tender** from its first stone, and is as tender as its newest mortar. It's **hard** once that mortar has collected the curing days that its kind needs.
+- A day's worth of curing rises in a straight line between the two curing temperatures, and a dry day gives a share of that.
+- A part-built course counts as a whole one for its covers and its repair, but the wall isn't up until that course is complete.
 
-**Her risk** is the bad years that she can stand, from 0 to 30, for both plans. It opens at 6, also for older saves, and is saved. "Start over" resets it, and "Restore the estimates" doesn't.
+### Frost and covers
 
-**The odds** give each plan's average cost to the pound and working days to a tenth, with halves rounded up, and its highest cost. A tie for that goes to the milder season, and then the lower run. If any year's cost is a floor, both costs and the average working days read "at least". The **deadline** is the latest start up to 31 December with no more bad years than her risk, and any earlier days that exceed it are counted.
+- A course is damaged exactly when frost finds it tender and uncovered.
+- A cover protects one stretch of one course from any frost, and doesn't speed its curing. It never protects two places at once, and a course is covered from end to end or not at all.
+- On cold nights, even on days off, covers go to the highest tender courses first, for as long as the stock lasts.
+- A card says "No frost damage" only if the wall loses no course, and is all laid and hard by 30 July. If it's undamaged but not hard, it has "No damage yet".
 
-**"Take it on, or wait?"** is the first of these that fits:
+### Repairs
 
-1. "Not like this": more than 30 years are frosted.
-2. "It's a gamble": the frosted exceed her risk.
-3. "Too soon to say": the frosted and not hard together exceed it.
-4. "Don't count on a wall before the new year": the bad years exceed it.
-5. "Take it on".
+- Each time that a course is damaged, it needs one repair. Repairs begin once the wall is up, from the lowest course, and wait for 1 May unless the plan says otherwise.
+- A **whole repair** takes the days that the crew needs to repoint the course, rounded up.
+- A **light repair** is enough if, on the night of its frost, the course is complete and at least as cured as "A light repair from", going by the percentage in the rake-out list. It takes half a whole repair's days, rounded down but at least one, and is called light even when that saves nothing.
+- That dial runs from 50% to "Never", where it opens. It never changes a last safe start, a deadline or the kind of any year.
+- A light repair never takes longer or costs more than a whole one. A plan's total can still rise, since finishing sooner can put new pointing in the way of another frost.
+- A part-built course's whole repair takes in whatever is laid on it meanwhile. Such stone doesn't count as tender, so it needs no covers, and a later frost adds nothing. No stone is ever laid on a course that awaits a light repair.
+- New pointing is tender from its first day. If it's frosted part-way through either kind of repair, the course starts over with a whole one, which adds a whole repair's days less those that were still to do. Once a repair is finished, a later frost is judged afresh.
 
-Unless it's "Take it on", she's offered each single change that would make it so, in this order: starting on the deadline, the smallest larger stock, the smallest larger crew, and the mortar with the lowest average as shown, with a tie going to the first listed. "Wait until 1 May" always comes last, unless that's her start.
+### Days and cost
 
-The odds and the advice may follow a moment after a change. Until then they say so, and no outdated suggestion can be taken. Each is worked out in a worker. If that can't be loaded, or hasn't loaded after 3 seconds, the page pauses to do the work itself, and a late reply changes nothing. These must always hold:
+- You pay the crew for each working day, and for mortar by the meter, at the same price for building and rework. Covers cost money for each night in use, and nothing to own.
+- Rework always appears in both the days and the cost. Each repair adds at least a day, and its wages and a whole course's mortar are booked on the night of the frost.
+- The totals include any work that's left on 30 July, but the next autumn isn't played. So unless the whole wall is laid and hard by then, its days and cost are only **floors**, and read "at least" wherever they're given. If any of the sixty years has a floor, then both averages and the highest cost are floors too.
 
-- Both plans face the same sixty years. Each year's kind, days and cost are exactly what the page gives with that year on show.
-- "Take it on" appears exactly when the bad years are within her risk. Every suggestion but spring leads to it.
-- Which year is on show never changes the odds or the advice.
+### The last safe start
 
-The owner has accepted these choices:
+- A start is **safe** if the wall loses no course all year, and is up by 31 December. It needn't be hard by 30 July.
+- The **last safe start** is the latest safe day in the year that its card names, so it can be weeks after the deadline. An earlier day may still be unsafe, as after a cold snap. The card says how many are, and the table of seasons shows them all.
 
-- **Waiting for spring** counts as late at best, so all of its years are bad ones.
-- **Outdated odds and suggestions** stay in place, faded, under "Working out…", so that the page doesn't jump as a dial turns. The old answer isn't shown.
-- **A start after 31 December** is past the end of the chart of bad years, whose key says so.
-- **Mortars are compared by their amounts,** even if an average is only a floor.
-- **"None"** is pink as a deadline or a card's last safe start, and so is the scoreboard's "no safe start". In the table of seasons it's plain.
+### The odds
 
-## Using it
+- A year's **kind** is the first of these that fits. It's *frosted* if the wall loses a course, *not hard* if it isn't all laid and hard by 30 July, *late* if it isn't up by 31 December, and otherwise *good*. The first three are **bad years**, so a wall that waits for spring has no good ones.
+- Each year's kind, days and cost are what the page gives with that year on show. Which year is on show never changes the odds or the advice.
+- The average cost is given to the pound and the average days to a tenth, with halves rounded up. A tie for the highest cost goes to the milder season, and then to the lower run.
+- Your **risk** is the number of bad years that you can stand, from 0 to 30, for both plans. The **deadline** is the latest start up to 31 December that's within it, and any earlier days that exceed it are counted. The chart of bad years ends on 31 December too, and says so if your start is later.
 
-1. Set each plan's start, size, crew, mortar and covers, and choose a season. A card's "begun" is the day of the first stone, which the cold can put long after the start. Each card names the year that it's for, since that year's last safe start can be weeks after the deadline.
-2. Drag across the calendar or the charts, or press Play. Mortar glows while it's tender, and turns pink if it's frosted.
-3. Press a week's snowflake to drop a cold snap on it.
-4. Under **The odds**, set the bad years that you can stand, and read each plan's price, deadline and advice. Press a mark to put its year on show. By keyboard, Tab reaches a plan's marks, the arrows move among them, and Enter or Space presses one.
-5. Read on for each plan's last safe start in each season, and the courses to rake out. That list says how many repairs each plan has, counting a course each time that it's lost, and when more rows follow. From 1,000 px up, both tables show all their columns, and on a phone each repair is a card that needs no sideways scrolling.
-6. Put your own numbers in under **Rules and estimates**. The browser keeps your settings.
+### The advice
 
-**Scrolling never changes a setting, or the day on show,** wherever the swipe begins. So a finger turns a dial or the calendar only once it has moved 16 px, and more sideways than up or down. A still tap on a track does nothing, and one on the charts picks that day.
+The answer to "Take it on, or wait?" is the first of these that fits.
 
-**A dial that she's using stays where it is on the screen,** within 2 px, both at once and when the odds arrive. The page scrolls by as much as what's above the dial has grown or shrunk, and if it can't, it gains blank room at that end. This lasts until she presses something else, or scrolls the dial out of sight.
+1. "Not like this" means that more than 30 years are frosted.
+2. "It's a gamble" means that the frosted years exceed your risk.
+3. "Too soon to say" means that the frosted and not hard years together exceed it.
+4. "Don't count on a wall before the new year" means that the bad years exceed it.
+5. "Take it on" means that the bad years are within it.
 
-## The rules that it keeps
+Unless it's "Take it on", you're offered each single change that would make it so. In order, they are starting on the deadline, the smallest larger stock, the smallest larger crew, and the mortar with the lowest average. Mortars are compared by the amounts shown, even floors, and a tie goes to the first listed. "Wait until 1 May" always comes last, unless that's already the start.
 
-These are proved of the model, for any plan, estimates and weather. Working out the comparison, the bills, the odds and the suggested changes is also proved never to panic.
+A suggestion says how much less or more it costs only if neither average is a floor. A suggested stock says how many more covers that is, and that buying them isn't in the price.
 
-In these rules, stone that's laid on a frosted course doesn't count as tender, since that course's whole repair takes it in.
+The odds and the advice follow a moment after a change. Until then the page says that they're being worked out, and hides the old answer. The old odds and suggestions stay in place but fade, and no old suggestion can be taken. If a worker can't be loaded within 3 seconds, the page pauses to do the work itself, and a late reply changes nothing.
 
-| Rule | What's proved | Where, in site/src/model |
-|-|-|-|
-| A course is damaged exactly when frost finds it tender and uncovered. | That holds on every night. Nothing else leaves a course frosted, and it can only stop being so on a day of repairs. The list to rake out has each damaged course with its night, and no other. | night, diary |
-| A course hardens by collecting warm, damp days. | New stone on a sound course is tender and has collected nothing, and so is each day's repointing, even part-way through a repair. Unless frost takes it, it stays tender until it has collected its own mortar's days, and is then hard. A day's worth rises in a straight line between the two curing temperatures, and a dry day gets its share of that. | curing, job, diary, tenderness |
-| One cover never protects two places at once. | No two courses share a cover, a covered course has just enough to reach its whole length, and no more are used than are in stock. They only go on tender courses on cold nights, highest first, and no course is lost while enough spare ones for it lie unused. She pays for exactly the covers that lay on the wall each night. | night, diary, bill |
-| Rework always appears in both the days and the cost. | Each time a course is damaged, it's left needing one repair, light or whole. That adds at least one day. Those days' wages and a course's mortar go into the total, and into the running bill from that night on. A sound wall pays for none. Each day of rework has been worked, or is still waiting on the wall, and none is left after the day that the crew is said to be off site. | bill, job, diary |
-| A repair is light exactly when the course was complete and cured enough, and wasn't part-way through another. | Each frost adds just the days that are given under "Light repairs", and the list to rake out marks the light ones. Only the weather's curing can bring a course up to the dial's percentage. At "Never" none is light, and each frost adds a whole repair's days, less any that were still to do. | job, diary, tenderness, light_repair |
-| No stone is ever laid on a course that awaits a light repair. | Once the list to rake out has a light repair for a course, no later day of laying puts stone on it. | tenderness |
-| A light repair never takes longer, or costs more, than a whole one. | That holds of each single repair. A plan's total can still rise, as "Light repairs" explains. | light_repair |
-| The dial for light repairs changes no last safe start, deadline or kind of year. | Wherever it's set, each starting day has the same outcome and the same number of bad years, and each of the sixty is of the same kind. The proof takes it that playing a year doesn't run out of memory. | light_repair |
-| Compared plans face identical weather. | Both plans are played through one year, which depends only on the weather's settings. Their bills and their starting days come from that same year. Both face the same sixty years too, and so does each suggested change. In all three seasons, every cold snap chills its own week by the chosen depth, and changes nothing else. | comparison, weather, prospect, advice |
-| Each plan has its last safe start. | Each starting day up to 31 December has the outcome that a whole year begun on that day would have, and the last safe start is the latest safe one. A plan that's called safe loses no course, and is up by 31 December. It may still be tender on 30 July. | starts, comparison |
-| A wall isn't cleared too soon. | A wall is in the clear exactly when it has lost no course, and every meter of every course is laid and hard at the year's end. | advice, diary |
-| A cost is final exactly when the whole wall is laid and hard by 30 July. | A half-laid course doesn't count, even if it has hardened. A final cost has all been run up by then, and leaves nothing to lay or rake out. A saving is worked out exactly when both of the costs are final. | bill, diary |
-| Each of the sixty years agrees with the cards. | Each season and run is counted once. Its kind is the first that fits, and its kind, days and cost are those of the plan with that year on show. Which year is on show changes nothing that the odds are worked out from. | prospect, trial, comparison |
-| The odds add up. | The good and the bad years are counted rightly, and make sixty. The averages are rounded with halves up. No year costs more than the one that's named as highest, and a tie goes to the first. The average and the highest cost are final exactly when all sixty costs are. | odds |
-| The deadline can be trusted. | Each starting day up to 31 December has the bad years that the plan would have if moved there. The deadline is within her risk, and no later day is. Unless earlier days are counted, every one is within it too. | forecast |
-| "Take it on" appears exactly when the bad years are within her risk. | That holds at any risk. Each other answer is the first that fits the counts of frosted, not hard and late years. | advice |
-| Every suggestion but spring leads to "Take it on". | Each changes one setting, and the changed plan has just the odds that it promised. They come in order, and none is left out. No smaller increase in the stock or the crew would do, nor any mortar with a lower average, nor one that ties and is listed first. | advice |
+### Your settings
 
-It's also proved on which days the crew lays or repairs, how many days the wall and a repair take, and that wages and the plan's own mortar are charged at the estimates' prices, for building and rework alike. So are the day of the first stone, and the number of unsafe days before the last safe start, or too risky ones before the deadline.
+- The browser keeps your settings. An older save opens with the opening value of any setting that it lacks.
+- "Start over" resets every setting. "Restore the estimates" leaves the plans, the weather and your risk alone.
+- Undo follows a copied plan, a suggestion or restored estimates. It puts back what that change replaced, and keeps any setting that has been changed since, in any tab.
 
-**Where the proofs stop.** They end at the values that the model hands to the page. They say that the estimates are followed, and not that they're good ones. These are only tested:
+### Handling the page
 
-- In the model: the made-up weather before any snap, the calendar's dates, the mortars' opening prices, which frosted course is repaired first, the reason given for a day without work, and the order of the rake-out list. plain.tests plays generated jobs through a second, plain model, and compares every day. plain_odds.tests works out 32 plans' odds and advice from that model, 8 of them with light repairs.
-- How the bad years are split into the counts of frosted, not hard and late. Those counts choose among the four answers other than "Take it on".
-- That the figures at "Never" are those from before there were light repairs. The earlier tests still expect them.
-- That Undo keeps the settings that were changed since. What's proved is that it restores a plan, or the estimates, if she has changed nothing in them since.
-- Everything that's drawn, worded or saved, and that each control and view is joined to the right plan and season. That includes a card's days "to spare" or "too late", the words "at least" before each floor, that the answer is given her current risk, its color, and that outdated odds say so and outdated suggestions can't be taken. Page tests read the figures, lists and drawings back, and one follows a wall that was worked out by hand. hard_year.tests does so with the largest wall and stock, five snaps, and courses that are lost again and again. light_repairs.tests has the owner's cases for light repairs.
-- That scrolling changes nothing, and that the dial in use stays still. touch.tests swipes from every slider and the charts, and steady.tests turns every dial at three widths.
-- That the odds come on a weak signal. Page tests simulate workers, so the scripts in test/ open the built site with real ones, whose requests hang, break or come late.
+- Scrolling never changes a setting or the day on show. A finger drags only once it has moved 16 px, more sideways than up or down. A still tap does nothing on a slider's track, and picks a day on the charts.
+- The dial that you're using stays within 2 px of its place on the screen, both at once and when the odds arrive, until you press something else or scroll it out of sight. The page scrolls to keep it there, or gains blank room at one end if it can't.
+- Tab reaches a plan's marks, the arrows move among them, and Enter or Space presses one.
+- The rake-out list counts a course each time that it's lost, and says when more rows follow. Both tables show all their columns from 1,000 px up, and on a phone each repair is a card that needs no sideways scrolling.
+- Having no deadline or no safe start is shown in pink, except in the table of seasons.
+- The walls are drawn taller than life, but to the same scale as each other.
 
-**Only tried by hand:** the page's speed. With two of the largest walls, dials respond as they did without the odds, which follow with the advice in about 3 seconds, or 9 if every request hangs.
+### Limits
 
-**Checked as it runs:** that a number from a dial or from the browser's storage is within its range. If a saved one isn't, the page opens with the opening settings. That the views never panic is only tested.
+- Stet's pages are experimental. This one has only been tried in Chromium, where touch was emulated.
+- If a save can't be read, or has a number out of range, the page opens with the opening settings and doesn't say so.
+- The page gives no warning when light repairs raise a total, and clearing the snaps has no Undo.
+- Some marks print blank unless background graphics are turned on.
 
-## Where the brief was silent
+## What is proved, and what is only tested
 
-- **A safe start** loses no course all year, and has the wall up by 31 December. Otherwise a start so late that no stone gets laid would count as safe. An earlier day than the last safe one may still be unsafe, as after a cold snap, so the page shows them all.
-- **The year** is 52 weeks from 1 August, and spring work begins on 1 May. A working week counts from the plan's start. Work that's left at the year's end is still in the days and the cost. A wall that isn't all hard by then has "no damage yet", since the next autumn isn't played.
-- **A course** is tender from its first stone, and is as tender as its newest mortar.
-- **A cover** protects one stretch of one course from any frost, and doesn't speed its curing. Covers go to the highest tender courses first, on days off too. They cost money for each night in use, and nothing to own.
-- **Repairs** begin once the wall is up, and wait for 1 May unless the plan says otherwise. A course is tender from its first day of repointing, and can be frosted again. If that's part-way through, the repair starts over as a whole one, so she loses the days that it has had and a whole course's mortar.
-- **Undo** puts back what its own change replaced, and keeps any setting that has been changed since, in any tab.
-- **The walls** are drawn taller than life, but to the same scale as each other.
+These are proved of the model, for any plan, estimates and weather. The names in brackets are files in site/src/model.
+
+- **The weather.** Both plans and each suggestion face the same years, and a snap changes just its own week (weather, prospect, comparison, advice).
+- **Laying and curing.** The crew works on just the days that it may, the wall takes the days that it should, and "begun" is the first stone's day. New stone and new pointing stay tender until they have their curing days, and are then hard, unless frost takes them first (curing, job, entry, diary, dates, tenderness_proofs).
+- **Frost and covers.** On every night, just the tender, uncovered courses are damaged by a frost, and the covers go where the rules say. No two courses share one, no more are used than are in stock, and no course is lost while enough spare ones lie unused. A wall is in the clear exactly when it's undamaged, laid and hard (night, entry, diary).
+- **Repairs.** Each frost adds just the days that the rules give, and only a repair mends a course. The rake-out list has every damaged course and no other, and marks just the light ones. Each day of rework has been worked or is still waiting, and none is left once the crew is off site (job, entry, frostings, dates).
+- **Light repairs.** There are none at "Never", none takes longer or costs more than a whole repair, and no stone follows one. The dial changes no last safe start, deadline or kind of year, provided that playing a year doesn't run out of memory (light_repair_proofs, tenderness_proofs).
+- **Days and cost.** The total and the running bill charge for just the wages, mortar, covers and rework above. Days and cost are floors exactly when the rule says, and a saving is worked out exactly when neither cost is one (bill, odds).
+- **The last safe start.** Each starting day up to 31 December comes out as a whole year begun on that day would. The last safe one, and the count of unsafe days before it, are right (ending, starts, comparison).
+- **The odds.** Each of the sixty years is counted once, with the kind, days and cost that its card is given. The counts of good and bad years, the averages, the highest cost, the deadline and the count of riskier days before it follow their rules (prospect, ending, trial, odds, forecast, comparison).
+- **The advice.** "Take it on" is the answer exactly when the bad years are within your risk, and each other answer is the first that fits the counts. The suggestions are just those above, in order. Each changes one setting and has the odds that it promised, and all but spring lead to "Take it on" (advice).
+- **Undo** restores a plan or the estimates, if nothing in them has been changed since (undo).
+- Working out the comparison, the bills, the odds and the suggestions never panics.
+
+The proofs end at the values that the model hands to the page. They say that the estimates are followed, and not that they're good ones. These are only tested:
+
+- In the model, tests cover the weather before any snap, the calendar's dates, the mortars' opening prices, which course is repaired first, the reason for a day without work, and the order of the rake-out list. They also cover how the bad years are split into frosted, not hard and late, and that Undo keeps later changes.
+- Page tests cover what's drawn, worded and saved, how the page is handled, and that each control and view is joined to the right plan and year. That includes the words "at least", a card's days "to spare", outdated odds, and that the views never panic.
+- The scripts in test/ check that the odds still come when a worker's request hangs, breaks or is late.
+
+A number from a dial or a save is checked against its range as the page runs. Speed has only been tried by hand. With two of the largest walls, the odds and the advice take up to about 3 seconds, or 9 if every request hangs.
 
 ## The code
 
-site/src/model has the rules, with no vars or views. Begin with diary.stet, and for the odds with forecast.stet. The page's state is in desk.stet, cursor.stet and forecasts.stet, and site/src/views draws it. fingers.stet tells a drag from a scroll, and steady.stet holds the dial in use still.
+The rules are in site/src/model, which has no vars or views. Read these first.
+
+1. **plan.stet** and **estimates.stet** have what the mason sets, and **job.stet** has what follows from the two together.
+2. **entry.stet** takes a job from one day to the next, in `Entry.next`.
+3. **diary.stet** plays a whole year of those days, and **bill.stet** turns that into a `Quote` of days and cost.
+4. **ending.stet** has the quick run that finds how a year ends. The last safe start in **starts.stet** rests on it, and so do **odds.stet**, **forecast.stet** and **advice.stet**.
+
+The page begins at site/src/app.stet, and site/src/views draws it. Its state is the settings in desk.stet, the day on show in cursor.stet, and the late results in forecasts.stet. steady.stet watches those three to hold the dial in use still. For a new control, use `Dial`, or `Slider` or `DragArea` from views/slider.stet, which tell a drag from a scroll.
 
 It uses Stet's look, data_table, tabs, dialog, toasts, tooltips, list_keys and icons. It leaves out panes, since the panels reflow to fit a phone; zoomable, since a drag on the charts already moves the calendar; and shortcuts, since the sliders and buttons have their own keys.
+
+Tests are in the .tests files beside the code. Page tests work the page with driving.tests, and read it with reading.tests. In the model, plain.tests and plain_odds.tests tell the rules a second time and compare the answers. Keep those, and every `spec fn`, separate from the code that they check.
+
+### Running the checks
+
+The page tests and the scripts need node and Chromium. These three commands are the whole gate, which .ci/run also lists, and they take about seven minutes.
+
+    stet prove --thorough
+    stet test --thorough --scripts
+    grade notes
+
+To run one file of tests, or one test in it, name it.
+
+    stet test site/src/touch.tests
+    stet test site/src/app.tests --only README
+
+To run one script in test/ by itself, build the site and tell the script where it is. The other script is bad_replies.mjs, and the remaining two files are their helpers.
+
+    stet build
+    SITE=site/tmp/site test/weak_signal.mjs

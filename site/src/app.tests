@@ -1,6 +1,6 @@
 import test_tabs { becomes_true, css, open_tab }
 import ./driving { await_odds, open_with_save }
-import ./reading { card, verdict }
+import ./reading { Card, answer, card, date, odds_summary, reasons, states, verdict }
 
 with test_tabs
 
@@ -11,6 +11,28 @@ test "the page opens on two plans, only one of which survives the first frost" {
   expect verdict(tab, :b) == "No frost damage"
   tab.type("Calendar", "0")
   expect tab.texts(css(".state")) == List.filled(24, "not laid")
+}
+
+test "the example in README.md runs as shown" {
+  set_time_limit(120s)
+  tab = open_tab("/")
+  expect verdict(tab, :a) == "Rake out courses 4–10" and verdict(tab, :b) == "No frost damage"
+  expect card(tab, :a) is Card { days: "32", cost: "£17,004", .. }
+  expect card(tab, :b) is Card { days: "18", cost: "£9,858", .. }
+
+  tab.type("Calendar", "95")
+  expect date(tab) == "4 Nov" and states(tab, :a).count(state => state == "frosted tonight") == 7
+
+  tab.click("Harsh")
+  expect verdict(tab, :b) == "Rake out courses 4–8"
+
+  expect reasons(tab, :a).contains(": 41 frosted") and reasons(tab, :b).contains(": 27 frosted")
+  expect tab.value("Bad years I can stand") == "6"
+  expect answer(tab, :a) == "Not like this." and answer(tab, :b) == "It's a gamble."
+
+  tab.click("Start on 25 Aug")
+  expect answer(tab, :a) == "Take it on." and reasons(tab, :a).contains(": 5 frosted")
+  expect odds_summary(tab, :a).average_cost == "£9,436"
 }
 
 test "plans, weather and estimates outlast a reload, until she starts over" {
