@@ -153,7 +153,7 @@ Tests are in the .tests files beside the code. Page tests work the page with dri
 
 ### Running the checks
 
-The page tests and the scripts need node and Chromium. These three commands are the whole gate, which .ci/run also lists, and they take about seven minutes.
+The page tests and the scripts need node and Chromium. These three commands are the whole gate, which .ci/run also lists, and they take about eight minutes.
 
     stet prove --thorough
     stet test --thorough --scripts
